@@ -1,0 +1,53 @@
+// A layout is everything that a check and a signature vouch for.
+import ./geometry { Rect }
+import ./lengths { BladeWidth, Extent, Offset }
+
+// Each part has a letter.
+pub const max_parts = 26
+
+pub type Label = Text
+  where not it.is_blank() and it.char_count() <= 40, "Enter a name of up to 40 characters."
+
+pub data Sheet { key id: Text, name: Label, length: Extent, width: Extent }
+
+// `x` and `y` are where its top left corner is.
+pub data Part { key id: Int, name: Label, length: Extent, width: Extent, x: Offset, y: Offset }
+
+pub type Parts = List<Part>
+  where it.size <= max_parts, "A plan can have up to 26 parts.",
+    has_distinct_ids(it), "Each part needs an id of its own."
+
+pub fn has_distinct_ids(parts: [Part]) -> Bool {
+  Set.of(parts.map(part => part.id)).size == parts.size
+}
+
+pub data Layout { sheet: Sheet, blade: BladeWidth, parts: Parts }
+
+pub fn Sheet.rect(self) -> Rect { Rect { left: 0, top: 0, right: @length, bottom: @width } }
+pub fn Sheet.description(self) -> Text { "{@name}, {@length} × {@width}" }
+
+pub fn Part.rect(self) -> Rect {
+  claim result.left == @x and result.right - result.left == @length
+  claim result.top == @y and result.bottom - result.top == @width
+
+  Rect { left: @x, top: @y, right: @x + @length, bottom: @y + @width }
+}
+
+pub fn Layout.rects(self) -> List<Rect> { @parts.map(part => part.rect()) }
+
+// The share of the sheet that ends up as parts, to the nearest percent.
+pub fn Layout.percent_used(self) -> Int {
+  whole = @sheet.length.units * @sheet.width.units
+  used = @parts.sum(part => part.length.units * part.width.units)
+  (used * 100 + whole / 2) / whole
+}
+
+// The letter of the part at this position in a layout.
+pub fn letter(position: Int) -> Text { "{Char(u8(position) + 'A')}" }
+
+// Gives "A", "A and B" or "A, B and C".
+pub fn letters(positions: [Int]) -> Text {
+  var names = positions.map(letter)
+  last = names.pop() else return ""
+  if names.is_empty() { last } else { "{names.join(", ")} and {last}" }
+}
