@@ -35,6 +35,10 @@ pub fn Rect.gap_to(self, other: Rect) -> Mm {
 // The piece that a cut leaves above it, or to its left. If the blade hangs over that edge, nothing
 // is left, and the result has no area.
 pub fn Rect.before(self, cut: Cut) -> Rect {
+  claim every inner: Rect {
+    result.contains(inner) == (@contains(inner) and inner.is_before(cut))
+  }
+
   match cut.direction {
     :rip => Rect { ..self, bottom: min(@bottom, cut.start) }
     :crosscut => Rect { ..self, right: min(@right, cut.start) }
@@ -43,6 +47,10 @@ pub fn Rect.before(self, cut: Cut) -> Rect {
 
 // The piece on the cut's other side.
 pub fn Rect.beyond(self, cut: Cut) -> Rect {
+  claim every inner: Rect {
+    result.contains(inner) == (@contains(inner) and inner.is_beyond(cut))
+  }
+
   match cut.direction {
     :rip => Rect { ..self, top: max(@top, cut.end) }
     :crosscut => Rect { ..self, left: max(@left, cut.end) }

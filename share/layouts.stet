@@ -33,7 +33,12 @@ pub fn Part.rect(self) -> Rect {
   Rect { left: @x, top: @y, right: @x + @length, bottom: @y + @width }
 }
 
-pub fn Layout.rects(self) -> List<Rect> { @parts.map(part => part.rect()) }
+pub fn Layout.rects(self) -> List<Rect> {
+  claim result.size == @parts.size
+    and every position, part in @parts { result[position] == part.rect() }
+
+  @parts.map(part => part.rect())
+}
 
 // The share of the sheet that ends up as parts, to the nearest percent.
 pub fn Layout.percent_used(self) -> Int {

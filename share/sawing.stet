@@ -2,6 +2,7 @@
 //
 // A cut that misses every part never makes the rest of the job harder, so there's no need to search
 // or to go back. Each step takes the most useful cut there is, and goes on with the two pieces.
+import ./freeing { freed_part_lies_within, frees, frees_all, lies_within }
 import ./geometry { Cut, Direction, Rect }
 import ./lengths { BladeWidth, Mm }
 
@@ -12,8 +13,29 @@ pub type Sawing = whole | cut(cut: Cut, before: Sawing, beyond: Sawing)
 pub type Outcome = sawn(Sawing) | stuck(knots: List<List<Rect>>)
 
 pub fn saw(piece: Rect, parts: [Rect], blade: BladeWidth) -> Outcome {
+  proved require every part in parts { part.has_area() and lies_within(part, piece) }
+  claim if result is :sawn(cuts) { frees_all(cuts, piece, blade, parts) }
+
+  // It only gives up if no cuts at all would do, even from another piece.
+  claim if result is :stuck(_) {
+    every cuts: Sawing {
+      every other: Rect { not frees_all(cuts, other, blade, parts) }
+    }
+  }
+
+  claim terminates
+  decreases max(0, piece.right.units - piece.left.units)
+    + max(0, piece.bottom.units - piece.top.units)
+
   cut = best_cut(piece, parts, blade) else {
-    return if parts.all(part => part == piece) { :sawn(:whole) } else { :stuck([copy parts]) }
+    if parts.all(part => part == piece) { return :sawn(:whole) }
+    prove every cuts: Sawing {
+      every other: Rect { not frees_all(cuts, other, blade, parts) }
+    } by {
+      nothing_frees_a_knot(cuts, other, piece, parts, blade)
+    }
+
+    return :stuck([copy parts])
   }
 
   before = saw(piece.before(cut), parts.filter(part => part.is_before(cut)), blade)
@@ -29,6 +51,12 @@ fn Outcome.knots(self) -> List<List<Rect>> {
 // Prefers the cut that finishes the most edges, so that a row of parts is ripped in one pass. Of
 // those it takes the shortest, which leaves the offcut in one large piece.
 fn best_cut(piece: Rect, parts: [Rect], blade: BladeWidth) -> Cut? {
+  claim if result is some(cut) {
+    is_usable(cut, piece, parts) and cut.end.units - cut.start.units == blade.units
+  }
+
+  claim if result is none { has_no_cut(piece, parts, blade) }
+
   along_edges = parts.flat_map(part => cuts_around(part, blade))
   usable = along_edges.filter(cut => is_usable(cut, piece, parts))
   usable.min_by(
@@ -39,11 +67,19 @@ fn best_cut(piece: Rect, parts: [Rect], blade: BladeWidth) -> Cut? {
 // The four cuts that have the blade just outside one of a part's edges.
 fn cuts_around(part: Rect, blade: BladeWidth) -> List<Cut> {
   [
-    Cut { direction: :rip, start: part.top - blade, end: part.top },
-    Cut { direction: :rip, start: part.bottom, end: part.bottom + blade },
-    Cut { direction: :crosscut, start: part.left - blade, end: part.left },
-    Cut { direction: :crosscut, start: part.right, end: part.right + blade },
+    cut_ahead_of(part, :rip, blade),
+    cut_after(part, :rip, blade),
+    cut_ahead_of(part, :crosscut, blade),
+    cut_after(part, :crosscut, blade),
   ]
+}
+
+fn cut_ahead_of(part: Rect, direction: Direction, blade: BladeWidth) -> Cut {
+  Cut { direction, start: part.start(direction) - blade, end: part.start(direction) }
+}
+
+fn cut_after(part: Rect, direction: Direction, blade: BladeWidth) -> Cut {
+  Cut { direction, start: part.end(direction), end: part.end(direction) + blade }
 }
 
 // A cut has to take some wood from the piece, and none from a part.
@@ -59,4 +95,59 @@ fn finishes_edge(cut: Cut, part: Rect) -> Bool {
 
 fn length_of(cut: Cut, piece: Rect) -> Mm {
   if cut.direction is :rip { piece.length() } else { piece.width() }
+}
+
+// ## Why a knot can't be undone
+
+spec fn has_no_cut(piece: Rect, parts: [Rect], blade: BladeWidth) -> Bool {
+  every part in parts {
+    every direction: Direction {
+      not is_usable(cut_ahead_of(part, direction, blade), piece, parts)
+        and not is_usable(cut_after(part, direction, blade), piece, parts)
+    }
+  }
+}
+
+// Some cut has to be the first to pass between the parts. Slide it back until it touches one, and
+// it's a cut that `best_cut` would have found.
+proof fn nothing_frees_a_knot(
+  cuts: Sawing,
+  other: Rect,
+  piece: Rect,
+  parts: [Rect],
+  blade: BladeWidth,
+) {
+  require every part in parts { part.has_area() and lies_within(part, piece) }
+  require has_no_cut(piece, parts, blade)
+  require any part in parts { part != piece }
+  claim not frees_all(cuts, other, blade, parts)
+
+  if not frees_all(cuts, other, blade, parts) { return }
+  match cuts {
+    :whole => {
+      prove every direction: Direction {
+        not is_usable(cut_ahead_of(other, direction, blade), piece, parts)
+          and not is_usable(cut_after(other, direction, blade), piece, parts)
+      }
+    }
+    :cut(cut, before, beyond) => {
+      nothing_frees_a_knot(before, other.before(cut), piece, parts, blade)
+      nothing_frees_a_knot(beyond, other.beyond(cut), piece, parts, blade)
+      prove every part in parts {
+        if part.is_before(cut) {
+          frees(before, other.before(cut), blade, part)
+        } else {
+          part.is_beyond(cut) and frees(beyond, other.beyond(cut), blade, part)
+        }
+      } by {
+        freed_part_lies_within(before, other.before(cut), blade, part)
+        freed_part_lies_within(beyond, other.beyond(cut), blade, part)
+      }
+
+      if parts.filter(part => part.is_before(cut)).max_by(part => part.end(cut.direction))
+          is some(nearest) {
+        prove is_usable(cut_after(nearest, cut.direction, blade), piece, parts)
+      }
+    }
+  }
 }

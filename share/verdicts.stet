@@ -1,5 +1,9 @@
 // Decides whether a layout passes. The page asks as a student types, and the server asks again
 // before a plan goes any further.
+import ./freeing {
+  are_distinct, blade_fits_between, freed_part_lies_within, freed_parts_are_apart, frees_all,
+  lies_within,
+}
 import ./geometry { Rect }
 import ./layouts { Layout, letter, letters }
 import ./lengths { BladeWidth, Mm }
@@ -18,6 +22,17 @@ pub type Verdict = passed(Sawing) | failed(List<Fault>)
 pub fn passes(layout: Layout) -> Bool { judge(layout) is :passed(_) }
 
 pub fn judge(layout: Layout) -> Verdict {
+  // A layout only passes with cuts that free each part, as a piece of its own.
+  claim if result is :passed(cuts) {
+    frees_all(cuts, layout.sheet.rect(), layout.blade, layout.rects())
+      and are_distinct(layout.rects())
+  }
+
+  // Nobody is told to saw a part that isn't all on the sheet, or that the blade would bite into.
+  claim if result is :passed(_) {
+    is_well_spaced(layout.sheet.rect(), layout.rects(), layout.blade)
+  }
+
   (sheet, parts) = (layout.sheet.rect(), layout.rects())
   if parts.is_empty() { return :failed([:no_parts]) }
 
@@ -31,9 +46,43 @@ pub fn judge(layout: Layout) -> Verdict {
   }
 }
 
+// No student is turned away with a layout that could be sawn.
+pub proof fn whatever_can_be_sawn_passes(layout: Layout, cuts: Sawing) {
+  require not layout.parts.is_empty() and are_distinct(layout.rects())
+  require frees_all(cuts, layout.sheet.rect(), layout.blade, layout.rects())
+  claim passes(layout)
+
+  (sheet, parts, blade) = (layout.sheet.rect(), layout.rects(), layout.blade)
+  prove every part in parts { lies_within(part, sheet) } by {
+    freed_part_lies_within(cuts, sheet, blade, part)
+  }
+
+  prove every second in 0..parts.size {
+    every first in 0..second { blade_fits_between(parts[first], parts[second], blade) }
+  } by {
+    freed_parts_are_apart(cuts, sheet, blade, parts[first], parts[second])
+  }
+}
+
+spec fn is_well_spaced(sheet: Rect, parts: [Rect], blade: Mm) -> Bool {
+  every position, part in parts {
+    lies_within(part, sheet) and clears_earlier_parts(parts, position, blade)
+  }
+}
+
+spec fn clears_earlier_parts(parts: [Rect], position: Int, blade: Mm) -> Bool {
+  require 0 <= position < parts.size
+
+  every earlier in 0..position { blade_fits_between(parts[earlier], parts[position], blade) }
+}
+
 fn parts_off_sheet(sheet: Rect, parts: [Rect]) -> List<Fault> {
+  claim result.is_empty() == (every part in parts { lies_within(part, sheet) })
+
   var faults = List<Fault>()
   for position, part in parts {
+    invariant faults.is_empty() == (every done in 0..position { lies_within(parts[done], sheet) })
+
     if not sheet.contains(part) { faults.push(:off_sheet(position)) }
   }
 
@@ -41,9 +90,20 @@ fn parts_off_sheet(sheet: Rect, parts: [Rect]) -> List<Fault> {
 }
 
 fn crowded_pairs(parts: [Rect], blade: BladeWidth) -> List<Fault> {
+  claim result.is_empty()
+    == (every position in 0..parts.size { clears_earlier_parts(parts, position, blade) })
+
   var faults = List<Fault>()
   for second in 0..parts.size {
+    invariant faults.is_empty()
+      == (every done in 0..second { clears_earlier_parts(parts, done, blade) })
+
+    spec had_none = faults.is_empty()
     for first in 0..second {
+      invariant faults.is_empty()
+        == (had_none
+          and every done in 0..first { blade_fits_between(parts[done], parts[second], blade) })
+
       gap = parts[first].gap_to(parts[second])
       if gap < 0 {
         faults.push(:overlap(first, second))
