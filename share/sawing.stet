@@ -48,8 +48,8 @@ fn Outcome.knots(self) -> List<List<Rect>> {
   if self is :stuck(knots) { knots } else { [] }
 }
 
-// Prefers the cut that finishes the most edges, so that a row of parts is ripped in one pass. Of
-// those it takes the shortest, which leaves the offcut in one large piece.
+// Prefers the cut along the longest row of parts, which would take several passes if the row were
+// split first. Of those it takes the shortest, which tends to leave the offcut in one large piece.
 fn best_cut(piece: Rect, parts: [Rect], blade: BladeWidth) -> Cut? {
   claim if result is some(cut) {
     is_usable(cut, piece, parts) and cut.end.units - cut.start.units == blade.units
@@ -59,9 +59,7 @@ fn best_cut(piece: Rect, parts: [Rect], blade: BladeWidth) -> Cut? {
 
   along_edges = parts.flat_map(part => cuts_around(part, blade))
   usable = along_edges.filter(cut => is_usable(cut, piece, parts))
-  usable.min_by(
-    cut => (-parts.count(part => finishes_edge(cut, part)), length_of(cut, piece), cut.start)
-  )
+  usable.min_by(cut => (-longest_row(cut, parts), length_of(cut, piece), cut.start))
 }
 
 // The four cuts that have the blade just outside one of a part's edges.
@@ -89,8 +87,12 @@ fn is_usable(cut: Cut, piece: Rect, parts: [Rect]) -> Bool {
     and parts.all(part => part.is_before(cut) or part.is_beyond(cut))
 }
 
-fn finishes_edge(cut: Cut, part: Rect) -> Bool {
-  part.end(cut.direction) == cut.start or part.start(cut.direction) == cut.end
+// How many parts have an edge along a cut, on whichever side has more.
+fn longest_row(cut: Cut, parts: [Rect]) -> Int {
+  max(
+    parts.count(part => part.end(cut.direction) == cut.start),
+    parts.count(part => part.start(cut.direction) == cut.end),
+  )
 }
 
 fn length_of(cut: Cut, piece: Rect) -> Mm {
