@@ -5,6 +5,7 @@ import server/two_worlds
 import ./account { joined, signed_in }
 import ./main { play }
 import ./people { invited }
+import ./shop
 
 // This fails if a user can see or change what's another's, or use what's only for staff. It finds
 // each export by itself, so keep it when you replace the example. If the app is meant to share
@@ -14,6 +15,7 @@ test "each route keeps users apart" with scenarios {
   access_test.run(play, set_up_users, [
     :shared("/_calls/account/join"),
     :shared("/_calls/reset/*"),
+    :shared("/_calls/shop/setup"),
   ])
 }
 
@@ -48,10 +50,14 @@ fn set_up_users(name: Str) -> Customer {
     (invited("clerk-{name}", :instructor), invited("left-{name}", :instructor))
   admins_name = admin.send(Server.account.me()).name
   _ = admin.send(Server.account.rename(Edit.of(admins_name, admins_name)))
+  _ = admin.post_call(Server.shop.set_blade(Edit.of(3.2, 3.2)))
   Customer {
     people: [user],
     staff: [copy admin, copy clerk],  // They may see every user's data.
-    staff_only: ["/_calls/people/*"],
+    staff_only: [
+      "/_calls/people/*", "/_calls/account/rename", "/_calls/shop/set_blade",
+      "/_calls/shop/add_sheet", "/_calls/shop/remove_sheet",
+    ],
     refused: [(signed_out, "/_calls/account/me"), (clerk, only_for_admins)],
     leavers: [(leaver, admin.new_call(Server.people.set_disabled(leaver_id, true)))],
   }

@@ -3,6 +3,8 @@
 import server/members
 import server/saved_state
 import server/store
+import ../share/layouts { Sheet }
+import ../share/lengths { BladeWidth }
 import ./roles { Role }
 
 // A form shows the message that follows each `where`.
@@ -20,7 +22,15 @@ pub PlanIndexes is store.Indexes<Text, Plan> {
   fn add_keys(edit self, _id: Text, plan: Plan) { @author.add(plan.author_id) }
 }
 
+// A new server starts with a common blade and sheet, so that a class can begin at once.
+pub data Shop {
+  blade: BladeWidth = 3.2,
+  sheets: List<Sheet> = [Sheet { id: "full", name: "Full sheet", length: 2440, width: 1220 }],
+}
+
 pub type State {
+  pub shop: Shop = Shop {},
+
   // By user id. Show these to others, and not email addresses.
   pub names: store.Table<Text, UserName> = store.Table(),
   pub plans: store.Table<Text, Plan, store.InMemory, PlanIndexes> = store.Table(),  // by id
@@ -50,12 +60,17 @@ pub State is saved_state.Stored {
   // nothing is saved. To add a rule, copy one of these, and test it in state.tests.
   fn rules(before: State, after: State, edit tx: saved_state.Tx) {
     // A new table won't compile until it's listed here. Give it a rule, or write `name: _`.
-    State { names, plans } = after
+    State { shop, names, plans } = after
 
     only_own_name = names.all_changes(before.names, (member_id, _, _) => member_id == tx.user_id)
     tx.guard_rule(
       "only an instructor can set someone else's name",
       only_own_name or roles.is_instructor(tx.role),
+    )
+
+    tx.guard_rule(
+      "only an instructor changes the blade or the sheets",
+      shop == before.shop or roles.is_instructor(tx.role),
     )
 
     only_own_plans = plans.all_old_rows(before.plans, plan => plan.author_id == tx.user_id)

@@ -24,3 +24,9 @@ test "only its author draws, renames or deletes a plan" {
   expect not is_allowed("bo", current => current.plans.put(each("1", "2"), anns_plan))
   expect not is_allowed("bo", current => current.plans.remove("1"))
 }
+
+test "only an instructor changes the blade or the sheets" {
+  expect is_allowed("iva", Role.instructor.rank(), current => { current.shop.blade = 1 })
+  expect not is_allowed("ann", current => { current.shop.blade = 1 })
+  expect not is_allowed("ann", current => { current.shop.sheets[0].length = 5000 })
+}

@@ -45,6 +45,10 @@ pub view Shell(children: view()) in Layout {
           "Workbench"
         </a>
         if @me.is_instructor {
+          <a href="/shop" aria-current={if @section == "shop" { "page" }}>
+            <Icon name={icons.warehouse}/>
+            "Shop"
+          </a>
           <a href="/people" aria-current={if @section == "people" { "page" }}>
             <Icon name={icons.users}/>
             "People"

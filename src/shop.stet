@@ -1,0 +1,53 @@
+// The blade and the sheets that plans are drawn for. Only an instructor sets them, since any layout
+// would pass with a thin enough blade on a large enough sheet.
+import calls { Edit }
+import server/backend { Staff, Tx, User }
+import ../share/layouts { Label, Sheet }
+import ../share/lengths { BladeWidth, Extent }
+import ./state { State }
+
+// The sheets are a list to pick from, and every change to the store copies them.
+const max_sheets = 30
+
+pub data Setup { blade: BladeWidth, sheets: List<Sheet> }
+
+export query setup(_: User, db: State) -> Setup {
+  Setup { blade: db.shop.blade, sheets: db.shop.sheets }
+}
+
+export mutation set_blade(_: Staff, edit db: State, blade: Edit<BladeWidth>) -> BladeWidth {
+  db.shop.blade = blade.over(db.shop.blade)
+  db.shop.blade
+}
+
+export mutation add_sheet(
+  _: Staff,
+  edit db: State,
+  edit tx: Tx,
+  name: Label,
+  length: Extent,
+  width: Extent,
+) {
+  if db.shop.sheets.size >= max_sheets {
+    fail calls.invalid("The shop can list up to {max_sheets} sheets. Remove one first.")
+  }
+
+  if width > length {
+    fail calls.invalid("Enter the longer side as the length.", field: "length")
+  }
+
+  db.shop.sheets.push(Sheet { id: tx.new_id(), name, length, width })
+}
+
+// Each plan has its own copy of its sheet, so this changes no layout.
+export mutation remove_sheet(_: Staff, edit db: State, id: Text) {
+  db.shop.sheets.retain(sheet => sheet.id != id)
+  if db.shop.sheets.is_empty() {
+    fail calls.invalid("Students need a sheet to draw on. Add another first.")
+  }
+}
+
+pub fn stocked_sheet(db: State, id: Str) -> Sheet {
+  db.shop.sheets.first_where(sheet => sheet.id == id)
+    else fail calls.invalid("The shop no longer has that sheet. Choose another.")
+}
