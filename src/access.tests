@@ -5,6 +5,7 @@ import server/two_worlds
 import ./account { joined, signed_in }
 import ./main { play }
 import ./people { invited }
+import ./plans { drawn }
 import ./shop
 
 // This fails if a user can see or change what's another's, or use what's only for staff. It finds
@@ -32,6 +33,8 @@ test "only an instructor can tell what a student's email address is" with scenar
       () => admin.post_call(Server.people.invite("Ann", "ann@example.com", :student)),
       () => admin.post_call(Server.people.invite("Ann", "amy@example.com", :student)),
     )
+
+    _ = drawn(bo)
   })
 }
 
@@ -51,6 +54,7 @@ fn set_up_users(name: Str) -> Customer {
   admins_name = admin.send(Server.account.me()).name
   _ = admin.send(Server.account.rename(Edit.of(admins_name, admins_name)))
   _ = admin.post_call(Server.shop.set_blade(Edit.of(3.2, 3.2)))
+  _ = drawn(user, "Shelves for {name}")
   Customer {
     people: [user],
     staff: [copy admin, copy clerk],  // They may see every user's data.

@@ -1,14 +1,97 @@
-// A student's own plans.
+// Opening a plan, and what its author does to it.
+import calls { Edit, Seen }
 import server/backend { Tx, User }
-import ./access
-import ./state { Plan, State, Title }
+import ../share/layouts { Layout, Parts }
+import ./access { Action }
+import ./account
+import ./saved_plan { Plan, Title }
+import ./shop
+import ./state { State }
+
+// A plan as someone saw it. Their screen may be out of date, so a decision passes this in place of
+// an id, and is refused if the plan has changed since.
+pub data Version { id: Text, revision: Int }
+
+pub data ShownPlan {
+  version: Version,
+  title: Title,
+  author: Text,
+  layout: Layout,
+  actions: List<Action>,
+}
+
+// What a student chooses. The sheet's size and the blade's width come from the shop.
+pub data Design { title: Title, sheet_id: Text, parts: Parts }
 
 pub data Card { key id: Text, title: Text }
 
 export query mine(user: User, db: State) -> List<Card> {
-  access.own_plans(db, user).map(((id, plan)) => Card { id, title: plan.title })
+  access.own_plans(db, access.reader(user)).map(((id, plan)) => Card { id, title: plan.title })
 }
 
-export mutation create(edit db: State, edit tx: Tx, title: Title) {
-  db.plans.insert(tx.new_id(), Plan { author_id: tx.user_id, title })
+export query get(user: User, db: State, id: Text) -> ShownPlan {
+  actor = access.reader(user)
+  plan = access.plan(db, actor, id)
+  ShownPlan {
+    version: Version { id, revision: plan.revision },
+    title: plan.title,
+    author: account.name_of(db, plan.author_id),
+    layout: plan.layout,
+    actions: access.allowed_actions(actor, plan),
+  }
+}
+
+export mutation create(edit db: State, edit tx: Tx, title: Title, sheet_id: Text) -> Text {
+  layout = Layout { sheet: shop.stocked_sheet(db, sheet_id), blade: db.shop.blade, parts: [] }
+  add_draft(edit db, edit tx, title, layout)
+}
+
+export mutation duplicate(edit db: State, edit tx: Tx, id: Text) -> Text {
+  original = access.plan_to(:duplicate, db, access.writer(tx), id)
+  title = Title.of("Copy of {original.title}") else original.title
+  add_draft(edit db, edit tx, title, Layout { ..original.layout, blade: db.shop.blade })
+}
+
+fn add_draft(edit db: State, edit tx: Tx, title: Title, layout: Layout) -> Text {
+  id = tx.new_id()
+  db.plans.insert(id, Plan { author_id: tx.user_id, title, layout, changed_at: tx.now })
+  id
+}
+
+export mutation save(edit db: State, edit tx: Tx, id: Text, change: Edit<Design>) -> Design {
+  plan = access.plan_to(:redraw, db, access.writer(tx), id)
+  Layout { sheet, parts, .. } = plan.layout
+  design = change.over(Design { title: plan.title, sheet_id: sheet.id, parts })
+  layout = Layout {
+    sheet: if design.sheet_id == sheet.id {
+      sheet
+    } else {
+      shop.stocked_sheet(db, design.sheet_id)
+    },
+    blade: db.shop.blade,
+    parts: design.parts,
+  }
+
+  // Saving a plan as it was mustn't interrupt someone who is reading it.
+  if design.title != plan.title or layout != plan.layout {
+    db.plans.put(id, plan.redrawn(design.title, layout, tx.now))
+  }
+
+  design
+}
+
+export mutation delete(edit db: State, edit tx: Tx, seen: Seen<Version>) {
+  _ = as_seen(:delete, db, tx, seen)
+  db.plans.remove(seen.value.id)
+}
+
+// Returns the plan if the caller may do this to it, and it's still as they saw it.
+pub fn as_seen(action: Action, db: State, tx: Tx, seen: Seen<Version>) -> Plan {
+  id = seen.value.id
+  plan = access.plan_to(action, db, access.writer(tx), id)
+  seen.check_unchanged(
+    Version { id, revision: plan.revision },
+    message: "This plan has changed since you saw it. Look it over again first.",
+  )
+  plan
 }

@@ -1,11 +1,94 @@
 import test_tabs { css, open_tab }
-import server/scenarios
-import ./account { join_by_form, joined }
+import server/scenarios { TestClient }
+import ../share/geometry { Rect, rect }
+import ../share/layouts { parts_at }
+import ./account { join_by_form, joined, signed_in }
 import ./main { play }
 
-test "a student sees their own plans, until a sign-out clears every tab" with scenarios, test_tabs {
+with scenarios
+
+// Two parts in a row, with just room for the shop's 3.2 mm blade between them.
+pub fn two_shelves() -> List<Rect> { [rect(0, 0, 800, 300), rect(803.2, 0, 600, 300)] }
+
+// Creates a plan on a full sheet, and returns its id.
+pub fn drawn(author: TestClient, title: Title = "Shelves", rects: [Rect] = two_shelves()) -> Text {
+  id = author.send(Server.plans.create(title, "full"))
+  redraw(author, id, design => { design.parts = parts_at(rects) })
+  id
+}
+
+pub fn design_of(author: TestClient, id: Str) -> Design {
+  plan = author.send(Server.plans.get(id))
+  Design { title: plan.title, sheet_id: plan.layout.sheet.id, parts: plan.layout.parts }
+}
+
+pub fn redraw(author: TestClient, id: Str, change: fn(edit Design)) {
+  saved = design_of(author, id)
+  var changed = copy saved
+  change(edit changed)
+  _ = author.send(Server.plans.save(id, Edit.of(saved, changed)))
+}
+
+pub fn seen_by(person: TestClient, id: Str) -> Seen<Version> {
+  Seen.of(person.send(Server.plans.get(id)).version)
+}
+
+test "a plan takes its sheet and its blade from the shop" {
   play(() => {
-    joined("bo").send(Server.plans.create("Bench"))
+    ann = joined("ann")
+    layout = ann.send(Server.plans.get(drawn(ann))).layout
+    expect layout.sheet.rect() == rect(0, 0, 2440, 1220) and layout.blade == 3.2
+    expect layout.rects() == two_shelves()
+    expect ann.send(Server.plans.create("Barn", "huge")) fails e
+      and e.message.contains("Choose another")
+  })
+}
+
+test "a plan keeps a sheet that the shop stops listing" {
+  play(() => {
+    (ann, admin) = (joined("ann"), signed_in("admin"))
+    id = drawn(ann)
+    admin.send(Server.shop.add_sheet("Half", 1220, 1220))
+    admin.send(Server.shop.remove_sheet("full"))
+    redraw(ann, id, design => { design.parts[0].width = 250 })
+    expect ann.send(Server.plans.get(id)).layout.sheet.length == 2440
+  })
+}
+
+test "a draft is hidden from classmates, and an instructor can see it but not change it" {
+  play(() => {
+    (ann, bo, admin) = (joined("ann"), joined("bo"), signed_in("admin"))
+    id = drawn(ann)
+    expect bo.send(Server.plans.get(id)) fails e and e.kind is :not_found
+    expect admin.send(Server.plans.get(id)).actions.is_empty()
+
+    design = design_of(ann, id)
+    for (other, kind) in [
+      (bo, calls.CallErrorKind.not_found),
+      (admin, calls.CallErrorKind.forbidden),
+    ] {
+      expect other.send(Server.plans.save(id, Edit.of(design, design))) fails e and e.kind == kind
+      expect other.send(Server.plans.duplicate(id)) fails e and e.kind == kind
+      expect other.send(Server.plans.delete(seen_by(ann, id))) fails e and e.kind == kind
+    }
+  })
+}
+
+test "a screen that's out of date can't overwrite or delete a newer drawing" {
+  play(() => {
+    ann = joined("ann")
+    id = drawn(ann)
+    (seen, design) = (seen_by(ann, id), design_of(ann, id))
+    redraw(ann, id, newer => { newer.parts[0].width = 250 })
+    emptying = Edit.of(design, Design { ..design, parts: [] })
+    expect ann.send(Server.plans.save(id, emptying)) fails e and e.code == "changed_elsewhere"
+    expect ann.send(Server.plans.delete(seen)) fails e and e.code == "changed_elsewhere"
+  })
+}
+
+test "a student sees their own plans, until a sign-out clears every tab" with test_tabs {
+  play(() => {
+    _ = drawn(joined("bo"))
     tab = open_tab("/")
     join_by_form(tab, "ann")
     tab.type("What are you making?", "Stool")

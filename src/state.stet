@@ -6,15 +6,11 @@ import server/store
 import ../share/layouts { Sheet }
 import ../share/lengths { BladeWidth }
 import ./roles { Role }
+import ./saved_plan { Plan }
 
 // A form shows the message that follows each `where`.
 pub type UserName = Text
   where not it.is_blank() and it.char_count() <= 100, "Enter a name of up to 100 characters."
-
-pub type Title = Text
-  where not it.is_blank() and it.char_count() <= 60, "Enter a title of up to 60 characters."
-
-pub data Plan { author_id: Text, title: Title }
 
 pub data PlanIndexes { author: store.Index<Text> }
 

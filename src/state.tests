@@ -1,11 +1,18 @@
 // These tests break each rule in `State.rules` on purpose. The mutations never do, so nothing else
 // would notice if a rule were weakened or removed. The same works for a rule that you add.
+import ../share/geometry { rect }
+import ../share/layouts { layout_of }
+
+fn stool() -> Plan {
+  layout = layout_of([rect(0, 0, 300, 300)], blade: 3.2)
+  Plan { author_id: "ann", title: "Stool", layout, changed_at: Moment.epoch() }
+}
 
 // Returns whether the rules let `user_id` make this edit, starting from a State in which Ann has
 // one plan.
 fn is_allowed(user_id: Str, role: Int = 0, make_edit: fn(edit State)) -> Bool {
   var before = State {}
-  before.plans.insert("1", Plan { title: "Stool", author_id: "ann" })
+  before.plans.insert("1", stool())
   var after = copy before, tx = saved_state.fake_tx(user_id, Moment.epoch(), role)
   make_edit(edit after)
   saved_state.run_rules(before, after, edit tx)
@@ -19,7 +26,7 @@ test "only an instructor can set someone else's name" {
 }
 
 test "only its author draws, renames or deletes a plan" {
-  anns_plan = Plan { title: "Bench", author_id: "ann" }
+  anns_plan = Plan { ..stool(), title: "Bench" }
   expect is_allowed("ann", current => current.plans.put(each("1", "2"), anns_plan))
   expect not is_allowed("bo", current => current.plans.put(each("1", "2"), anns_plan))
   expect not is_allowed("bo", current => current.plans.remove("1"))

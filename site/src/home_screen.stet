@@ -10,7 +10,8 @@ view HomeScreen() at "/" in Shell {
     <ul class="list">
       for card in @cards { <li>{card.title}</li> }
     </ul>
-    <form on.submit={await Server.plans.create(form)}>
+    <form on.submit={_ = await Server.plans.create(form)}>
+      <input type="hidden" name="sheet_id" value="full"/>
       <Field label="What are you making?" name="title" required/>
       <button class="primary">"Start drawing"</button>
     </form>
