@@ -15,3 +15,9 @@
 .sign-in-again > .row { order: -1 }
 .sign-in-again::backdrop { background: var(--background) }
 fieldset[name=code] { display: contents }
+
+/* A sheet is twice as long as it's wide, so its screens take more of the window. */
+.roomy { max-width: 88rem }
+h1 { overflow-wrap: anywhere }
+
+@media print { .screen-only { display: none } }

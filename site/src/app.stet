@@ -6,6 +6,7 @@ import ./layout { Entrance }
 import ./account_screen
 import ./home_screen
 import ./people_screen
+import ./plan_screen
 import ./reset_screens
 import ./shop_screen
 import ./sign_in { SignInForm }

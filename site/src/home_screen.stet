@@ -8,7 +8,7 @@ view HomeScreen() at "/" in Shell {
   <main class="flow">
     <h1>"Your plans"</h1>
     <ul class="list">
-      for card in @cards { <li>{card.title}</li> }
+      for card in @cards { <li><a href="/plans/{card.id}">{card.title}</a></li> }
     </ul>
     <form on.submit={_ = await Server.plans.create(form)}>
       <input type="hidden" name="sheet_id" value="full"/>

@@ -1,0 +1,114 @@
+// Draws a sheet to scale, with its parts and either the numbered cuts or the parts at fault. The
+// picture's units are millimetres.
+import ../../share/cut_list { Step }
+import ../../share/geometry { Rect }
+import ../../share/layouts { Layout, Part, Sheet, letter }
+import ../../share/verdicts { judge }
+import ./paper { Paper, Point }
+
+// `current_cut` shows the sheet as it is at that step, and `selected` is a part's id.
+pub view Drawing(layout: Layout, current_cut: Int? = none, selected: Int? = none) {
+  live page = Paper(layout.sheet)
+  live verdict = judge(layout)
+  live at_fault = @verdict.faults().flat_map(fault => fault.parts())
+  live steps = cut_list.steps(layout, @verdict)
+  live spots = @page.number_spots(@steps, layout.rects())
+
+  <svg
+    class="drawing"
+    viewBox="{@page.left} {@page.top} {@page.width} {@page.height}"
+    role="img"
+    aria-label="The sheet, with {layout.parts.size.with_noun("part", "parts")} and {@steps.size.with_noun("cut", "cuts")}"
+  >
+    <Rulers sheet={layout.sheet} unit={@page.unit}/>
+    <Area class="sheet" place={layout.sheet.rect()}/>
+    <Grain sheet={layout.sheet} unit={@page.unit}/>
+    for position, part in layout.parts {
+      <g class="part" class.at-fault={@at_fault.has(position)} class.selected={selected == part.id}>
+        <Area place={part.rect()}/>
+        <PartLabel part={part} position={position} unit={@page.unit}/>
+      </g>
+    }
+    shown = @steps.filter(step => step.number <= (current_cut else step.number))
+    for step in shown {
+      <CutLine step={step} is_current={current_cut == step.number}/>
+    }
+    if current_cut is not none and shown.last() is some(step) {
+      <Spotlight sheet={layout.sheet.rect()} piece={step.piece}/>
+    }
+    for step in shown {
+      spot = @spots.get(step.number - 1) else continue
+      <g class="cut-number" class.done={step.number < (current_cut else 0)}>
+        <circle cx={spot.x} cy={spot.y} r={@page.unit * 1.45}/>
+        <text x={spot.x} y={spot.y} font-size={@page.unit * 1.7}>"{step.number}"</text>
+      </g>
+    }
+  </svg>
+}
+
+view Area(place: Rect, ...rect) {
+  <rect
+    x={F64(place.left)}
+    y={F64(place.top)}
+    width={F64(place.length())}
+    height={F64(place.width())}
+    ...
+  />
+}
+
+view Rulers(sheet: Sheet, unit: F64) {
+  <g class="ruler" font-size={unit * 1.5}>
+    for at in paper.ticks(sheet.length, sheet) key at.units {
+      <line x1={F64(at)} x2={F64(at)} y1={-unit} y2="0"/>
+      <text x={F64(at)} y={-2.2 * unit}>"{at}"</text>
+    }
+    for at in paper.ticks(sheet.width, sheet) key at.units {
+      <line x1={-unit} x2="0" y1={F64(at)} y2={F64(at)}/>
+      <text class="beside" x={-1.5 * unit} y={F64(at)}>"{at}"</text>
+    }
+  </g>
+}
+
+// The face grain runs along the sheet's length.
+view Grain(sheet: Sheet, unit: F64) {
+  (length, spacing) = (F64(sheet.length), F64(sheet.width) / 24.0)
+
+  for line in 1..24 {
+    (y, sway) = (F64(line) * spacing, min(unit * 2.0, spacing) * (F64(line) * 0.7).sin())
+    <path
+      class="grain"
+      d="M 0 {y} Q {length * 0.25} {y + sway} {length * 0.55} {y} T {length} {y}"
+    />
+  }
+}
+
+// A part that's too small for its name and size gets just its letter.
+view PartLabel(part: Part, position: Int, unit: F64) {
+  Point { x, y } = paper.center(part.rect())
+  (length, width, size) = (F64(part.length), F64(part.width), part.rect().size_text())
+  title = "{letter(position)} {part.name}"
+
+  if width >= unit * 7.5
+      and length >= unit * (3.0 + 1.1 * F64(max(title.char_count(), size.char_count()))) {
+    <text class="name" x={x} y={y - unit * 1.1} font-size={unit * 1.9}>{title}</text>
+    <text x={x} y={y + unit * 1.2} font-size={unit * 1.6}>{size}</text>
+  } else {
+    <text class="name" x={x} y={y} font-size={min(unit * 2.2, min(length, width) * 0.8)}>
+      {letter(position)}
+    </text>
+  }
+}
+
+view CutLine(step: Step, is_current: Bool) {
+  (from, to) = (paper.along(step, 0.0), paper.along(step, 1.0))
+
+  <line class="cut" class.current={is_current} x1={from.x} y1={from.y} x2={to.x} y2={to.y}/>
+}
+
+// Fades all of the sheet but the piece that's on the saw.
+view Spotlight(sheet: Rect, piece: Rect) {
+  <path
+    class="shade"
+    d="M 0 0 H {F64(sheet.right)} V {F64(sheet.bottom)} H 0 Z M {F64(piece.left)} {F64(piece.top)} H {F64(piece.right)} V {F64(piece.bottom)} H {F64(piece.left)} Z"
+  />
+}

@@ -1,0 +1,63 @@
+// Where things go on the drawing of a sheet.
+import ../../share/cut_list { Step }
+import ../../share/geometry { Rect }
+import ../../share/layouts { Sheet }
+import ../../share/lengths { Mm }
+
+pub data Point { x: F64, y: F64 }
+
+// The sheet, with margins for its rulers. Lettering is sized in `unit`s, so that it looks the same
+// on a sheet of any size.
+pub data Paper { left: F64, top: F64, width: F64, height: F64, unit: F64 }
+
+pub fn Paper.new(sheet: Sheet) -> Paper {
+  unit = F64(sheet.length) / 100.0
+  Paper {
+    left: -7.0 * unit,
+    top: -4.0 * unit,
+    width: 110.0 * unit,
+    height: F64(sheet.width) + 6.0 * unit,
+    unit,
+  }
+}
+
+// Round lengths along one side of the sheet, and then the side's own.
+pub fn ticks(side: Mm, sheet: Sheet) -> List<Mm> {
+  gap: Mm = if sheet.length > 3000 { 500 } else if sheet.length > 1300 { 200 } else { 100 }
+  var marks = List<Mm>(), at: Mm = 0
+  while (side - at) * 5 >= gap * 3 {
+    marks.push(at)
+    at += gap
+  }
+
+  marks + [side]
+}
+
+pub fn center(place: Rect) -> Point {
+  Point { x: F64(place.left + place.right) / 2.0, y: F64(place.top + place.bottom) / 2.0 }
+}
+
+// The point that's this share of the way along a step's cut, in the middle of the blade.
+pub fn along(step: Step, share: F64) -> Point {
+  (piece, middle) = (step.piece, F64(step.cut.start + step.cut.end) / 2.0)
+  match step.cut.direction {
+    :rip => Point { x: F64(piece.left) + F64(piece.length()) * share, y: middle }
+    :crosscut => Point { x: middle, y: F64(piece.top) + F64(piece.width()) * share }
+  }
+}
+
+// Puts each cut's number near its middle, but clear of the other numbers and the parts' letters.
+pub fn Paper.number_spots(self, steps: [Step], parts: [Rect]) -> List<Point> {
+  var taken = parts.map(center)
+  for step in steps {
+    choices = [0.5, 0.35, 0.65, 0.2, 0.8, 0.05, 0.95].map(share => along(step, share))
+    free = choices.first_where(spot => taken.all(other => @are_apart(spot, other)))
+    taken.push(free else along(step, 0.5))
+  }
+
+  taken[parts.size..]
+}
+
+fn Paper.are_apart(self, a: Point, b: Point) -> Bool {
+  max((a.x - b.x).abs(), (a.y - b.y).abs()) >= 3.0 * @unit
+}

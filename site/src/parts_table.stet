@@ -1,0 +1,36 @@
+// A plan's parts, to check against the drawing of what's being made.
+import fields
+import extra/data_table
+import ../../share/layouts { Part, letter }
+
+data Row { letter: Text, name: Text, size: Text, x: Text, y: Text }
+
+Row is fields.Fields
+
+fn Row.new(position: Int, part: Part) -> Row {
+  Row {
+    letter: letter(position),
+    name: part.name,
+    size: part.rect().size_text(),
+    x: "{part.x}",
+    y: "{part.y}",
+  }
+}
+
+pub view PartsTable(parts: List<Part>) {
+  live rows = List.filled_by(parts.size, position => Row(position, parts[position]))
+  live columns = [
+    data_table.column("name", "Part", sortable: false, cell_class: "wrap"),
+    data_table.column("size", "Size (mm)", sortable: false, numeric: true),
+    data_table.column("x", "From left", sortable: false, numeric: true),
+    data_table.column("y", "From top", sortable: false, numeric: true),
+  ]
+  live table = data_table.table(@rows, row => row.letter, @columns, is_paged: false)
+
+  <data_table.Table table={@table} label="Parts" cards={false}>
+    view cell(row, field) {
+      if field == "name" { <strong>"{row.letter} "</strong> }
+      {@table.cell_text(row, field)}
+    }
+  </data_table.Table>
+}

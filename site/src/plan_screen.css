@@ -1,0 +1,2 @@
+.plan { display: grid; grid-template-columns: minmax(0, 1fr); gap: 1.5rem; align-items: start }
+.lists { display: grid; grid-template-columns: repeat(auto-fit, minmax(min(24rem, 100%), 1fr)); gap: 1.5rem; align-items: start }

@@ -1,0 +1,97 @@
+// One plan: its drawing, its cuts and its parts.
+import calls
+import icons { Icon }
+import router
+import extra/zoomable { Zoomable }
+import widgets/dialog
+import widgets/menus
+import ../../share/cut_list
+import ../../share/layouts { Layout }
+import ../../share/verdicts { judge }
+import ../../src/plans { ShownPlan }
+import ./drawing { Drawing }
+import ./layout { Shell }
+import ./parts_table { PartsTable }
+import ./verdict_views { CutList, Stepper, VerdictBanner }
+
+view PlanScreen(id: Text) at "/plans/{id}" in Shell {
+  live plan = await Server.plans.get(id)
+
+  <title>{@plan.title}</title>
+  <main class="flow roomy">
+    <header>
+      <hgroup>
+        <h1>{@plan.title}</h1>
+        <p>
+          "{@plan.author} · {@plan.layout.sheet.description()} mm · {@plan.layout.blade} mm blade"
+        </p>
+      </hgroup>
+      <Toolbar plan={@plan}/>
+    </header>
+    <div class="plan">
+      <Workings layout={@plan.layout} key={@plan.version.revision}/>
+    </div>
+  </main>
+}
+
+view Toolbar(plan: ShownPlan) {
+  live id = plan.version.id
+  live decision = calls.deciding_on(plan.version)
+
+  action duplicate() {
+    skip if running
+
+    copy_id = await Server.plans.duplicate(@id)
+    router.push("/plans/{copy_id}")
+  }
+
+  action delete() {
+    skip if running
+
+    if await dialog.confirm(
+      "Delete “{plan.title}”?",
+      detail: "This can't be undone.",
+      accept: "Delete plan",
+      is_destructive: true,
+    ) {
+      await Server.plans.delete(@decision.seen)
+      router.replace("/")
+    }
+  }
+
+  <div class="row screen-only">
+    <button on.click={Window.print()}><Icon name={icons.printer}/>"Print"</button>
+    if plan.actions.has(:duplicate) {
+      <menus.Menu class="icon" aria-label="More">
+        view label() { <Icon name={icons.ellipsis}/> }
+        <menus.MenuItem on.click={duplicate()}>"Make a copy"</menus.MenuItem>
+        if plan.actions.has(:delete) {
+          <menus.MenuItem on.click={delete()}>"Delete"</menus.MenuItem>
+        }
+      </menus.Menu>
+    }
+  </div>
+}
+
+view Workings(layout: Layout) {
+  live steps = cut_list.steps(layout, judge(layout))
+  var current_cut: Int? = none
+
+  <div class="picture stack">
+    <VerdictBanner layout={layout}/>
+    <div class="card stack">
+      <Zoomable label="Drawing"><Drawing layout={layout} current_cut={@current_cut}/></Zoomable>
+      if not @steps.is_empty() { <Stepper steps={@steps} current={edit @current_cut}/> }
+    </div>
+  </div>
+  <div class="lists">
+    if not @steps.is_empty() {
+      <div class="stack">
+        <h2>"Cuts, in order"</h2><CutList steps={@steps} current={edit @current_cut}/>
+      </div>
+    }
+    if not layout.parts.is_empty() {
+      <div class="stack"><h2>"Parts"</h2><PartsTable parts={layout.parts}/></div>
+    }
+  </div>
+}

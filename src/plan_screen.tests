@@ -1,0 +1,78 @@
+// Reads back what a plan's screen shows. The expected figures were worked out by hand.
+import test_tabs { BrowserTab, css }
+import server/scenarios
+import ../share/geometry { rect }
+import ./account { joined }
+import ./main { play }
+import ./plans { drawn }
+
+with scenarios
+
+// Gives some attributes of the one element that a selector matches.
+pub fn attributes(tab: BrowserTab, selector: Str, names: Str) -> Text {
+  names.words().list().map(name => tab.attribute(css(selector), name) else "?").join(" ")
+}
+
+test "a plan shows its parts to scale, and its cuts in order" with test_tabs {
+  play(() => {
+    ann = joined("ann")
+    tab = ann.open_tab("/plans/{drawn(ann)}")
+    expect tab.is_visible("ann · Full sheet, 2440 × 1220 mm · 3.2 mm blade")
+    expect tab.is_visible("Passes. 2 parts in 3 cuts, using 14% of the sheet.")
+    expect tab.texts(css("tbody td"))
+      == ["A Part 1", "800 × 300", "0", "0", "B Part 2", "600 × 300", "803.2", "0"]
+    expect tab.texts(css(".cuts strong")) == [
+      "Rip 300 mm from the top",
+      "Crosscut 800 mm from the left",
+      "Crosscut 600 mm from the left",
+    ]
+    expect tab.texts(css(".cuts .badge")) == ["Frees A", "Frees B"]
+    expect tab.texts(css(".cut-number")) == ["1", "2", "3"]
+    expect attributes(tab, ".part + .part rect", "x y width height") == "803.2 0 600 300"
+  })
+}
+
+test "stepping through the cuts draws each one right across its own piece" with test_tabs {
+  play(() => {
+    ann = joined("ann")
+    tab = ann.open_tab("/plans/{drawn(ann)}")
+    tab.click("Next cut")
+    expect attributes(tab, ".cut", "x1 y1 x2 y2") == "0 301.6 2440 301.6"
+    tab.click("Next cut")
+    expect attributes(tab, ".cut.current", "x1 y1 x2 y2") == "801.6 0 801.6 300"
+    tab.click("Next cut")
+    expect tab.is_visible("Cut 3 of 3: Crosscut 600 mm from the left")
+      and tab.is_disabled("Next cut")
+    expect tab.texts(css(".stepper small")) == ["1636.8 × 300 piece, blade right of the line"]
+  })
+}
+
+test "the parts that can't be separated are named and marked" with test_tabs {
+  play(() => {
+    ann = joined("ann")
+    parts = [
+      rect(0, 0, 400, 200), rect(410, 0, 200, 400), rect(900, 0, 400, 400),
+      rect(210, 410, 400, 200), rect(0, 210, 200, 400),
+    ]
+    tab = ann.open_tab("/plans/{drawn(ann, "Box", parts)}")
+    expect tab.has_text(css(".verdict"), "A, B, D and E can't be separated.")
+    expect tab.texts(css(".at-fault .name")) == ["A Part 1", "B", "D Part 4", "E"]
+    expect tab.count(css(".cut")) == 0
+  })
+}
+
+test "a student copies a plan, and deletes the copy" with test_tabs {
+  play(() => {
+    ann = joined("ann")
+    tab = ann.open_tab("/plans/{drawn(ann)}")
+    tab.click("More")
+    tab.click("Make a copy")
+    expect tab.texts(css("h1")) == ["Copy of Shelves"] and tab.count(css(".part")) == 2
+    tab.click("More")
+    tab.click("Delete")
+    tab.click("Delete plan")
+    expect tab.address() == "/"
+      and tab.is_visible("Shelves")
+      and not tab.is_visible("Copy of Shelves")
+  })
+}
