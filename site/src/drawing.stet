@@ -6,12 +6,24 @@ import ../../share/layouts { Layout, Part, Sheet, letter }
 import ../../share/verdicts { judge }
 import ./paper { Paper, Point }
 
-// `current_cut` shows the sheet as it is at that step, and `selected` is a part's id.
-pub view Drawing(layout: Layout, current_cut: Int? = none, selected: Int? = none) {
+// `current_cut` shows the sheet as it is at that step, and `selected` is a part's id. The
+// editor gives `all_ids`, which includes the parts that are only half typed. The others then keep
+// their letters, and no cuts are drawn until the layout is whole.
+pub view Drawing(
+  layout: Layout,
+  current_cut: Int? = none,
+  selected: Int? = none,
+  all_ids: List<Int> = [],
+) {
   live page = Paper(layout.sheet)
   live verdict = judge(layout)
   live at_fault = @verdict.faults().flat_map(fault => fault.parts())
-  live steps = cut_list.steps(layout, @verdict)
+  live steps = if all_ids.size > layout.parts.size {
+    List<Step>()
+  } else {
+    cut_list.steps(layout, @verdict)
+  }
+
   live spots = @page.number_spots(@steps, layout.rects())
 
   <svg
@@ -26,7 +38,7 @@ pub view Drawing(layout: Layout, current_cut: Int? = none, selected: Int? = none
     for position, part in layout.parts {
       <g class="part" class.at-fault={@at_fault.has(position)} class.selected={selected == part.id}>
         <Area place={part.rect()}/>
-        <PartLabel part={part} position={position} unit={@page.unit}/>
+        <PartLabel part={part} position={all_ids.find(part.id) else position} unit={@page.unit}/>
       </g>
     }
     shown = @steps.filter(step => step.number <= (current_cut else step.number))

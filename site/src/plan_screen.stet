@@ -60,6 +60,9 @@ view Toolbar(plan: ShownPlan) {
   }
 
   <div class="row screen-only">
+    if plan.actions.has(:redraw) {
+      <a class="button" href="/plans/{@id}/edit"><Icon name={icons.pencil}/>"Edit layout"</a>
+    }
     <button on.click={Window.print()}><Icon name={icons.printer}/>"Print"</button>
     if plan.actions.has(:duplicate) {
       <menus.Menu class="icon" aria-label="More">

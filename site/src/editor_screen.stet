@@ -1,0 +1,102 @@
+// Where a student types in their parts, and sees at once whether they can be sawn.
+import drafts
+import editing { Draft }
+import router
+import ../../share/layouts { Layout, Parts, Sheet }
+import ../../src/plans { Design, ShownPlan }
+import ../../src/shop { Setup }
+import ./drawing { Drawing }
+import ./layout { Field, Shell }
+import ./part_rows { PartRows, drawable_parts }
+import ./verdict_views { VerdictBanner }
+
+view EditorScreen(id: Text) at "/plans/{id}/edit" in Shell {
+  live plan = await Server.plans.get(id)
+  live setup = await Server.shop.setup()
+
+  <title>"Edit {@plan.title}"</title>
+  <main class="flow roomy">
+    if @plan.actions.has(:redraw) {
+      <Editor plan={@plan} setup={@setup}/>
+    } else {
+      <h1>"You can't change this plan"</h1>
+      <a href="/plans/{id}">"Back to the plan"</a>
+    }
+  </main>
+}
+
+view Editor(plan: ShownPlan, setup: Setup) {
+  live id = plan.version.id
+  var draft =
+    Draft.of(Design { title: plan.title, sheet_id: plan.layout.sheet.id, parts: plan.layout.parts })
+  var selected: Int? = none
+
+  live sheets = sheet_choices(setup, plan.layout.sheet)
+  live preview = Layout {
+    sheet: @sheets.first_where(sheet => sheet.id == @draft.sheet_id.text()) else plan.layout.sheet,
+    blade: setup.blade,
+    parts: drawable_parts(@draft),
+  }
+
+  live lettering = @draft.parts.filter_map(row => row.id.value())
+
+  <form
+    class="editor"
+    edits={edit @draft}
+    key={@id}
+    on.submit={
+      await Server.plans.save(@id, form)
+      router.push("/plans/{@id}")
+    }
+  >
+    <header class="row">
+      <hgroup>
+        <h1>"Lay out the sheet"</h1>
+        <p>
+          "Everything is in millimetres. Leave at least {setup.blade} mm between parts for the blade."
+        </p>
+      </hgroup>
+      <div class="row end">
+        <button
+          type="button"
+          class="ghost"
+          on.click={
+            form.reset()
+            router.push("/plans/{@id}")
+          }
+        >
+          "Cancel"
+        </button>
+        <button class="primary">"Save plan"</button>
+      </div>
+    </header>
+    <div class="preview stack">
+      <div class="card"><Drawing layout={@preview} selected={@selected} all_ids={@lettering}/></div>
+      if @preview.parts.size == @draft.parts.size {
+        <VerdictBanner layout={@preview}/>
+      } else {
+        <p class="alert" role="status">
+          "Give every part a size and a position, to see whether the plan passes."
+        </p>
+      }
+    </div>
+    <div class="stack">
+      <div class="fields">
+        <Field label="Title" value={edit @draft.title} required/>
+        <label>
+          "Sheet"
+          <select value={edit @draft.sheet_id}>
+            for sheet in @sheets { <option value={sheet.id}>{sheet.description()}</option> }
+          </select>
+        </label>
+      </div>
+      <PartRows draft={edit @draft} preview={@preview} selected={edit @selected}/>
+      <drafts.Autosave name="layout"/>
+    </div>
+  </form>
+}
+
+// A plan may stay on its own sheet, even if the shop no longer lists that.
+fn sheet_choices(setup: Setup, own: Sheet) -> List<Sheet> {
+  if setup.sheets.has(own) { setup.sheets } else { setup.sheets + [own] }
+}

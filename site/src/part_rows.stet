@@ -1,0 +1,99 @@
+// The editor's fields, with a row for each part.
+import editing { Draft }
+import icons { Icon }
+import ../../share/layouts { Layout, Part, Parts, letter, max_parts }
+import ../../src/plans { Design }
+import ./placing
+
+// The parts that have enough typed in to be drawn.
+pub fn drawable_parts(draft: Draft<Design>) -> Parts {
+  draft.parts.filter_map(row => Part {
+    id: try row.id.value(),
+    name: row.name.value() else "?",
+    length: try row.length.value(),
+    width: try row.width.value(),
+    x: try row.x.value(),
+    y: try row.y.value(),
+  })
+}
+
+pub view PartRows(edit draft: Draft<Design>, preview: Layout, edit selected: Int?) {
+  live is_full = @draft.parts.size >= max_parts
+
+  fn add(model: Part) {
+    part = placing.in_free_spot(preview, Part { ..model, id: Random.below(1 << 50) })
+    @draft.parts.push(Draft.of(part))
+    @selected = part.id
+  }
+
+  <div class="rows" tabindex="-1">
+    for i, row in @draft.parts {
+      <PartRow
+        part={edit @draft.parts[i]}
+        tag={letter(i)}
+        can_copy={not @is_full}
+        class.selected={@selected == row.id.value()}
+        on.focusin={@selected = row.id.value()}
+        on.repeat={add(value)}
+        on.remove={_ = @draft.parts.remove(i)}
+      />
+    }
+  </div>
+  <div class="row">
+    <button
+      type="button"
+      disabled={@is_full}
+      on.click={add(Part { id: 0, name: "Part", length: 600, width: 300, x: 0, y: 0 })}
+    >
+      <Icon name={icons.plus}/>
+      "Add a part"
+    </button>
+    if @is_full {
+      <small class="muted">"A plan can have up to {max_parts} parts."</small>
+    }
+  </div>
+}
+
+view PartRow(edit part: Draft<Part>, tag: Str, can_copy: Bool, on.repeat: Part, on.remove, ...div) {
+  <div class="part-row" role="group" aria-label="Part {tag}" ...>
+    <strong>{tag}</strong>
+    <Cell label="Name" tag={tag} value={edit @part.name}/>
+    <Cell label="Length" tag={tag} inputmode="decimal" value={edit @part.length}/>
+    <Cell label="Width" tag={tag} inputmode="decimal" value={edit @part.width}/>
+    <Cell label="From left" tag={tag} inputmode="decimal" value={edit @part.x}/>
+    <Cell label="From top" tag={tag} inputmode="decimal" value={edit @part.y}/>
+    <div class="tools">
+      <Tool
+        label="Turn {tag}"
+        disabled={@part.value() is none}
+        on.click={
+          if @part.value() is some(typed) {
+            @part.set(Part { ..typed, length: typed.width, width: typed.length })
+          }
+        }
+      >
+        <Icon name={icons.rotate_cw}/>
+      </Tool>
+      <Tool
+        label="Copy {tag}"
+        disabled={not can_copy or @part.value() is none}
+        on.click={if @part.value() is some(typed) { on.repeat(typed) }}
+      >
+        <Icon name={icons.copy_plus}/>
+      </Tool>
+      <Tool label="Remove {tag}" on.click={on.remove()}><Icon name={icons.x}/></Tool>
+    </div>
+  </div>
+}
+
+view Cell(label: Str, tag: Str, ...input) {
+  <label>
+    <span>{label}</span><input aria-label="{tag}: {label}" autocomplete="off" required .../>
+  </label>
+}
+
+view Tool(label: Str, children: view(), ...button) {
+  <button type="button" class="ghost icon small" aria-label={label} data-tip={label} ...>
+    children()
+  </button>
+}

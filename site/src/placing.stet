@@ -1,0 +1,34 @@
+// Helps a student put parts exactly a blade's width apart.
+import ../../share/geometry { Direction, Rect }
+import ../../share/layouts { Layout, Part, Parts }
+import ../../share/lengths { Mm, Offset }
+import ../../share/verdicts { passes }
+
+// Moves a new part to the first free spot, preferring one where the layout then passes. If there's
+// no room it's left where it is, and the verdict says what's wrong.
+pub fn in_free_spot(layout: Layout, part: Part) -> Part {
+  (sheet, others) = (layout.sheet.rect(), layout.rects())
+  var first_free: Part? = none
+  for y in spots_after(others, :rip, layout.blade) {
+    for x in spots_after(others, :crosscut, layout.blade) {
+      moved = Part { ..part, x, y }
+      place = moved.rect()
+      if not sheet.contains(place) or others.any(other => other.gap_to(place) < layout.blade) {
+        continue
+      }
+
+      parts = Parts.of(layout.parts + [moved]) else return part
+      if passes(Layout { ..layout, parts }) { return moved }
+      if first_free is none { first_free = moved }
+    }
+  }
+
+  first_free else part
+}
+
+// The sheet's edge, and a blade's width past each part.
+fn spots_after(others: [Rect], direction: Direction, blade: Mm) -> List<Offset> {
+  var spots = others.filter_map(other => Offset.of(other.end(direction) + blade))
+  spots.push(0)
+  spots.sorted()
+}

@@ -1,0 +1,72 @@
+import test_tabs { css }
+import server/scenarios
+import ../share/geometry { rect }
+import ./account { joined }
+import ./main { play }
+import ./plans { drawn, two_shelves }
+
+with scenarios
+
+test "the verdict follows a student's typing, and what's saved is what was typed" with test_tabs {
+  play(() => {
+    ann = joined("ann")
+    id = drawn(ann, "Stool", [])
+    tab = ann.open_tab("/plans/{id}")
+    tab.click("Edit layout")
+    expect tab.is_visible("There are no parts on the sheet yet.")
+    tab.click("Add a part")
+    tab.type("A: Length", "450")
+    tab.click("Copy A")
+    expect tab.value("B: From left") == "453.2"
+    expect tab.is_visible("Passes. 2 parts in 3 cuts, using 9% of the sheet.")
+
+    tab.type("B: From left", "453")
+    expect tab.is_visible("A and B are 3 mm apart, and the blade needs 3.2 mm.")
+    tab.type("B: From top", "800")
+    tab.click("Turn B")
+    expect tab.texts(css(".verdict li")) == ["B runs off the sheet."]
+
+    tab.click("Save plan")
+    expect tab.address() == "/plans/{id}"
+    expect ann.send(Server.plans.get(id)).layout.rects()
+      == [rect(0, 0, 450, 300), rect(453, 800, 300, 450)]
+  })
+}
+
+test "a size that makes no sense gets no verdict, and isn't saved" with test_tabs {
+  play(() => {
+    ann = joined("ann")
+    id = drawn(ann)
+    tab = ann.open_tab("/plans/{id}/edit")
+    tab.type("A: Width", "0")
+    expect not tab.has_text(css("main"), "Passes.") and tab.count(css(".cut")) == 0
+    expect tab.texts(css(".part .name")) == ["B Part 2"]
+    tab.click("Save plan")
+    expect tab.is_visible("Enter 1 to 5000 mm.")
+    expect ann.send(Server.plans.get(id)).layout.rects() == two_shelves()
+  })
+}
+
+test "unsaved work lasts through a reload, and Cancel drops it" with test_tabs {
+  play(() => {
+    ann = joined("ann")
+    tab = ann.open_tab("/plans/{drawn(ann)}/edit")
+    tab.click("Remove A")
+    tab.type("A: Width", "250")
+    tab.reload()
+    expect (tab.value("A: Length"), tab.value("A: Width")) == ("600", "250")
+    tab.click("Cancel")
+    tab.click("Edit layout")
+    expect (tab.value("A: Length"), tab.value("B: Width")) == ("800", "300")
+  })
+}
+
+test "parts can be added until the letters run out" with test_tabs {
+  play(() => {
+    ann = joined("ann")
+    tab = ann.open_tab("/plans/{drawn(ann, "Coasters", [rect(0, 0, 300, 200)])}/edit")
+    for _ in 0..25 { tab.click("Copy A") }
+    expect tab.is_disabled("Add a part") and tab.is_disabled("Copy Z")
+    expect tab.has_text(css(".verdict"), "Passes. 26 parts")
+  })
+}
