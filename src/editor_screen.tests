@@ -70,3 +70,18 @@ test "parts can be added until the letters run out" with test_tabs {
     expect tab.has_text(css(".verdict"), "Passes. 26 parts")
   })
 }
+
+test "dragging a part fills in its position" with test_tabs {
+  play(() => {
+    ann = joined("ann")
+    tab = ann.open_tab("/plans/{drawn(ann)}/edit")
+
+    // B is held by its middle, and let go roughly under A.
+    tab.point_at(css(".drawing"), 1100.0, 150.0)
+    tab.pointer_down()
+    tab.point_at(css(".drawing"), 310.0, 465.0)
+    tab.pointer_up()
+    tab.point_at(css(".drawing"), 1500.0, 900.0)
+    expect (tab.value("B: From left"), tab.value("B: From top")) == ("0", "303.2")
+  })
+}

@@ -2,9 +2,10 @@
 import drafts
 import editing { Draft }
 import router
-import ../../share/layouts { Layout, Parts, Sheet }
+import ../../share/layouts { Layout, Part, Sheet }
 import ../../src/plans { Design, ShownPlan }
 import ../../src/shop { Setup }
+import ./drag_board { DragBoard }
 import ./drawing { Drawing }
 import ./layout { Field, Shell }
 import ./part_rows { PartRows, drawable_parts }
@@ -40,6 +41,12 @@ view Editor(plan: ShownPlan, setup: Setup) {
 
   live lettering = @draft.parts.filter_map(row => row.id.value())
 
+  fn move(part: Part) {
+    row = @draft.parts.find_where(it => it.id.value() == part.id) else return
+    @draft.parts[row].x.set(part.x)
+    @draft.parts[row].y.set(part.y)
+  }
+
   <form
     class="editor"
     edits={edit @draft}
@@ -71,7 +78,14 @@ view Editor(plan: ShownPlan, setup: Setup) {
       </div>
     </header>
     <div class="preview stack">
-      <div class="card"><Drawing layout={@preview} selected={@selected} all_ids={@lettering}/></div>
+      <div class="card stack">
+        <DragBoard layout={@preview} on.pick={@selected = value} on.move={move(value)}>
+          <Drawing layout={@preview} selected={@selected} all_ids={@lettering}/>
+        </DragBoard>
+        <small class="muted">
+          "You can also drag a part. It snaps a blade's width from its neighbors."
+        </small>
+      </div>
       if @preview.parts.size == @draft.parts.size {
         <VerdictBanner layout={@preview}/>
       } else {

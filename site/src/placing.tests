@@ -13,3 +13,16 @@ test "a new part goes along the row, then on to the next, and stays put if there
   expect spot_among([rect(0, 0, 598, 200)]) == "0, 203"
   expect spot_among([rect(0, 0, 598, 298)]) == "7, 7"
 }
+
+fn dropped(x: F64, y: F64) -> Text {
+  layout = layout_of([rect(300, 100, 200, 150), rect(700, 300, 100, 100)])
+  placed = dragged(layout, layout.parts[1], Point { x, y })
+  "{placed.x}, {placed.y}"
+}
+
+test "a dragged part snaps a blade's width from another, or else to 5 mm, and stays on the sheet" {
+  expect dropped(-205.0, -192.0) == "503, 100"
+  expect dropped(-500.0, -155.0) == "197, 150"
+  expect dropped(22.0, 31.0) == "720, 330"
+  expect dropped(9000.0, -9000.0) == "900, 0"
+}
