@@ -1,18 +1,71 @@
 // A plan as it's saved.
 import ../share/layouts { Layout }
+import ../share/statuses { Status }
 
 pub type Title = Text
   where not it.is_blank() and it.char_count() <= 60, "Enter a title of up to 60 characters."
+
+// Who did something to a plan, and when.
+pub data Stamp { user_id: Text, at: Moment }
+
+// The stamps are part of the stage, so a plan can't have a signature without a check.
+pub type Stage =
+  | draft
+  | returned(sent_back: Stamp)
+  | waiting
+  | checked(check: Stamp)
+  | signed(check: Stamp, signature: Stamp)
+  | issued(check: Stamp, signature: Stamp, handout: Stamp)
 
 // `revision` goes up with every change, so that a decision can name the plan that it was made on.
 pub data Plan {
   author_id: Text,
   title: Title,
   layout: Layout,
+  stage: Stage = :draft,
   revision: Int = 1,
   changed_at: Moment,
 }
 
+pub fn Plan.status(self) -> Status {
+  match @stage {
+    :draft => :draft
+    :returned(_) => :returned
+    :waiting => :waiting
+    :checked(_) => :checked
+    :signed(_, _) => :signed
+    :issued(_, _, _) => :issued
+  }
+}
+
+pub fn Plan.check(self) -> Stamp? {
+  match @stage {
+    :checked(stamp) | :signed(stamp, _) | :issued(stamp, _, _) => stamp
+    else => none
+  }
+}
+
+pub fn Plan.signature(self) -> Stamp? {
+  match @stage {
+    :signed(_, stamp) | :issued(_, stamp, _) => stamp
+    else => none
+  }
+}
+
+pub fn Plan.handout(self) -> Stamp? {
+  if @stage is :issued(_, _, stamp) { stamp } else { none }
+}
+
+pub fn Plan.sent_back(self) -> Stamp? {
+  if @stage is :returned(stamp) { stamp } else { none }
+}
+
+pub fn Plan.moved_to(self, stage: Stage, now: Moment) -> Plan {
+  Plan { ..self, stage, revision: @revision + 1, changed_at: now }
+}
+
+// A new title cancels nothing, but any change to the layout makes the plan a draft again.
 pub fn Plan.redrawn(self, title: Title, layout: Layout, now: Moment) -> Plan {
-  Plan { ..self, title, layout, revision: @revision + 1, changed_at: now }
+  stage = if layout == @layout { @stage } else { Stage.draft }
+  Plan { ..@moved_to(stage, now), title, layout }
 }

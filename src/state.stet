@@ -5,6 +5,7 @@ import server/saved_state
 import server/store
 import ../share/layouts { Sheet }
 import ../share/lengths { BladeWidth }
+import ./plan_rules
 import ./roles { Role }
 import ./saved_plan { Plan }
 
@@ -57,20 +58,48 @@ pub State is saved_state.Stored {
   fn rules(before: State, after: State, edit tx: saved_state.Tx) {
     // A new table won't compile until it's listed here. Give it a rule, or write `name: _`.
     State { shop, names, plans } = after
+    is_instructor = roles.is_instructor(tx.role)
 
     only_own_name = names.all_changes(before.names, (member_id, _, _) => member_id == tx.user_id)
-    tx.guard_rule(
-      "only an instructor can set someone else's name",
-      only_own_name or roles.is_instructor(tx.role),
-    )
+    tx.guard_rule("only an instructor can set someone else's name", only_own_name or is_instructor)
 
-    tx.guard_rule(
-      "only an instructor changes the blade or the sheets",
-      shop == before.shop or roles.is_instructor(tx.role),
-    )
+    may_set_shop = is_instructor or shop == before.shop
+    tx.guard_rule("only an instructor changes the blade or the sheets", may_set_shop)
 
-    only_own_plans = plans.all_old_rows(before.plans, plan => plan.author_id == tx.user_id)
-      and plans.all_new_values(before.plans, plan => plan.author_id, id => id == tx.user_id)
-    tx.guard_rule("only its author draws, renames or deletes a plan", only_own_plans)
+    by_author = plans.all_changes(before.plans, (_, was, now) => {
+      plan_rules.is_drawn_by_author(was, now, tx.user_id)
+    })
+
+    tx.guard_rule("only its author draws, sends or deletes a plan", by_author)
+
+    can_be_sawn = plans.all_changes(before.plans, (_, was, now) => {
+      plan_rules.advances_only_if_it_passes(was, now, shop.blade)
+    })
+
+    tx.guard_rule("a plan only moves forward if it passes with the shop's blade", can_be_sawn)
+
+    by_classmate = plans.all_changes(before.plans, (_, was, now) => {
+      plan_rules.is_checked_by_classmate(was, now, tx.user_id, is_instructor)
+    })
+
+    tx.guard_rule("only a classmate checks a plan, and never its author", by_classmate)
+
+    by_instructor = plans.all_changes(before.plans, (_, was, now) => {
+      plan_rules.is_signed_by_instructor(was, now, tx.user_id, is_instructor)
+    })
+
+    tx.guard_rule("only an instructor signs, after someone else has checked", by_instructor)
+
+    cancels_stamps = plans.all_changes(before.plans, (_, was, now) => {
+      plan_rules.new_layout_has_no_stamps(was, now)
+    })
+
+    tx.guard_rule("changing a layout cancels the check and the signature", cancels_stamps)
+
+    one_sheet = plans.all_changes(before.plans, (_, was, now) => {
+      plan_rules.gets_one_sheet_once_signed(was, now, tx.user_id, is_instructor)
+    })
+
+    tx.guard_rule("only a signed plan gets a sheet, and then it never changes", one_sheet)
   }
 }

@@ -1,0 +1,68 @@
+// How a saved plan may change. `State.rules` holds every change to these, whichever mutation made
+// it. `was` is none for a new plan, and `now` is none for a deleted one.
+//
+// They share no tests with access.stet, so that a slip there isn't repeated here.
+import ../share/lengths { Mm }
+import ../share/verdicts { passes }
+import ./saved_plan { Plan }
+
+pub fn is_drawn_by_author(was: Plan?, now: Plan?, user_id: Str) -> Bool {
+  earlier = was else return now is none or now?.author_id == user_id
+  later = now else return earlier.author_id == user_id
+  is_untouched = later.title == earlier.title
+    and later.layout == earlier.layout
+    and (later.stage is not :waiting or earlier.stage is :waiting)
+  later.author_id == earlier.author_id and (is_untouched or earlier.author_id == user_id)
+}
+
+pub fn advances_only_if_it_passes(was: Plan?, now: Plan?, shop_blade: Mm) -> Bool {
+  later = now else return true
+  if later.stage is :draft | :returned(_) { return true }
+  if was is some(earlier) and earlier.stage == later.stage and earlier.layout == later.layout {
+    return true
+  }
+
+  later.layout.blade == shop_blade and passes(later.layout)
+}
+
+pub fn is_checked_by_classmate(was: Plan?, now: Plan?, user_id: Str, is_instructor: Bool) -> Bool {
+  later = now else return true
+  stamp = later.check() else return true
+  earlier = was else return false
+  earlier.check() == stamp
+    or (earlier.stage is :waiting
+      and stamp.user_id == user_id
+      and user_id != later.author_id
+      and not is_instructor)
+}
+
+pub fn is_signed_by_instructor(was: Plan?, now: Plan?, user_id: Str, is_instructor: Bool) -> Bool {
+  later = now else return true
+  stamp = later.signature() else return true
+  earlier = was else return false
+  if later.check() != earlier.check() { return false }
+  earlier.signature() == stamp
+    or (is_instructor
+      and stamp.user_id == user_id
+      and user_id != later.author_id
+      and earlier.stage is :checked(checker)
+      and user_id != checker.user_id)
+}
+
+pub fn new_layout_has_no_stamps(was: Plan?, now: Plan?) -> Bool {
+  later = now else return true
+  if was is some(earlier) and earlier.layout == later.layout { return true }
+  later.stage is :draft | :returned(_) | :waiting
+}
+
+pub fn gets_one_sheet_once_signed(
+  was: Plan?,
+  now: Plan?,
+  user_id: Str,
+  is_instructor: Bool,
+) -> Bool {
+  if was is some(earlier) and earlier.stage is :issued(_, _, _) { return now == was }
+  later = now else return true
+  stamp = later.handout() else return true
+  is_instructor and stamp.user_id == user_id and was?.stage is some(:signed(_, _))
+}
