@@ -2,6 +2,7 @@
 // test the user themselves.
 import calls
 import server/backend { Tx, User }
+import ../share/statuses { Status }
 import ./roles
 import ./saved_plan { Plan }
 import ./state { State }
@@ -20,11 +21,25 @@ pub fn writer(tx: Tx) -> Actor {
 
 // ## Seeing
 
-fn may_see(actor: Actor, saved: Plan) -> Bool { actor.is_instructor or saved.author_id == actor.id }
+pub fn is_author(actor: Actor, saved: Plan) -> Bool { saved.author_id == actor.id }
+
+fn may_see(actor: Actor, saved: Plan) -> Bool {
+  // No classmate sees a draft.
+  claim if saved.stage is :draft {
+    result == (actor.is_instructor or actor.id == saved.author_id)
+  }
+
+  actor.is_instructor
+    or is_author(actor, saved)
+    or saved.stage is :waiting
+    or saved.check()?.user_id == actor.id
+}
 
 pub fn plan(db: State, actor: Actor, id: Str) -> Plan {
   if db.plans.get(id) is some(saved) and may_see(actor, saved) { return saved }
-  fail calls.not_found("That plan isn't open to you. It may have been deleted.")
+  fail calls.not_found(
+    "That plan isn't open to you. Someone else may have checked it, or its author may have taken it back."
+  )
 }
 
 pub fn own_plans(db: State, actor: Actor) -> List<(Text, Plan)> {
@@ -33,7 +48,7 @@ pub fn own_plans(db: State, actor: Actor) -> List<(Text, Plan)> {
 
 // ## Doing
 
-pub type Action = redraw | duplicate | delete
+pub type Action = redraw | duplicate | delete | submit | withdraw | check | sign | hand_out
 
 // Returns the plan if the actor may do this to it. Otherwise the page shows why they may not.
 pub fn plan_to(action: Action, db: State, actor: Actor, id: Str) -> Plan {
@@ -47,6 +62,61 @@ pub fn allowed_actions(actor: Actor, saved: Plan) -> List<Action> {
   Action.all.filter(action => refusal(action, actor, saved) is none)
 }
 
-fn refusal(_action: Action, actor: Actor, saved: Plan) -> Str? {
-  if saved.author_id == actor.id { none } else { "That isn't your plan." }
+fn refusal(action: Action, actor: Actor, saved: Plan) -> Str? {
+  // The rules in state.stet would all hold if everything were refused, so these say exactly who
+  // may.
+  claim if action is :check {
+    (result is none)
+      == (saved.stage is :waiting and actor.id != saved.author_id and not actor.is_instructor)
+  }
+
+  claim if action is :sign {
+    (result is none)
+      == (actor.is_instructor
+        and actor.id != saved.author_id
+        and saved.stage is :checked(stamp)
+        and actor.id != stamp.user_id)
+  }
+
+  // A student may have been made an instructor since they checked it.
+  if action is :sign and actor.is_instructor and saved.check()?.user_id == actor.id {
+    return "You checked this plan, so another instructor has to sign it."
+  }
+
+  refusals(action, relation(actor, saved), saved.status())
+}
+
+type Relation = author | classmate | instructor
+
+fn relation(actor: Actor, saved: Plan) -> Relation {
+  if is_author(actor, saved) {
+    :author
+  } else if actor.is_instructor {
+    :instructor
+  } else {
+    :classmate
+  }
+}
+
+// The first row that matches wins.
+table refusals(action: Action, who: Relation, status: Status) -> Str? {
+  :duplicate         | :author     | _                   => none
+  _                  | _           | :issued             => "This plan has already had its sheet."
+  :redraw or :delete | :author     | _                   => none
+  :submit            | :author     | :draft or :returned => none
+  :submit            | :author     | _                   => "You've already asked for a check."
+  :withdraw          | :author     | :waiting            => none
+  :withdraw          | :author     | _                   => "This plan isn't waiting for a check."
+  :check             | :author     | _                   => "You can't check your own plan."
+  :check             | :instructor | _                   => "The check has to come from a classmate."
+  :check             | :classmate  | :waiting            => none
+  :check             | :classmate  | _                   => "This plan isn't waiting for a check."
+  _                  | :author     | _                   => "You can't do that for your own plan."
+  :sign              | :instructor | :checked            => none
+  :sign              | :instructor | :signed             => "This plan has already been signed."
+  :sign              | :instructor | _                   => "A classmate has to check this plan first."
+  :hand_out          | :instructor | :signed             => none
+  :hand_out          | :instructor | _                   => "This plan isn't signed."
+  :sign or :hand_out | :classmate  | _                   => "Only an instructor can do that."
+  _                  | _           | _                   => "That isn't your plan."
 }

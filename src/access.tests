@@ -5,8 +5,9 @@ import server/two_worlds
 import ./account { joined, signed_in }
 import ./main { play }
 import ./people { invited }
-import ./plans { drawn }
+import ./plans { drawn, seen_by }
 import ./shop
+import ./sign_off { Class }
 
 // This fails if a user can see or change what's another's, or use what's only for staff. It finds
 // each export by itself, so keep it when you replace the example. If the app is meant to share
@@ -17,6 +18,9 @@ test "each route keeps users apart" with scenarios {
     :shared("/_calls/account/join"),
     :shared("/_calls/reset/*"),
     :shared("/_calls/shop/setup"),
+
+    // Any classmate may review a plan that's waiting. sign_off.tests tries every other stage.
+    :shared_input("POST /_calls/sign_off/check", "id"),
   ])
 }
 
@@ -34,7 +38,7 @@ test "only an instructor can tell what a student's email address is" with scenar
       () => admin.post_call(Server.people.invite("Ann", "amy@example.com", :student)),
     )
 
-    _ = drawn(bo)
+    bo.send(Server.sign_off.submit(seen_by(bo, drawn(bo))))
   })
 }
 
@@ -54,15 +58,23 @@ fn set_up_users(name: Str) -> Customer {
   admins_name = admin.send(Server.account.me()).name
   _ = admin.send(Server.account.rename(Edit.of(admins_name, admins_name)))
   _ = admin.post_call(Server.shop.set_blade(Edit.of(3.2, 3.2)))
-  _ = drawn(user, "Shelves for {name}")
+  classmate = joined("mate-{name}")
+  take_every_step(Class { ann: user, bo: classmate, iva: admin }, "Shelves for {name}")
   Customer {
-    people: [user],
+    people: [user, classmate],
     staff: [copy admin, copy clerk],  // They may see every user's data.
     staff_only: [
       "/_calls/people/*", "/_calls/account/rename", "/_calls/shop/set_blade",
-      "/_calls/shop/add_sheet", "/_calls/shop/remove_sheet",
+      "/_calls/shop/add_sheet", "/_calls/shop/remove_sheet", "/_calls/sign_off/sign",
+      "/_calls/sign_off/hand_out",
     ],
     refused: [(signed_out, "/_calls/account/me"), (clerk, only_for_admins)],
     leavers: [(leaver, admin.new_call(Server.people.set_disabled(leaver_id, true)))],
   }
+}
+
+// This leaves no plan waiting for a check, since the whole class may see those.
+fn take_every_step(class: Class, title: Str) {
+  _ = class.plan_that_is(:issued, title)
+  class.ann.send(Server.sign_off.withdraw(class.seen(class.plan_that_is(:waiting, title))))
 }

@@ -2,9 +2,10 @@
 import calls { Edit, Seen }
 import server/backend { Tx, User }
 import ../share/layouts { Layout, Parts }
+import ../share/statuses { Status }
 import ./access { Action }
 import ./account
-import ./saved_plan { Plan, Title }
+import ./saved_plan { Plan, Stamp, Title }
 import ./shop
 import ./state { State }
 
@@ -12,11 +13,19 @@ import ./state { State }
 // an id, and is refused if the plan has changed since.
 pub data Version { id: Text, revision: Int }
 
+pub data ShownStamp { name: Text, at: Moment }
+
 pub data ShownPlan {
   version: Version,
   title: Title,
   author: Text,
+  is_mine: Bool,
   layout: Layout,
+  status: Status,
+  check: ShownStamp?,
+  signature: ShownStamp?,
+  handout: ShownStamp?,
+  hold: Text?,
   actions: List<Action>,
 }
 
@@ -36,9 +45,19 @@ export query get(user: User, db: State, id: Text) -> ShownPlan {
     version: Version { id, revision: plan.revision },
     title: plan.title,
     author: account.name_of(db, plan.author_id),
+    is_mine: access.is_author(actor, plan),
     layout: plan.layout,
+    status: plan.status(),
+    check: shown_stamp(db, plan.check()),
+    signature: shown_stamp(db, plan.signature()),
+    handout: shown_stamp(db, plan.handout()),
+    hold: shop.reason_to_hold(db, plan),
     actions: access.allowed_actions(actor, plan),
   }
+}
+
+fn shown_stamp(db: State, stamp: Stamp?) -> ShownStamp? {
+  stamp.map(it => ShownStamp { name: account.name_of(db, it.user_id), at: it.at })
 }
 
 export mutation create(edit db: State, edit tx: Tx, title: Title, sheet_id: Text) -> Text {

@@ -4,6 +4,7 @@ import calls { Edit }
 import server/backend { Staff, Tx, User }
 import ../share/layouts { Label, Sheet }
 import ../share/lengths { BladeWidth, Extent }
+import ./saved_plan { Plan }
 import ./state { State }
 
 // The sheets are a list to pick from, and every change to the store copies them.
@@ -50,4 +51,11 @@ export mutation remove_sheet(_: Staff, edit db: State, id: Text) {
 pub fn stocked_sheet(db: State, id: Str) -> Sheet {
   db.shop.sheets.first_where(sheet => sheet.id == id)
     else fail calls.invalid("The shop no longer has that sheet. Choose another.")
+}
+
+// A plan's cuts are only right for the blade that it was drawn for. It's held, and not cancelled,
+// so that an instructor's slip in typing the width costs nobody their signature.
+pub fn reason_to_hold(db: State, plan: Plan) -> Text? {
+  if plan.layout.blade == db.shop.blade or plan.status() is :issued { return none }
+  "This plan allows for a {plan.layout.blade} mm blade, but the shop's is now {db.shop.blade} mm. It's on hold until its author edits and saves it."
 }

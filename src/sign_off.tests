@@ -1,0 +1,173 @@
+// These call the server directly, as anyone could.
+import server/scenarios { TestClient, anonymous }
+import ../share/geometry { rect }
+import ../share/statuses { Status }
+import ./access { Action }
+import ./account { joined, signed_in }
+import ./main { play }
+import ./people { invited }
+import ./plans { design_of, drawn, redraw, seen_by }
+
+with scenarios
+
+// Ann draws, Bo checks, and Iva is their instructor.
+pub data Class { ann: TestClient, bo: TestClient, iva: TestClient }
+
+pub fn Class.new() -> Class {
+  Class { ann: joined("ann"), bo: joined("bo"), iva: invited("iva", :instructor).0 }
+}
+
+// Takes a new plan of Ann's as far as `status`, and returns its id.
+pub fn Class.plan_that_is(self, status: Status, title: Str = "Shelves") -> Text {
+  id = drawn(@ann, title)
+  if status is :draft { return id }
+  @ann.send(Server.sign_off.submit(@seen(id)))
+  if status is :waiting { return id }
+  @bo.send(Server.sign_off.check(@seen(id)))
+  if status is :checked { return id }
+  @iva.send(Server.sign_off.sign(@seen(id)))
+  if status is :issued { @iva.send(Server.sign_off.hand_out(@seen(id))) }
+  id
+}
+
+pub fn Class.seen(self, id: Str) -> Seen<Version> { seen_by(@ann, id) }
+pub fn Class.status(self, id: Str) -> Status { @ann.send(Server.plans.get(id)).status }
+
+test "a plan is checked, signed and given its sheet, each in the right name" {
+  play(() => {
+    class = Class()
+    plan = class.ann.send(Server.plans.get(class.plan_that_is(:issued)))
+    expect plan.check?.name == "bo"
+      and plan.signature?.name == "iva"
+      and plan.handout?.name == "iva"
+  })
+}
+
+test "a layout that can't be sawn isn't sent for a check" {
+  play(() => {
+    ann = joined("ann")
+    crowded = drawn(ann, "Crowded", [rect(0, 0, 800, 300), rect(803.1, 0, 600, 300)])
+    for id in [crowded, drawn(ann, "Empty", [])] {
+      expect ann.send(Server.sign_off.submit(seen_by(ann, id))) fails e
+        and e.message.contains("can't be sawn")
+    }
+  })
+}
+
+test "any change to the layout cancels the check and the signature, and changing it back doesn't restore them" {
+  play(() => {
+    class = Class()
+    class.iva.send(Server.shop.add_sheet("Birch", 2440, 1220))
+    birch = class.ann.send(Server.shop.setup()).sheets[1].id
+    for change in ["move", "resize", "rename", "remove", "sheet"] {
+      id = class.plan_that_is(:signed)
+      original = design_of(class.ann, id)
+      redraw(class.ann, id, design => match change {
+        "move" => design.parts[1].y = 0.1
+        "resize" => design.parts[1].length = 599.9
+        "rename" => design.parts[1].name = "Lid"
+        "remove" => design.parts = [original.parts[0]]
+        else => design.sheet_id = birch
+      })
+
+      plan = class.ann.send(Server.plans.get(id))
+      expect plan.status is :draft and plan.check is none and plan.signature is none
+      redraw(class.ann, id, design => { design = original })
+      expect class.status(id) is :draft
+    }
+  })
+}
+
+test "a new title cancels nothing" {
+  play(() => {
+    class = Class()
+    id = class.plan_that_is(:signed)
+    redraw(class.ann, id, design => { design.title = "Wall shelves" })
+    expect class.status(id) is :signed
+  })
+}
+
+test "a new blade holds a plan until it's saved for that blade, or the old one is back" {
+  play(() => {
+    class = Class()
+    (first, second) = (class.plan_that_is(:signed), class.plan_that_is(:signed))
+    _ = class.iva.send(Server.shop.set_blade(calls.Edit.of(3.2, 4)))
+    expect class.iva.send(Server.sign_off.hand_out(class.seen(first))) fails e
+      and e.message.contains("the shop's is now 4 mm")
+
+    redraw(class.ann, first, _ => {})
+    expect class.ann.send(Server.sign_off.submit(class.seen(first))) fails e
+      and e.message.contains("can't be sawn")
+
+    _ = class.iva.send(Server.shop.set_blade(calls.Edit.of(4, 3.2)))
+    class.iva.send(Server.sign_off.hand_out(class.seen(second)))
+  })
+}
+
+test "someone who is made an instructor can't sign what they drew or checked" {
+  play(() => {
+    (class, admin) = (Class(), signed_in("admin"))
+    id = class.plan_that_is(:checked)
+    for person in admin.send(Server.people.list()) {
+      if person.role is :student { admin.send(Server.people.set_role(person.id, :instructor)) }
+    }
+
+    signing = Server.sign_off.sign(class.seen(id))
+    expect class.ann.send(signing) fails e and e.message.contains("your own plan")
+    expect class.bo.send(signing) fails e and e.message.contains("another instructor")
+  })
+}
+
+// ## Every person, at every stage
+
+table expected_actions(name: Str, status: Status) -> Str {
+  "ann" | :draft or :returned => "redraw duplicate delete submit"
+  "ann" | :waiting            => "redraw duplicate delete withdraw"
+  "ann" | :checked or :signed => "redraw duplicate delete"
+  "ann" | :issued             => "duplicate"
+  "bo"  | :waiting            => "check"
+  "iva" | :checked            => "sign"
+  "iva" | :signed             => "hand_out"
+  _     | _                   => ""
+}
+
+fn Class.attempt(self, person: TestClient, action: Action, id: Str) {
+  (seen, design) = (@seen(id), design_of(@ann, id))
+  match action {
+    :redraw => _ = person.send(Server.plans.save(id, calls.Edit.of(design, design)))
+    :duplicate => _ = person.send(Server.plans.duplicate(id))
+    :delete => person.send(Server.plans.delete(seen))
+    :submit => person.send(Server.sign_off.submit(seen))
+    :withdraw => person.send(Server.sign_off.withdraw(seen))
+    :check => person.send(Server.sign_off.check(seen))
+    :sign => person.send(Server.sign_off.sign(seen))
+    :hand_out => person.send(Server.sign_off.hand_out(seen))
+  }
+}
+
+test "each person is offered just what they should be, and the server refuses the rest" {
+  set_time_limit(2m)
+  status = each(Status.draft, :waiting, :checked, :signed, :issued)
+  play(() => {
+    class = Class()
+    for (name, person) in [
+      ("ann", class.ann),
+      ("bo", class.bo),
+      ("iva", class.iva),
+      ("visitor", anonymous()),
+    ] {
+      expected = expected_actions(name, status)
+      offered = person.send(Server.plans.get(class.plan_that_is(status))).actions catch _ { [] }
+      expect offered.map(action => action.name).join(" ") == expected
+      for action in Action.all {
+        id = class.plan_that_is(status)
+        if expected.contains(action.name) {
+          class.attempt(person, action, id)
+        } else {
+          expect class.attempt(person, action, id) fails e
+            and e.kind is :forbidden | :not_found | :signed_out
+        }
+      }
+    }
+  })
+}
