@@ -7,3 +7,17 @@ pub table Status | label: Str {
   signed         | "Signed"
   issued         | "Sheet handed out"
 }
+
+pub type Note = Text
+  where not it.is_blank() and it.char_count() <= 1_000,
+    "Say what to change, in up to 1,000 characters."
+
+// A line in a plan's history. `redrawn` has the status that the change cost it.
+pub type Happening =
+  | submitted
+  | withdrawn
+  | checked
+  | returned(Note)
+  | signed
+  | issued
+  | redrawn(Status)

@@ -2,9 +2,10 @@
 // test the user themselves.
 import calls
 import server/backend { Tx, User }
+import server/private_rows { Private }
 import ../share/statuses { Status }
 import ./roles
-import ./saved_plan { Plan }
+import ./saved_plan { Entry, Plan }
 import ./state { State }
 
 // Who is asking. Only this module can make one, so an export can't ask as someone else.
@@ -33,6 +34,7 @@ fn may_see(actor: Actor, saved: Plan) -> Bool {
     or is_author(actor, saved)
     or saved.stage is :waiting
     or saved.check()?.user_id == actor.id
+    or saved.sent_back()?.user_id == actor.id
 }
 
 pub fn plan(db: State, actor: Actor, id: Str) -> Plan {
@@ -46,9 +48,37 @@ pub fn own_plans(db: State, actor: Actor) -> List<(Text, Plan)> {
   db.plans.all_with_key(it => it.author, actor.id).to_list()
 }
 
+// The lines of a plan's history that the actor may read, each with its revision.
+pub fn history(db: State, actor: Actor, id: Str) -> List<(Int, Entry)> {
+  _ = plan(db, actor, id)
+  db.history.all()
+    .under(id)
+    .to_list()
+    .filter_map(((key, stored)) => (key.1, try read_entry(actor, stored)))
+}
+
+pub fn read_entry(actor: Actor, stored: Private<Entry>) -> Entry? {
+  claim if result is some(shown) {
+    actor.is_instructor or actor.id == stored.owner or actor.id == shown.stamp.user_id
+  }
+
+  entry = try stored.read(private_rows.read_as(stored.owner))
+  is_involved = actor.id == stored.owner or actor.id == entry.stamp.user_id
+  if is_involved or actor.is_instructor { entry } else { none }
+}
+
 // ## Doing
 
-pub type Action = redraw | duplicate | delete | submit | withdraw | check | sign | hand_out
+pub type Action =
+  | redraw
+  | duplicate
+  | delete
+  | submit
+  | withdraw
+  | check
+  | send_back
+  | sign
+  | hand_out
 
 // Returns the plan if the actor may do this to it. Otherwise the page shows why they may not.
 pub fn plan_to(action: Action, db: State, actor: Actor, id: Str) -> Plan {
@@ -112,6 +142,9 @@ table refusals(action: Action, who: Relation, status: Status) -> Str? {
   :check             | :classmate  | :waiting            => none
   :check             | :classmate  | _                   => "This plan isn't waiting for a check."
   _                  | :author     | _                   => "You can't do that for your own plan."
+  :send_back         | _           | :waiting            => none
+  :send_back         | :instructor | :checked or :signed => none
+  :send_back         | _           | _                   => "This plan isn't waiting for you."
   :sign              | :instructor | :checked            => none
   :sign              | :instructor | :signed             => "This plan has already been signed."
   :sign              | :instructor | _                   => "A classmate has to check this plan first."

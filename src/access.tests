@@ -21,6 +21,7 @@ test "each route keeps users apart" with scenarios {
 
     // Any classmate may review a plan that's waiting. sign_off.tests tries every other stage.
     :shared_input("POST /_calls/sign_off/check", "id"),
+    :shared_input("POST /_calls/sign_off/send_back", "id"),
   ])
 }
 
@@ -39,6 +40,26 @@ test "only an instructor can tell what a student's email address is" with scenar
     )
 
     bo.send(Server.sign_off.submit(seen_by(bo, drawn(bo))))
+  })
+}
+
+test "a classmate can't tell what an instructor's note says, even on a plan that they checked"
+    with scenarios {
+  set_time_limit(5m)
+  two_worlds.run(play, worlds => {
+    class = Class()
+    id = class.plan_that_is(:checked)
+    seen = class.seen(id)
+    _ = worlds.secretly_either(
+      owner: class.iva,
+      outsiders: [class.bo, anonymous()],
+      () => class.iva.post_call(Server.sign_off.send_back(seen, "Careless work.")),
+      () => class.iva.post_call(Server.sign_off.send_back(seen, "Nearly there!")),
+    )
+
+    class.ann.send(Server.sign_off.submit(class.seen(id)))
+    class.bo.send(Server.sign_off.check(class.seen(id)))
+    class.bo.send(Server.sign_off.submit(seen_by(class.bo, drawn(class.bo))))
   })
 }
 
@@ -76,5 +97,6 @@ fn set_up_users(name: Str) -> Customer {
 // This leaves no plan waiting for a check, since the whole class may see those.
 fn take_every_step(class: Class, title: Str) {
   _ = class.plan_that_is(:issued, title)
+  _ = class.plan_that_is(:returned, title)
   class.ann.send(Server.sign_off.withdraw(class.seen(class.plan_that_is(:waiting, title))))
 }

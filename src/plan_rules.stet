@@ -49,6 +49,19 @@ pub fn is_signed_by_instructor(was: Plan?, now: Plan?, user_id: Str, is_instruct
       and user_id != checker.user_id)
 }
 
+// A classmate may return a plan that's waiting, but can't undo a check or a signature.
+pub fn is_set_back_fairly(was: Plan?, now: Plan?, user_id: Str, is_instructor: Bool) -> Bool {
+  earlier = was else return true
+  later = now else return true
+  if later.stage == earlier.stage { return true }
+  match later.stage {
+    :draft => user_id == earlier.author_id
+    :returned(stamp) => stamp.user_id == user_id and (is_instructor or earlier.stage is :waiting)
+    :checked(_) => earlier.signature() is none
+    else => true
+  }
+}
+
 pub fn new_layout_has_no_stamps(was: Plan?, now: Plan?) -> Bool {
   later = now else return true
   if was is some(earlier) and earlier.layout == later.layout { return true }

@@ -5,6 +5,7 @@ import ../share/layouts { Layout, Parts }
 import ../share/statuses { Status }
 import ./access { Action }
 import ./account
+import ./history
 import ./saved_plan { Plan, Stamp, Title }
 import ./shop
 import ./state { State }
@@ -92,8 +93,13 @@ export mutation save(edit db: State, edit tx: Tx, id: Text, change: Edit<Design>
   }
 
   // Saving a plan as it was mustn't interrupt someone who is reading it.
-  if design.title != plan.title or layout != plan.layout {
-    db.plans.put(id, plan.redrawn(design.title, layout, tx.now))
+  if design.title == plan.title and layout == plan.layout { return design }
+
+  changed = plan.redrawn(design.title, layout, tx.now)
+  if changed.stage == plan.stage {
+    db.plans.put(id, changed)
+  } else {
+    history.record(edit db, tx, id, changed, :redrawn(plan.status()))
   }
 
   design
@@ -102,6 +108,7 @@ export mutation save(edit db: State, edit tx: Tx, id: Text, change: Edit<Design>
 export mutation delete(edit db: State, edit tx: Tx, seen: Seen<Version>) {
   _ = as_seen(:delete, db, tx, seen)
   db.plans.remove(seen.value.id)
+  history.erase(edit db, seen.value.id)
 }
 
 // Returns the plan if the caller may do this to it, and it's still as they saw it.

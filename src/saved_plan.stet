@@ -1,12 +1,14 @@
 // A plan as it's saved.
 import ../share/layouts { Layout }
-import ../share/statuses { Status }
+import ../share/statuses { Happening, Status }
 
 pub type Title = Text
   where not it.is_blank() and it.char_count() <= 60, "Enter a title of up to 60 characters."
 
 // Who did something to a plan, and when.
 pub data Stamp { user_id: Text, at: Moment }
+
+pub data Entry { stamp: Stamp, what: Happening }
 
 // The stamps are part of the stage, so a plan can't have a signature without a check.
 pub type Stage =

@@ -23,6 +23,11 @@ pub fn Class.plan_that_is(self, status: Status, title: Str = "Shelves") -> Text 
   if status is :draft { return id }
   @ann.send(Server.sign_off.submit(@seen(id)))
   if status is :waiting { return id }
+  if status is :returned {
+    @bo.send(Server.sign_off.send_back(@seen(id), "{title}: too narrow."))
+    return id
+  }
+
   @bo.send(Server.sign_off.check(@seen(id)))
   if status is :checked { return id }
   @iva.send(Server.sign_off.sign(@seen(id)))
@@ -125,9 +130,10 @@ table expected_actions(name: Str, status: Status) -> Str {
   "ann" | :waiting            => "redraw duplicate delete withdraw"
   "ann" | :checked or :signed => "redraw duplicate delete"
   "ann" | :issued             => "duplicate"
-  "bo"  | :waiting            => "check"
-  "iva" | :checked            => "sign"
-  "iva" | :signed             => "hand_out"
+  "bo"  | :waiting            => "check send_back"
+  "iva" | :waiting            => "send_back"
+  "iva" | :checked            => "send_back sign"
+  "iva" | :signed             => "send_back hand_out"
   _     | _                   => ""
 }
 
@@ -140,6 +146,7 @@ fn Class.attempt(self, person: TestClient, action: Action, id: Str) {
     :submit => person.send(Server.sign_off.submit(seen))
     :withdraw => person.send(Server.sign_off.withdraw(seen))
     :check => person.send(Server.sign_off.check(seen))
+    :send_back => person.send(Server.sign_off.send_back(seen, "No."))
     :sign => person.send(Server.sign_off.sign(seen))
     :hand_out => person.send(Server.sign_off.hand_out(seen))
   }
@@ -147,7 +154,7 @@ fn Class.attempt(self, person: TestClient, action: Action, id: Str) {
 
 test "each person is offered just what they should be, and the server refuses the rest" {
   set_time_limit(2m)
-  status = each(Status.draft, :waiting, :checked, :signed, :issued)
+  status = each(Status.draft, :returned, :waiting, :checked, :signed, :issued)
   play(() => {
     class = Class()
     for (name, person) in [

@@ -1,13 +1,14 @@
 // What the server saves, and the rules that it follows. Rows are held in memory, and each change is
 // synced to a log on disk before the reply is sent.
 import server/members
+import server/private_rows { Private }
 import server/saved_state
 import server/store
 import ../share/layouts { Sheet }
 import ../share/lengths { BladeWidth }
 import ./plan_rules
 import ./roles { Role }
-import ./saved_plan { Plan }
+import ./saved_plan { Entry, Plan }
 
 // A form shows the message that follows each `where`.
 pub type UserName = Text
@@ -31,6 +32,10 @@ pub type State {
   // By user id. Show these to others, and not email addresses.
   pub names: store.Table<Text, UserName> = store.Table(),
   pub plans: store.Table<Text, Plan, store.InMemory, PlanIndexes> = store.Table(),  // by id
+
+  // By the plan's id and revision. A note is feedback on a student's work, so these rows are
+  // private, and their owner is the plan's author.
+  pub history: store.Table<(Text, Int), Private<Entry>> = store.Table(),
 }
 
 pub State is store.Tables
@@ -57,7 +62,7 @@ pub State is saved_state.Stored {
   // nothing is saved. To add a rule, copy one of these, and test it in state.tests.
   fn rules(before: State, after: State, edit tx: saved_state.Tx) {
     // A new table won't compile until it's listed here. Give it a rule, or write `name: _`.
-    State { shop, names, plans } = after
+    State { shop, names, plans, history } = after
     is_instructor = roles.is_instructor(tx.role)
 
     only_own_name = names.all_changes(before.names, (member_id, _, _) => member_id == tx.user_id)
@@ -90,6 +95,12 @@ pub State is saved_state.Stored {
 
     tx.guard_rule("only an instructor signs, after someone else has checked", by_instructor)
 
+    by_reviewer = plans.all_changes(before.plans, (_, was, now) => {
+      plan_rules.is_set_back_fairly(was, now, tx.user_id, is_instructor)
+    })
+
+    tx.guard_rule("only its author or a reviewer sets a plan back", by_reviewer)
+
     cancels_stamps = plans.all_changes(before.plans, (_, was, now) => {
       plan_rules.new_layout_has_no_stamps(was, now)
     })
@@ -101,5 +112,11 @@ pub State is saved_state.Stored {
     })
 
     tx.guard_rule("only a signed plan gets a sheet, and then it never changes", one_sheet)
+
+    history_is_fixed = history.all_changes(before.history, (key, was, now) => {
+      was is none or (now is none and not plans.has(key.0))
+    })
+
+    tx.guard_rule("a plan's history is never rewritten", history_is_fixed)
   }
 }

@@ -99,3 +99,32 @@ test "only a signed plan gets a sheet, and then it never changes" {
   expect not may_save("ann", :student, stool(issued()), stool(seat: 400))
   expect not may_save("ann", :student, stool(issued()), none)
 }
+
+test "only its author or a reviewer sets a plan back" {
+  expect may_save("cy", :student, stool(:waiting), stool(:returned(stamp("cy"))))
+  expect may_save("iva", :instructor, stool(signed()), stool(:returned(stamp("iva"))))
+  expect not may_save("cy", :student, stool(:waiting), stool(:returned(stamp("iva"))))
+  expect not may_save(
+    "cy",
+    :student,
+    stool(signed()),
+    stool(each(Stage.draft, checked(), Stage.returned(stamp("cy")))),
+  )
+}
+
+test "a plan's history is never rewritten, and only goes with its plan" {
+  var before = State {}
+  before.plans.insert("1", stool())
+  before.history.insert(("1", 2), Private("ann", Entry {
+    stamp: stamp("iva"),
+    what: :returned("No."),
+  }))
+
+  forged = Private("ann", Entry { stamp: stamp("iva"), what: :signed })
+  expect not is_allowed("ann", :student, before, current => current.history.put(("1", 2), forged))
+  expect not is_allowed("ann", :student, before, current => current.history.remove(("1", 2)))
+  expect is_allowed("ann", :student, before, current => {
+    current.history.remove(("1", 2))
+    current.plans.remove("1")
+  })
+}

@@ -1,0 +1,31 @@
+// What has happened to each plan, including the notes that it was returned with.
+import server/backend { Tx, User }
+import server/private_rows { Private }
+import ../share/statuses { Happening }
+import ./access
+import ./account
+import ./saved_plan { Entry, Plan, Stamp }
+import ./state { State }
+
+pub data ShownEntry { key revision: Int, name: Text, at: Moment, what: Happening }
+
+// Gives the newest first.
+export query of_plan(user: User, db: State, id: Text) -> List<ShownEntry> {
+  access.history(db, access.reader(user), id).reversed().map(((revision, entry)) => ShownEntry {
+    revision,
+    name: account.name_of(db, entry.stamp.user_id),
+    at: entry.stamp.at,
+    what: entry.what,
+  })
+}
+
+// Saves a changed plan, with a line in its history that says what happened.
+pub fn record(edit db: State, tx: Tx, id: Str, plan: Plan, what: Happening) {
+  entry = Entry { stamp: Stamp { user_id: tx.user_id, at: tx.now }, what }
+  db.history.insert((id, plan.revision), Private(plan.author_id, entry))
+  db.plans.put(id, plan)
+}
+
+pub fn erase(edit db: State, id: Str) {
+  for key in db.history.all().under(id).keys() { db.history.remove(key) }
+}

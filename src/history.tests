@@ -1,0 +1,51 @@
+import server/scenarios { TestClient }
+import ./account { joined }
+import ./main { play }
+import ./plans { redraw }
+import ./sign_off { Class }
+
+with scenarios
+
+fn history_for(person: TestClient, id: Str) -> List<Text> {
+  person.send(Server.history.of_plan(id)).reversed().map(entry => "{entry.name} {entry.what}")
+}
+
+test "a returned plan needs a new check, and its note is only for its author and the instructor" {
+  play(() => {
+    class = Class()
+    id = class.plan_that_is(:checked)
+    class.iva.send(Server.sign_off.send_back(class.seen(id), "Mind the grain."))
+    expect class.ann.send(Server.plans.get(id)).check is none
+    class.ann.send(Server.sign_off.submit(class.seen(id)))
+
+    whole = history_for(class.ann, id)
+    expect whole
+      == ["ann submitted", "bo checked", `iva returned("Mind the grain.")`, "ann submitted"]
+    expect history_for(class.iva, id) == whole
+    expect history_for(class.bo, id) == ["bo checked"]
+    expect history_for(joined("cy"), id).is_empty()
+  })
+}
+
+test "the history says when a change cancelled something, and leaves out work on a draft" {
+  play(() => {
+    class = Class()
+    id = class.plan_that_is(:signed)
+    redraw(class.ann, id, design => { design.parts[0].width = 250 })
+    redraw(class.ann, id, design => { design.parts[0].width = 200 })
+    expect history_for(class.ann, id)
+      == ["ann submitted", "bo checked", "iva signed", "ann redrawn(signed)"]
+  })
+}
+
+test "a plan can't be returned without a note" {
+  play(() => {
+    class = Class()
+    id = class.plan_that_is(:checked)
+    revision = class.seen(id).value.revision
+    for (note, status) in [(" ", 400), ("Too thin.", 200)] {
+      call = "\{\"seen\":\{\"id\":\"{id}\",\"revision\":{revision}},\"note\":\"{note}\"}"
+      expect class.iva.post("/_calls/sign_off/send_back", call).status() == status
+    }
+  })
+}
