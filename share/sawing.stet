@@ -38,6 +38,7 @@ pub fn saw(piece: Rect, parts: [Rect], blade: BladeWidth) -> Outcome {
     return :stuck([copy parts])
   }
 
+  // allow(deep-input): Each cut finishes an edge, and a layout's 26 parts have 104 of those.
   before = saw(piece.before(cut), parts.filter(part => part.is_before(cut)), blade)
   beyond = saw(piece.beyond(cut), parts.filter(part => part.is_beyond(cut)), blade)
   if before is :sawn(first) and beyond is :sawn(second) { return :sawn(:cut(cut, first, second)) }

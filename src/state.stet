@@ -69,54 +69,69 @@ pub State is saved_state.Stored {
     tx.guard_rule("only an instructor can set someone else's name", only_own_name or is_instructor)
 
     may_set_shop = is_instructor or shop == before.shop
-    tx.guard_rule("only an instructor changes the blade or the sheets", may_set_shop)
+    kept_may_set_shop =
+      tx.keeps_rule("only an instructor changes the blade or the sheets", may_set_shop)
+    proved require kept_may_set_shop
 
     by_author = plans.all_changes(before.plans, (_, was, now) => {
       plan_rules.is_drawn_by_author(was, now, tx.user_id)
     })
 
-    tx.guard_rule("only its author draws, sends or deletes a plan", by_author)
+    kept_by_author = tx.keeps_rule("only its author draws, sends or deletes a plan", by_author)
+    proved require kept_by_author
 
     can_be_sawn = plans.all_changes(before.plans, (_, was, now) => {
       plan_rules.advances_only_if_it_passes(was, now, shop.blade)
     })
 
-    tx.guard_rule("a plan only moves forward if it passes with the shop's blade", can_be_sawn)
+    kept_can_be_sawn =
+      tx.keeps_rule("a plan only moves forward if it passes with the shop's blade", can_be_sawn)
+    proved require kept_can_be_sawn
 
     by_classmate = plans.all_changes(before.plans, (_, was, now) => {
       plan_rules.is_checked_by_classmate(was, now, tx.user_id, is_instructor)
     })
 
-    tx.guard_rule("only a classmate checks a plan, and never its author", by_classmate)
+    kept_by_classmate =
+      tx.keeps_rule("only a classmate checks a plan, and never its author", by_classmate)
+    proved require kept_by_classmate
 
     by_instructor = plans.all_changes(before.plans, (_, was, now) => {
       plan_rules.is_signed_by_instructor(was, now, tx.user_id, is_instructor)
     })
 
-    tx.guard_rule("only an instructor signs, after someone else has checked", by_instructor)
+    kept_by_instructor =
+      tx.keeps_rule("only an instructor signs, after someone else has checked", by_instructor)
+    proved require kept_by_instructor
 
     by_reviewer = plans.all_changes(before.plans, (_, was, now) => {
       plan_rules.is_set_back_fairly(was, now, tx.user_id, is_instructor)
     })
 
-    tx.guard_rule("only its author or a reviewer sets a plan back", by_reviewer)
+    kept_by_reviewer = tx.keeps_rule("only its author or a reviewer sets a plan back", by_reviewer)
+    proved require kept_by_reviewer
 
     cancels_stamps = plans.all_changes(before.plans, (_, was, now) => {
       plan_rules.new_layout_has_no_stamps(was, now)
     })
 
-    tx.guard_rule("changing a layout cancels the check and the signature", cancels_stamps)
+    kept_cancels_stamps =
+      tx.keeps_rule("changing a layout cancels the check and the signature", cancels_stamps)
+    proved require kept_cancels_stamps
 
     one_sheet = plans.all_changes(before.plans, (_, was, now) => {
       plan_rules.gets_one_sheet_once_signed(was, now, tx.user_id, is_instructor)
     })
 
-    tx.guard_rule("only a signed plan gets a sheet, and then it never changes", one_sheet)
+    kept_one_sheet =
+      tx.keeps_rule("only a signed plan gets a sheet, and then it never changes", one_sheet)
+    proved require kept_one_sheet
 
     history_is_fixed = history.all_changes(before.history, (key, was, now) => {
       was is none or (now is none and not plans.has(key.0))
     })
 
-    tx.guard_rule("a plan's history is never rewritten", history_is_fixed)
+    kept_history_is_fixed = tx.keeps_rule("a plan's history is never rewritten", history_is_fixed)
+    proved require kept_history_is_fixed
   }
 }

@@ -18,7 +18,7 @@ pub fn in_free_spot(layout: Layout, part: Part) -> Part {
         continue
       }
 
-      parts = Parts.of(layout.parts + [moved]) else return part
+      parts = Parts.of((copy layout.parts) + [moved]) else return part
       if passes(Layout { ..layout, parts }) { return moved }
       if first_free is none { first_free = moved }
     }
