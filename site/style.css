@@ -18,6 +18,7 @@ fieldset[name=code] { display: contents }
 
 /* A sheet is twice as long as it's wide, so its screens take more of the window. */
 .roomy { max-width: 88rem }
+.alert { max-width: none }
 h1 { overflow-wrap: anywhere }
 
 @media print { .screen-only { display: none } }

@@ -1,5 +1,5 @@
 .editor { display: grid; grid-template-columns: minmax(0, 1fr); gap: 1.5rem; align-items: start; max-width: none }
-.editor > header, .editor > .alert { grid-column: 1 / -1 }
+.editor > header { grid-column: 1 / -1 }
 
 @media (min-width: 64rem) {
   .editor { grid-template-columns: minmax(0, 1fr) 32rem }

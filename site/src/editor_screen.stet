@@ -3,21 +3,26 @@ import drafts
 import editing { Draft }
 import router
 import ../../share/layouts { Layout, Part, Sheet }
+import ../../share/statuses { Status }
+import ../../src/history
 import ../../src/plans { Design, ShownPlan }
 import ../../src/shop { Setup }
 import ./drag_board { DragBoard }
 import ./drawing { Drawing }
+import ./history_views { OpenNote }
 import ./layout { Field, Shell }
 import ./part_rows { PartRows, drawable_parts }
 import ./verdict_views { VerdictBanner }
 
 view EditorScreen(id: Text) at "/plans/{id}/edit" in Shell {
   live plan = await Server.plans.get(id)
+  live entries = await Server.history.of_plan(id)
   live setup = await Server.shop.setup()
 
   <title>"Edit {@plan.title}"</title>
   <main class="flow roomy">
     if @plan.actions.has(:redraw) {
+      <OpenNote entries={@entries}/>
       <Editor plan={@plan} setup={@setup}/>
     } else {
       <h1>"You can't change this plan"</h1>
@@ -93,6 +98,9 @@ view Editor(plan: ShownPlan, setup: Setup) {
           "Give every part a size and a position, to see whether the plan passes."
         </p>
       }
+      if @preview != plan.layout and cost_of_change(plan.status) is some(cost) {
+        <p class="alert warning" role="alert">"Saving this layout will cancel {cost}."</p>
+      }
     </div>
     <div class="stack">
       <div class="fields">
@@ -113,4 +121,11 @@ view Editor(plan: ShownPlan, setup: Setup) {
 // A plan may stay on its own sheet, even if the shop no longer lists that.
 fn sheet_choices(setup: Setup, own: Sheet) -> List<Sheet> {
   if setup.sheets.has(own) { setup.sheets } else { setup.sheets + [own] }
+}
+
+table cost_of_change(status: Status) -> Str? {
+  :waiting => "your request for a check"
+  :checked => "the check"
+  :signed  => "both the check and the signature"
+  else     => none
 }

@@ -1,4 +1,4 @@
-// One plan: its drawing, its cuts and its parts.
+// One plan: its drawing, its cuts, its parts and its sign-off.
 import calls
 import icons { Icon }
 import router
@@ -8,14 +8,18 @@ import widgets/menus
 import ../../share/cut_list
 import ../../share/layouts { Layout }
 import ../../share/verdicts { judge }
+import ../../src/history
 import ../../src/plans { ShownPlan }
 import ./drawing { Drawing }
+import ./history_views { History, OpenNote }
 import ./layout { Shell }
 import ./parts_table { PartsTable }
+import ./sign_off_card { SignOffCard }
 import ./verdict_views { CutList, Stepper, VerdictBanner }
 
 view PlanScreen(id: Text) at "/plans/{id}" in Shell {
   live plan = await Server.plans.get(id)
+  live entries = await Server.history.of_plan(id)
 
   <title>{@plan.title}</title>
   <main class="flow roomy">
@@ -28,8 +32,10 @@ view PlanScreen(id: Text) at "/plans/{id}" in Shell {
       </hgroup>
       <Toolbar plan={@plan}/>
     </header>
+    if @plan.is_mine { <OpenNote entries={@entries}/> }
     <div class="plan">
       <Workings layout={@plan.layout} key={@plan.version.revision}/>
+      <aside class="stack"><SignOffCard plan={@plan}/><History entries={@entries}/></aside>
     </div>
   </main>
 }

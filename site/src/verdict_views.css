@@ -1,6 +1,6 @@
 .verdict ul { margin: 0.25rem 0 0; padding: 0; list-style: none }
 
-.words { display: grid; flex: 1; text-align: start }
+.words { display: grid; flex: 1; max-width: none; margin: 0; text-align: start }
 .words small { color: var(--muted-foreground) }
 .stepper { display: flex; align-items: center; gap: 0.5rem }
 
