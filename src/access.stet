@@ -48,6 +48,12 @@ pub fn own_plans(db: State, actor: Actor) -> List<(Text, Plan)> {
   db.plans.all_with_key(it => it.author, actor.id).to_list()
 }
 
+// The plans with this status that the actor could move on by `action`.
+pub fn queue(db: State, actor: Actor, status: Status, action: Action) -> List<(Text, Plan)> {
+  found = db.plans.all_with_key(it => it.status, status.name).to_list()
+  found.filter(((_, saved)) => may_see(actor, saved) and refusal(action, actor, saved) is none)
+}
+
 // The lines of a plan's history that the actor may read, each with its revision.
 pub fn history(db: State, actor: Actor, id: Str) -> List<(Int, Entry)> {
   _ = plan(db, actor, id)

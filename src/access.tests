@@ -20,6 +20,7 @@ test "each route keeps users apart" with scenarios {
     :shared("/_calls/shop/setup"),
 
     // Any classmate may review a plan that's waiting. sign_off.tests tries every other stage.
+    :shared_reply("POST /_calls/workbench/to_check"),
     :shared_input("POST /_calls/sign_off/check", "id"),
     :shared_input("POST /_calls/sign_off/send_back", "id"),
   ])
@@ -60,6 +61,21 @@ test "a classmate can't tell what an instructor's note says, even on a plan that
     class.ann.send(Server.sign_off.submit(class.seen(id)))
     class.bo.send(Server.sign_off.check(class.seen(id)))
     class.bo.send(Server.sign_off.submit(seen_by(class.bo, drawn(class.bo))))
+  })
+}
+
+test "a classmate can't tell what's in a draft" with scenarios {
+  set_time_limit(5m)
+  two_worlds.run(play, worlds => {
+    (ann, bo) = (joined("ann"), joined("bo"))
+    _ = worlds.secretly_either(
+      owner: ann,
+      outsiders: [bo, anonymous()],
+      () => ann.post_call(Server.plans.create("Birdhouse", "full")),
+      () => ann.post_call(Server.plans.create("Toy chest", "full")),
+    )
+
+    bo.send(Server.sign_off.submit(seen_by(bo, drawn(bo))))
   })
 }
 

@@ -33,12 +33,6 @@ pub data ShownPlan {
 // What a student chooses. The sheet's size and the blade's width come from the shop.
 pub data Design { title: Title, sheet_id: Text, parts: Parts }
 
-pub data Card { key id: Text, title: Text }
-
-export query mine(user: User, db: State) -> List<Card> {
-  access.own_plans(db, access.reader(user)).map(((id, plan)) => Card { id, title: plan.title })
-}
-
 export query get(user: User, db: State, id: Text) -> ShownPlan {
   actor = access.reader(user)
   plan = access.plan(db, actor, id)

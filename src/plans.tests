@@ -1,8 +1,7 @@
-import test_tabs { css, open_tab }
 import server/scenarios { TestClient }
 import ../share/geometry { Rect, rect }
 import ../share/layouts { parts_at }
-import ./account { join_by_form, joined, signed_in }
+import ./account { joined, signed_in }
 import ./main { play }
 
 with scenarios
@@ -83,18 +82,5 @@ test "a screen that's out of date can't overwrite or delete a newer drawing" {
     emptying = Edit.of(design, Design { ..design, parts: [] })
     expect ann.send(Server.plans.save(id, emptying)) fails e and e.code == "changed_elsewhere"
     expect ann.send(Server.plans.delete(seen)) fails e and e.code == "changed_elsewhere"
-  })
-}
-
-test "a student sees their own plans, until a sign-out clears every tab" with test_tabs {
-  play(() => {
-    _ = drawn(joined("bo"))
-    tab = open_tab("/")
-    join_by_form(tab, "ann")
-    tab.type("What are you making?", "Stool")
-    tab.click("Start drawing")
-    expect tab.texts(css("li")) == ["Stool"]
-    open_tab("/").click("Sign out")
-    expect tab.is_visible("Sign in") and not tab.is_visible("Stool")
   })
 }

@@ -14,10 +14,13 @@ import ./saved_plan { Entry, Plan }
 pub type UserName = Text
   where not it.is_blank() and it.char_count() <= 100, "Enter a name of up to 100 characters."
 
-pub data PlanIndexes { author: store.Index<Text> }
+pub data PlanIndexes { author: store.Index<Text>, status: store.Index<Text> }
 
 pub PlanIndexes is store.Indexes<Text, Plan> {
-  fn add_keys(edit self, _id: Text, plan: Plan) { @author.add(plan.author_id) }
+  fn add_keys(edit self, _id: Text, plan: Plan) {
+    @author.add(plan.author_id)
+    @status.add(plan.status().name)
+  }
 }
 
 // A new server starts with a common blade and sheet, so that a class can begin at once.

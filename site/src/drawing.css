@@ -1,5 +1,6 @@
 /* Plywood is the same color by day and by night, so only the rulers follow the theme. */
 svg { display: block; width: 100%; height: auto; user-select: none }
+.thumbnail { aspect-ratio: 2 }
 rect, line, path, circle { vector-effect: non-scaling-stroke }
 text { text-anchor: middle; dominant-baseline: central; font-variant-numeric: tabular-nums }
 

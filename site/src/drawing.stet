@@ -58,6 +58,21 @@ pub view Drawing(
   </svg>
 }
 
+pub view Thumbnail(layout: Layout) {
+  live at_fault = judge(layout).faults().flat_map(fault => fault.parts())
+
+  <svg
+    class="thumbnail"
+    viewBox="0 0 {F64(layout.sheet.length)} {F64(layout.sheet.width)}"
+    aria-hidden="true"
+  >
+    <Area class="sheet" place={layout.sheet.rect()}/>
+    for position, part in layout.parts {
+      <g class="part" class.at-fault={@at_fault.has(position)}><Area place={part.rect()}/></g>
+    }
+  </svg>
+}
+
 view Area(place: Rect, ...rect) {
   <rect
     x={F64(place.left)}
