@@ -1,7 +1,7 @@
 // Who may see and do what. Queries and mutations get their rows from these functions, and don't
 // test the user themselves.
 import calls
-import server/backend { Tx, User }
+import server/backend { Staff, Tx, User }
 import server/private_rows { Private }
 import ../share/statuses { Status }
 import ./roles
@@ -47,6 +47,8 @@ pub fn plan(db: State, actor: Actor, id: Str) -> Plan {
 pub fn own_plans(db: State, actor: Actor) -> List<(Text, Plan)> {
   db.plans.all_with_key(it => it.author, actor.id).to_list()
 }
+
+pub fn all_plans(db: State, _: Staff) -> List<(Text, Plan)> { db.plans.all().to_list() }
 
 // The plans with this status that the actor could move on by `action`.
 pub fn queue(db: State, actor: Actor, status: Status, action: Action) -> List<(Text, Plan)> {

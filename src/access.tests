@@ -101,7 +101,7 @@ fn set_up_users(name: Str) -> Customer {
     people: [user, classmate],
     staff: [copy admin, copy clerk],  // They may see every user's data.
     staff_only: [
-      "/_calls/people/*", "/_calls/account/rename", "/_calls/shop/set_blade",
+      "/_calls/people/*", "/_calls/register/*", "/_calls/account/rename", "/_calls/shop/set_blade",
       "/_calls/shop/add_sheet", "/_calls/shop/remove_sheet", "/_calls/sign_off/sign",
       "/_calls/sign_off/hand_out",
     ],

@@ -6,6 +6,7 @@ import ./account_mail
 import ./history
 import ./people
 import ./plans
+import ./register
 import ./reset
 import ./shop
 import ./sign_off
@@ -25,6 +26,7 @@ pub fn add(edit router: backend.Router) {
   history.add_routes(edit router)
   people.add_routes(edit router)
   plans.add_routes(edit router)
+  register.add_routes(edit router)
   reset.add_routes(edit router)
   shop.add_routes(edit router)
   sign_off.add_routes(edit router)

@@ -4,6 +4,7 @@ import calls { CallError }
 import site
 import ./layout { Entrance }
 import ./account_screen
+import ./class_screen
 import ./editor_screen
 import ./home_screen
 import ./people_screen

@@ -42,19 +42,9 @@ pub view Shell(children: view()) in Layout {
       <a class="brand" href="/"><Icon name={icons.pencil_ruler}/>"Cutting plans"</a>
       <nav>
         <a href="/" aria-current={if @section == "plans" { "page" }}>
-          <Icon name={icons.layout_dashboard}/>
-          "Workbench"
+          <Icon name={icons.layout_dashboard}/>"Workbench"
         </a>
-        if @me.is_instructor {
-          <a href="/shop" aria-current={if @section == "shop" { "page" }}>
-            <Icon name={icons.warehouse}/>
-            "Shop"
-          </a>
-          <a href="/people" aria-current={if @section == "people" { "page" }}>
-            <Icon name={icons.users}/>
-            "People"
-          </a>
-        }
+        if @me.is_instructor { <InstructorLinks section={@section}/> }
       </nav>
       <div class="row">
         <a class="button ghost" href="/account" aria-label="Your account">
@@ -67,6 +57,18 @@ pub view Shell(children: view()) in Layout {
     children()
     <drafts.UnsavedDrafts/>
   </div>
+}
+
+view InstructorLinks(section: Str) {
+  <a href="/class" aria-current={if section == "class" { "page" }}>
+    <Icon name={icons.clipboard_list}/>"Class"
+  </a>
+  <a href="/shop" aria-current={if section == "shop" { "page" }}>
+    <Icon name={icons.warehouse}/>"Shop"
+  </a>
+  <a href="/people" aria-current={if section == "people" { "page" }}>
+    <Icon name={icons.users}/>"People"
+  </a>
 }
 
 // An input and its label. If what's typed is refused, Stet puts the reason after the label, inside
