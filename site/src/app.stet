@@ -2,7 +2,7 @@
 // import that file here.
 import calls { CallError }
 import site
-import ./layout { Entrance }
+import ./layout { Layout }
 import ./account_screen
 import ./class_screen
 import ./editor_screen
@@ -11,19 +11,22 @@ import ./people_screen
 import ./plan_screen
 import ./reset_screens
 import ./shop_screen
-import ./sign_in { SignInForm }
+import ./welcome { Welcome }
 
 // The page's settings, which an ordinary app leaves as they are.
 const config = site.Config {}
 
 // This takes a screen's place if there's no such address, or if a query that the screen awaits is
 // refused.
-view ErrorPage(error: CallError) at else in Entrance {
+view ErrorPage(error: CallError) at else in Layout {
   // If a session has just ended, the layout is already offering a sign-in.
   if error.kind is :signed_out and not Server.session_ended {
-    <SignInForm/>
+    <Welcome/>
   } else {
-    <h1>{error.message}</h1>
-    <a href="/">"Go to the plans"</a>
+    <main class="flow narrow">
+      <h1>"This can't be shown"</h1>
+      <p>{error.message}</p>
+      <p><a class="button" href="/">"Back to the workbench"</a></p>
+    </main>
   }
 }

@@ -10,7 +10,7 @@ import ../../src/account
 import ./sign_in { SignInAgain }
 
 // Goes around every screen.
-view Layout(children: view()) {
+pub view Layout(children: view()) {
   <title>"Cutting Plan Sign-Off"</title>
   if Server.session_ended { <SignInAgain/> }
 
@@ -24,9 +24,9 @@ view Layout(children: view()) {
   if Server.session_ended { <title>"Sign in again"</title> }
 }
 
-// Goes around the screens that need no account.
+// Goes around the forms for choosing a password, which need no account.
 pub view Entrance(children: view()) in Layout {
-  <main class="flow narrow entrance">children()</main>
+  <main class="flow narrow">children()</main>
 }
 
 // Goes around the screens that need an account.
