@@ -16,9 +16,14 @@
 .sign-in-again::backdrop { background: var(--background) }
 fieldset[name=code] { display: contents }
 
-/* A sheet is twice as long as it's wide, so its screens take more of the window. */
-.roomy { max-width: 88rem }
-.alert { max-width: none }
+/* A sheet is twice as long as it's wide, so the screens take more of the window than usual. */
+@media screen and (min-width: 64rem) {
+  .shell > main:not(.narrow) { max-width: 88rem; padding-inline: 2.5rem }
+  .shell > header { padding-inline: max(2.5rem, 50% - 41.5rem) }
+}
+
+.alert, form.card { max-width: none }
+.stats { margin-block: 1.5rem }
 h1 { overflow-wrap: anywhere }
 
-@media print { .screen-only { display: none } }
+@media print { .screen-only, .shell > header { display: none } }

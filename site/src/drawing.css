@@ -24,3 +24,11 @@ text { text-anchor: middle; dominant-baseline: central; font-variant-numeric: ta
 .cut-number.done circle { fill: #6f7a75 }
 .cut-number text { fill: white; font-weight: 700 }
 .shade { fill: var(--background); fill-rule: evenodd; opacity: 0.7 }
+
+.on-phone { display: none; font-weight: 650 }
+
+@media screen and (max-width: 36rem) {
+  .part text { display: none }
+  .part .on-phone { display: block }
+  .cut-number { transform: scale(1.8); transform-box: fill-box; transform-origin: center }
+}

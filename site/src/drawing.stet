@@ -109,21 +109,21 @@ view Grain(sheet: Sheet, unit: F64) {
   }
 }
 
-// A part that's too small for its name and size gets just its letter.
+// A part gets just its letter on a phone, or if it's too small for its name and size.
 view PartLabel(part: Part, position: Int, unit: F64) {
   Point { x, y } = paper.center(part.rect())
-  (length, width, size) = (F64(part.length), F64(part.width), part.rect().size_text())
-  title = "{letter(position)} {part.name}"
+  (length, width) = (F64(part.length), F64(part.width))
+  (title, size) = ("{letter(position)} {part.name}", part.rect().size_text())
+  text_length = unit * (3.0 + 1.1 * F64(max(title.char_count(), size.char_count())))
+  room = min(length, width) * 0.8
 
-  if width >= unit * 7.5
-      and length >= unit * (3.0 + 1.1 * F64(max(title.char_count(), size.char_count()))) {
+  if width >= unit * 7.5 and length >= text_length {
     <text class="name" x={x} y={y - unit * 1.1} font-size={unit * 1.9}>{title}</text>
     <text x={x} y={y + unit * 1.2} font-size={unit * 1.6}>{size}</text>
   } else {
-    <text class="name" x={x} y={y} font-size={min(unit * 2.2, min(length, width) * 0.8)}>
-      {letter(position)}
-    </text>
+    <text class="name" x={x} y={y} font-size={min(unit * 2.2, room)}>{letter(position)}</text>
   }
+  <text class="on-phone" x={x} y={y} font-size={min(unit * 4.5, room)}>{letter(position)}</text>
 }
 
 view CutLine(step: Step, is_current: Bool) {

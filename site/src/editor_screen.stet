@@ -20,7 +20,7 @@ view EditorScreen(id: Text) at "/plans/{id}/edit" in Shell {
   live setup = await Server.shop.setup()
 
   <title>"Edit {@plan.title}"</title>
-  <main class="flow roomy">
+  <main class="flow">
     if @plan.actions.has(:redraw) {
       <OpenNote entries={@entries}/>
       <Editor plan={@plan} setup={@setup}/>

@@ -10,13 +10,15 @@ pub data Point { x: F64, y: F64 }
 // on a sheet of any size.
 pub data Paper { left: F64, top: F64, width: F64, height: F64, unit: F64 }
 
+// A square sheet gets wider margins, so that it isn't taller than the window.
 pub fn Paper.new(sheet: Sheet) -> Paper {
-  unit = F64(sheet.length) / 100.0
+  (length, width) = (F64(sheet.length), F64(sheet.width))
+  unit = max(length, width * 1.7) / 100.0
   Paper {
-    left: -7.0 * unit,
+    left: length / 2.0 - 57.0 * unit,
     top: -4.0 * unit,
     width: 110.0 * unit,
-    height: F64(sheet.width) + 6.0 * unit,
+    height: width + 6.0 * unit,
     unit,
   }
 }

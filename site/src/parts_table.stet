@@ -3,7 +3,7 @@ import fields
 import extra/data_table
 import ../../share/layouts { Part, letter }
 
-data Row { letter: Text, name: Text, size: Text, x: Text, y: Text }
+data Row { letter: Text, name: Text, size: Text, corner: Text }
 
 Row is fields.Fields
 
@@ -12,8 +12,7 @@ fn Row.new(position: Int, part: Part) -> Row {
     letter: letter(position),
     name: part.name,
     size: part.rect().size_text(),
-    x: "{part.x}",
-    y: "{part.y}",
+    corner: "{part.x}, {part.y}",
   }
 }
 
@@ -22,8 +21,7 @@ pub view PartsTable(parts: List<Part>) {
   live columns = [
     data_table.column("name", "Part", sortable: false, cell_class: "wrap"),
     data_table.column("size", "Size (mm)", sortable: false, numeric: true),
-    data_table.column("x", "From left", sortable: false, numeric: true),
-    data_table.column("y", "From top", sortable: false, numeric: true),
+    data_table.column("corner", "Left, top", sortable: false, numeric: true),
   ]
   live table = data_table.table(@rows, row => row.letter, @columns, is_paged: false)
 

@@ -4,3 +4,4 @@ a { display: grid; grid-template-rows: auto 1fr auto; gap: 0.7rem; padding: 0.9r
 a:hover { border-color: var(--primary) }
 h3 { margin: 0; overflow-wrap: anywhere }
 .empty { max-width: none; padding-block: 2rem }
+section { border-top: 1px solid var(--border) }

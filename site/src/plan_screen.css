@@ -5,3 +5,8 @@
   .plan { grid-template: auto 1fr / minmax(0, 1fr) 21rem }
   aside { grid-area: 1 / 2 / 3 / 3 }
 }
+
+/* This leaves room for the zoom buttons, which would hide a corner of the sheet. */
+.picture :global(.drawing) { padding-bottom: 2rem }
+
+@media print { .picture :global(button) { display: none } }

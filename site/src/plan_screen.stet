@@ -22,7 +22,7 @@ view PlanScreen(id: Text) at "/plans/{id}" in Shell {
   live entries = await Server.history.of_plan(id)
 
   <title>{@plan.title}</title>
-  <main class="flow roomy">
+  <main class="flow">
     <header>
       <hgroup>
         <h1>{@plan.title}</h1>
