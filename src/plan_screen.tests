@@ -37,7 +37,11 @@ test "stepping through the cuts draws each one right across its own piece" with 
     ann = joined("ann")
     tab = ann.open_tab("/plans/{drawn(ann)}")
     tab.click("Next cut")
-    expect attributes(tab, ".cut", "x1 y1 x2 y2") == "0 301.6 2440 301.6"
+    expect attributes(tab, ".cut.current", "x1 y1 x2 y2") == "0 301.6 2440 301.6"
+    expect not tab.is_visible(css(".cut-number", text: "2"))
+    tab.set_printing(true)
+    expect tab.is_visible(css(".cut-number", text: "2"))
+    tab.set_printing(false)
     tab.click("Next cut")
     expect attributes(tab, ".cut.current", "x1 y1 x2 y2") == "801.6 0 801.6 300"
     tab.click("Next cut")

@@ -32,3 +32,6 @@ text { text-anchor: middle; dominant-baseline: central; font-variant-numeric: ta
   .part .on-phone { display: block }
   .cut-number { transform: scale(1.8); transform-box: fill-box; transform-origin: center }
 }
+
+@media screen { .to-come { visibility: hidden } }
+@media print { .shade { display: none } }

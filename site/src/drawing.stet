@@ -41,16 +41,25 @@ pub view Drawing(
         <PartLabel part={part} position={all_ids.find(part.id) else position} unit={@page.unit}/>
       </g>
     }
-    shown = @steps.filter(step => step.number <= (current_cut else step.number))
-    for step in shown {
-      <CutLine step={step} is_current={current_cut == step.number}/>
+    // The cuts that are still to come are only hidden on a screen, so a printout has them all.
+    reached = current_cut else @steps.size
+    for step in @steps {
+      <CutLine
+        step={step}
+        class.current={current_cut == step.number}
+        class.to-come={step.number > reached}
+      />
     }
-    if current_cut is not none and shown.last() is some(step) {
+    if current_cut is some(number) and @steps.get(number - 1) is some(step) {
       <Spotlight sheet={layout.sheet.rect()} piece={step.piece}/>
     }
-    for step in shown {
+    for step in @steps {
       spot = @spots.get(step.number - 1) else continue
-      <g class="cut-number" class.done={step.number < (current_cut else 0)}>
+      <g
+        class="cut-number"
+        class.done={step.number < (current_cut else 0)}
+        class.to-come={step.number > reached}
+      >
         <circle cx={spot.x} cy={spot.y} r={@page.unit * 1.45}/>
         <text x={spot.x} y={spot.y} font-size={@page.unit * 1.7}>"{step.number}"</text>
       </g>
@@ -126,10 +135,10 @@ view PartLabel(part: Part, position: Int, unit: F64) {
   <text class="on-phone" x={x} y={y} font-size={min(unit * 4.5, room)}>{letter(position)}</text>
 }
 
-view CutLine(step: Step, is_current: Bool) {
+view CutLine(step: Step, ...line) {
   (from, to) = (paper.along(step, 0.0), paper.along(step, 1.0))
 
-  <line class="cut" class.current={is_current} x1={from.x} y1={from.y} x2={to.x} y2={to.y}/>
+  <line class="cut" x1={from.x} y1={from.y} x2={to.x} y2={to.y} .../>
 }
 
 // Fades all of the sheet but the piece that's on the saw.

@@ -64,9 +64,14 @@ view Editor(plan: ShownPlan, setup: Setup) {
     <header class="row">
       <hgroup>
         <h1>"Lay out the sheet"</h1>
-        <p>
-          "Everything is in millimetres. Leave at least {setup.blade} mm between parts for the blade."
-        </p>
+        // The warning takes the hint's place, so that it doesn't move the drawing during a drag.
+        if @preview != plan.layout and cost_of_change(plan.status) is some(cost) {
+          <p role="alert">
+            <strong class="danger">"Saving this layout will cancel {cost}."</strong>
+          </p>
+        } else {
+          <p>"Everything is in millimetres. Leave {setup.blade} mm between parts for the blade."</p>
+        }
       </hgroup>
       <div class="row end">
         <button
@@ -97,9 +102,6 @@ view Editor(plan: ShownPlan, setup: Setup) {
         <p class="alert" role="status">
           "Give every part a size and a position, to see whether the plan passes."
         </p>
-      }
-      if @preview != plan.layout and cost_of_change(plan.status) is some(cost) {
-        <p class="alert warning" role="alert">"Saving this layout will cancel {cost}."</p>
       }
     </div>
     <div class="stack">

@@ -89,8 +89,8 @@ view Workings(layout: Layout) {
   <div class="picture stack">
     <VerdictBanner layout={layout}/>
     <div class="card stack">
-      <Zoomable label="Drawing"><Drawing layout={layout} current_cut={@current_cut}/></Zoomable>
       if not @steps.is_empty() { <Stepper steps={@steps} current={edit @current_cut}/> }
+      <Zoomable label="Drawing"><Drawing layout={layout} current_cut={@current_cut}/></Zoomable>
     </div>
   </div>
   <div class="lists">
