@@ -23,7 +23,12 @@ pub fn has_distinct_ids(parts: [Part]) -> Bool {
 
 pub data Layout { sheet: Sheet, blade: BladeWidth, parts: Parts }
 
-pub fn Sheet.rect(self) -> Rect { Rect { left: 0, top: 0, right: @length, bottom: @width } }
+pub fn Sheet.rect(self) -> Rect {
+  claim result.left == 0 and result.top == 0 and result.right == @length and result.bottom == @width
+
+  Rect { left: 0, top: 0, right: @length, bottom: @width }
+}
+
 pub fn Sheet.description(self) -> Text { "{@name}, {@length} × {@width}" }
 
 pub fn Part.rect(self) -> Rect {

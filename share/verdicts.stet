@@ -19,7 +19,15 @@ pub type Fault =
 
 pub type Verdict = passed(Sawing) | failed(List<Fault>)
 
-pub fn passes(layout: Layout) -> Bool { judge(layout) is :passed(_) }
+pub fn passes(layout: Layout) -> Bool {
+  claim if result {
+    are_distinct(layout.rects()) and any cuts: Sawing {
+      frees_all(cuts, layout.sheet.rect(), layout.blade, layout.rects())
+    }
+  }
+
+  judge(layout) is :passed(_)
+}
 
 pub fn judge(layout: Layout) -> Verdict {
   // A layout only passes with cuts that free each part, as a piece of its own.

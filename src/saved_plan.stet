@@ -40,7 +40,10 @@ pub fn Plan.status(self) -> Status {
   }
 }
 
+// The rules only look at the stamps that these three give, so each claims to miss none.
 pub fn Plan.check(self) -> Stamp? {
+  claim (result is none) == (@stage is :draft | :returned(_) | :waiting)
+
   match @stage {
     :checked(stamp) | :signed(stamp, _) | :issued(stamp, _, _) => stamp
     else => none
@@ -48,6 +51,8 @@ pub fn Plan.check(self) -> Stamp? {
 }
 
 pub fn Plan.signature(self) -> Stamp? {
+  claim (result is none) == (@stage is :draft | :returned(_) | :waiting | :checked(_))
+
   match @stage {
     :signed(_, stamp) | :issued(_, stamp, _) => stamp
     else => none
@@ -55,6 +60,8 @@ pub fn Plan.signature(self) -> Stamp? {
 }
 
 pub fn Plan.handout(self) -> Stamp? {
+  claim (result is not none) == (@stage is :issued(_, _, _))
+
   if @stage is :issued(_, _, stamp) { stamp } else { none }
 }
 
