@@ -33,3 +33,18 @@ The brief is silent on these, so each has an answer for now.
 | A student, on a classmate's plan | The plan, while it waits for a check or bears their own check or return. Of its history, only what they did themselves | Checks it, or returns it with a note |
 | An instructor | Every plan, with its history, and everyone's email address | Signs or returns a plan, hands out its sheet, sets up the shop, and invites and disables students |
 | An admin | The same as an instructor | The same, and also gives out roles |
+
+## Other rules
+
+- A layout is its sheet, its blade, and each part's name, size and position. A plan's title isn't part of it, so a new title cancels nothing.
+- Changing a layout also takes it out of the queue for a check. Changing it back restores nothing.
+- A draft can be saved even if it fails. A layout with no parts doesn't pass.
+- A plan is for one sheet, with up to 26 parts, lettered A to Z. A side is 1 to 5000 mm, and a blade is 0.5 to 15 mm.
+- Parts that overlap, are too close or run off the sheet are reported first. Parts that lock each other in are reported once those are fixed.
+- The first classmate to check or return a plan settles it. Each queue lists the plan that has gone longest without a change first.
+- An instructor may return a plan at any time from its request for a check until its sheet is handed out. That cancels its check and signature. It may be sent again unchanged.
+- A plan that's on hold for a new blade goes on if the old width is put back. Saving it takes the new blade, which is a change of layout.
+- The shop lists 1 to 30 sheets, each with its longer side as its length. A plan, and any copy of it, keeps a sheet that's taken off the list.
+- A copy is a new draft, with no check, signature or history. Deleting a plan deletes its history.
+- An instructor may draw plans too, which need a student's check and another instructor's signature.
+- Students keep the name that they were invited by. An instructor can change their own, and their past signatures then show the new one.
