@@ -14,39 +14,37 @@ with scenarios
 test "of three classmates who review a plan at once, just one counts" {
   set_time_limit(2m)
   play(() => {
-    simulate(only: [], () => {
-      class = Class()
-      (id, reviewers) = (class.plan_that_is(:waiting), [class.bo, joined("cy"), joined("di")])
-      seen = class.seen(id)
-      reviews = [
-        Server.sign_off.check(seen),
-        Server.sign_off.check(seen),
-        Server.sign_off.send_back(seen, "No."),
-      ]
-      replies = tasks.map_index(3, i => reviewers[i].post_call(reviews[i]))
-      expect replies.map(reply => reply.status()).sorted() == [200, 404, 404]
-      expect class.ann.send(Server.history.of_plan(id)).size == 2
-    })
+    class = Class()
+    (id, reviewers) = (class.plan_that_is(:waiting), [class.bo, joined("cy"), joined("di")])
+    seen = class.seen(id)
+    reviews = [
+      Server.sign_off.check(seen),
+      Server.sign_off.check(seen),
+      Server.sign_off.send_back(seen, "No."),
+    ]
+    replies = simulate(only: [], () => tasks.map_index(3, i => reviewers[i].post_call(reviews[i])))
+    expect replies.map(reply => reply.status()).sorted() == [200, 404, 404]
+    expect class.ann.send(Server.history.of_plan(id)).size == 2
   })
 }
 
 test "if a change and a signature cross, the new layout isn't signed" {
   set_time_limit(2m)
   play(() => {
-    simulate(only: [], () => {
-      class = Class()
-      id = class.plan_that_is(:checked)
-      (seen, design) = (class.seen(id), design_of(class.ann, id))
-      var changed = copy design
-      changed.parts[0].width = 900
-      _ = tasks.map_index(2, i => if i == 0 {
-        class.iva.post_call(Server.sign_off.sign(seen))
-      } else {
-        class.ann.post_call(Server.plans.save(id, Edit.of(design, changed)))
-      })
+    class = Class()
+    id = class.plan_that_is(:checked)
+    design = design_of(class.ann, id)
+    var changed = copy design
+    changed.parts[0].width = 900
+    (signing, saving) =
+      (Server.sign_off.sign(class.seen(id)), Server.plans.save(id, Edit.of(design, changed)))
+    _ = simulate(only: [], () => tasks.map_index(2, i => if i == 0 {
+      class.iva.post_call(signing)
+    } else {
+      class.ann.post_call(saving)
+    }))
 
-      expect design_of(class.ann, id) == changed and class.status(id) is :draft
-    })
+    expect design_of(class.ann, id) == changed and class.status(id) is :draft
   })
 }
 
