@@ -1,9 +1,11 @@
+import calls { Edit }
 import test_tabs { css }
 import server/scenarios
 import ../share/geometry { rect }
-import ./account { joined }
+import ./account { joined, signed_in }
 import ./main { play }
 import ./plans { drawn, two_shelves }
+import ./shop
 
 with scenarios
 
@@ -83,5 +85,25 @@ test "dragging a part fills in its position" with test_tabs {
     tab.pointer_up()
     tab.point_at(css(".drawing"), 1500.0, 900.0)
     expect (tab.value("B: From left"), tab.value("B: From top")) == ("0", "303.2")
+  })
+}
+
+test "the editor judges by the sheet that's chosen, and the blade that the shop has now"
+    with test_tabs {
+  play(() => {
+    (ann, admin) = (joined("ann"), signed_in("admin"))
+    id = drawn(ann)
+    admin.send(Server.shop.add_sheet("Half", 1220, 1220))
+    _ = admin.send(Server.shop.set_blade(Edit.of(3.2, 4)))
+    tab = ann.open_tab("/plans/{id}/edit")
+    tab.type("Sheet", "Half, 1220 × 1220")
+    faults: List<Text> = [
+      "B runs off the sheet.",
+      "A and B are 3.2 mm apart, and the blade needs 4 mm.",
+    ]
+    expect tab.texts(css(".verdict li")) == faults
+    tab.click("Save plan")
+    expect tab.is_visible("ann · Half, 1220 × 1220 mm · 4 mm blade")
+    expect tab.texts(css(".verdict li")) == faults
   })
 }

@@ -28,6 +28,7 @@ test "a plan shows its parts to scale, and its cuts in order" with test_tabs {
     ]
     expect tab.texts(css(".cuts .badge")) == ["Frees A", "Frees B"]
     expect tab.texts(css(".cut-number")) == ["1", "2", "3"]
+    expect tab.texts(css(".ruler .beside")) == ["0", "200", "400", "600", "800", "1000", "1220"]
     expect attributes(tab, ".part + .part rect", "x y width height") == "803.2 0 600 300"
   })
 }
@@ -48,6 +49,8 @@ test "stepping through the cuts draws each one right across its own piece" with 
     expect tab.is_visible("Cut 3 of 3: Crosscut 600 mm from the left")
       and tab.is_disabled("Next cut")
     expect tab.texts(css(".stepper small")) == ["1636.8 × 300 piece, blade right of the line"]
+    tab.click(css(".cuts li:nth-child(2) button"))
+    expect tab.is_visible("Cut 2 of 3: Crosscut 800 mm from the left")
   })
 }
 

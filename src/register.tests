@@ -16,6 +16,12 @@ test "an instructor sees every plan, who put their name to it, and who has none"
     expect tab.is_visible("No plan yet: bo") and tab.count(css(".row-link")) == 4
     expect tab.texts(css("tbody td"))[..6]
       == ["Shelves", "ann", "Sheet handed out", "bo", "iva", "Full sheet"]
+
+    _ = class.plan_that_is(:signed, "Stool")
+    expect becomes_true(
+      15s,
+      () => tab.texts(css("tbody td"))[..5] == ["Stool", "ann", "Signed", "bo", "iva"],
+    )
     expect class.ann.send(Server.register.lines()) fails e and e.kind is :forbidden
   })
 }

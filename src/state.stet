@@ -136,5 +136,11 @@ pub State is saved_state.Stored {
 
     kept_history_is_fixed = tx.keeps_rule("a plan's history is never rewritten", history_is_fixed)
     proved require kept_history_is_fixed
+
+    leaves_no_notes = plans.all_changes(before.plans, (id, _, now) => {
+      now is not none or history.count_under(id) == 0
+    })
+
+    tx.guard_rule("a deleted plan's history goes with it", leaves_no_notes)
   }
 }

@@ -123,6 +123,7 @@ test "a plan's history is never rewritten, and only goes with its plan" {
   forged = Private("ann", Entry { stamp: stamp("iva"), what: :signed })
   expect not is_allowed("ann", :student, before, current => current.history.put(("1", 2), forged))
   expect not is_allowed("ann", :student, before, current => current.history.remove(("1", 2)))
+  expect not is_allowed("ann", :student, before, current => current.plans.remove("1"))
   expect is_allowed("ann", :student, before, current => {
     current.history.remove(("1", 2))
     current.plans.remove("1")

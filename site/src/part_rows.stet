@@ -7,7 +7,7 @@ import ./placing
 
 // The parts that have enough typed in to be drawn.
 pub fn drawable_parts(draft: Draft<Design>) -> Parts {
-  draft.parts.filter_map(row => Part {
+  typed = draft.parts.filter_map(row => Part {
     id: try row.id.value(),
     name: row.name.value() else "?",
     length: try row.length.value(),
@@ -15,6 +15,9 @@ pub fn drawable_parts(draft: Draft<Design>) -> Parts {
     x: try row.x.value(),
     y: try row.y.value(),
   })
+
+  // Merging two devices' edits can leave too many rows. Saving then says so.
+  Parts.of(typed) else []
 }
 
 pub view PartRows(edit draft: Draft<Design>, preview: Layout, edit selected: Int?) {
