@@ -1,5 +1,6 @@
 // These tests break each rule in `State.rules` on purpose. The mutations never do, so nothing else
-// would notice if a rule were weakened or removed. Ann, Bo and Cy are students, and Iva teaches.
+// would notice if a rule were weakened or removed. Each names the rule that has to refuse, or else
+// another rule could refuse in its place. Ann, Bo and Cy are students, and Iva teaches.
 import ../share/geometry { rect }
 import ../share/layouts { layout_of }
 import ../share/lengths { Mm }
@@ -16,103 +17,115 @@ fn stool(stage: Stage = :draft, seat: Mm = 300, blade: BladeWidth = 3.2) -> Plan
   Plan { author_id: "ann", title: "Stool", layout, stage, changed_at: Moment.epoch() }
 }
 
-fn is_allowed(user_id: Str, role: Role, before: State, make_edit: fn(edit State)) -> Bool {
+// Returns the name of the first rule that a change breaks.
+fn rule_against(user_id: Str, role: Role, before: State, make_edit: fn(edit State)) -> Text? {
   var after = copy before, tx = saved_state.fake_tx(user_id, Moment.epoch(), role.rank())
   make_edit(edit after)
   saved_state.run_rules(before, after, edit tx)
-  tx.broken_rule is none
+  tx.broken_rule.map(broken => Text(broken.text()))
 }
 
-// Whether the rules let someone replace one plan with another.
-fn may_save(user_id: Str, role: Role, was: Plan?, now: Plan?) -> Bool {
+// The same, for someone who replaces one plan with another.
+fn refusal(user_id: Str, role: Role, was: Plan?, now: Plan?) -> Text? {
   var before = State {}
   if was is some(plan) { before.plans.insert("1", plan) }
-  is_allowed(user_id, role, before, current => {
+  rule_against(user_id, role, before, current => {
     if now is some(plan) { current.plans.put("1", plan) } else { current.plans.remove("1") }
   })
 }
 
 test "only an instructor can set someone else's name" {
-  expect is_allowed("ann", :student, State {}, current => current.names.put("ann", "Ann"))
-  expect not is_allowed("bo", :student, State {}, current => current.names.put("ann", "Ann"))
-  expect is_allowed("iva", :instructor, State {}, current => current.names.put("ann", "Ann"))
+  rule = "only an instructor can set someone else's name"
+  expect rule_against("ann", :student, State {}, current => current.names.put("ann", "Ann")) is none
+  expect rule_against("bo", :student, State {}, current => current.names.put("ann", "Ann")) == rule
+  expect rule_against("iva", :instructor, State {}, current => current.names.put("ann", "Ann"))
+    is none
 }
 
 test "only an instructor changes the blade or the sheets" {
-  expect is_allowed("iva", :instructor, State {}, current => { current.shop.blade = 1 })
-  expect not is_allowed("ann", :student, State {}, current => { current.shop.blade = 1 })
-  expect not is_allowed("ann", :student, State {}, current => {
+  rule = "only an instructor changes the blade or the sheets"
+  expect rule_against("iva", :instructor, State {}, current => { current.shop.blade = 1 }) is none
+  expect rule_against("ann", :student, State {}, current => { current.shop.blade = 1 }) == rule
+  expect rule_against("ann", :student, State {}, current => {
     current.shop.sheets[0].length = 5000
-  })
+  }) == rule
 }
 
 test "only its author draws, sends or deletes a plan" {
+  rule = "only its author draws, sends or deletes a plan"
   (user_id, role) = each(("ann", Role.student), ("bo", Role.student), ("iva", Role.admin))
-  is_author = user_id == "ann"
-  expect may_save(user_id, role, none, stool()) == is_author
-  expect may_save(user_id, role, stool(), stool(seat: 400)) == is_author
-  expect may_save(user_id, role, stool(), Plan { ..stool(), title: "Bench" }) == is_author
-  expect may_save(user_id, role, stool(), stool(:waiting)) == is_author
-  expect may_save(user_id, role, stool(), none) == is_author
-  expect not may_save(user_id, role, stool(), Plan { ..stool(), author_id: "bo" })
+  expected: Text? = if user_id == "ann" { none } else { rule }
+  expect refusal(user_id, role, none, stool()) == expected
+  expect refusal(user_id, role, stool(), stool(seat: 400)) == expected
+  expect refusal(user_id, role, stool(), Plan { ..stool(), title: "Bench" }) == expected
+  expect refusal(user_id, role, stool(), stool(:waiting)) == expected
+  expect refusal(user_id, role, stool(), none) == expected
+  expect refusal(user_id, role, stool(), Plan { ..stool(), author_id: "bo" }) == rule
 }
 
 test "a plan only moves forward if it passes with the shop's blade" {
-  expect may_save("ann", :student, stool(), stool(seat: 1001))
-  expect not may_save("ann", :student, stool(seat: 1001), stool(:waiting, seat: 1001))
-  expect not may_save("ann", :student, stool(:waiting), stool(:waiting, seat: 1001))
-  expect not may_save("ann", :student, stool(blade: 1), stool(:waiting, blade: 1))
-  expect not may_save("iva", :admin, stool(signed(), blade: 1), stool(issued(), blade: 1))
+  rule = "a plan only moves forward if it passes with the shop's blade"
+  expect refusal("ann", :student, stool(), stool(seat: 1001)) is none
+  expect refusal("ann", :student, stool(seat: 1001), stool(:waiting, seat: 1001)) == rule
+  expect refusal("ann", :student, stool(:waiting), stool(:waiting, seat: 1001)) == rule
+  expect refusal("ann", :student, stool(blade: 1), stool(:waiting, blade: 1)) == rule
+  expect refusal("iva", :admin, stool(signed(), blade: 1), stool(issued(), blade: 1)) == rule
 }
 
 test "only a classmate checks a plan, and never its author" {
-  expect may_save("bo", :student, stool(:waiting), stool(checked()))
-  expect not may_save("ann", :student, stool(:waiting), stool(checked(each("ann", "bo"))))
-  expect not may_save("ann", :student, none, stool(checked()))
-  expect not may_save("cy", :student, stool(:waiting), stool(checked()))
-  expect not may_save("bo", :student, stool(), stool(checked()))
-  expect not may_save("iva", :instructor, stool(:waiting), stool(checked("iva")))
+  rule = "only a classmate checks a plan, and never its author"
+  expect refusal("bo", :student, stool(:waiting), stool(checked())) is none
+  expect refusal("ann", :student, stool(:waiting), stool(checked(each("ann", "bo")))) == rule
+  expect refusal("ann", :student, none, stool(checked())) == rule
+  expect refusal("cy", :student, stool(:waiting), stool(checked())) == rule
+  expect refusal("bo", :student, stool(), stool(checked())) == rule
+  expect refusal("iva", :instructor, stool(:waiting), stool(checked("iva"))) == rule
 }
 
 test "only an instructor signs, after someone else has checked" {
-  expect may_save("iva", :instructor, stool(checked()), stool(signed()))
-  expect not may_save("cy", :student, stool(checked()), stool(signed(each("cy", "iva"))))
-  expect not may_save("iva", :instructor, stool(checked()), stool(signed("jo")))
-  expect not may_save("iva", :instructor, stool(:waiting), stool(signed()))
+  rule = "only an instructor signs, after someone else has checked"
+  expect refusal("iva", :instructor, stool(checked()), stool(signed())) is none
+  expect refusal("cy", :student, stool(checked()), stool(signed(each("cy", "iva")))) == rule
+  expect refusal("iva", :instructor, stool(checked()), stool(signed("jo"))) == rule
+
+  // A signature can't be saved without a check, so this has to make one up.
+  expect refusal("iva", :instructor, stool(:waiting), stool(signed()))
+    == "only a classmate checks a plan, and never its author"
 
   promoted = each("ann", "bo")
-  expect not may_save(promoted, :instructor, stool(checked()), stool(signed(promoted)))
+  expect refusal(promoted, :instructor, stool(checked()), stool(signed(promoted))) == rule
 }
 
 test "changing a layout cancels the check and the signature" {
+  rule = "changing a layout cancels the check and the signature"
   stage = each(checked(), signed())
-  expect may_save("ann", :student, stool(stage), stool(seat: 300.1))
-  expect may_save("ann", :student, stool(stage), Plan { ..stool(stage), title: "Bench" })
-  expect not may_save("ann", :student, stool(stage), stool(stage, seat: 300.1))
+  expect refusal("ann", :student, stool(stage), stool(seat: 300.1)) is none
+  expect refusal("ann", :student, stool(stage), Plan { ..stool(stage), title: "Bench" }) is none
+  expect refusal("ann", :student, stool(stage), stool(stage, seat: 300.1)) == rule
 }
 
 test "only a signed plan gets a sheet, and then it never changes" {
-  expect may_save("iva", :instructor, stool(signed()), stool(issued()))
-  expect not may_save("iva", :instructor, stool(checked()), stool(issued()))
-  expect not may_save("ann", :student, stool(signed()), stool(issued("ann")))
-  expect not may_save("iva", :instructor, stool(issued()), stool(signed()))
-  expect not may_save("ann", :student, stool(issued()), stool(seat: 400))
-  expect not may_save("ann", :student, stool(issued()), none)
+  rule = "only a signed plan gets a sheet, and then it never changes"
+  expect refusal("iva", :instructor, stool(signed()), stool(issued())) is none
+  expect refusal("iva", :instructor, stool(checked()), stool(issued())) == rule
+  expect refusal("ann", :student, stool(signed()), stool(issued("ann"))) == rule
+  expect refusal("iva", :instructor, stool(issued()), stool(signed())) == rule
+  expect refusal("ann", :student, stool(issued()), stool(seat: 400)) == rule
+  expect refusal("ann", :student, stool(issued()), none) == rule
 }
 
 test "only its author or a reviewer sets a plan back" {
-  expect may_save("cy", :student, stool(:waiting), stool(:returned(stamp("cy"))))
-  expect may_save("iva", :instructor, stool(signed()), stool(:returned(stamp("iva"))))
-  expect not may_save("cy", :student, stool(:waiting), stool(:returned(stamp("iva"))))
-  expect not may_save(
-    "cy",
-    :student,
-    stool(signed()),
-    stool(each(Stage.draft, checked(), Stage.returned(stamp("cy")))),
-  )
+  rule = "only its author or a reviewer sets a plan back"
+  expect refusal("cy", :student, stool(:waiting), stool(:returned(stamp("cy")))) is none
+  expect refusal("iva", :instructor, stool(signed()), stool(:returned(stamp("iva")))) is none
+  expect refusal("cy", :student, stool(:waiting), stool(:returned(stamp("iva")))) == rule
+
+  undone = stool(each(Stage.draft, checked(), Stage.returned(stamp("cy"))))
+  expect refusal("cy", :student, stool(signed()), undone) == rule
 }
 
 test "a plan's history is never rewritten, and only goes with its plan" {
+  rule = "a plan's history is never rewritten"
   var before = State {}
   before.plans.insert("1", stool())
   before.history.insert(("1", 2), Private("ann", Entry {
@@ -121,11 +134,13 @@ test "a plan's history is never rewritten, and only goes with its plan" {
   }))
 
   forged = Private("ann", Entry { stamp: stamp("iva"), what: :signed })
-  expect not is_allowed("ann", :student, before, current => current.history.put(("1", 2), forged))
-  expect not is_allowed("ann", :student, before, current => current.history.remove(("1", 2)))
-  expect not is_allowed("ann", :student, before, current => current.plans.remove("1"))
-  expect is_allowed("ann", :student, before, current => {
+  expect rule_against("ann", :student, before, current => current.history.put(("1", 2), forged))
+    == rule
+  expect rule_against("ann", :student, before, current => current.history.remove(("1", 2))) == rule
+  expect rule_against("ann", :student, before, current => current.plans.remove("1"))
+    == "a deleted plan's history goes with it"
+  expect rule_against("ann", :student, before, current => {
     current.history.remove(("1", 2))
     current.plans.remove("1")
-  })
+  }) is none
 }
