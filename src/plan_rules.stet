@@ -62,10 +62,17 @@ pub fn is_set_back_fairly(was: Plan?, now: Plan?, user_id: Str, is_instructor: B
   }
 }
 
-pub fn new_layout_has_no_stamps(was: Plan?, now: Plan?) -> Bool {
+// A draft has no check or signature, and isn't waiting for one.
+pub fn new_layout_is_a_draft(was: Plan?, now: Plan?) -> Bool {
   later = now else return true
-  if was is some(earlier) and earlier.layout == later.layout { return true }
-  later.stage is :draft | :returned(_) | :waiting
+  was?.layout == later.layout or later.stage is :draft
+}
+
+// A decision names the revision that it was made on, so no two states of a plan may share one.
+pub fn change_has_new_revision(was: Plan?, now: Plan?) -> Bool {
+  earlier = was else return true
+  later = now else return true
+  later == earlier or later.revision > earlier.revision
 }
 
 pub fn gets_one_sheet_once_signed(

@@ -115,11 +115,10 @@ pub State is saved_state.Stored {
     proved require kept_by_reviewer
 
     cancels_stamps = plans.all_changes(before.plans, (_, was, now) => {
-      plan_rules.new_layout_has_no_stamps(was, now)
+      plan_rules.new_layout_is_a_draft(was, now)
     })
 
-    kept_cancels_stamps =
-      tx.keeps_rule("changing a layout cancels the check and the signature", cancels_stamps)
+    kept_cancels_stamps = tx.keeps_rule("a plan with a new layout is a draft", cancels_stamps)
     proved require kept_cancels_stamps
 
     one_sheet = plans.all_changes(before.plans, (_, was, now) => {
@@ -129,6 +128,13 @@ pub State is saved_state.Stored {
     kept_one_sheet =
       tx.keeps_rule("only a signed plan gets a sheet, and then it never changes", one_sheet)
     proved require kept_one_sheet
+
+    is_revised = plans.all_changes(before.plans, (_, was, now) => {
+      plan_rules.change_has_new_revision(was, now)
+    })
+
+    kept_is_revised = tx.keeps_rule("every change to a plan raises its revision", is_revised)
+    proved require kept_is_revised
 
     history_is_fixed = history.all_changes(before.history, (key, was, now) => {
       was is none or (now is none and not plans.has(key.0))

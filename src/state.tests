@@ -17,6 +17,12 @@ fn stool(stage: Stage = :draft, seat: Mm = 300, blade: BladeWidth = 3.2) -> Plan
   Plan { author_id: "ann", title: "Stool", layout, stage, changed_at: Moment.epoch() }
 }
 
+fn holding(plan: Plan?) -> State {
+  var state = State {}
+  if plan is some(saved) { state.plans.insert("1", saved) }
+  state
+}
+
 // Returns the name of the first rule that a change breaks.
 fn rule_against(user_id: Str, role: Role, before: State, make_edit: fn(edit State)) -> Text? {
   var after = copy before, tx = saved_state.fake_tx(user_id, Moment.epoch(), role.rank())
@@ -25,12 +31,11 @@ fn rule_against(user_id: Str, role: Role, before: State, make_edit: fn(edit Stat
   tx.broken_rule.map(broken => Text(broken.text()))
 }
 
-// The same, for someone who replaces one plan with another.
+// The same, for someone who replaces one plan with another, as its next revision.
 fn refusal(user_id: Str, role: Role, was: Plan?, now: Plan?) -> Text? {
-  var before = State {}
-  if was is some(plan) { before.plans.insert("1", plan) }
-  rule_against(user_id, role, before, current => {
-    if now is some(plan) { current.plans.put("1", plan) } else { current.plans.remove("1") }
+  rule_against(user_id, role, holding(was), current => {
+    plan = now else return current.plans.remove("1")
+    current.plans.put("1", Plan { ..plan, revision: 2 })
   })
 }
 
@@ -96,12 +101,26 @@ test "only an instructor signs, after someone else has checked" {
   expect refusal(promoted, :instructor, stool(checked()), stool(signed(promoted))) == rule
 }
 
-test "changing a layout cancels the check and the signature" {
-  rule = "changing a layout cancels the check and the signature"
-  stage = each(checked(), signed())
+test "changing a layout cancels the check, the signature and the request for a check" {
+  rule = "a plan with a new layout is a draft"
+  stage = each(checked(), signed(), Stage.waiting, Stage.returned(stamp("iva")))
   expect refusal("ann", :student, stool(stage), stool(seat: 300.1)) is none
   expect refusal("ann", :student, stool(stage), Plan { ..stool(stage), title: "Bench" }) is none
   expect refusal("ann", :student, stool(stage), stool(stage, seat: 300.1)) == rule
+}
+
+test "a new plan starts as a draft" {
+  stage = each(Stage.waiting, Stage.returned(stamp("iva")), Stage.returned(stamp("ann")))
+  expect refusal("ann", :student, none, stool(stage)) == "a plan with a new layout is a draft"
+}
+
+test "every change to a plan raises its revision" {
+  before = holding(Plan { ..stool(), revision: 5 })
+  changed = each(stool(seat: 400), stool(:waiting), Plan { ..stool(), title: "Bench" })
+  revision = each(4, 5)
+  expect rule_against("ann", :student, before, current => {
+    current.plans.put("1", Plan { ..changed, revision })
+  }) == "every change to a plan raises its revision"
 }
 
 test "only a signed plan gets a sheet, and then it never changes" {
@@ -126,8 +145,7 @@ test "only its author or a reviewer sets a plan back" {
 
 test "a plan's history is never rewritten, and only goes with its plan" {
   rule = "a plan's history is never rewritten"
-  var before = State {}
-  before.plans.insert("1", stool())
+  var before = holding(stool())
   before.history.insert(("1", 2), Private("ann", Entry {
     stamp: stamp("iva"),
     what: :returned("No."),
