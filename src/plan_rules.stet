@@ -5,6 +5,7 @@
 import ../share/lengths { Mm }
 import ../share/verdicts { passes }
 import ./saved_plan { Plan }
+import ./state { State }
 
 pub fn is_drawn_by_author(was: Plan?, now: Plan?, user_id: Str) -> Bool {
   earlier = was else return now is none or now?.author_id == user_id
@@ -13,6 +14,16 @@ pub fn is_drawn_by_author(was: Plan?, now: Plan?, user_id: Str) -> Bool {
     and later.layout == earlier.layout
     and (later.stage is not :waiting or earlier.stage is :waiting)
   later.author_id == earlier.author_id and (is_untouched or earlier.author_id == user_id)
+}
+
+// A plan keeps a sheet that's taken off the list, and so does its author's copy of it.
+pub fn has_a_shop_sheet(was: Plan?, now: Plan?, before: State) -> Bool {
+  later = now else return true
+  sheet = later.layout.sheet
+  if before.shop.sheets.has(sheet) { return true }
+  if was is some(earlier) { return earlier.layout.sheet == sheet }
+  own_plans = before.plans.all_with_key(it => it.author, later.author_id).values()
+  own_plans.any(original => original.layout.sheet == sheet)
 }
 
 pub fn advances_only_if_it_passes(was: Plan?, now: Plan?, shop_blade: Mm) -> Bool {

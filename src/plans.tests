@@ -3,6 +3,7 @@ import ../share/geometry { Rect, rect }
 import ../share/layouts { parts_at }
 import ./account { joined, signed_in }
 import ./main { play }
+import ./sign_off
 
 with scenarios
 
@@ -43,7 +44,7 @@ test "a plan takes its sheet and its blade from the shop" {
   })
 }
 
-test "a plan keeps a sheet that the shop stops listing" {
+test "a plan and its copy keep a sheet that the shop stops listing, and no other plan can take it" {
   play(() => {
     (ann, admin) = (joined("ann"), signed_in("admin"))
     id = drawn(ann)
@@ -51,6 +52,15 @@ test "a plan keeps a sheet that the shop stops listing" {
     admin.send(Server.shop.remove_sheet("full"))
     redraw(ann, id, design => { design.parts[0].width = 250 })
     expect ann.send(Server.plans.get(id)).layout.sheet.length == 2440
+
+    copy_id = ann.send(Server.plans.duplicate(id))
+    ann.send(Server.sign_off.submit(seen_by(ann, copy_id)))
+    expect ann.send(Server.plans.get(copy_id)).layout.sheet.length == 2440
+
+    half = ann.send(Server.shop.setup()).sheets[0].id
+    redraw(ann, id, design => { design.sheet_id = half })
+    expect redraw(ann, id, design => { design.sheet_id = "full" }) fails e
+      and e.message.contains("Choose another")
   })
 }
 

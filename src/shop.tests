@@ -35,6 +35,19 @@ test "the last sheet can't be removed" with scenarios {
   })
 }
 
+test "the shop lists up to 30 sheets, which may be square" with scenarios {
+  play(() => {
+    admin = signed_in("admin")
+    for number in 2..=30 {
+      admin.send(Server.shop.add_sheet("Offcut {number}", 600, 600))
+    }
+
+    expect admin.send(Server.shop.add_sheet("Offcut 31", 600, 600)) fails e
+      and e.message.contains("up to 30 sheets")
+    expect admin.send(Server.shop.setup()).sheets.size == 30
+  })
+}
+
 test "a student can't change the shop" with scenarios {
   play(() => {
     ann = joined("ann")

@@ -83,6 +83,13 @@ pub State is saved_state.Stored {
     kept_by_author = tx.keeps_rule("only its author draws, sends or deletes a plan", by_author)
     proved require kept_by_author
 
+    on_shop_sheet = plans.all_changes(before.plans, (_, was, now) => {
+      plan_rules.has_a_shop_sheet(was, now, before)
+    })
+
+    kept_on_shop_sheet = tx.keeps_rule("a plan's sheet comes from the shop's list", on_shop_sheet)
+    proved require kept_on_shop_sheet
+
     can_be_sawn = plans.all_changes(before.plans, (_, was, now) => {
       plan_rules.advances_only_if_it_passes(was, now, shop.blade)
     })

@@ -2,7 +2,7 @@
 // would notice if a rule were weakened or removed. Each names the rule that has to refuse, or else
 // another rule could refuse in its place. Ann, Bo and Cy are students, and Iva teaches.
 import ../share/geometry { rect }
-import ../share/layouts { layout_of }
+import ../share/layouts { Layout, layout_of }
 import ../share/lengths { Mm }
 import ./saved_plan { Stage, Stamp }
 
@@ -17,8 +17,9 @@ fn stool(stage: Stage = :draft, seat: Mm = 300, blade: BladeWidth = 3.2) -> Plan
   Plan { author_id: "ann", title: "Stool", layout, stage, changed_at: Moment.epoch() }
 }
 
+// A shop that lists the stool's sheet, and has this as its plan "1".
 fn holding(plan: Plan?) -> State {
-  var state = State {}
+  var state = State { shop: Shop { sheets: [stool().layout.sheet] } }
   if plan is some(saved) { state.plans.insert("1", saved) }
   state
 }
@@ -66,6 +67,41 @@ test "only its author draws, sends or deletes a plan" {
   expect refusal(user_id, role, stool(), stool(:waiting)) == expected
   expect refusal(user_id, role, stool(), none) == expected
   expect refusal(user_id, role, stool(), Plan { ..stool(), author_id: "bo" }) == rule
+}
+
+fn stool_on(sheet: Sheet) -> Plan {
+  Plan { ..stool(), layout: Layout { ..stool().layout, sheet } }
+}
+
+test "a plan's sheet comes from the shop's list" {
+  rule = "a plan's sheet comes from the shop's list"
+  listed = stool().layout.sheet
+  made_up = each(
+    Sheet { id: "huge", name: "Huge", length: 5000, width: 5000 },
+    Sheet { ..listed, length: 1000.1 },
+    Sheet { ..listed, name: "Walnut" },
+  )
+
+  expect refusal("ann", :student, none, stool_on(made_up)) == rule
+  expect refusal("ann", :student, stool(), stool_on(made_up)) == rule
+  expect refusal("ann", :student, stool_on(made_up), stool()) is none
+}
+
+test "a sheet that's off the list is only for the plan that has it, and its author's copies" {
+  rule = "a plan's sheet comes from the shop's list"
+  original = stool_on(Sheet { id: "old", name: "Old stock", length: 3000, width: 1500 })
+  expect refusal("ann", :student, original, Plan { ..original, title: "Bench" }) is none
+
+  var before = holding(original)
+  before.plans.insert("2", stool())
+  expect rule_against("ann", :student, before, current => current.plans.put("3", original)) is none
+  expect rule_against("bo", :student, before, current => {
+    current.plans.put("3", Plan { ..original, author_id: "bo" })
+  }) == rule
+
+  expect rule_against("ann", :student, before, current => {
+    current.plans.put("2", Plan { ..original, revision: 2 })
+  }) == rule
 }
 
 test "a plan only moves forward if it passes with the shop's blade" {
