@@ -26,6 +26,4 @@ pub fn record(edit db: State, tx: Tx, id: Str, plan: Plan, what: Happening) {
   db.plans.put(id, plan)
 }
 
-pub fn erase(edit db: State, id: Str) {
-  for key in db.history.all().under(id).keys() { db.history.remove(key) }
-}
+pub fn erase(edit db: State, id: Str) { _ = db.history.remove_range(:under(id)) }

@@ -4,7 +4,7 @@
 // They share no tests with access.stet, so that a slip there isn't repeated here.
 import ../share/lengths { Mm }
 import ../share/verdicts { passes }
-import ./saved_plan { Plan }
+import ./saved_plan { Entry, Plan }
 import ./state { State }
 
 pub fn is_drawn_by_author(was: Plan?, now: Plan?, user_id: Str) -> Bool {
@@ -60,14 +60,17 @@ pub fn is_signed_by_instructor(was: Plan?, now: Plan?, user_id: Str, is_instruct
       and user_id != checker.user_id)
 }
 
-// A classmate may return a plan that's waiting, but can't undo a check or a signature.
+// A classmate may return a plan that's waiting, but can't undo a check or a signature. Nobody
+// returns their own plan, or one that hasn't been sent.
 pub fn is_set_back_fairly(was: Plan?, now: Plan?, user_id: Str, is_instructor: Bool) -> Bool {
   earlier = was else return true
   later = now else return true
   if later.stage == earlier.stage { return true }
   match later.stage {
     :draft => user_id == earlier.author_id
-    :returned(stamp) => stamp.user_id == user_id and (is_instructor or earlier.stage is :waiting)
+    :returned(stamp) => stamp.user_id == user_id
+      and user_id != earlier.author_id
+      and (earlier.stage is :waiting or (is_instructor and earlier.check() is not none))
     :checked(_) => earlier.signature() is none
     else => true
   }
@@ -96,4 +99,34 @@ pub fn gets_one_sheet_once_signed(
   later = now else return true
   stamp = later.handout() else return true
   is_instructor and stamp.user_id == user_id and was?.stage is some(:signed(_, _))
+}
+
+// ## The history
+// `line` is the one that this change adds to the plan's history, under its new revision.
+
+// A Note's type rules out a blank one.
+pub fn is_returned_with_a_note(was: Plan?, now: Plan?, line: Entry?) -> Bool {
+  later = now else return true
+  if later.stage is not :returned(_) or was?.stage == later.stage { return true }
+  line?.what is some(:returned(_))
+}
+
+pub fn new_stage_has_a_line(was: Plan?, now: Plan?, line: Entry?) -> Bool {
+  earlier = was else return true
+  later = now else return true
+  later.stage == earlier.stage or line is not none
+}
+
+// Whether a line says just what was done to a plan. The other rules say who may do that.
+pub fn tells_the_truth(line: Entry, earlier: Plan, later: Plan) -> Bool {
+  is_redrawn = later.layout != earlier.layout
+  match line.what {
+    :submitted => earlier.stage is :draft | :returned(_) and later.stage is :waiting
+    :withdrawn => earlier.stage is :waiting and later.stage is :draft and not is_redrawn
+    :checked => earlier.check() is none and later.check() == line.stamp
+    :returned(_) => earlier.sent_back() is none and later.sent_back() == line.stamp
+    :signed => earlier.signature() is none and later.signature() == line.stamp
+    :issued => earlier.handout() is none and later.handout() == line.stamp
+    :redrawn(lost) => is_redrawn and lost == earlier.status()
+  }
 }

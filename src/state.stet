@@ -6,6 +6,7 @@ import server/saved_state
 import server/store
 import ../share/layouts { Sheet }
 import ../share/lengths { BladeWidth }
+import ./access
 import ./plan_rules
 import ./roles { Role }
 import ./saved_plan { Entry, Plan }
@@ -150,10 +151,49 @@ pub State is saved_state.Stored {
     kept_history_is_fixed = tx.keeps_rule("a plan's history is never rewritten", history_is_fixed)
     proved require kept_history_is_fixed
 
+    has_note = plans.all_changes(before.plans, (id, was, now) => {
+      plan_rules.is_returned_with_a_note(was, now, added_line(before, after, tx, id))
+    })
+
+    kept_has_note = tx.keeps_rule("a plan is only returned with a note", has_note)
+    proved require kept_has_note
+
+    is_recorded = plans.all_changes(before.plans, (id, was, now) => {
+      plan_rules.new_stage_has_a_line(was, now, added_line(before, after, tx, id))
+    })
+
+    kept_is_recorded = tx.keeps_rule("a plan's history has each change of stage", is_recorded)
+    proved require kept_is_recorded
+
+    is_truthful = history.all_changes(before.history, (key, was, now) => {
+      if was is not none or now is none { return true }
+      earlier = before.plans.get(key.0) else return false
+      later = plans.get(key.0) else return false
+      line = added_line(before, after, tx, key.0) else return false
+      key.1 == later.revision and plan_rules.tells_the_truth(line, earlier, later)
+    })
+
+    kept_is_truthful =
+      tx.keeps_rule("a new line of history says what its writer has just done", is_truthful)
+    proved require kept_is_truthful
+
     leaves_no_notes = plans.all_changes(before.plans, (id, _, now) => {
       now is not none or history.count_under(id) == 0
     })
 
-    tx.guard_rule("a deleted plan's history goes with it", leaves_no_notes)
+    kept_leaves_no_notes = tx.keeps_rule("a deleted plan's history goes with it", leaves_no_notes)
+    proved require kept_leaves_no_notes
   }
+}
+
+// The line that a change has added under a plan's latest revision. It only counts if it has the
+// caller's name and the time of the change, and is private to the plan's author. The rules read it
+// as the caller, so that they need no way of their own into the notes.
+fn added_line(before: State, after: State, tx: saved_state.Tx, id: Str) -> Entry? {
+  plan = try after.plans.get(id)
+  if before.history.has((id, plan.revision)) { return none }
+  stored = try after.history.get((id, plan.revision))
+  line = try access.read_entry(access.writer(tx), stored)
+  is_by_caller = line.stamp.user_id == tx.user_id and line.stamp.at == tx.now
+  if is_by_caller and stored.owner == plan.author_id { line } else { none }
 }

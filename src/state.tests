@@ -4,6 +4,7 @@
 import ../share/geometry { rect }
 import ../share/layouts { Layout, layout_of }
 import ../share/lengths { Mm }
+import ../share/statuses { Happening }
 import ./saved_plan { Stage, Stamp }
 
 fn stamp(user_id: Str) -> Stamp { Stamp { user_id, at: Moment.epoch() } }
@@ -32,12 +33,31 @@ fn rule_against(user_id: Str, role: Role, before: State, make_edit: fn(edit Stat
   tx.broken_rule.map(broken => Text(broken.text()))
 }
 
-// The same, for someone who replaces one plan with another, as its next revision.
+// The same, for someone who replaces one plan with another, as its next revision. A change of stage
+// gets the line of history that belongs to it.
 fn refusal(user_id: Str, role: Role, was: Plan?, now: Plan?) -> Text? {
   rule_against(user_id, role, holding(was), current => {
     plan = now else return current.plans.remove("1")
     current.plans.put("1", Plan { ..plan, revision: 2 })
+    if was is some(earlier) and earlier.stage != plan.stage {
+      current.history.insert(("1", 2), line_by(user_id, happening(earlier, plan)))
+    }
   })
+}
+
+fn line_by(user_id: Str, what: Happening) -> Private<Entry> {
+  Private("ann", Entry { stamp: stamp(user_id), what })
+}
+
+fn happening(was: Plan, now: Plan) -> Happening {
+  match now.stage {
+    :draft => if now.layout == was.layout { :withdrawn } else { :redrawn(was.status()) }
+    :returned(_) => :returned("No.")
+    :waiting => :submitted
+    :checked(_) => :checked
+    :signed(_, _) => :signed
+    :issued(_, _, _) => :issued
+  }
 }
 
 test "only an instructor can set someone else's name" {
@@ -179,15 +199,18 @@ test "only its author or a reviewer sets a plan back" {
   expect refusal("cy", :student, stool(signed()), undone) == rule
 }
 
+test "nobody returns their own plan, or one that hasn't been sent" {
+  rule = "only its author or a reviewer sets a plan back"
+  role = each(Role.student, Role.instructor)
+  expect refusal("ann", role, stool(:waiting), stool(:returned(stamp("ann")))) == rule
+  expect refusal("cy", role, stool(), stool(:returned(stamp("cy")))) == rule
+}
+
 test "a plan's history is never rewritten, and only goes with its plan" {
   rule = "a plan's history is never rewritten"
   var before = holding(stool())
-  before.history.insert(("1", 2), Private("ann", Entry {
-    stamp: stamp("iva"),
-    what: :returned("No."),
-  }))
-
-  forged = Private("ann", Entry { stamp: stamp("iva"), what: :signed })
+  before.history.insert(("1", 2), line_by("iva", :returned("No.")))
+  forged = line_by("iva", :signed)
   expect rule_against("ann", :student, before, current => current.history.put(("1", 2), forged))
     == rule
   expect rule_against("ann", :student, before, current => current.history.remove(("1", 2))) == rule
@@ -197,4 +220,102 @@ test "a plan's history is never rewritten, and only goes with its plan" {
     current.history.remove(("1", 2))
     current.plans.remove("1")
   }) is none
+}
+
+// ## Lines of history
+
+// A fair change to the stool, and who makes it.
+data Move { user_id: Text, role: Role, was: Plan, now: Plan }
+
+fn move(user_id: Str, was: Stage, now: Stage, seat: Mm = 300) -> Move {
+  role = if user_id == "iva" { Role.instructor } else { Role.student }
+  Move { user_id, role, was: stool(was), now: Plan { ..stool(now, seat: seat), revision: 2 } }
+}
+
+fn returning() -> Move { move("iva", checked(), :returned(stamp("iva"))) }
+
+fn other_moves() -> List<Move> {
+  [
+    move("ann", :draft, :waiting),
+    move("ann", :waiting, :draft),
+    move("ann", :waiting, :draft, seat: 400),
+    move("ann", signed(), :draft, seat: 400),
+    move("bo", :waiting, checked()),
+    move("iva", checked(), signed()),
+    move("iva", signed(), issued()),
+  ]
+}
+
+fn any_happening() -> Happening {
+  each(
+    Happening.submitted,
+    :withdrawn,
+    :checked,
+    :returned("No."),
+    :signed,
+    :issued,
+    :redrawn(:waiting),
+    :redrawn(:signed),
+  )
+}
+
+// The rule that a move breaks if it adds these lines, each under a revision.
+fn Move.refusal_with(self, lines: [(Int, Private<Entry>)]) -> Text? {
+  rule_against(@user_id, @role, holding(@was), current => {
+    current.plans.put("1", @now)
+    for (revision, line) in lines { current.history.insert(("1", revision), line) }
+  })
+}
+
+test "a plan is only returned with a note, which its author can read" {
+  rule = "a plan is only returned with a note"
+  note = Entry { stamp: stamp("iva"), what: :returned("No.") }
+  backdated = Entry { ..note, stamp: Stamp { user_id: "iva", at: Moment.epoch() - 1h } }
+  expect returning().refusal_with([(2, Private("ann", note))]) is none
+  expect returning().refusal_with([]) == rule
+  expect returning().refusal_with([(2, line_by("iva", :signed))]) == rule
+  expect returning().refusal_with([(2, line_by("jo", note.what))]) == rule
+  expect returning().refusal_with([(2, Private("ann", backdated))]) == rule
+  expect returning().refusal_with([(2, Private("bo", note))]) == rule
+  expect returning().refusal_with([(3, Private("ann", note))]) == rule
+}
+
+test "an old note doesn't do for a new return" {
+  var before = holding(returning().was)
+  before.history.insert(("1", 2), line_by("iva", :returned("No.")))
+  expect rule_against(
+    "iva",
+    :instructor,
+    before,
+    current => current.plans.put("1", returning().now),
+  ) == "a plan is only returned with a note"
+}
+
+test "each change of stage has its own line, and no other" {
+  rule = "a new line of history says what its writer has just done"
+  what = any_happening()
+  for fair in other_moves() {
+    truth = happening(fair.was, fair.now)
+    (line, true_line) = (line_by(fair.user_id, what), line_by(fair.user_id, truth))
+    expect fair.refusal_with([]) == "a plan's history has each change of stage"
+    expect fair.refusal_with([(2, line)]) == if what == truth { none } else { some(rule) }
+    expect fair.refusal_with([(2, true_line), (3, line)]) == rule
+  }
+}
+
+test "no line is added to a plan that nothing has happened to, or that doesn't exist" {
+  rule = "a new line of history says what its writer has just done"
+  line = line_by(each("bo", "iva"), any_happening())
+  for stage in [Stage.draft, :waiting, :returned(stamp("bo")), checked(), signed(), issued()] {
+    for key in [("1", 1), ("1", 2), ("2", 1)] {
+      for (user_id, role) in [("bo", Role.student), ("iva", Role.instructor)] {
+        expect rule_against(
+          user_id,
+          role,
+          holding(stool(stage)),
+          current => current.history.insert(key, line),
+        ) == rule
+      }
+    }
+  }
 }
