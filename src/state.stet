@@ -69,8 +69,10 @@ pub State is saved_state.Stored {
     State { shop, names, plans, history } = after
     is_instructor = roles.is_instructor(tx.role)
 
-    only_own_name = names.all_changes(before.names, (member_id, _, _) => member_id == tx.user_id)
-    tx.guard_rule("only an instructor can set someone else's name", only_own_name or is_instructor)
+    // A check is shown under its checker's name. A student only gives their own as they join.
+    is_joining = names.all_changes(before.names, (id, was, _) => id == tx.user_id and was is none)
+    kept_names = tx.keeps_rule("only an instructor changes a name", is_instructor or is_joining)
+    proved require kept_names
 
     may_set_shop = is_instructor or shop == before.shop
     kept_may_set_shop =

@@ -60,12 +60,17 @@ fn happening(was: Plan, now: Plan) -> Happening {
   }
 }
 
-test "only an instructor can set someone else's name" {
-  rule = "only an instructor can set someone else's name"
+test "only an instructor can set someone else's name, or change a student's" {
+  rule = "only an instructor changes a name"
   expect rule_against("ann", :student, State {}, current => current.names.put("ann", "Ann")) is none
   expect rule_against("bo", :student, State {}, current => current.names.put("ann", "Ann")) == rule
   expect rule_against("iva", :instructor, State {}, current => current.names.put("ann", "Ann"))
     is none
+
+  var before = State {}
+  before.names.insert("ann", "Ann")
+  expect rule_against("ann", :student, before, current => current.names.put("ann", "Bo")) == rule
+  expect rule_against("ann", :student, before, current => current.names.remove("ann")) == rule
 }
 
 test "only an instructor changes the blade or the sheets" {
