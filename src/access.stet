@@ -4,6 +4,7 @@ import calls
 import server/backend { Staff, Tx, User }
 import server/private_rows { Private }
 import ../share/statuses { Status }
+import ./privacy
 import ./roles
 import ./saved_plan { Entry, Plan }
 import ./state { State }
@@ -12,6 +13,8 @@ import ./state { State }
 pub check Actor { id: Text, is_instructor: Bool }
 
 pub fn reader(user: User) -> Actor {
+  claim result.id == user.id and result.is_instructor == roles.is_instructor(user.role)
+
   Actor { id: user.id, is_instructor: roles.is_instructor(user.role) }
 }
 
@@ -25,6 +28,8 @@ pub fn writer(tx: Tx) -> Actor {
 pub fn is_author(actor: Actor, saved: Plan) -> Bool { saved.author_id == actor.id }
 
 fn may_see(actor: Actor, saved: Plan) -> Bool {
+  claim result == privacy.is_open_to(saved, actor.id, actor.is_instructor)
+
   // No classmate sees a draft.
   claim if saved.stage is :draft {
     result == (actor.is_instructor or actor.id == saved.author_id)
@@ -45,6 +50,10 @@ pub fn plan(db: State, actor: Actor, id: Str) -> Plan {
 }
 
 pub fn own_plans(db: State, actor: Actor) -> List<(Text, Plan)> {
+  claim every found in result {
+    db.plans.row(found.0) == found.1 and found.1.author_id == actor.id
+  }
+
   db.plans.all_with_key(it => it.author, actor.id).to_list()
 }
 
@@ -58,6 +67,12 @@ pub fn queue(db: State, actor: Actor, status: Status, action: Action) -> List<(T
 
 // The lines of a plan's history that the actor may read, each with its revision.
 pub fn history(db: State, actor: Actor, id: Str) -> List<(Int, Entry)> {
+  claim if succeeds {
+    every line in result {
+      db.history.row((id, line.0)) is some(stored) and read_entry(actor, stored) == line.1
+    }
+  }
+
   _ = plan(db, actor, id)
   db.history.all()
     .under(id)

@@ -1,13 +1,16 @@
 import calls { Edit }
 import server/access_test { Customer }
-import server/scenarios { anonymous }
+import server/scenarios { Reply, anonymous }
 import server/two_worlds
+import ../share/statuses { Status }
 import ./account { joined, signed_in }
 import ./main { play }
 import ./people { invited }
 import ./plans { drawn, seen_by }
 import ./shop
 import ./sign_off { Class }
+import ./history
+import ./workbench
 
 // This fails if a user can see or change what's another's, or use what's only for staff. It finds
 // each export by itself, so keep it when you replace the example. If the app is meant to share
@@ -76,6 +79,52 @@ test "a classmate can't tell what's in a draft" with scenarios {
     )
 
     bo.send(Server.sign_off.submit(seen_by(bo, drawn(bo))))
+  })
+}
+
+test "a classmate who had no part in a plan can't tell what's in it, once it has left the queue"
+    with scenarios {
+  set_time_limit(5m)
+  two_worlds.run(play, worlds => {
+    (class, cy) = (Class(), joined("cy"))
+    _ = worlds.secretly_either(
+      owner: class.ann,
+      outsiders: [cy, anonymous()],
+      () => review_four_plans(class, "Birdhouse"),
+      () => review_four_plans(class, "Toy chest"),
+    )
+
+    cy.send(Server.sign_off.submit(seen_by(cy, drawn(cy))))
+  })
+}
+
+// Returns Ann's workbench, which shows them all.
+fn review_four_plans(class: Class, title: Str) -> Reply {
+  for status in [Status.returned, :checked, :signed, :issued] {
+    _ = class.plan_that_is(status, title)
+  }
+
+  class.ann.post_call(Server.workbench.get())
+}
+
+// The statuses at which someone can open a plan of Ann's that Bo has reviewed.
+table open_at(name: Str) -> Str {
+  "ann" or "iva" => "draft returned waiting checked signed issued"
+  "bo"           => "returned waiting checked signed issued"
+  _              => "waiting"
+}
+
+test "a plan and its history open for just the right people, at every stage" with scenarios {
+  play(() => {
+    (class, cy) = (Class(), joined("cy"))
+    for status in Status.all {
+      id = class.plan_that_is(status)
+      for (name, person) in [("ann", class.ann), ("bo", class.bo), ("cy", cy), ("iva", class.iva)] {
+        expected = if open_at(name).contains(status.name) { 200 } else { 404 }
+        expect person.post_call(Server.plans.get(id)).status() == expected
+        expect person.post_call(Server.history.of_plan(id)).status() == expected
+      }
+    }
   })
 }
 

@@ -4,6 +4,7 @@ import server/private_rows { Private }
 import ../share/statuses { Happening }
 import ./access
 import ./account
+import ./privacy
 import ./saved_plan { Entry, Plan, Stamp }
 import ./state { State }
 
@@ -11,6 +12,14 @@ pub data ShownEntry { key revision: Int, name: Text, at: Moment, what: Happening
 
 // Gives the newest first.
 export query of_plan(user: User, db: State, id: Text) -> List<ShownEntry> {
+  claim succeeds == privacy.may_open(db, user, id)
+  claim if succeeds {
+    every shown in result {
+      db.history.row((id, shown.revision)) is some(stored)
+        and access.read_entry(access.reader(user), stored)?.what == shown.what
+    }
+  }
+
   access.history(db, access.reader(user), id).reversed().map(((revision, entry)) => ShownEntry {
     revision,
     name: account.name_of(db, entry.stamp.user_id),

@@ -6,6 +6,7 @@ import ../share/statuses { Status }
 import ./access { Action }
 import ./account
 import ./history
+import ./privacy
 import ./saved_plan { Plan, Stamp, Title }
 import ./shop
 import ./state { State }
@@ -34,6 +35,13 @@ pub data ShownPlan {
 pub data Design { title: Title, sheet_id: Text, parts: Parts }
 
 export query get(user: User, db: State, id: Text) -> ShownPlan {
+  claim succeeds == privacy.may_open(db, user, id)
+  claim if succeeds {
+    db.plans.row(id) is some(saved)
+      and result.layout == saved.layout
+      and result.version == Version { id, revision: saved.revision }
+  }
+
   actor = access.reader(user)
   plan = access.plan(db, actor, id)
   ShownPlan {
