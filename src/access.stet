@@ -20,6 +20,8 @@ pub fn reader(user: User) -> Actor {
 
 // A mutation goes by its Tx, since that's who `State.rules` holds responsible.
 pub fn writer(tx: Tx) -> Actor {
+  claim result.id == tx.user_id and result.is_instructor == roles.is_instructor(tx.role)
+
   Actor { id: tx.user_id, is_instructor: roles.is_instructor(tx.role) }
 }
 
@@ -129,6 +131,21 @@ fn refusal(action: Action, actor: Actor, saved: Plan) -> Str? {
         and actor.id != saved.author_id
         and saved.stage is :checked(stamp)
         and actor.id != stamp.user_id)
+  }
+
+  spec is_own = actor.id == saved.author_id
+  claim match action {
+    :duplicate => (result is none) == is_own
+    :redraw | :delete => (result is none) == (is_own and saved.stage is not :issued(_, _, _))
+    :submit => (result is none) == (is_own and saved.stage is :draft | :returned(_))
+    :withdraw => (result is none) == (is_own and saved.stage is :waiting)
+    :send_back => (result is none)
+      == (not is_own
+        and (saved.stage is :waiting
+          or (actor.is_instructor and saved.stage is :checked(_) | :signed(_, _))))
+    :hand_out =>
+      (result is none) == (actor.is_instructor and not is_own and saved.stage is :signed(_, _))
+    :check | :sign => true
   }
 
   // A student may have been made an instructor since they checked it.

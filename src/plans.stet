@@ -115,6 +115,10 @@ export mutation delete(edit db: State, edit tx: Tx, seen: Seen<Version>) {
 
 // Returns the plan if the caller may do this to it, and it's still as they saw it.
 pub fn as_seen(action: Action, db: State, tx: Tx, seen: Seen<Version>) -> Plan {
+  claim if succeeds {
+    db.plans.row(seen.value.id) == result and result.revision == seen.value.revision
+  }
+
   id = seen.value.id
   plan = access.plan_to(action, db, access.writer(tx), id)
   seen.check_unchanged(
