@@ -1,8 +1,8 @@
 import ./geometry { rect }
 import ./layouts { layout_of }
-import ./verdicts { judge, passes, pinwheel, scattered }
+import ./verdicts { passes, pinwheel, scattered }
 
-fn steps_for(layout: Layout) -> List<Step> { steps(layout, judge(layout)) }
+fn steps_for(layout: Layout) -> List<Step> { assess(layout).steps }
 
 fn directions_for(rects: [Rect]) -> List<Text> {
   steps_for(layout_of(rects))

@@ -15,6 +15,7 @@ pub type Outcome = sawn(Sawing) | stuck(knots: List<List<Rect>>)
 pub fn saw(piece: Rect, parts: [Rect], blade: BladeWidth) -> Outcome {
   proved require every part in parts { part.has_area() and lies_within(part, piece) }
   claim if result is :sawn(cuts) { frees_all(cuts, piece, blade, parts) }
+  claim if result is :sawn(cuts) { follows_edges(cuts, piece, parts, blade) }
 
   // It only gives up if no cuts at all would do, even from another piece.
   claim if result is :stuck(_) {
@@ -38,10 +39,18 @@ pub fn saw(piece: Rect, parts: [Rect], blade: BladeWidth) -> Outcome {
     return :stuck([copy parts])
   }
 
+  near_parts = parts.filter(part => part.is_before(cut))
+  far_parts = parts.filter(part => part.is_beyond(cut))
+
   // allow(deep-input): Each cut finishes an edge, and a layout's 26 parts have 104 of those.
-  before = saw(piece.before(cut), parts.filter(part => part.is_before(cut)), blade)
-  beyond = saw(piece.beyond(cut), parts.filter(part => part.is_beyond(cut)), blade)
-  if before is :sawn(first) and beyond is :sawn(second) { return :sawn(:cut(cut, first, second)) }
+  before = saw(piece.before(cut), near_parts, blade)
+  beyond = saw(piece.beyond(cut), far_parts, blade)
+  if before is :sawn(first) and beyond is :sawn(second) {
+    proof follows_edges_of_more(first, piece.before(cut), near_parts, parts, blade)
+    proof follows_edges_of_more(second, piece.beyond(cut), far_parts, parts, blade)
+    return :sawn(:cut(cut, first, second))
+  }
+
   :stuck(before.knots() + beyond.knots())
 }
 
@@ -54,6 +63,10 @@ fn Outcome.knots(self) -> List<List<Rect>> {
 fn best_cut(piece: Rect, parts: [Rect], blade: BladeWidth) -> Cut? {
   claim if result is some(cut) {
     is_usable(cut, piece, parts) and cut.end.units - cut.start.units == blade.units
+  }
+
+  claim if result is some(cut) {
+    any part in parts { runs_along(cut, part) }
   }
 
   claim if result is none { has_no_cut(piece, parts, blade) }
@@ -98,6 +111,33 @@ fn longest_row(cut: Cut, parts: [Rect]) -> Int {
 
 fn length_of(cut: Cut, piece: Rect) -> Mm {
   if cut.direction is :rip { piece.length() } else { piece.width() }
+}
+
+// ## Why every cut can be measured from a part
+
+// Each cut takes some wood from its piece, right beside a part that's in that piece.
+pub spec fn follows_edges(cuts: Sawing, piece: Rect, parts: [Rect], blade: Mm) -> Bool {
+  :cut(cut, before, beyond) = cuts else return true
+  cut.end.units - cut.start.units == blade.units
+    and cut.end > piece.start(cut.direction)
+    and cut.start < piece.end(cut.direction)
+    and (any part in parts { lies_within(part, piece) and runs_along(cut, part) })
+    and follows_edges(before, piece.before(cut), parts, blade)
+    and follows_edges(beyond, piece.beyond(cut), parts, blade)
+}
+
+spec fn runs_along(cut: Cut, part: Rect) -> Bool {
+  part.end(cut.direction) == cut.start or part.start(cut.direction) == cut.end
+}
+
+proof fn follows_edges_of_more(cuts: Sawing, piece: Rect, few: [Rect], more: [Rect], blade: Mm) {
+  require every part in few { more.has(part) }
+  claim if follows_edges(cuts, piece, few, blade) { follows_edges(cuts, piece, more, blade) }
+
+  if cuts is :cut(cut, before, beyond) {
+    follows_edges_of_more(before, piece.before(cut), few, more, blade)
+    follows_edges_of_more(beyond, piece.beyond(cut), few, more, blade)
+  }
 }
 
 // ## Why a knot can't be undone

@@ -7,7 +7,7 @@ import ./freeing {
 import ./geometry { Rect }
 import ./layouts { Layout, letter, letters }
 import ./lengths { BladeWidth, Mm }
-import ./sawing { Sawing, saw }
+import ./sawing { Sawing, follows_edges, saw }
 
 // A fault names each part by its position in the layout.
 pub type Fault =
@@ -39,6 +39,11 @@ pub fn judge(layout: Layout) -> Verdict {
   // Nobody is told to saw a part that isn't all on the sheet, or that the blade would bite into.
   claim if result is :passed(_) {
     is_well_spaced(layout.sheet.rect(), layout.rects(), layout.blade)
+  }
+
+  // The numbered steps are measured from the parts' edges.
+  claim if result is :passed(cuts) {
+    follows_edges(cuts, layout.sheet.rect(), layout.rects(), layout.blade)
   }
 
   (sheet, parts) = (layout.sheet.rect(), layout.rects())

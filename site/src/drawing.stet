@@ -16,13 +16,9 @@ pub view Drawing(
   all_ids: List<Int> = [],
 ) {
   live page = Paper(layout.sheet)
-  live verdict = judge(layout)
-  live at_fault = @verdict.faults().flat_map(fault => fault.parts())
-  live steps = if all_ids.size > layout.parts.size {
-    List<Step>()
-  } else {
-    cut_list.steps(layout, @verdict)
-  }
+  live assessment = cut_list.assess(layout)
+  live at_fault = @assessment.verdict.faults().flat_map(fault => fault.parts())
+  live steps = if all_ids.size > layout.parts.size { List<Step>() } else { @assessment.steps }
 
   live spots = @page.number_spots(@steps, layout.rects())
 

@@ -7,7 +7,6 @@ import widgets/dialog
 import widgets/menus
 import ../../share/cut_list
 import ../../share/layouts { Layout }
-import ../../share/verdicts { judge }
 import ../../src/history
 import ../../src/plans { ShownPlan }
 import ./drawing { Drawing }
@@ -83,7 +82,7 @@ view Toolbar(plan: ShownPlan) {
 }
 
 view Workings(layout: Layout) {
-  live steps = cut_list.steps(layout, judge(layout))
+  live steps = cut_list.assess(layout).steps
   var current_cut: Int? = none
 
   <div class="picture stack">

@@ -2,16 +2,16 @@
 import icons { Icon }
 import ../../share/cut_list { Step }
 import ../../share/layouts { Layout, letters }
-import ../../share/verdicts { Fault, judge }
+import ../../share/verdicts { Fault }
 import ../../share/lengths { BladeWidth }
 
 pub view VerdictBanner(layout: Layout) {
-  live verdict = judge(layout)
+  live assessment = cut_list.assess(layout)
 
   <div class="verdict" role="status">
-    match @verdict {
+    match @assessment.verdict {
       :passed(_) => {
-        cuts = cut_list.steps(layout, @verdict).size.with_noun("cut", "cuts")
+        cuts = @assessment.steps.size.with_noun("cut", "cuts")
         parts = layout.parts.size.with_noun("part", "parts")
         <div class="alert success">
           <Icon name={icons.circle_check}/>
