@@ -1,5 +1,7 @@
+import random
 import ./geometry { rect }
 import ./layouts { layout_of }
+import ./lengths { BladeWidth, Extent }
 import ./verdicts { passes, pinwheel, scattered }
 
 fn steps_for(layout: Layout) -> List<Step> { assess(layout).steps }
@@ -32,36 +34,140 @@ test "one cut can free two parts" {
 
 expect directions_for(pinwheel()).is_empty()
 
-// Follows a step as a student would, by its mark and the side of the line, and not by its Cut.
-fn halves(step: Step, blade: Mm) -> List<Rect> {
+// ## Following the printed words
+
+// Reads a length without Mm's own reader, as someone with a tape measure would.
+fn measured(words: Str) -> Mm {
+  (whole, tenths) = words.cut('.')
+  Mm.units("{whole}{tenths else "0"}".to_int() else panic("that isn't a length"))
+}
+
+// Follows a step as a student would, by its words alone, and returns the two pieces.
+fn halves(step: Step, layout: Layout) -> List<Rect> {
   Rect { left, top, right, bottom } = step.piece
-  kept = if step.is_blade_past_mark { step.mark } else { step.mark - blade }
-  match step.cut.direction {
-    :rip => [
-      Rect { left, top, right, bottom: top + kept },
-      Rect { left, top: top + kept + blade, right, bottom },
-    ]
-    :crosscut => [
-      Rect { left, top, right: left + kept, bottom },
-      Rect { left: left + kept + blade, top, right, bottom },
-    ]
+  (instruction, detail, blade) = (step.instruction(), step.detail(), layout.blade)
+  match detail.words().list() {
+    [length, "×", width, "piece,", ..] =>
+      expect (measured(length), measured(width)) == (right - left, bottom - top)
+    else => expect detail.starts_with("Whole sheet,") and step.piece == layout.sheet.rect()
   }
+
+  match instruction.words().list() {
+    ["Rip", mark, "mm", "from", "the", "top"] => {
+      kerf = top + kerf_offset(measured(mark), blade, detail, "above", "below")
+      [Rect { left, top, right, bottom: kerf }, Rect { left, top: kerf + blade, right, bottom }]
+    }
+    ["Crosscut", mark, "mm", "from", "the", "left"] => {
+      kerf = left + kerf_offset(measured(mark), blade, detail, "left of", "right of")
+      [Rect { left, top, right: kerf, bottom }, Rect { left: kerf + blade, top, right, bottom }]
+    }
+    else => panic("that isn't an instruction")
+  }
+}
+
+fn kerf_offset(mark: Mm, blade: Mm, detail: Str, near_side: Str, far_side: Str) -> Mm {
+  if detail.ends_with("blade {near_side} the line") { return mark - blade }
+  expect detail.ends_with("blade {far_side} the line")
+  mark
+}
+
+fn expect_steps_to_work(layout: Layout) {
+  var bench: List<Rect> = [layout.sheet.rect()], freed = List<Int>()
+  for step in steps_for(layout) {
+    _ = bench.remove(bench.find(step.piece) else panic("no earlier step left that piece"))
+    bench.extend(halves(step, layout))
+    expect step.freed.all(position => bench.has(layout.parts[position].rect()))
+    freed.extend(step.freed)
+  }
+
+  expect layout.rects().all(part => bench.has(part))
+
+  // A part that's the whole sheet needs no cut.
+  if layout.rects() == [layout.sheet.rect()] { return }
+  expect freed.sorted() == List.filled_by(layout.parts.size, position => Int(position))
 }
 
 test "following the steps in order leaves every part on the bench, at its stated size" {
   set_time_limit(2m)
   for seed in 0..500 {
     layout = scattered(seed)
-    if not passes(layout) { continue }
-    var bench: List<Rect> = [layout.sheet.rect()], freed = List<Int>()
-    for step in steps_for(layout) {
-      _ = bench.remove(bench.find(step.piece) else panic("no earlier step left that piece"))
-      bench.extend(halves(step, layout.blade))
-      expect step.freed.all(position => bench.has(layout.parts[position].rect()))
-      freed.extend(step.freed)
+    if passes(layout) { expect_steps_to_work(layout) }
+  }
+}
+
+// Divides a sheet by up to 25 edge-to-edge cuts, and puts a part in each piece.
+fn sawable(length: Extent, width: Extent, blade: BladeWidth, seed: u32) -> Layout {
+  var dice = random.new(seed), pieces: List<Rect> = [rect(0, 0, length, width)]
+  for _ in 0..dice.below(60) {
+    if pieces.size == 26 { break }
+    (position, is_rip) = (dice.below(pieces.size), dice.below(2) == 0)
+    piece = pieces[position]
+    room = (if is_rip { piece.width() } else { piece.length() }) - blade - 2
+    if room < 0 { continue }
+    kept = Mm.units(dice.below(room.units + 1)) + 1
+    (near, far) = if is_rip {
+      (Rect { ..piece, bottom: piece.top + kept }, Rect { ..piece, top: piece.top + kept + blade })
+    } else {
+      (
+        Rect { ..piece, right: piece.left + kept },
+        Rect { ..piece, left: piece.left + kept + blade },
+      )
     }
 
-    expect layout.rects().all(part => bench.has(part))
-    expect freed.sorted() == List.filled_by(layout.parts.size, position => Int(position))
+    pieces[position] = near
+    pieces.push(far)
   }
+
+  for edit piece in pieces {
+    piece.left += waste(edit dice, piece.length(), blade)
+    piece.right -= waste(edit dice, piece.length(), blade)
+    piece.top += waste(edit dice, piece.width(), blade)
+    piece.bottom -= waste(edit dice, piece.width(), blade)
+  }
+
+  layout_of(pieces, length: length, width: width, blade: blade)
+}
+
+// The waste beside one edge of a part: none, a sliver, just the blade's width or a real offcut.
+fn waste(edit dice: random.Rng, side: Mm, blade: Mm) -> Mm {
+  choices = [0, 0, dice.below(blade.units), blade.units, dice.below(side.units)]
+  min(Mm.units(choices[dice.below(5)]), side - 1)
+}
+
+test "the steps work on any sheet and blade, to a tenth of a millimetre" (
+  length: Extent,
+  width: Extent,
+  blade: BladeWidth,
+  seed: u32,
+) {
+  set_time_limit(2m)
+  layout = sawable(length, width, blade, seed)
+  expect passes(layout)
+  expect_steps_to_work(layout)
+}
+
+test "the steps work on real sheets, with up to 26 parts" {
+  set_time_limit(2m)
+  var full = 0, shaved = 0
+  for seed in 0..60 {
+    for layout in [
+      sawable(2440, 1220, 3.2, u32(seed)),
+      sawable(5000, 5000, 15, u32(seed)),
+      sawable(1525.5, 760.3, 0.5, u32(seed)),
+    ] {
+      expect passes(layout)
+      expect_steps_to_work(layout)
+      if layout.parts.size == 26 { full += 1 }
+      if steps_for(layout).any(step => step.mark < layout.blade and not step.is_blade_past_mark) {
+        shaved += 1
+      }
+    }
+  }
+
+  // The test would show little without full plans, and cuts where the blade hangs over an edge.
+  expect full >= 30 and shaved >= 30
+}
+
+test "every length that a step can print is read as it's meant" {
+  for tenths in 0..=50_000 { expect measured("{Mm.units(tenths)}").units == tenths }
 }
