@@ -1,7 +1,7 @@
 // What the brief means by "edge-to-edge cuts, allowing for the blade's width, free every part at
 // its stated size". Nothing here runs. The claims in sawing.stet and verdicts.stet hold the code to
 // it.
-import ./geometry { Rect }
+import ./geometry { Cut, Rect }
 import ./lengths { Mm }
 import ./sawing { Sawing }
 
@@ -38,6 +38,14 @@ pub spec fn blade_fits_between(a: Rect, b: Rect, blade: Mm) -> Bool {
     or b.right.units + blade.units <= a.left.units
     or a.bottom.units + blade.units <= b.top.units
     or b.bottom.units + blade.units <= a.top.units
+}
+
+// Whether a cut has some of the parts on each side of it, and saws into none.
+pub spec fn passes_between(cut: Cut, parts: [Rect], blade: Mm) -> Bool {
+  cut.end.units - cut.start.units == blade.units
+    and (every part in parts { part.is_before(cut) or part.is_beyond(cut) })
+    and (any part in parts { part.is_before(cut) })
+    and any part in parts { part.is_beyond(cut) }
 }
 
 pub proof fn freed_part_lies_within(cuts: Sawing, piece: Rect, blade: Mm, part: Rect) {

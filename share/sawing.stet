@@ -2,7 +2,7 @@
 //
 // A cut that misses every part never makes the rest of the job harder, so there's no need to search
 // or to go back. Each step takes the most useful cut there is, and goes on with the two pieces.
-import ./freeing { freed_part_lies_within, frees, frees_all, lies_within }
+import ./freeing { freed_part_lies_within, frees, frees_all, lies_within, passes_between }
 import ./geometry { Cut, Direction, Rect }
 import ./lengths { BladeWidth, Mm }
 
@@ -24,6 +24,10 @@ pub fn saw(piece: Rect, parts: [Rect], blade: BladeWidth) -> Outcome {
     }
   }
 
+  claim if result is :stuck(knots) {
+    not knots.is_empty() and every knot in knots { is_knot(knot, parts, blade) }
+  }
+
   claim terminates
   decreases max(0, piece.right.units - piece.left.units)
     + max(0, piece.bottom.units - piece.top.units)
@@ -34,6 +38,10 @@ pub fn saw(piece: Rect, parts: [Rect], blade: BladeWidth) -> Outcome {
       every other: Rect { not frees_all(cuts, other, blade, parts) }
     } by {
       nothing_frees_a_knot(cuts, other, piece, parts, blade)
+    }
+
+    prove every other: Cut { not passes_between(other, parts, blade) } by {
+      nothing_splits_a_knot(other, piece, parts, blade)
     }
 
     return :stuck([copy parts])
@@ -142,6 +150,15 @@ proof fn follows_edges_of_more(cuts: Sawing, piece: Rect, few: [Rect], more: [Re
 
 // ## Why a knot can't be undone
 
+// Some of the parts, which no cuts would free even if the others weren't there.
+pub spec fn is_knot(knot: [Rect], parts: [Rect], blade: Mm) -> Bool {
+  (every part in knot { parts.has(part) })
+    and (every cuts: Sawing {
+      every piece: Rect { not frees_all(cuts, piece, blade, knot) }
+    })
+    and every cut: Cut { not passes_between(cut, knot, blade) }
+}
+
 spec fn has_no_cut(piece: Rect, parts: [Rect], blade: BladeWidth) -> Bool {
   every part in parts {
     every direction: Direction {
@@ -192,5 +209,18 @@ proof fn nothing_frees_a_knot(
         prove is_usable(cut_after(nearest, cut.direction, blade), piece, parts)
       }
     }
+  }
+}
+
+// In the same way, no single cut can even split a knot in two.
+proof fn nothing_splits_a_knot(cut: Cut, piece: Rect, parts: [Rect], blade: BladeWidth) {
+  require every part in parts { part.has_area() and lies_within(part, piece) }
+  require has_no_cut(piece, parts, blade)
+  claim not passes_between(cut, parts, blade)
+
+  if passes_between(cut, parts, blade)
+      and parts.filter(part => part.is_before(cut)).max_by(part => part.end(cut.direction))
+        is some(nearest) {
+    prove is_usable(cut_after(nearest, cut.direction, blade), piece, parts)
   }
 }

@@ -7,7 +7,7 @@ import ./freeing {
 import ./geometry { Rect }
 import ./layouts { Layout, letter, letters }
 import ./lengths { BladeWidth, Mm }
-import ./sawing { Sawing, follows_edges, saw }
+import ./sawing { Sawing, follows_edges, is_knot, saw }
 
 // A fault names each part by its position in the layout.
 pub type Fault =
@@ -46,6 +46,13 @@ pub fn judge(layout: Layout) -> Verdict {
     follows_edges(cuts, layout.sheet.rect(), layout.rects(), layout.blade)
   }
 
+  // A layout that fails is given a reason, and every reason is true.
+  claim if result is :failed(faults) {
+    not faults.is_empty() and every fault in faults {
+      is_true(fault, layout.sheet.rect(), layout.rects(), layout.blade)
+    }
+  }
+
   (sheet, parts) = (layout.sheet.rect(), layout.rects())
   if parts.is_empty() { return :failed([:no_parts]) }
 
@@ -54,9 +61,17 @@ pub fn judge(layout: Layout) -> Verdict {
 
   match saw(sheet, parts, layout.blade) {
     :sawn(cuts) => :passed(cuts)
-    :stuck(knots) =>
-      :failed(knots.map(knot => Fault.locked(knot.filter_map(part => parts.find(part)))))
+    :stuck(knots) => :failed(knots.map(knot => Fault.locked(positions_of(knot, parts))))
   }
+}
+
+fn positions_of(knot: [Rect], parts: [Rect]) -> List<Int> {
+  claim every position in result { 0 <= position < parts.size }
+  claim if every part in knot { parts.has(part) } {
+    result.map(position => parts[position]) == knot
+  }
+
+  knot.filter_map(part => parts.find(part))
 }
 
 // No student is turned away with a layout that could be sawn.
@@ -77,6 +92,24 @@ pub proof fn whatever_can_be_sawn_passes(layout: Layout, cuts: Sawing) {
   }
 }
 
+spec fn is_true(fault: Fault, sheet: Rect, parts: [Rect], blade: Mm) -> Bool {
+  match fault {
+    :no_parts => parts.is_empty()
+    :off_sheet(position) => parts.get(position) is some(part) and not lies_within(part, sheet)
+    :overlap(first, second) => first != second
+      and parts.get(first) is some(a)
+      and parts.get(second) is some(b)
+      and not blade_fits_between(a, b, 0)
+    :too_close(first, second, gap) => first != second
+      and parts.get(first) is some(a)
+      and parts.get(second) is some(b)
+      and blade_fits_between(a, b, gap)
+      and not blade_fits_between(a, b, blade)
+    :locked(positions) => (every position in positions { 0 <= position < parts.size })
+      and is_knot(positions.map(position => parts[position]), parts, blade)
+  }
+}
+
 spec fn is_well_spaced(sheet: Rect, parts: [Rect], blade: Mm) -> Bool {
   every position, part in parts {
     lies_within(part, sheet) and clears_earlier_parts(parts, position, blade)
@@ -91,6 +124,9 @@ spec fn clears_earlier_parts(parts: [Rect], position: Int, blade: Mm) -> Bool {
 
 fn parts_off_sheet(sheet: Rect, parts: [Rect]) -> List<Fault> {
   claim result.is_empty() == (every part in parts { lies_within(part, sheet) })
+  claim every fault in result {
+    every blade: Mm { is_true(fault, sheet, parts, blade) }
+  }
 
   var faults = List<Fault>()
   for position, part in parts {
@@ -105,6 +141,9 @@ fn parts_off_sheet(sheet: Rect, parts: [Rect]) -> List<Fault> {
 fn crowded_pairs(parts: [Rect], blade: BladeWidth) -> List<Fault> {
   claim result.is_empty()
     == (every position in 0..parts.size { clears_earlier_parts(parts, position, blade) })
+  claim every fault in result {
+    every sheet: Rect { is_true(fault, sheet, parts, blade) }
+  }
 
   var faults = List<Fault>()
   for second in 0..parts.size {
