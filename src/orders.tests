@@ -1,0 +1,179 @@
+// The store takes changes one at a time, so a race is just some order of its calls. A scene takes
+// too long to try more than a few, so these call the mutations directly. races.tests has the
+// scenes.
+import calls { Edit, Seen }
+import server/backend { Tx }
+import server/saved_state
+import ../share/geometry { rect }
+import ../share/layouts { parts_at }
+import ../share/lengths { Extent }
+import ../share/statuses { Status }
+import ./plans { Design, Version }
+import ./roles { Role }
+import ./saved_plan { Plan }
+import ./sign_off
+import ./state { State }
+
+// Ann draws the plan.
+table Person | role: Role {
+  ann        | :student
+  bo         | :student
+  cy         | :student
+  iva        | :instructor
+  jo         | :instructor
+}
+
+type Decision = submit | withdraw | check | send_back | sign | hand_out | delete
+
+// A decision has the revision that was on its maker's screen.
+type Call = decide(Decision, revision: Int) | resize(Extent) | retitle
+
+fn perform(edit db: State, edit tx: Tx, id: Text, call: Call) {
+  :decide(decision, revision) = call else return save(edit db, edit tx, id, call)
+  seen = Seen.of(Version { id, revision })
+  match decision {
+    :submit => sign_off.submit(edit db, edit tx, seen)
+    :withdraw => sign_off.withdraw(edit db, edit tx, seen)
+    :check => sign_off.check(edit db, edit tx, seen)
+    :send_back => sign_off.send_back(edit db, edit tx, seen, "No.")
+    :sign => sign_off.sign(edit db, edit tx, seen)
+    :hand_out => sign_off.hand_out(edit db, edit tx, seen)
+    :delete => plans.delete(edit db, edit tx, seen)
+  }
+}
+
+fn save(edit db: State, edit tx: Tx, id: Text, call: Call) {
+  plan = db.plans.get(id) else fail calls.not_found()
+  was = Design { title: plan.title, sheet_id: "full", parts: plan.layout.parts }
+  now = if call is :resize(length) {
+    Design { ..was, parts: parts_at([rect(0, 0, length, 300)]) }
+  } else {
+    Design { ..was, title: "{was.title}!" }
+  }
+
+  _ = plans.save(edit db, edit tx, id, Edit.of(was, now))
+}
+
+// Returns the id of a draft that passes, at revision 2.
+fn draw(edit db: State, edit tx: Tx) -> Text {
+  id = plans.create(edit db, edit tx, "Stool", "full")
+  save(edit db, edit tx, id, :resize(300))
+  id
+}
+
+// ## Every order, against a model
+
+// Ann's plan, as NOTES.md describes it. Its one part fits the sheet if it's up to 2440 mm long.
+data Model {
+  status: Status = :draft,
+  revision: Int = 2,
+  length: Extent = 300,
+  checker: Person? = none,
+  signer: Person? = none,
+  lines: Int = 0,
+  is_deleted: Bool = false,
+}
+
+// Returns none if the call has to be refused.
+fn Model.after(self, who: Person, call: Call) -> Model? {
+  if @is_deleted or @status is :issued { return none }
+  next = Model { ..self, revision: @revision + 1 }
+  match call {
+    :retitle => if who is :ann { next } else { none }
+    :resize(_) if who is not :ann => none
+    :resize(length) if length == @length => self
+    :resize(length) => Model {
+      ..next,
+      length,
+      status: :draft,
+      checker: none,
+      signer: none,
+      lines: @lines + if @status is :draft { 0 } else { 1 },
+    }
+    :decide(_, seen) if seen != @revision => none
+    :decide(:submit, _) if @length > 2440 => none
+    :decide(:delete, _) => if who is :ann { Model { is_deleted: true } } else { none }
+    :decide(decision, _) => {
+      status = try status_after(decision, who, @status)
+      checker = if decision is :check {
+        some(who)
+      } else if decision is :send_back {
+        none
+      } else {
+        @checker
+      }
+
+      signer = if decision is :sign {
+        some(who)
+      } else if decision is :send_back {
+        none
+      } else {
+        @signer
+      }
+
+      Model { ..next, status, checker, signer, lines: @lines + 1 }
+    }
+  }
+}
+
+table status_after(decision: Decision, who: Person, status: Status) -> Status? {
+  :submit    | :ann        | :draft or :returned             => :waiting
+  :withdraw  | :ann        | :waiting                        => :draft
+  :check     | :bo or :cy  | :waiting                        => :checked
+  :send_back | :bo or :cy  | :waiting                        => :returned
+  :send_back | :iva or :jo | :waiting or :checked or :signed => :returned
+  :sign      | :iva or :jo | :checked                        => :signed
+  :hand_out  | :iva or :jo | :signed                         => :issued
+  _          | _           | _                               => none
+}
+
+fn as_saved(db: State, id: Str) -> Model {
+  lines = db.history.count_under(id)
+  plan = db.plans.get(id) else return Model { lines, is_deleted: true }
+  Model {
+    status: plan.status(),
+    revision: plan.revision,
+    length: plan.layout.parts[0].length,
+    checker: Person.from_name(plan.check()?.user_id else ""),
+    signer: Person.from_name(plan.signature()?.user_id else ""),
+    lines,
+  }
+}
+
+// Returns none if the call is refused. One that's accepted mustn't break a rule.
+fn attempt(db: State, id: Text, who: Person, call: Call) -> State? {
+  var after = copy db, tx = saved_state.fake_tx(who.name, Moment.epoch(), who.role.rank())
+  perform(edit after, edit tx, id, call) catch _ { return none }
+  saved_state.run_rules(db, after, edit tx)
+  expect tx.broken_rule is none
+  after
+}
+
+// Has everyone try every call, from every screen that they could have open, and goes on from each
+// new state. Returns how many sheets were handed out.
+fn explore(db: State, id: Text, model: Model, depth: Int) -> Int {
+  var tries: List<Call> = [:retitle, :resize(300), :resize(2440.1)], sheets = 0
+  for decision in Decision.all {
+    for revision in 1..=model.revision + 1 { tries.push(:decide(decision, revision)) }
+  }
+
+  for who in Person.all {
+    for call in tries {
+      (saved, expected) = (attempt(db, id, who, call), model.after(who, call))
+      expect saved.map(state => as_saved(state, id)) == expected
+      if saved is some(state) and expected is some(next) and next != model {
+        if next.status is :issued { sheets += 1 }
+        if depth > 1 { sheets += explore(state, id, next, depth - 1) }
+      }
+    }
+  }
+
+  sheets
+}
+
+test "in every order of up to six changes, each call does just what the model says" {
+  set_time_limit(2m)
+  var db = State {}, tx = saved_state.fake_tx("ann", Moment.epoch())
+  id = draw(edit db, edit tx)
+  expect explore(db, id, Model {}, 6) > 0
+}
