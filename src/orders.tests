@@ -2,7 +2,11 @@
 // too long to try more than a few, so these call the mutations directly. races.tests has the
 // scenes.
 import calls { Edit, Seen }
+import system { FakeDisk }
+import tasks
 import server/backend { Tx }
+import server/http
+import server/rules
 import server/saved_state
 import ../share/geometry { rect }
 import ../share/layouts { parts_at }
@@ -10,9 +14,10 @@ import ../share/lengths { Extent }
 import ../share/statuses { Status }
 import ./plans { Design, Version }
 import ./roles { Role }
-import ./saved_plan { Plan }
 import ./sign_off
-import ./state { State }
+import ./state { database, State }
+
+with Fs, Disk, FileInfo, FileControl = FakeDisk.new()
 
 // Ann draws the plan.
 table Person | role: Role {
@@ -176,4 +181,80 @@ test "in every order of up to six changes, each call does just what the model sa
   var db = State {}, tx = saved_state.fake_tx("ann", Moment.epoch())
   id = draw(edit db, edit tx)
   expect explore(db, id, Model {}, 6) > 0
+}
+
+// ## At the same time, on the real store
+
+// Makes the call as one change to the store, with no sign-in. Returns whether it was accepted.
+fn send(id: Text, who: Person, call: Call) -> Bool {
+  if who.role is :student { return send_by(rules.no_caller(), id, who, call) }
+  http.as_staff(who.role.rank(), staff => send_by(staff, id, who, call))
+}
+
+fn send_by(caller: any saved_state.Author, id: Text, who: Person, call: Call) -> Bool {
+  database.change(caller, (db, tx) => {
+    saved_state.act_as(edit tx, who.name)
+    perform(edit db, edit tx, id, call)
+  }) catch calls.CallError(_) {
+    return false
+  }
+
+  true
+}
+
+// Makes the `earlier` calls in turn, and then the `crossing` ones at once. Returns which of those
+// were accepted, and the plan as it ends up.
+fn race(earlier: [(Person, Call)], crossing: [(Person, Call)]) -> (List<Bool>, Model) {
+  with saved_state.Store = database.open_in("data", state.store_options) {
+    id = database.change(rules.no_caller(), (db, tx) => {
+      saved_state.act_as(edit tx, "ann")
+      draw(edit db, edit tx)
+    })
+
+    for (who, call) in earlier { expect send(id, who, call) }
+    accepted = simulate(only: [], () => tasks.map(crossing, ((who, call)) => send(id, who, call)))
+    (accepted, as_saved(database.state(), id))
+  }
+}
+
+const submission = (Person.ann, Call.decide(:submit, 2))
+const review = (Person.bo, Call.decide(:check, 3))
+const signature = (Person.iva, Call.decide(:sign, 4))
+
+test "of three reviews and a withdrawal at once, just one counts" {
+  set_time_limit(2m)
+  crossing: [(Person, Call)] = [
+    review,
+    (:cy, :decide(:check, 3)),
+    (:iva, :decide(:send_back, 3)),
+    (:ann, :decide(:withdraw, 3)),
+  ]
+  (accepted, plan) = race([submission], crossing)
+  expect accepted.count(it => it) == 1
+  (who, call) = crossing[accepted.find(true) else panic("one was accepted")]
+  expect plan == Model { status: :waiting, revision: 3, lines: 1 }.after(who, call)
+}
+
+test "if a change crosses two signatures, the new layout has neither" {
+  set_time_limit(2m)
+  (accepted, plan) =
+    race([submission, review], [signature, (:jo, :decide(:sign, 4)), (:ann, :resize(900))])
+  signatures = accepted[..2].count(it => it)
+  expect accepted[2] and signatures <= 1
+  expect plan == Model { length: 900, revision: 5 + signatures, lines: 3 + signatures }
+}
+
+test "if two handouts cross a change, there's one sheet for the signed layout, or none" {
+  set_time_limit(2m)
+  (accepted, plan) = race(
+    [submission, review, signature],
+    [(:iva, :decide(:hand_out, 5)), (:jo, :decide(:hand_out, 5)), (:ann, :resize(900))],
+  )
+  expect accepted.count(it => it) == 1
+  expect plan
+    == if accepted[2] {
+      Model { length: 900, revision: 6, lines: 4 }
+    } else {
+      Model { status: :issued, revision: 6, checker: :bo, signer: :iva, lines: 4 }
+    }
 }
