@@ -52,8 +52,11 @@ pub fn Layout.percent_used(self) -> Int {
   (used * 100 + whole / 2) / whole
 }
 
-// The letter of the part at this position in a layout.
-pub fn letter(position: Int) -> Text { "{Char(u8(position) + 'A')}" }
+// The letter of the part at this position in a layout. Merging two devices' edits can leave the
+// editor with more rows than letters, and those get numbers.
+pub fn letter(position: Int) -> Text {
+  if position < max_parts { "{Char(u8(position) + 'A')}" } else { "{position + 1}" }
+}
 
 // Gives "A", "A and B" or "A, B and C".
 pub fn letters(positions: [Int]) -> Text {

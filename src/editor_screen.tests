@@ -1,10 +1,12 @@
 import calls { Edit }
 import test_tabs { css }
-import server/scenarios
+import server/scenarios { becomes_true }
 import ../share/geometry { rect }
+import ../share/layouts { parts_at }
+import ../share/lengths { Mm }
 import ./account { joined, signed_in }
 import ./main { play }
-import ./plans { drawn, two_shelves }
+import ./plans { drawn, redraw, two_shelves }
 import ./shop
 
 with scenarios
@@ -105,5 +107,36 @@ test "the editor judges by the sheet that's chosen, and the blade that the shop 
     tab.click("Save plan")
     expect tab.is_visible("ann · Half, 1220 × 1220 mm · 4 mm blade")
     expect tab.texts(css(".verdict li")) == faults
+  })
+}
+
+test "if two devices' parts come to over 26, nothing passes or is saved until some are removed"
+    with test_tabs {
+  set_time_limit(2m)
+  play(() => {
+    ann = joined("ann")
+    coasters = List.filled_by(25, i => rect(Mm(i % 5) * 310, Mm(i / 5) * 210, 300, 200))
+    id = drawn(ann, "Coasters", coasters)
+    tab = ann.open_tab("/plans/{id}/edit")
+    tab.click("Copy A")
+    on_phone = coasters + [rect(2000, 1000, 100, 100)]
+    redraw(ann, id, design => { design.parts = parts_at(on_phone) })
+    expect becomes_true(15s, () => tab.count(css(".part-row")) == 27)
+    expect tab.texts(css(".part-row > strong"))[25..] == ["Z", "27"]
+    expect tab.is_visible("There are 27 parts, and a plan can have up to 26. Remove some first.")
+    expect tab.count(css(".verdict")) == 0 and tab.count(css(".cut")) == 0
+
+    tab.click("Save plan")
+    expect tab.is_visible("Parts: A plan can have up to 26 parts.")
+    expect ann.send(Server.plans.get(id)).layout.rects() == on_phone
+
+    // The form stops once to show the other device's change, and then keeps both new parts.
+    tab.click("Remove A")
+    expect tab.has_text(css(".verdict"), "Passes. 26 parts")
+    tab.click("Save plan")
+    expect tab.has_text(css("form"), "this has changed since you opened it")
+    tab.click("Save plan")
+    expect ann.send(Server.plans.get(id)).layout.rects()
+      == on_phone[1..] + [rect(1543.2, 0, 300, 200)]
   })
 }

@@ -2,7 +2,7 @@
 import drafts
 import editing { Draft }
 import router
-import ../../share/layouts { Layout, Part, Sheet }
+import ../../share/layouts { Layout, Part, Sheet, max_parts }
 import ../../share/statuses { Status }
 import ../../src/history
 import ../../src/plans { Design, ShownPlan }
@@ -98,6 +98,10 @@ view Editor(plan: ShownPlan, setup: Setup) {
       </div>
       if @preview.parts.size == @draft.parts.size {
         <VerdictBanner layout={@preview}/>
+      } else if @draft.parts.size > max_parts {
+        <p class="alert" role="status">
+          "There are {@draft.parts.size} parts, and a plan can have up to {max_parts}. Remove some first."
+        </p>
       } else {
         <p class="alert" role="status">
           "Give every part a size and a position, to see whether the plan passes."

@@ -16,7 +16,7 @@ pub fn drawable_parts(draft: Draft<Design>) -> Parts {
     y: try row.y.value(),
   })
 
-  // Merging two devices' edits can leave too many rows. Saving then says so.
+  // Merging two devices' edits can leave too many rows. The editor then says so.
   Parts.of(typed) else []
 }
 
