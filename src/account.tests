@@ -81,6 +81,20 @@ test "nobody joins without the code that was mailed to their address" with scena
   })
 }
 
+// The helpers above follow `anyone_may_join`, so no other test would notice if it were switched on.
+test "a student can't get a second account to check their own plan from" with scenarios {
+  play(() => {
+    (ann, email) = (joined("ann"), "ann.again@example.com")
+    for person in [ann, anonymous()] {
+      expect person.send(Server.account.join("Bo", email, "a-password", none)) fails e
+        and e.message.contains("You need an invitation")
+    }
+
+    expect ann.send(Server.people.invite("Bo", email, :student)) fails e and e.kind is :forbidden
+    expect signed_in("admin").send(Server.people.list()).size == 2
+  })
+}
+
 test "an instructor can change their name, and a student can't" with scenarios, test_tabs {
   play(() => {
     office = signed_in("admin").open_tab("/account")
