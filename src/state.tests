@@ -145,6 +145,7 @@ test "only a classmate checks a plan, and never its author" {
   expect refusal("ann", :student, none, stool(checked())) == rule
   expect refusal("cy", :student, stool(:waiting), stool(checked())) == rule
   expect refusal("bo", :student, stool(), stool(checked())) == rule
+  expect refusal("cy", :student, stool(checked()), stool(checked("cy"))) == rule
   expect refusal("iva", :instructor, stool(:waiting), stool(checked("iva"))) == rule
 }
 
@@ -157,6 +158,9 @@ test "only an instructor signs, after someone else has checked" {
   // A signature can't be saved without a check, so this has to make one up.
   expect refusal("iva", :instructor, stool(:waiting), stool(signed()))
     == "only a classmate checks a plan, and never its author"
+
+  // Nor can a classmate's check come with a signature of their making.
+  expect refusal("bo", :student, stool(:waiting), stool(signed("bo"))) == rule
 
   promoted = each("ann", "bo")
   expect refusal(promoted, :instructor, stool(checked()), stool(signed(promoted))) == rule
@@ -189,6 +193,7 @@ test "only a signed plan gets a sheet, and then it never changes" {
   expect refusal("iva", :instructor, stool(signed()), stool(issued())) is none
   expect refusal("iva", :instructor, stool(checked()), stool(issued())) == rule
   expect refusal("ann", :student, stool(signed()), stool(issued("ann"))) == rule
+  expect refusal("iva", :instructor, stool(signed()), stool(issued("jo"))) == rule
   expect refusal("iva", :instructor, stool(issued()), stool(signed())) == rule
   expect refusal("ann", :student, stool(issued()), stool(seat: 400)) == rule
   expect refusal("ann", :student, stool(issued()), none) == rule
@@ -306,6 +311,13 @@ test "each change of stage has its own line, and no other" {
     expect fair.refusal_with([(2, line)]) == if what == truth { none } else { some(rule) }
     expect fair.refusal_with([(2, true_line), (3, line)]) == rule
   }
+}
+
+test "a stamp isn't backdated, and a check isn't dropped by asking for another" {
+  rule = "a new line of history says what its writer has just done"
+  backdated = Stamp { user_id: "bo", at: Moment.epoch() - 1h }
+  expect refusal("bo", :student, stool(:waiting), stool(:checked(backdated))) == rule
+  expect refusal("ann", :student, stool(each(checked(), signed())), stool(:waiting)) == rule
 }
 
 test "no line is added to a plan that nothing has happened to, or that doesn't exist" {
