@@ -103,8 +103,9 @@ spec fn is_true(fault: Fault, sheet: Rect, parts: [Rect], blade: Mm) -> Bool {
     :too_close(first, second, gap) => first != second
       and parts.get(first) is some(a)
       and parts.get(second) is some(b)
+      and 0 <= gap < blade
       and blade_fits_between(a, b, gap)
-      and not blade_fits_between(a, b, blade)
+      and not blade_fits_between(a, b, gap + 0.1)
     :locked(positions) => (every position in positions { 0 <= position < parts.size })
       and is_knot(positions.map(position => parts[position]), parts, blade)
   }

@@ -114,6 +114,10 @@ pub fn plan_to(action: Action, db: State, actor: Actor, id: Str) -> Plan {
 
 // The page offers just these.
 pub fn allowed_actions(actor: Actor, saved: Plan) -> List<Action> {
+  claim every action: Action {
+    result.has(action) == (refusal(action, actor, saved) is none)
+  }
+
   Action.all.filter(action => refusal(action, actor, saved) is none)
 }
 

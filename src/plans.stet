@@ -38,6 +38,7 @@ export query get(user: User, db: State, id: Text) -> ShownPlan {
   claim succeeds == privacy.may_open(db, user, id)
   claim if succeeds {
     db.plans.row(id) is some(saved)
+      and result.actions == access.allowed_actions(access.reader(user), saved)
       and result.layout == saved.layout
       and result.version == Version { id, revision: saved.revision }
   }
