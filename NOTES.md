@@ -13,16 +13,16 @@ The brief is silent on these, so each has an answer for now.
 
 ## Rules that must always hold
 
-1. A plan passes only if straight edge-to-edge cuts, allowing for the blade's width, free every part at its stated size.
+1. A plan passes only if straight edge-to-edge cuts, allowing for the blade's width, free every part at its stated size. Following its numbered steps does that.
 2. Only a plan that passes is sent for a check, checked, signed or given a sheet.
 3. Students never check their own plans. A check comes from a classmate, in their own name, on a plan that's waiting for one.
 4. Only an instructor signs, in their own name, and only a checked plan that they neither drew nor checked.
 5. Changing a layout cancels both the check and the signature.
 6. Only an instructor hands out a sheet, and only for a signed plan. That plan is then never changed or deleted, so it never gets a second sheet.
 7. Only its author draws, renames or deletes a plan, or sends it for a check.
-8. A plan only moves forward while it allows for the blade that's on the shop's saw. Only an instructor changes the blade or the list of sheets.
+8. A plan only moves forward while it allows for the blade that's on the shop's saw. Only an instructor changes the blade or the list of sheets, and a plan's sheet comes from that list.
 9. Nobody checks or signs a plan that has changed since they saw it.
-10. A plan is only returned with a note. A plan's history is never rewritten.
+10. A plan is only returned with a note. A plan's history says just what was done to it, and by whom, and is never rewritten.
 
 ### Who may see and do what
 
@@ -40,11 +40,12 @@ The brief is silent on these, so each has an answer for now.
 - Changing a layout also takes it out of the queue for a check. Changing it back restores nothing.
 - A draft can be saved even if it fails. A layout with no parts doesn't pass.
 - A plan is for one sheet, with up to 26 parts, lettered A to Z. A side is 1 to 5000 mm, and a blade is 0.5 to 15 mm.
+- If edits from two devices come to over 26 parts, the editor keeps them all, and gives no verdict and saves nothing until some are removed.
 - Parts that overlap, are too close or run off the sheet are reported first. Parts that lock each other in are reported once those are fixed.
 - The first classmate to check or return a plan settles it. Each queue lists the plan that has gone longest without a change first.
 - An instructor may return a plan at any time from its request for a check until its sheet is handed out. That cancels its check and signature. It may be sent again unchanged.
 - A plan that's on hold for a new blade goes on if the old width is put back. Saving it takes the new blade, which is a change of layout.
 - The shop lists 1 to 30 sheets, each with its longer side as its length. A plan, and any copy of it, keeps a sheet that's taken off the list.
 - A copy is a new draft, with no check, signature or history. Deleting a plan deletes its history.
-- An instructor may draw plans too, which need a student's check and another instructor's signature.
+- An instructor may draw plans too, which need a student's check and another instructor's signature and handout.
 - Students keep the name that they were invited by. An instructor can change their own, and their past signatures then show the new one.

@@ -18,35 +18,64 @@ The server also starts with no settings, but nobody can sign in until it has an 
 
 `stet prove` shows these for every input.
 
+### The verdict and the steps
+
 - A layout passes only if edge-to-edge cuts of the blade's width free every part, as a piece of its own, at exactly its size. Every part is then on the sheet, and at least a blade's width from the others.
 - Every layout that has parts and can be sawn in that way does pass.
-- No call to the server, including one that's added later, can save a change that breaks these rules. They're also checked on every change.
-  - A plan is only sent for a check, checked, signed or given a sheet if it passes with the shop's blade.
-  - Nobody checks their own plan. A check is a student's, in their own name, on a plan that's waiting.
-  - Only an instructor signs, in their own name, and only a checked plan that they neither drew nor checked.
-  - Changing a layout cancels the check and the signature.
-  - Only an instructor hands out a sheet, for a signed plan, which then never changes.
-  - Only its author draws, renames, sends or deletes a plan, and only an instructor changes the shop.
-  - No line of a plan's history is changed, or removed without its plan.
-- Just one function can read a saved note, and it only gives one to its writer, the plan's author or an instructor. That it's told the right reader and author is only tested.
+- A layout that fails is given at least one fault, and each is true. No cut can pass between the parts that are shown as locked.
+- A student who follows the numbered steps, by each one's mark and the side that the blade runs on, ends up with every part at exactly its size.
+  - The steps count from 1, and each is for a piece that's on the bench when its turn comes.
+  - Each mark is on its piece, along a part's edge, and the blade touches no part.
+  - Each step names just the parts that it frees.
 
-The proofs trust Stet's store and its sign-in, and take each account to be a different person.
+These stop at the numbers. Putting them into words and drawing them is only tested.
+
+### Every change to saved data
+
+No call to the server, including one that's added later, can save a change that breaks these rules. They're also checked on every change.
+
+- A plan is only sent for a check, checked, signed or given a sheet if it passes with the shop's blade.
+- Nobody checks their own plan. A check is a student's, in their own name, on a plan that's waiting.
+- Only an instructor signs, in their own name, and only a checked plan that they neither drew nor checked.
+- A new plan is a draft, and so is one whose layout has changed. That cancels its check, its signature and its place in the queue.
+- Every change to a plan raises its revision.
+- Only an instructor hands out a sheet, for a signed plan, which then never changes.
+- Only its author draws, renames, sends or deletes a plan. Only an instructor changes the shop, or anyone's name.
+- A plan only gets a sheet that the shop lists. The one exception is a new plan, which may take the sheet of another of its author's, as a copy does.
+- A plan is only returned with a note, by someone other than its author.
+- Each change of stage adds a line to the plan's history. Every new line is in the caller's name, and says what they've just done.
+- No line is changed, or removed without its plan, and a deleted plan leaves none behind.
+
+These are about changes, so they say nothing of rows that an earlier release saved.
+
+### Today's calls
+
+A call that's added later needs claims of its own for these.
+
+- A plan is only sent, taken back, checked, returned, signed or given a sheet at the revision that the caller names. That the page names the one on its screen is only tested.
+- Each person is offered just the actions on a plan that NOTES.md gives them. A request for a check, a check, a signature or a handout is accepted exactly when it's one of those, names the current revision, and the layout passes with the shop's blade. That the other actions are accepted just when they're offered is only tested.
+- A plan and its history open for just the people that NOTES.md lists, at every stage, and a workbench lists no other plan. Asking for any other gets the same refusal as if it didn't exist.
+- A plan's history only shows a note to its writer, the plan's author or an instructor. No other code, now or later, can read a saved note except by the function that sees to that.
+
+The proofs trust Stet's store and its sign-in, and take each account to be a different person. They say nothing of a call that panics, which saves nothing, or of how long a reply takes.
 
 ## What's only tested
 
 `stet test --scripts` covers these.
 
-- The numbered steps, with their measurements and the side that the blade runs on. A test follows them on generated layouts. They aren't always the fewest cuts possible.
-- Which parts are blamed when a layout fails.
-- Who sees which plan, and that each person can do all that they should.
-- That a plan isn't returned without a note, and that a decision from a stale screen is refused.
-- People acting at once, lost replies, crashes and restarts.
-- Everything on the page, including the drawing and dragging.
+- The steps' words. A test follows them on generated layouts, with sheets of up to 5000 mm, in tenths. They aren't always the fewest cuts possible.
+- That every part at fault is named, and the words that say why.
+- That a plan is saved as it was typed, and that a stale screen can't overwrite it.
+- That a classmate can't learn a hidden plan's title, a note or an email address from any other reply.
+- That nobody joins without an invitation, that only instructors see the class list, what they and admins may do to accounts, and the limits on the shop's list.
+- People acting at once. Every order of up to six changes to a plan is compared with a model, and three races on the store are run in about 185 orders each. Two more go through the whole server, in only about ten.
+- Lost replies, crashes and restarts.
+- Everything on the page, including the drawing, dragging and merging two devices' edits.
 
 ## Reading the code
 
-- share/ is the carpentry, which both the page and the server run. Start at verdicts.stet. freeing.stet defines what it means to free a part.
-- src/ is the server. state.stet and plan_rules.stet have the rules, and access.stet says who may see and do what.
+- share/ is the carpentry, which both the page and the server run. Start at verdicts.stet. freeing.stet defines what it means to free a part, and following.stet what it means to follow the steps.
+- src/ is the server. state.stet and plan_rules.stet have the rules, and access.stet says who may see and do what. privacy.stet defines who may see a plan, for the proofs.
 - site/ is the page, which starts in site/src/app.stet.
 
 The page uses Stet's look, data_table, zoomable, dialog, toasts, menus, tooltips and icons. It leaves these:
