@@ -2,6 +2,7 @@
 // latest revision, and the server can't tell that they read another.
 import test_tabs { BrowserTab }
 import server/scenarios { wait }
+import ../share/statuses { Status }
 import ./main { play }
 import ./plans { redraw }
 import ./sign_off { Class }
@@ -27,5 +28,60 @@ test "a classmate's press doesn't check a layout that was swapped while they had
     catch_up()
     press_if_offered(bo, "I've checked this plan")
     expect class.status(id) is :waiting
+  })
+}
+
+// ## Every approval, after every kind of change
+
+// Takes a plan on to `goal`, with a wait after each step, so that an open page sees every stage.
+fn Class.advance(self, id: Str, goal: Status) {
+  while @status(id) != goal {
+    match @status(id) {
+      :draft | :returned => @ann.send(Server.sign_off.submit(@seen(id)))
+      :waiting => @bo.send(Server.sign_off.check(@seen(id)))
+      else => @iva.send(Server.sign_off.sign(@seen(id)))
+    }
+
+    catch_up()
+  }
+}
+
+// Who opens the plan, at which stage, and the stage at which they press.
+table Approval   | opened: Status | pressed: Status | label: Str {
+  check          | :waiting       | :waiting        | "I've checked this plan"
+  sign           | :checked       | :checked        | "Sign this plan"
+  sign_later     | :waiting       | :checked        | "Sign this plan"
+  hand_out_later | :checked       | :signed         | "Hand out a sheet"
+}
+
+type Change = nothing | layout | title
+
+test "a reviewer's first press counts just when the plan is still the one that they opened"
+    with test_tabs {
+  set_time_limit(3m)
+  (approval, change) =
+    (Approval.all[each(0..Approval.all.size)], each(Change.nothing, :layout, :title))
+  play(() => {
+    class = Class()
+    id = class.plan_that_is(approval.opened)
+    tab = (if approval is :check { class.bo } else { class.iva }).open_tab("/plans/{id}")
+
+    // A plan that's taken back is closed to a classmate for a while.
+    if approval is :check {
+      class.ann.send(Server.sign_off.withdraw(class.seen(id)))
+      catch_up()
+    }
+
+    redraw(class.ann, id, design => match change {
+      :nothing => {}
+      :layout => design.parts[0].width = 900
+      :title => design.title = "Bench"
+    })
+
+    catch_up()
+    class.advance(id, approval.pressed)
+    press_if_offered(tab, approval.label)
+    press_if_offered(tab, "Hand it out")
+    expect (class.status(id) != approval.pressed) == (change is :nothing)
   })
 }
