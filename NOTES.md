@@ -42,6 +42,7 @@ The brief is silent on these, so each has an answer for now.
 - A plan is for one sheet, with up to 26 parts, lettered A to Z. A side is 1 to 5000 mm, and a blade is 0.5 to 15 mm.
 - If edits from two devices come to over 26 parts, the editor keeps them all, and gives no verdict and saves nothing until some are removed.
 - Parts that overlap, are too close or run off the sheet are reported first. Parts that lock each other in are reported once those are fixed.
+- If a plan's title or layout changes while a reviewer has it open, they have to say that they've looked it over again before they can check it, sign it or hand out its sheet. Opening it afresh counts as a new look.
 - The first classmate to check or return a plan settles it. Each queue lists the plan that has gone longest without a change first.
 - An instructor may return a plan at any time from its request for a check until its sheet is handed out. That cancels its check and signature. It may be sent again unchanged.
 - A plan that's on hold for a new blade goes on if the old width is put back. Saving it takes the new blade, which is a change of layout.

@@ -52,7 +52,7 @@ These are about changes, so they say nothing of rows that an earlier release sav
 
 A call that's added later needs claims of its own for these.
 
-- A plan is only sent, taken back, checked, returned, signed or given a sheet at the revision that the caller names. That the page names the one on its screen is only tested.
+- A plan is only sent, taken back, checked, returned, signed or given a sheet at the revision that the caller names. A page that's open follows the latest revision, so that it stops a reviewer whose plan has changed under them is only tested.
 - Each person is offered just the actions on a plan that NOTES.md gives them. A request for a check, a check, a signature or a handout is accepted exactly when it's one of those, names the current revision, and the layout passes with the shop's blade. That the other actions are accepted just when they're offered is only tested.
 - A plan and its history open for just the people that NOTES.md lists, at every stage, and a workbench lists no other plan. Asking for any other gets the same refusal as if it didn't exist.
 - A plan's history only shows a note to its writer, the plan's author or an instructor. No other code, now or later, can read a saved note except by the function that sees to that.

@@ -1,8 +1,9 @@
 // A plan that changes while a reviewer has it open. Their page follows it, so it always names the
 // latest revision, and the server can't tell that they read another.
-import test_tabs { BrowserTab }
+import test_tabs { BrowserTab, css }
 import server/scenarios { wait }
 import ../share/statuses { Status }
+import ./account { signed_in }
 import ./main { play }
 import ./plans { redraw }
 import ./sign_off { Class }
@@ -28,6 +29,38 @@ test "a classmate's press doesn't check a layout that was swapped while they had
     catch_up()
     press_if_offered(bo, "I've checked this plan")
     expect class.status(id) is :waiting
+    bo.click("I've looked it over again")
+    bo.click("I've checked this plan")
+    expect class.status(id) is :checked
+  })
+}
+
+test "someone who opens a plan again after it has changed isn't stopped" with test_tabs {
+  play(() => {
+    class = Class()
+    id = class.plan_that_is(:checked)
+    iva = class.iva.open_tab("/plans/{id}")
+    iva.click("Workbench")
+    redraw(class.ann, id, design => { design.parts[0].width = 900 })
+    class.advance(id, :checked)
+    iva.click(css("#to-sign a"))
+    iva.click("Sign this plan")
+    expect class.status(id) is :signed
+  })
+}
+
+test "an instructor is stopped once if a plan was returned and sent again unchanged"
+    with test_tabs {
+  play(() => {
+    class = Class()
+    id = class.plan_that_is(:checked)
+    iva = class.iva.open_tab("/plans/{id}")
+    signed_in("admin").send(Server.sign_off.send_back(class.seen(id), "Mind the grain."))
+    class.advance(id, :checked)
+    iva.click("Sign this plan")
+    expect iva.has_text(css("body"), "has changed since") and class.status(id) is :checked
+    iva.click("Sign this plan")
+    expect class.status(id) is :signed
   })
 }
 

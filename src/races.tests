@@ -74,8 +74,9 @@ test "an instructor is stopped once if the plan changed while they looked away" 
     class.ann.send(Server.sign_off.submit(class.seen(id)))
     class.bo.send(Server.sign_off.check(class.seen(id)))
     iva.show()
-    iva.click("Sign this plan")
-    expect iva.has_text(css("body"), "has changed since") and class.status(id) is :checked
+    expect iva.has_text(css("body"), "has changed since") and not iva.is_visible("Sign this plan")
+    iva.click("I've looked it over again")
+    expect class.status(id) is :checked
     iva.click("Sign this plan")
     expect class.status(id) is :signed
   })

@@ -9,6 +9,6 @@ small { color: var(--muted-foreground) }
 
 .next { outline: none }
 .next:empty { display: none }
-.next > button { width: 100% }
+.next > :global(button) { width: 100% }
 
 @media print { .milestones { grid-template-columns: repeat(4, 1fr) } }

@@ -7,6 +7,7 @@ import ../../share/statuses { Status }
 import ../../share/verdicts { passes }
 import ../../src/plans { ShownPlan, ShownStamp }
 import ../../src/sign_off
+import ./first_look { UnlessChanged }
 
 pub view SignOffCard(plan: ShownPlan) {
   live is_passing = passes(plan.layout)
@@ -95,43 +96,48 @@ view NextSteps(plan: ShownPlan, can_advance: Bool) {
         </div>
       </form>
     } else {
-      if plan.actions.has(:check) {
-        <p class="muted">
-          "Are all the parts there, at the right sizes, with the grain the right way? Step through the cuts before you put your name to it."
-        </p>
-        <button
-          class="primary"
-          disabled={not can_advance}
-          on.click={await Server.sign_off.check(@decision.seen)}
-        >
-          "I've checked this plan"
-        </button>
-      }
-      if plan.actions.has(:sign) {
-        <button
-          class="primary"
-          disabled={not can_advance}
-          on.click={await Server.sign_off.sign(@decision.seen)}
-        >
-          "Sign this plan"
-        </button>
-      }
-      if plan.actions.has(:hand_out) {
-        <button
-          class="primary"
-          disabled={not can_advance}
-          on.click={
-            if await confirm_handout(plan) { await Server.sign_off.hand_out(@decision.seen) }
-          }
-        >
-          "Hand out a sheet"
-        </button>
-      }
+      <UnlessChanged plan={plan}><Approvals plan={plan} can_advance={can_advance}/></UnlessChanged>
       if plan.actions.has(:send_back) {
         <button on.click={@is_returning = true}>"Return with a note"</button>
       }
     }
   </div>
+}
+
+// The decision is this view's own, so that someone who has just looked again isn't stopped twice.
+view Approvals(plan: ShownPlan, can_advance: Bool) {
+  live decision = calls.deciding_on(plan.version)
+
+  if plan.actions.has(:check) {
+    <p class="muted">
+      "Are all the parts there, at the right sizes, with the grain the right way? Step through the cuts before you put your name to it."
+    </p>
+    <button
+      class="primary"
+      disabled={not can_advance}
+      on.click={await Server.sign_off.check(@decision.seen)}
+    >
+      "I've checked this plan"
+    </button>
+  }
+  if plan.actions.has(:sign) {
+    <button
+      class="primary"
+      disabled={not can_advance}
+      on.click={await Server.sign_off.sign(@decision.seen)}
+    >
+      "Sign this plan"
+    </button>
+  }
+  if plan.actions.has(:hand_out) {
+    <button
+      class="primary"
+      disabled={not can_advance}
+      on.click={if await confirm_handout(plan) { await Server.sign_off.hand_out(@decision.seen) }}
+    >
+      "Hand out a sheet"
+    </button>
+  }
 }
 
 fn confirm_handout(plan: ShownPlan) -> Bool {
