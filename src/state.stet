@@ -7,6 +7,7 @@ import server/store
 import ../share/layouts { Sheet }
 import ../share/lengths { BladeWidth }
 import ./access
+import ./limits
 import ./plan_rules
 import ./roles { Role }
 import ./saved_plan { Entry, Plan }
@@ -15,12 +16,17 @@ import ./saved_plan { Entry, Plan }
 pub type UserName = Text
   where not it.is_blank() and it.char_count() <= 100, "Enter a name of up to 100 characters."
 
-pub data PlanIndexes { author: store.Index<Text>, status: store.Index<Text> }
+pub data PlanIndexes {
+  author: store.Index<Text>,
+  status: store.Index<Text>,
+  unfinished: store.Index<Text>,  // by author, until the plan has had its sheet
+}
 
 pub PlanIndexes is store.Indexes<Text, Plan> {
   fn add_keys(edit self, _id: Text, plan: Plan) {
     @author.add(plan.author_id)
     @status.add(plan.status().name)
+    if plan.stage is not :issued(_, _, _) { @unfinished.add(plan.author_id) }
   }
 }
 
@@ -185,6 +191,27 @@ pub State is saved_state.Stored {
 
     kept_leaves_no_notes = tx.keeps_rule("a deleted plan's history goes with it", leaves_no_notes)
     proved require kept_leaves_no_notes
+
+    has_room = plans.all_new_values(
+      before.plans,
+      plan => plan.author_id,
+      author_id => {
+        plans.count_by(it => it.unfinished, author_id) <= limits.max_unfinished_plans
+      },
+    )
+
+    kept_has_room = tx.keeps_rule("nobody starts a plan if they have too many unfinished", has_room)
+    proved require kept_has_room
+
+    history_has_room = plans.all_changes(before.plans, (id, was, now) => {
+      now?.stage is not some(:waiting)
+        or was?.stage is some(:waiting)
+        or before.history.count_under(id) < limits.full_history
+    })
+
+    kept_history_has_room =
+      tx.keeps_rule("a plan with a full history isn't sent again", history_has_room)
+    proved require kept_history_has_room
   }
 }
 

@@ -232,6 +232,40 @@ test "a plan's history is never rewritten, and only goes with its plan" {
   }) is none
 }
 
+test "nobody starts a plan if they have 50 unfinished, but they can work on those" {
+  count = each(49, 50, 60)
+  var before = holding(stool(issued()))
+  for number in 0..count { before.plans.insert("draft {number}", stool()) }
+  expect rule_against("ann", :student, before, current => current.plans.put("2", stool()))
+    == if count < 50 {
+      none
+    } else {
+      some("nobody starts a plan if they have too many unfinished")
+    }
+
+  expect rule_against("ann", :student, before, current => {
+    current.plans.put("draft 0", Plan { ..stool(seat: 400), revision: 2 })
+    current.plans.remove("draft 1")
+  }) is none
+
+  expect rule_against("bo", :student, before, current => {
+    current.plans.put("2", Plan { ..stool(), author_id: "bo" })
+  }) is none
+}
+
+test "a plan with 200 lines of history isn't sent again" {
+  count = each(199, 200)
+  var before = holding(Plan { ..stool(), revision: 300 })
+  for revision in 0..count {
+    before.history.insert(("1", revision), line_by("ann", :submitted))
+  }
+
+  expect rule_against("ann", :student, before, current => {
+    current.plans.put("1", Plan { ..stool(:waiting), revision: 301 })
+    current.history.insert(("1", 301), line_by("ann", :submitted))
+  }) == if count < 200 { none } else { some("a plan with a full history isn't sent again") }
+}
+
 // ## Lines of history
 
 // A fair change to the stool, and who makes it.
