@@ -47,6 +47,7 @@ The brief is silent on these, so each has an answer for now.
 - An instructor may return a plan at any time from its request for a check until its sheet is handed out. That cancels its check and signature. It may be sent again unchanged.
 - A plan that's on hold for a new blade goes on if the old width is put back. Saving it takes the new blade, which is a change of layout.
 - The shop lists 1 to 30 sheets, each with its longer side as its length. A plan, and any copy of it, keeps a sheet that's taken off the list.
+- Someone who has 50 plans that haven't had a sheet can't start or copy another. A plan with 200 lines of history can't be sent for a check again, but a copy of it can.
 - A copy is a new draft, with no check, signature or history. Deleting a plan deletes its history.
 - An instructor may draw plans too, which need a student's check and another instructor's signature and handout.
 - Students keep the name that they were invited by. An instructor can change their own, and their past signatures then show the new one.

@@ -45,6 +45,7 @@ No call to the server, including one that's added later, can save a change that 
 - A plan is only returned with a note, by someone other than its author.
 - Each change of stage adds a line to the plan's history. Every new line is in the caller's name, and says what they've just done.
 - No line is changed, or removed without its plan, and a deleted plan leaves none behind.
+- Nobody starts a plan while they're at the limit for unfinished ones, and a plan whose history is full isn't sent again. That the limits are 50 plans and 200 lines is only tested.
 
 These are about changes, so they say nothing of rows that an earlier release saved.
 
@@ -53,7 +54,7 @@ These are about changes, so they say nothing of rows that an earlier release sav
 A call that's added later needs claims of its own for these.
 
 - A plan is only sent, taken back, checked, returned, signed or given a sheet at the revision that the caller names. A page that's open follows the latest revision, so that it stops a reviewer whose plan has changed under them is only tested.
-- Each person is offered just the actions on a plan that NOTES.md gives them. A request for a check, a check, a signature or a handout is accepted exactly when it's one of those, names the current revision, and the layout passes with the shop's blade. That the other actions are accepted just when they're offered is only tested.
+- Each person is offered just the actions on a plan that NOTES.md gives them. A request for a check, a check, a signature or a handout is accepted exactly when it's one of those, names the current revision, and the layout passes with the shop's blade. A request also needs room in the history. That the other actions are accepted just when they're offered is only tested.
 - A plan and its history open for just the people that NOTES.md lists, at every stage, and a workbench lists no other plan. Asking for any other gets the same refusal as if it didn't exist.
 - A plan's history only shows a note to its writer, the plan's author or an instructor. No other code, now or later, can read a saved note except by the function that sees to that.
 

@@ -4,8 +4,8 @@ import server/scenarios
 import ./account { joined }
 import ./history
 import ./main { play }
-import ./plans { Version, drawn }
-import ./sign_off
+import ./plans { Version, drawn, seen_by }
+import ./sign_off { Class }
 import ./workbench
 
 test "one student can't flood their classmates' workbench" with scenarios {
@@ -22,6 +22,25 @@ test "one student can't flood their classmates' workbench" with scenarios {
   })
 }
 
+test "a student with 50 unfinished plans makes room by deleting one, or by getting its sheet"
+    with scenarios {
+  set_time_limit(2m)
+  play(() => {
+    class = Class()
+    (signed, starting) = (class.plan_that_is(:signed), Server.plans.create("Stool", "full"))
+    for _ in 1..50 { _ = class.ann.send(starting) }
+    expect class.ann.send(starting) fails e and e.message.contains("up to 50 plans")
+    expect class.ann.send(Server.plans.duplicate(signed)) fails e and e.kind is :invalid
+    expect class.bo.send(starting) succeeds
+
+    class.iva.send(Server.sign_off.hand_out(class.seen(signed)))
+    last = class.ann.send(starting)
+    expect class.ann.send(starting) fails e and e.kind is :invalid
+    class.ann.send(Server.plans.delete(class.seen(last)))
+    expect class.ann.send(starting) succeeds
+  })
+}
+
 test "one student can't make a plan's history grow for ever" with scenarios {
   set_time_limit(2m)
   play(() => {
@@ -33,5 +52,10 @@ test "one student can't make a plan's history grow for ever" with scenarios {
     }
 
     expect ann.send(Server.history.of_plan(id)).size == 200
+    expect ann.send(Server.sign_off.submit(seen_by(ann, id))) fails e
+      and e.message.contains("Make a copy")
+    expect ann.send(
+      Server.sign_off.submit(seen_by(ann, ann.send(Server.plans.duplicate(id))))
+    ) succeeds
   })
 }

@@ -6,6 +6,7 @@ import ../share/statuses { Status }
 import ./access { Action }
 import ./account
 import ./history
+import ./limits
 import ./privacy
 import ./saved_plan { Plan, Stamp, Title }
 import ./shop
@@ -76,6 +77,12 @@ export mutation duplicate(edit db: State, edit tx: Tx, id: Text) -> Text {
 }
 
 fn add_draft(edit db: State, edit tx: Tx, title: Title, layout: Layout) -> Text {
+  if db.plans.count_by(it => it.unfinished, tx.user_id) >= limits.max_unfinished_plans {
+    fail calls.invalid(
+      "You can have up to {limits.max_unfinished_plans} plans that haven't had a sheet. Delete one first."
+    )
+  }
+
   id = tx.new_id()
   db.plans.insert(id, Plan { author_id: tx.user_id, title, layout, changed_at: tx.now })
   id

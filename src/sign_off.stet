@@ -5,6 +5,7 @@ import ../share/statuses { Note, Status }
 import ../share/verdicts { passes }
 import ./access { Action }
 import ./history
+import ./limits
 import ./plans { Version, as_seen }
 import ./saved_plan { Plan, Stamp }
 import ./shop
@@ -12,10 +13,16 @@ import ./state { State }
 
 export mutation submit(edit db: State, edit tx: Tx, seen: Seen<Version>) {
   claim if succeeds { moved_as_seen(old db, db, seen.value, :waiting) }
-  claim succeeds == is_ready(:submit, old db, old tx, seen.value)
+  claim succeeds
+    == (is_ready(:submit, old db, old tx, seen.value)
+      and (old db).history.count_in(:under(seen.value.id)) < limits.full_history)
 
   plan = as_seen(:submit, db, tx, seen)
   check_can_advance(db, plan)
+  if db.history.count_under(seen.value.id) >= limits.full_history {
+    fail calls.invalid("This plan has been sent too many times. Make a copy, and send that.")
+  }
+
   submitted = plan.moved_to(:waiting, tx.now)
   history.record(edit db, tx, seen.value.id, submitted, :submitted)
 }
