@@ -15,3 +15,15 @@ test "a length is never rounded or guessed at" {
 test "a length can be typed where the decimal mark is a comma" {
   expect (typed("603,2"), typed("1.200")) == (some(Mm.units(6032)), none)
 }
+
+test "with either decimal mark, every length is read as it's meant, or not at all" {
+  (mark, grouping) = each((".", ","), (",", "."))
+  for whole in 0..=5000 {
+    for tenths in 0..10 {
+      expect typed("{whole}{mark}{tenths}") == Mm.units(whole * 10 + tenths)
+    }
+
+    grouped = typed("{whole / 1000}{grouping}{(whole % 1000).zero_pad(3)}")
+    expect grouped is none or grouped == Mm(whole)
+  }
+}
