@@ -13,7 +13,12 @@ pub Mm is Shown {
 pub Mm is FromText {
   misfit = "must be in mm, such as 600 or 603.2"
 
-  fn read(text: Str) -> Mm? { Mm.units((try Tenths.read(text)).units) }
+  // The decimal mark may be a point or a comma. So 1.200 could be 1200 or 1.2, and is refused.
+  fn read(text: Str) -> Mm? {
+    pointed = text.replace(",", ".")
+    if pointed.cut('.').1?.size == 3 { return none }
+    Mm.units((try Tenths.read(pointed)).units)
+  }
 }
 
 // This reads text as any Decimal does, which Mm's own `read` can't ask of itself.

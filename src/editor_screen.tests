@@ -51,6 +51,17 @@ test "a size that makes no sense gets no verdict, and isn't saved" with test_tab
   })
 }
 
+test "tenths can be typed after a comma" with test_tabs {
+  play(() => {
+    ann = joined("ann")
+    id = drawn(ann)
+    tab = ann.open_tab("/plans/{id}/edit")
+    tab.type("B: From top", "303,2")
+    tab.click("Save plan")
+    expect ann.send(Server.plans.get(id)).layout.parts[1].y == 303.2
+  })
+}
+
 test "unsaved work lasts through a reload, and Cancel drops it" with test_tabs {
   play(() => {
     ann = joined("ann")
