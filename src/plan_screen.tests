@@ -1,6 +1,6 @@
 // Reads back what a plan's screen shows. The expected figures were worked out by hand.
 import test_tabs { BrowserTab, css }
-import server/scenarios
+import server/scenarios { wait }
 import ../share/geometry { rect }
 import ./account { joined }
 import ./main { play }
@@ -81,5 +81,17 @@ test "a student copies a plan, and deletes the copy" with test_tabs {
     expect tab.address() == "/"
       and tab.is_visible("Shelves")
       and not tab.is_visible("Copy of Shelves")
+  })
+}
+
+test "a plan that's printed while it's zoomed in still shows the whole sheet" with test_tabs {
+  play(() => {
+    ann = joined("ann")
+    tab = ann.open_tab("/plans/{drawn(ann)}")
+    tab.click("Zoom in")
+    wait(1s)
+    tab.set_printing(true)
+    (sheet, frame) = (tab.bounding_box(css(".sheet")), tab.bounding_box(css(".picture .card")))
+    expect frame.x <= sheet.x and sheet.x + sheet.width <= frame.x + frame.width
   })
 }
