@@ -1,5 +1,5 @@
 // Reads back what a plan's screen shows. The expected figures were worked out by hand.
-import test_tabs { BrowserTab, css }
+import test_tabs { BoundingBox, BrowserTab, css, role }
 import server/scenarios { wait }
 import ../share/geometry { rect }
 import ./account { joined }
@@ -93,5 +93,33 @@ test "a plan that's printed while it's zoomed in still shows the whole sheet" wi
     tab.set_printing(true)
     (sheet, frame) = (tab.bounding_box(css(".sheet")), tab.bounding_box(css(".picture .card")))
     expect frame.x <= sheet.x and sheet.x + sheet.width <= frame.x + frame.width
+  })
+}
+
+// Where each part, cut and number is on paper, and the words that go with them.
+fn printout(tab: BrowserTab) -> (List<BoundingBox>, List<Text>) {
+  tab.set_printing(true)
+  shown = (
+    tab.bounding_boxes(css(".sheet, .part rect, .cut-number circle")),
+    tab.texts(css(".cut-number, .cuts li, tbody td")),
+  )
+  tab.set_printing(false)
+  shown
+}
+
+test "a plan prints the same however it's being looked at" with test_tabs {
+  set_time_limit(2m)
+  play(() => {
+    ann = joined("ann")
+    tab = ann.open_tab("/plans/{drawn(ann)}")
+    untouched = printout(tab)
+    expect untouched.0.size == 6
+    for key in ["+", "right", "+", "down", "-", "0"] {
+      tab.press_in(role(:group, "Drawing"), key)
+      expect printout(tab) == untouched
+      if tab.is_enabled("Next cut") { tab.click("Next cut") }
+      wait(1s)
+      expect printout(tab) == untouched
+    }
   })
 }
