@@ -9,4 +9,8 @@
 /* This leaves room for the zoom buttons, which would hide a corner of the sheet. */
 .picture :global(.drawing) { padding-bottom: 2rem }
 
-@media print { .picture :global(button) { display: none } }
+/* A printout has the whole sheet, wherever the screen is zoomed to. */
+@media print {
+  .picture :global(button) { display: none }
+  .picture :global(.zoomable-picture) { scale: none !important; translate: none !important; transition: none !important }
+}
