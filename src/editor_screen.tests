@@ -1,6 +1,6 @@
 import calls { Edit }
 import test_tabs { css }
-import server/scenarios { becomes_true }
+import server/scenarios { becomes_true, wait }
 import ../share/geometry { rect }
 import ../share/layouts { parts_at }
 import ../share/lengths { Mm }
@@ -8,6 +8,7 @@ import ./account { joined, signed_in }
 import ./main { play }
 import ./plans { drawn, redraw, two_shelves }
 import ./shop
+import ./sign_off { Class }
 
 with scenarios
 
@@ -149,5 +150,20 @@ test "if two devices' parts come to over 26, nothing passes or is saved until so
     tab.click("Save plan")
     expect ann.send(Server.plans.get(id)).layout.rects()
       == on_phone[1..] + [rect(1543.2, 0, 300, 200)]
+  })
+}
+
+test "a new title that crosses a slip in the blade's width doesn't cost the signature"
+    with test_tabs {
+  play(() => {
+    class = Class()
+    id = class.plan_that_is(:signed)
+    tab = class.ann.open_tab("/plans/{id}/edit")
+    tab.type("Title", "Wall shelves")
+    tab.set_network(:late_request(2s))
+    tab.click("Save plan")
+    _ = class.iva.send(Server.shop.set_blade(Edit.of(3.2, 2.3)))
+    wait(20s)
+    expect class.status(id) is :signed
   })
 }
