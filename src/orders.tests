@@ -56,7 +56,7 @@ fn save(edit db: State, edit tx: Tx, id: Text, call: Call) {
     Design { ..was, title: "{was.title}!" }
   }
 
-  _ = plans.save(edit db, edit tx, id, Edit.of(was, now))
+  _ = plans.save(edit db, edit tx, id, 3.2, Edit.of(was, now))
 }
 
 // Returns the id of a draft that passes, at revision 2.

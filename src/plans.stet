@@ -2,6 +2,7 @@
 import calls { Edit, Seen }
 import server/backend { Tx, User }
 import ../share/layouts { Layout, Parts }
+import ../share/lengths { BladeWidth }
 import ../share/statuses { Status }
 import ./access { Action }
 import ./account
@@ -88,7 +89,27 @@ fn add_draft(edit db: State, edit tx: Tx, title: Title, layout: Layout) -> Text 
   id
 }
 
-export mutation save(edit db: State, edit tx: Tx, id: Text, change: Edit<Design>) -> Design {
+// `blade` is the one that the editor gave its verdict and its warning for.
+export mutation save(
+  edit db: State,
+  edit tx: Tx,
+  id: Text,
+  blade: BladeWidth,
+  change: Edit<Design>,
+) -> Design {
+  claim if succeeds {
+    db.plans.row(id) is some(saved)
+      and saved.title == result.title
+      and saved.layout.sheet.id == result.sheet_id
+      and saved.layout.parts == result.parts
+      and saved.layout.blade == blade
+  }
+
+  // Nobody loses a check or a signature without a change to the layout.
+  claim if succeeds and db.plans.row(id)?.layout == (old db).plans.row(id)?.layout {
+    db.plans.row(id)?.stage == (old db).plans.row(id)?.stage
+  }
+
   plan = access.plan_to(:redraw, db, access.writer(tx), id)
   Layout { sheet, parts, .. } = plan.layout
   design = change.over(Design { title: plan.title, sheet_id: sheet.id, parts })

@@ -26,7 +26,8 @@ pub fn redraw(author: TestClient, id: Str, change: fn(edit Design)) {
   saved = design_of(author, id)
   var changed = copy saved
   change(edit changed)
-  _ = author.send(Server.plans.save(id, Edit.of(saved, changed)))
+  blade = author.send(Server.shop.setup()).blade
+  _ = author.send(Server.plans.save(id, blade, Edit.of(saved, changed)))
 }
 
 pub fn seen_by(person: TestClient, id: Str) -> Seen<Version> {
@@ -76,7 +77,8 @@ test "a draft is hidden from classmates, and an instructor can see it but not ch
       (bo, calls.CallErrorKind.not_found),
       (admin, calls.CallErrorKind.forbidden),
     ] {
-      expect other.send(Server.plans.save(id, Edit.of(design, design))) fails e and e.kind == kind
+      expect other.send(Server.plans.save(id, 3.2, Edit.of(design, design))) fails e
+        and e.kind == kind
       expect other.send(Server.plans.duplicate(id)) fails e and e.kind == kind
       expect other.send(Server.plans.delete(seen_by(ann, id))) fails e and e.kind == kind
     }
@@ -90,7 +92,7 @@ test "a screen that's out of date can't overwrite or delete a newer drawing" {
     (seen, design) = (seen_by(ann, id), design_of(ann, id))
     redraw(ann, id, newer => { newer.parts[0].width = 250 })
     emptying = Edit.of(design, Design { ..design, parts: [] })
-    expect ann.send(Server.plans.save(id, emptying)) fails e and e.code == "changed_elsewhere"
+    expect ann.send(Server.plans.save(id, 3.2, emptying)) fails e and e.code == "changed_elsewhere"
     expect ann.send(Server.plans.delete(seen)) fails e and e.code == "changed_elsewhere"
   })
 }

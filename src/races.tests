@@ -37,7 +37,7 @@ test "if a change and a signature cross, the new layout isn't signed" {
     var changed = copy design
     changed.parts[0].width = 900
     (signing, saving) =
-      (Server.sign_off.sign(class.seen(id)), Server.plans.save(id, Edit.of(design, changed)))
+      (Server.sign_off.sign(class.seen(id)), Server.plans.save(id, 3.2, Edit.of(design, changed)))
     _ = simulate(only: [], () => tasks.map_index(2, i => if i == 0 {
       class.iva.post_call(signing)
     } else {

@@ -140,7 +140,7 @@ table expected_actions(name: Str, status: Status) -> Str {
 fn Class.attempt(self, person: TestClient, action: Action, id: Str) {
   (seen, design) = (@seen(id), design_of(@ann, id))
   match action {
-    :redraw => _ = person.send(Server.plans.save(id, calls.Edit.of(design, design)))
+    :redraw => _ = person.send(Server.plans.save(id, 3.2, calls.Edit.of(design, design)))
     :duplicate => _ = person.send(Server.plans.duplicate(id))
     :delete => person.send(Server.plans.delete(seen))
     :submit => person.send(Server.sign_off.submit(seen))

@@ -54,9 +54,9 @@ try {
   await waitUntilServing();
   await call("account/sign_in", admin);
   const id = await call("plans/create", { title: "Stairs", sheet_id: "full" });
-  const refusal = await call("plans/save", { id, change: { was: diagonal(0), now: diagonal(27) } }, 400);
+  const refusal = await call("plans/save", { id, blade: "3.2", change: { was: diagonal(0), now: diagonal(27) } }, 400);
   assert.match(refusal.message, /up to 26 parts/);
-  await call("plans/save", { id, change: { was: diagonal(0), now: diagonal(26) } });
+  await call("plans/save", { id, blade: "3.2", change: { was: diagonal(0), now: diagonal(26) } });
   await call("sign_off/submit", { seen: (await call("plans/get", { id })).version });
   assert.equal((await call("plans/get", { id })).status, "waiting");
 } finally {

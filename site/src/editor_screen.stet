@@ -57,7 +57,7 @@ view Editor(plan: ShownPlan, setup: Setup) {
     edits={edit @draft}
     key={@id}
     on.submit={
-      await Server.plans.save(@id, form)
+      await Server.plans.save(@id, @preview.blade, form)
       router.push("/plans/{@id}")
     }
   >
