@@ -46,7 +46,7 @@ The brief is silent on these, so each has an answer for now.
 - If a plan's title or layout changes while a reviewer has it open, they have to say that they've looked it over again before they can check it, sign it or hand out its sheet. Opening it afresh counts as a new look.
 - The first classmate to check or return a plan settles it. Each queue lists the plan that has gone longest without a change first.
 - An instructor may return a plan at any time from its request for a check until its sheet is handed out. That cancels its check and signature. It may be sent again unchanged.
-- A plan that's on hold for a new blade goes on if the old width is put back. Saving it takes the new blade, which is a change of layout.
+- A plan that's on hold for a new blade goes on if the old width is put back. Saving it takes the new blade, which is a change of layout, even if only the title was typed. A save is refused if the editor hadn't yet shown that blade.
 - The shop lists 1 to 30 sheets, each with its longer side as its length. A plan, and any copy of it, keeps a sheet that's taken off the list.
 - Someone who has 50 plans that haven't had a sheet can't start or copy another. A plan with 200 lines of history can't be sent for a check again, but a copy of it can.
 - A copy is a new draft, with no check, signature or history. Deleting a plan deletes its history.

@@ -54,6 +54,7 @@ These are about changes, so they say nothing of rows that an earlier release sav
 A call that's added later needs claims of its own for these.
 
 - A plan is only sent, taken back, checked, returned, signed or given a sheet at the revision that the caller names. A page that's open follows the latest revision, so that it stops a reviewer whose plan has changed under them is only tested.
+- A save stores the title, sheet and parts that it replies with, and the blade that the caller names. If the layout stays the same, it cancels nothing.
 - Each person is offered just the actions on a plan that NOTES.md gives them. A request for a check, a check, a signature or a handout is accepted exactly when it's one of those, names the current revision, and the layout passes with the shop's blade. A request also needs room in the history. That the other actions are accepted just when they're offered is only tested.
 - A plan and its history open for just the people that NOTES.md lists, at every stage, and a workbench lists no other plan. Asking for any other gets the same refusal as if it didn't exist.
 - A plan's history only shows a note to its writer, the plan's author or an instructor. No other code, now or later, can read a saved note except by the function that sees to that.
@@ -66,7 +67,7 @@ The proofs trust Stet's store and its sign-in, and take each account to be a dif
 
 - The steps' words. A test follows them on generated layouts, with sheets of up to 5000 mm, in tenths. They aren't always the fewest cuts possible.
 - That every part at fault is named, and the words that say why.
-- That a plan is saved as it was typed, and that a stale screen can't overwrite it.
+- That a save's reply is what was typed, and that a stale screen can't overwrite it.
 - That a classmate can't learn a hidden plan's title, a note or an email address from any other reply.
 - That nobody joins without an invitation, that only instructors see the class list, what they and admins may do to accounts, and the limits on the shop's list.
 - People acting at once. Every order of up to six changes to a plan is compared with a model, and three races on the store are run in about 185 orders each. Two more go through the whole server, in only about ten.

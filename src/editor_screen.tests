@@ -165,5 +165,13 @@ test "a new title that crosses a slip in the blade's width doesn't cost the sign
     _ = class.iva.send(Server.shop.set_blade(Edit.of(3.2, 2.3)))
     wait(20s)
     expect class.status(id) is :signed
+    expect tab.has_text(css("form"), "The shop's blade is now 2.3 mm.")
+    expect tab.is_visible("Saving this layout will cancel both the check and the signature.")
+
+    tab.set_network(:ok)
+    _ = class.iva.send(Server.shop.set_blade(Edit.of(2.3, 3.2)))
+    wait(20s)
+    tab.click("Save plan")
+    expect tab.texts(css("h1")) == ["Wall shelves"] and class.status(id) is :signed
   })
 }

@@ -111,6 +111,12 @@ export mutation save(
   }
 
   plan = access.plan_to(:redraw, db, access.writer(tx), id)
+  if blade != db.shop.blade {
+    fail calls.invalid(
+      "The shop's blade is now {db.shop.blade} mm. Look the layout over, and save it again."
+    )
+  }
+
   Layout { sheet, parts, .. } = plan.layout
   design = change.over(Design { title: plan.title, sheet_id: sheet.id, parts })
   layout = Layout {
@@ -119,7 +125,7 @@ export mutation save(
     } else {
       shop.stocked_sheet(db, design.sheet_id)
     },
-    blade: db.shop.blade,
+    blade,
     parts: design.parts,
   }
 
