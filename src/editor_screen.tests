@@ -175,3 +175,17 @@ test "a new title that crosses a slip in the blade's width doesn't cost the sign
     expect tab.texts(css("h1")) == ["Wall shelves"] and class.status(id) is :signed
   })
 }
+
+test "a layout doesn't pass on another sheet, once the chosen one is taken off the list"
+    with test_tabs {
+  play(() => {
+    (ann, admin) = (joined("ann"), signed_in("admin"))
+    admin.send(Server.shop.add_sheet("Half", 1220, 1220))
+    tab = ann.open_tab("/plans/{drawn(ann)}/edit")
+    tab.type("Sheet", "Half, 1220 × 1220")
+    expect tab.texts(css(".verdict li")) == ["B runs off the sheet."]
+    admin.send(Server.shop.remove_sheet(admin.send(Server.shop.setup()).sheets[1].id))
+    wait(20s)
+    expect not tab.has_text(css("main"), "Passes.")
+  })
+}
