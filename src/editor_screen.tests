@@ -189,3 +189,29 @@ test "a layout doesn't pass on another sheet, once the chosen one is taken off t
     expect not tab.has_text(css("main"), "Passes.")
   })
 }
+
+test "there's a verdict, and there are cuts, only while every measurement is known" with test_tabs {
+  set_time_limit(2m)
+  play(() => {
+    (ann, admin) = (joined("ann"), signed_in("admin"))
+    admin.send(Server.shop.add_sheet("Birch", 2500, 1250))
+    tab = ann.open_tab("/plans/{drawn(ann)}/edit")
+    for field in ["B: Length", "B: Width", "B: From left", "B: From top"] {
+      sound = tab.value(field)
+      for unknown in ["", "-1", "5000.1", "0.25", "wide"] {
+        tab.type(field, unknown)
+        expect tab.count(css(".verdict, .cut")) == 0
+      }
+
+      tab.type(field, sound)
+      expect tab.has_text(css(".verdict"), "Passes.") and tab.count(css(".cut")) == 3
+    }
+
+    tab.type("Sheet", "Birch, 2500 × 1250")
+    admin.send(Server.shop.remove_sheet(admin.send(Server.shop.setup()).sheets[1].id))
+    wait(20s)
+    expect tab.count(css(".verdict, .cut")) == 0
+    tab.type("Sheet", "Full sheet, 2440 × 1220")
+    expect tab.has_text(css(".verdict"), "Passes.") and tab.count(css(".cut")) == 3
+  })
+}
