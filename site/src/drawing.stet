@@ -8,17 +8,18 @@ import ./paper { Paper, Point }
 
 // `current_cut` shows the sheet as it is at that step, and `selected` is a part's id. The
 // editor gives `all_ids`, which includes the parts that are only half typed. The others then keep
-// their letters, and no cuts are drawn until the layout is whole.
+// their letters. No cuts are drawn until the layout `is_whole`.
 pub view Drawing(
   layout: Layout,
   current_cut: Int? = none,
   selected: Int? = none,
   all_ids: List<Int> = [],
+  is_whole: Bool = true,
 ) {
   live page = Paper(layout.sheet)
   live assessment = cut_list.assess(layout)
   live at_fault = @assessment.verdict.faults().flat_map(fault => fault.parts())
-  live steps = if all_ids.size > layout.parts.size { List<Step>() } else { @assessment.steps }
+  live steps = if is_whole { @assessment.steps } else { List<Step>() }
 
   live spots = @page.number_spots(@steps, layout.rects())
 

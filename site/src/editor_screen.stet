@@ -38,12 +38,16 @@ view Editor(plan: ShownPlan, setup: Setup) {
   var selected: Int? = none
 
   live sheets = sheet_choices(setup, plan.layout.sheet)
+
+  // An instructor may remove a sheet just after it's chosen.
+  live chosen_sheet = @sheets.first_where(sheet => sheet.id == @draft.sheet_id.text())
   live preview = Layout {
-    sheet: @sheets.first_where(sheet => sheet.id == @draft.sheet_id.text()) else plan.layout.sheet,
+    sheet: @chosen_sheet else plan.layout.sheet,
     blade: setup.blade,
     parts: drawable_parts(@draft),
   }
 
+  live is_whole = @chosen_sheet is not none and @preview.parts.size == @draft.parts.size
   live lettering = @draft.parts.filter_map(row => row.id.value())
 
   fn move(part: Part) {
@@ -90,14 +94,16 @@ view Editor(plan: ShownPlan, setup: Setup) {
     <div class="preview stack">
       <div class="card stack">
         <DragBoard layout={@preview} on.pick={@selected = value} on.move={move(value)}>
-          <Drawing layout={@preview} selected={@selected} all_ids={@lettering}/>
+          <Drawing layout={@preview} selected={@selected} all_ids={@lettering} is_whole={@is_whole}/>
         </DragBoard>
         <small class="muted">
           "You can also drag a part. It snaps a blade's width from its neighbors."
         </small>
       </div>
-      if @preview.parts.size == @draft.parts.size {
+      if @is_whole {
         <VerdictBanner layout={@preview}/>
+      } else if @chosen_sheet is none {
+        <p class="alert" role="status">"The shop no longer has that sheet. Choose another."</p>
       } else if @draft.parts.size > max_parts {
         <p class="alert" role="status">
           "There are {@draft.parts.size} parts, and a plan can have up to {max_parts}. Remove some first."
