@@ -10,6 +10,13 @@ The brief is silent on these, so each has an answer for now.
 - **Who sets the blade's width?** The instructor, since a student could get any layout through with a thin enough blade.
 - **Who may join?** Only people whom an instructor invites. Otherwise a student could check their own plan from a second account. One server is one class.
 - **Can a layout change once its sheet has been handed out?** No. The plan is then the record of that sheet, and the student makes a copy to change.
+- **Should a plan warn if the blade changes after its sheet is handed out?** It doesn't, and still says to take it to the saw. A wider blade can then leave a part short: two parts of 1218.4 mm fill a sheet with a 3.2 mm blade, and one comes out 0.8 mm short with a 4 mm blade. The alternative is a warning on the plan and its printout.
+- **Should a signature keep the name that it was given in?** It doesn't. An instructor who changes their name, even to a student's, changes it on every past plan and in its history. The alternative is to save the name with each stamp.
+- **May a checked or signed plan get a new title?** Yes, and its history doesn't say so. A plan signed as "Stool" can get its sheet as "Bookcase", with the same parts. The alternative is to fix the title from the check onward.
+- **May a student delete a plan that was returned?** Yes, and the note goes with it, so they can send a copy that shows no sign of it. The alternative is to keep such plans for the instructor.
+- **Should removing a sheet from the shop hold its plans, as a new blade does?** It doesn't. Those plans and their copies can still be signed and handed out, with no warning.
+- **Should a disabled student's plans leave the queues?** They stay, until someone returns each one.
+- **Are 50 unfinished plans, and 200 lines of history for each, enough?** Some limit is needed, or one student can fill the server and break their classmates' workbench.
 
 ## Rules that must always hold
 

@@ -45,7 +45,7 @@ No call to the server, including one that's added later, can save a change that 
 - A plan is only returned with a note, by someone other than its author.
 - Each change of stage adds a line to the plan's history. Every new line is in the caller's name, and says what they've just done.
 - No line is changed, or removed without its plan, and a deleted plan leaves none behind.
-- Nobody starts a plan while they're at the limit for unfinished ones, and a plan whose history is full isn't sent again. That the limits are 50 plans and 200 lines is only tested.
+- Nobody starts a plan while they're at the limit for unfinished ones, and a plan whose history is full isn't sent again. Which plans count, and that the limits are 50 plans and 200 lines, is only tested.
 
 These are about changes, so they say nothing of rows that an earlier release saved.
 
@@ -53,7 +53,7 @@ These are about changes, so they say nothing of rows that an earlier release sav
 
 A call that's added later needs claims of its own for these.
 
-- A plan is only sent, taken back, checked, returned, signed or given a sheet at the revision that the caller names. A page that's open follows the latest revision, so that it stops a reviewer whose plan has changed under them is only tested.
+- A plan is only sent, taken back, checked, returned, signed or given a sheet at the revision that the caller names. An open page always names the latest one that it has shown. That it makes a reviewer look again if that isn't the plan they opened is only tested.
 - A save stores the title, sheet and parts that it replies with, and the blade that the caller names. If the layout stays the same, it cancels nothing.
 - Each person is offered just the actions on a plan that NOTES.md gives them. A request for a check, a check, a signature or a handout is accepted exactly when it's one of those, names the current revision, and the layout passes with the shop's blade. A request also needs room in the history. That the other actions are accepted just when they're offered is only tested.
 - A plan and its history open for just the people that NOTES.md lists, at every stage, and a workbench lists no other plan. Asking for any other gets the same refusal as if it didn't exist.
@@ -66,13 +66,14 @@ The proofs trust Stet's store and its sign-in, and take each account to be a dif
 `stet test --scripts` covers these.
 
 - The steps' words. A test follows them on generated layouts, with sheets of up to 5000 mm, in tenths. They aren't always the fewest cuts possible.
+- Reading a length as it's typed or saved. A test tries every one.
 - That every part at fault is named, and the words that say why.
 - That a save's reply is what was typed, and that a stale screen can't overwrite it.
 - That a classmate can't learn a hidden plan's title, a note or an email address from any other reply.
 - That nobody joins without an invitation, that only instructors see the class list, what they and admins may do to accounts, and the limits on the shop's list.
 - People acting at once. Every order of up to six changes to a plan is compared with a model, and three races on the store are run in about 185 orders each. Two more go through the whole server, in only about ten.
 - Lost replies, crashes and restarts.
-- Everything on the page, including the drawing, dragging and merging two devices' edits.
+- Everything on the page, including the drawing, printing, dragging and merging two devices' edits.
 
 ## Reading the code
 
