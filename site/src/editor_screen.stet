@@ -94,7 +94,12 @@ view Editor(plan: ShownPlan, setup: Setup) {
     <div class="preview stack">
       <div class="card stack">
         <DragBoard layout={@preview} on.pick={@selected = value} on.move={move(value)}>
-          <Drawing layout={@preview} selected={@selected} all_ids={@lettering} is_whole={@is_whole}/>
+          <Drawing
+            layout={@preview}
+            selected={@selected}
+            all_ids={@lettering}
+            is_whole={@is_whole}
+          />
         </DragBoard>
         <small class="muted">
           "You can also drag a part. It snaps a blade's width from its neighbors."
