@@ -1,0 +1,53 @@
+// A blade that changes after a plan has had its sheet, when it's too late for a hold.
+import calls { Edit }
+import test_tabs { css }
+import server/scenarios { wait }
+import ../share/geometry { rect }
+import ../share/lengths { BladeWidth }
+import ./history
+import ./main { play }
+import ./plans { drawn }
+import ./shop
+import ./sign_off { Class }
+import ./workbench
+
+with scenarios
+
+const advice = "Print the plan, and take it to the saw."
+
+test "everyone is warned, on screen and on paper, while the blade isn't a handed-out plan's"
+    with test_tabs {
+  set_time_limit(2m)
+  play(() => {
+    class = Class()
+    id = drawn(class.ann, "Doors", [rect(0, 0, 1218.4, 600), rect(1221.6, 0, 1218.4, 600)])
+    class.ann.send(Server.sign_off.submit(class.seen(id)))
+    class.bo.send(Server.sign_off.check(class.seen(id)))
+    class.iva.send(Server.sign_off.sign(class.seen(id)))
+    class.iva.send(Server.sign_off.hand_out(class.seen(id)))
+    version = class.seen(id).value
+    lines = class.ann.send(Server.history.of_plan(id))
+    bench = class.ann.send(Server.workbench.get())
+    tabs = [class.ann, class.bo, class.iva].map(person => person.open_tab("/plans/{id}"))
+
+    changes: [(BladeWidth, BladeWidth)] = [(3.2, 4), (4, 2.4), (2.4, 3.2)]
+    for (was, blade) in changes {
+      _ = class.iva.send(Server.shop.set_blade(Edit.of(was, blade)))
+      wait(20s)
+      warning = "This plan allows for a 3.2 mm blade, but the shop's is now {blade} mm. If the sheet isn't cut yet, see the instructor before cutting."
+      for tab in tabs {
+        for is_printing in [true, false] {
+          tab.set_printing(is_printing)
+          expect tab.is_visible(warning) == (blade != 3.2)
+        }
+      }
+
+      expect tabs[0].is_visible(advice) == (blade == 3.2)
+      expect class.seen(id).value == version
+      expect class.ann.send(Server.history.of_plan(id)) == lines
+      expect class.ann.send(Server.workbench.get()) == bench
+    }
+
+    expect tabs.all(tab => tab.count(css(".alert.warning, .alert.danger")) == 0)
+  })
+}
