@@ -30,6 +30,7 @@ pub data ShownPlan {
   signature: ShownStamp?,
   handout: ShownStamp?,
   hold: Text?,
+  changed_blade: BladeWidth?,  // the shop's, if it has changed since the sheet was handed out
   actions: List<Action>,
 }
 
@@ -45,6 +46,15 @@ export query get(user: User, db: State, id: Text) -> ShownPlan {
       and result.version == Version { id, revision: saved.revision }
   }
 
+  // Whoever opens a plan that has had its sheet learns which blade is really on the saw.
+  claim if succeeds and db.plans.row(id) is some(saved) {
+    if saved.stage is :issued(_, _, _) and saved.layout.blade != db.shop.blade {
+      result.changed_blade == db.shop.blade
+    } else {
+      result.changed_blade is none
+    }
+  }
+
   actor = access.reader(user)
   plan = access.plan(db, actor, id)
   ShownPlan {
@@ -58,6 +68,7 @@ export query get(user: User, db: State, id: Text) -> ShownPlan {
     signature: shown_stamp(db, plan.signature()),
     handout: shown_stamp(db, plan.handout()),
     hold: shop.reason_to_hold(db, plan),
+    changed_blade: none,
     actions: access.allowed_actions(actor, plan),
   }
 }
