@@ -10,7 +10,6 @@ The brief is silent on these, so each has an answer for now.
 - **Who sets the blade's width?** The instructor, since a student could get any layout through with a thin enough blade.
 - **Who may join?** Only people whom an instructor invites. Otherwise a student could check their own plan from a second account. One server is one class.
 - **Can a layout change once its sheet has been handed out?** No. The plan is then the record of that sheet, and the student makes a copy to change.
-- **Should a plan warn if the blade changes after its sheet is handed out?** It doesn't, and still says to take it to the saw. A wider blade can then leave a part short: two parts of 1218.4 mm fill a sheet with a 3.2 mm blade, and one comes out 0.8 mm short with a 4 mm blade. The alternative is a warning on the plan and its printout.
 - **Should a signature keep the name that it was given in?** It doesn't. An instructor who changes their name, even to a student's, changes it on every past plan and in its history. The alternative is to save the name with each stamp.
 - **May a checked or signed plan get a new title?** Yes, and its history doesn't say so. A plan signed as "Stool" can get its sheet as "Bookcase", with the same parts. The alternative is to fix the title from the check onward.
 - **May a student delete a plan that was returned?** Yes, and the note goes with it, so they can send a copy that shows no sign of it. The alternative is to keep such plans for the instructor.
@@ -30,6 +29,7 @@ The brief is silent on these, so each has an answer for now.
 8. A plan only moves forward while it allows for the blade that's on the shop's saw. Only an instructor changes the blade or the list of sheets, and a plan's sheet comes from that list.
 9. Nobody checks or signs a plan that has changed since they saw it.
 10. A plan is only returned with a note. A plan's history says just what was done to it, and by whom, and is never rewritten.
+11. While the shop's blade differs from a handed-out plan's, wider or narrower, the plan's page and its printout warn everyone who can open it.
 
 ### Who may see and do what
 
@@ -54,6 +54,7 @@ The brief is silent on these, so each has an answer for now.
 - The first classmate to check or return a plan settles it. Each queue lists the plan that has gone longest without a change first.
 - An instructor may return a plan at any time from its request for a check until its sheet is handed out. That cancels its check and signature. It may be sent again unchanged.
 - A plan that's on hold for a new blade goes on if the old width is put back. Saving it takes the new blade, which is a change of layout, even if only the title was typed. A save is refused if the editor hadn't yet shown that blade.
+- The warning on a handed-out plan gives both widths, and says to see the instructor before cutting, in place of the advice to go to the saw. It goes if the old width is put back, and doesn't touch the plan, its history or its workbench card.
 - The shop lists 1 to 30 sheets, each with its longer side as its length. A plan, and any copy of it, keeps a sheet that's taken off the list.
 - Someone who has 50 plans that haven't had a sheet can't start or copy another. A plan with 200 lines of history can't be sent for a check again, but a copy of it can.
 - A copy is a new draft, with no check, signature or history. Deleting a plan deletes its history.

@@ -55,6 +55,7 @@ A call that's added later needs claims of its own for these.
 
 - A plan is only sent, taken back, checked, returned, signed or given a sheet at the revision that the caller names. An open page always names the latest one that it has shown. That it makes a reviewer look again if that isn't the plan they opened is only tested.
 - A save stores the title, sheet and parts that it replies with, and the blade that the caller names. If the layout stays the same, it cancels nothing.
+- Whoever opens a handed-out plan is sent the shop's blade exactly when it differs from the plan's. That the page and the printout then warn of it is only tested.
 - Each person is offered just the actions on a plan that NOTES.md gives them. A request for a check, a check, a signature or a handout is accepted exactly when it's one of those, names the current revision, and the layout passes with the shop's blade. A request also needs room in the history. That the other actions are accepted just when they're offered is only tested.
 - A plan and its history open for just the people that NOTES.md lists, at every stage, and a workbench lists no other plan. Asking for any other gets the same refusal as if it didn't exist.
 - A plan's history only shows a note to its writer, the plan's author or an instructor. No other code, now or later, can read a saved note except by the function that sees to that.

@@ -68,7 +68,7 @@ export query get(user: User, db: State, id: Text) -> ShownPlan {
     signature: shown_stamp(db, plan.signature()),
     handout: shown_stamp(db, plan.handout()),
     hold: shop.reason_to_hold(db, plan),
-    changed_blade: none,
+    changed_blade: shop.blade_since_handout(db, plan),
     actions: access.allowed_actions(actor, plan),
   }
 }

@@ -59,3 +59,8 @@ pub fn reason_to_hold(db: State, plan: Plan) -> Text? {
   if plan.layout.blade == db.shop.blade or plan.status() is :issued { return none }
   "This plan allows for a {plan.layout.blade} mm blade, but the shop's is now {db.shop.blade} mm. It's on hold until its author edits and saves it."
 }
+
+// It's too late to hold a plan that has had its sheet, so its page warns of this blade instead.
+pub fn blade_since_handout(db: State, plan: Plan) -> BladeWidth? {
+  if plan.status() is :issued and plan.layout.blade != db.shop.blade { db.shop.blade } else { none }
+}

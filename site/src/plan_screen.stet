@@ -31,12 +31,25 @@ view PlanScreen(id: Text) at "/plans/{id}" in Shell {
       </hgroup>
       <Toolbar plan={@plan}/>
     </header>
+    <BladeWarning plan={@plan}/>
     if @plan.is_mine { <OpenNote entries={@entries}/> }
     <div class="plan">
       <Workings layout={@plan.layout} key={@plan.version.revision}/>
       <aside class="stack"><SignOffCard plan={@plan}/><History entries={@entries}/></aside>
     </div>
   </main>
+}
+
+// This goes above the drawing, so that it's on the first page of a printout.
+view BladeWarning(plan: ShownPlan) {
+  blade = plan.changed_blade else return
+
+  <div class="alert danger" role="alert">
+    <Icon name={icons.triangle_alert}/>
+    <p>
+      "This plan allows for a {plan.layout.blade} mm blade, but the shop's is now {blade} mm. If the sheet isn't cut yet, see the instructor before cutting."
+    </p>
+  </div>
 }
 
 view Toolbar(plan: ShownPlan) {

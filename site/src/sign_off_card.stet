@@ -64,7 +64,7 @@ view NextSteps(plan: ShownPlan, can_advance: Bool) {
   var is_returning = false
 
   <div class="next stack screen-only" tabindex="-1">
-    if plan.is_mine and plan.hold is none {
+    if plan.is_mine and plan.hold is none and plan.changed_blade is none {
       <p class="muted">{advice(plan.status, can_advance)}</p>
     }
     if plan.actions.has(:submit) {
