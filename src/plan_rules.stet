@@ -2,6 +2,7 @@
 // it. `was` is none for a new plan, and `now` is none for a deleted one.
 //
 // They share no tests with access.stet, so that a slip there isn't repeated here.
+import ../share/layouts { Sheet }
 import ../share/lengths { Mm }
 import ../share/verdicts { passes }
 import ./saved_plan { Entry, Plan }
@@ -26,14 +27,25 @@ pub fn has_a_shop_sheet(was: Plan?, now: Plan?, before: State) -> Bool {
   own_plans.any(original => original.layout.sheet == sheet)
 }
 
+fn advances(was: Plan?, later: Plan) -> Bool {
+  if later.stage is :draft | :returned(_) { return false }
+  was?.stage != later.stage or was?.layout != later.layout
+}
+
 pub fn advances_only_if_it_passes(was: Plan?, now: Plan?, shop_blade: Mm) -> Bool {
   later = now else return true
-  if later.stage is :draft | :returned(_) { return true }
-  if was is some(earlier) and earlier.stage == later.stage and earlier.layout == later.layout {
-    return true
-  }
+  not advances(was, later) or (later.layout.blade == shop_blade and passes(later.layout))
+}
 
-  later.layout.blade == shop_blade and passes(later.layout)
+pub fn advances_only_on_a_listed_sheet(was: Plan?, now: Plan?, shop_sheets: [Sheet]) -> Bool {
+  later = now else return true
+  not advances(was, later) or lists(shop_sheets, later.layout.sheet)
+}
+
+pub fn lists(shop_sheets: [Sheet], sheet: Sheet) -> Bool {
+  shop_sheets.any(it => {
+    it.name == sheet.name and it.length == sheet.length and it.width == sheet.width
+  })
 }
 
 pub fn is_checked_by_classmate(was: Plan?, now: Plan?, user_id: Str, is_instructor: Bool) -> Bool {

@@ -6,6 +6,7 @@ import ../share/verdicts { passes }
 import ./access { Action }
 import ./history
 import ./limits
+import ./plan_rules
 import ./plans { Version, as_seen }
 import ./saved_plan { Plan, Stamp }
 import ./shop
@@ -87,6 +88,7 @@ spec fn is_ready(action: Action, db: State, tx: Tx, seen: Version) -> Bool {
     and plan.revision == seen.revision
     and access.allowed_actions(access.writer(tx), plan).has(action)
     and plan.layout.blade == db.shop.blade
+    and plan_rules.lists(db.shop.sheets, plan.layout.sheet)
     and passes(plan.layout)
 }
 

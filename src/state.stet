@@ -107,6 +107,14 @@ pub State is saved_state.Stored {
       tx.keeps_rule("a plan only moves forward if it passes with the shop's blade", can_be_sawn)
     proved require kept_can_be_sawn
 
+    is_stocked = plans.all_changes(before.plans, (_, was, now) => {
+      plan_rules.advances_only_on_a_listed_sheet(was, now, shop.sheets)
+    })
+
+    kept_is_stocked =
+      tx.keeps_rule("a plan only moves forward while the shop lists its sheet", is_stocked)
+    proved require kept_is_stocked
+
     by_classmate = plans.all_changes(before.plans, (_, was, now) => {
       plan_rules.is_checked_by_classmate(was, now, tx.user_id, is_instructor)
     })

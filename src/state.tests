@@ -94,8 +94,8 @@ test "only its author draws, sends or deletes a plan" {
   expect refusal(user_id, role, stool(), Plan { ..stool(), author_id: "bo" }) == rule
 }
 
-fn stool_on(sheet: Sheet) -> Plan {
-  Plan { ..stool(), layout: Layout { ..stool().layout, sheet } }
+fn stool_on(sheet: Sheet, stage: Stage = :draft) -> Plan {
+  Plan { ..stool(stage), layout: Layout { ..stool().layout, sheet } }
 }
 
 test "a plan's sheet comes from the shop's list" {
@@ -136,6 +136,27 @@ test "a plan only moves forward if it passes with the shop's blade" {
   expect refusal("ann", :student, stool(:waiting), stool(:waiting, seat: 1001)) == rule
   expect refusal("ann", :student, stool(blade: 1), stool(:waiting, blade: 1)) == rule
   expect refusal("iva", :admin, stool(signed(), blade: 1), stool(issued(), blade: 1)) == rule
+}
+
+test "a plan only moves forward while the shop lists a sheet of its name and size" {
+  rule = "a plan only moves forward while the shop lists its sheet"
+  listed = stool().layout.sheet
+  same = Sheet { ..listed, id: "removed" }
+  other = each(
+    Sheet { ..listed, name: "ply" },
+    Sheet { ..listed, length: 999.9 },
+    Sheet { ..listed, width: 500.1 },
+  )
+
+  for (user_id, role, was, now) in [
+    ("ann", Role.student, Stage.draft, Stage.waiting),
+    ("bo", Role.student, Stage.waiting, checked()),
+    ("iva", Role.instructor, checked(), signed()),
+    ("iva", Role.instructor, signed(), issued()),
+  ] {
+    expect refusal(user_id, role, stool_on(same, stage: was), stool_on(same, stage: now)) is none
+    expect refusal(user_id, role, stool_on(other, stage: was), stool_on(other, stage: now)) == rule
+  }
 }
 
 test "only a classmate checks a plan, and never its author" {
