@@ -13,7 +13,6 @@ The brief is silent on these, so each has an answer for now.
 - **Should a signature keep the name that it was given in?** It doesn't. An instructor who changes their name, even to a student's, changes it on every past plan and in its history. The alternative is to save the name with each stamp.
 - **May a checked or signed plan get a new title?** Yes, and its history doesn't say so. A plan signed as "Stool" can get its sheet as "Bookcase", with the same parts. The alternative is to fix the title from the check onward.
 - **May a student delete a plan that was returned?** Yes, and the note goes with it, so they can send a copy that shows no sign of it. The alternative is to keep such plans for the instructor.
-- **Should removing a sheet from the shop hold its plans, as a new blade does?** It doesn't. Those plans and their copies can still be signed and handed out, with no warning.
 - **Should a disabled student's plans leave the queues?** They stay, until someone returns each one.
 - **Are 50 unfinished plans, and 200 lines of history for each, enough?** Some limit is needed, or one student can fill the server and break their classmates' workbench.
 
@@ -26,7 +25,7 @@ The brief is silent on these, so each has an answer for now.
 5. Changing a layout cancels both the check and the signature.
 6. Only an instructor hands out a sheet, and only for a signed plan. That plan is then never changed or deleted, so it never gets a second sheet.
 7. Only its author draws, renames or deletes a plan, or sends it for a check.
-8. A plan only moves forward while it allows for the blade that's on the shop's saw. Only an instructor changes the blade or the list of sheets, and a plan's sheet comes from that list.
+8. A plan only moves forward while the shop has its blade and lists its sheet. Only an instructor changes the blade or the list of sheets, and a plan's sheet comes from that list.
 9. Nobody checks or signs a plan that has changed since they saw it.
 10. A plan is only returned with a note. A plan's history says just what was done to it, and by whom, and is never rewritten.
 11. While the shop's blade differs from a handed-out plan's, wider or narrower, the plan's page and its printout warn everyone who can open it.
@@ -55,7 +54,10 @@ The brief is silent on these, so each has an answer for now.
 - An instructor may return a plan at any time from its request for a check until its sheet is handed out. That cancels its check and signature. It may be sent again unchanged.
 - A plan that's on hold for a new blade goes on if the old width is put back. Saving it takes the new blade, which is a change of layout, even if only the title was typed. A save is refused if the editor hadn't yet shown that blade.
 - The warning on a handed-out plan gives both widths, and says to see the instructor before cutting, in place of the advice to go to the saw. It goes if the old width is put back, and doesn't touch the plan, its history or its workbench card.
-- The shop lists 1 to 30 sheets, each with its longer side as its length. A plan, and any copy of it, keeps a sheet that's taken off the list.
+- The shop lists 1 to 30 sheets, each with its longer side as its length.
+- A plan, and any copy of it, keeps a sheet that's taken off the list, and is on hold until its author chooses another or the sheet is added again. Its page and the editor name the sheet, and the page gives both reasons if the blade differs too.
+- Two sheets are the same if they have exactly the same name, length and width. Choosing a different sheet is a change of layout, and choosing the same one again isn't.
+- A plan that's on hold keeps its check and signature, and can still be saved, copied, taken back, returned and deleted. One that has had its sheet is never on hold, and gets no warning of a removed sheet.
 - Someone who has 50 plans that haven't had a sheet can't start or copy another. A plan with 200 lines of history can't be sent for a check again, but a copy of it can.
 - A copy is a new draft, with no check, signature or history. Deleting a plan deletes its history.
 - An instructor may draw plans too, which need a student's check and another instructor's signature and handout.

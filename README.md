@@ -34,7 +34,7 @@ These stop at the numbers. Putting them into words and drawing them is only test
 
 No call to the server, including one that's added later, can save a change that breaks these rules. They're also checked on every change.
 
-- A plan is only sent for a check, checked, signed or given a sheet if it passes with the shop's blade.
+- A plan is only sent for a check, checked, signed or given a sheet if it passes with the shop's blade, and the shop lists a sheet with the name and size of its own.
 - Nobody checks their own plan. A check is a student's, in their own name, on a plan that's waiting.
 - Only an instructor signs, in their own name, and only a checked plan that they neither drew nor checked.
 - A new plan is a draft, and so is one whose layout has changed. That cancels its check, its signature and its place in the queue.
@@ -55,8 +55,9 @@ A call that's added later needs claims of its own for these.
 
 - A plan is only sent, taken back, checked, returned, signed or given a sheet at the revision that the caller names. An open page always names the latest one that it has shown. That it makes a reviewer look again if that isn't the plan they opened is only tested.
 - A save stores the title, sheet and parts that it replies with, and the blade that the caller names. If the layout stays the same, it cancels nothing.
+- A plan opens as on hold exactly when it hasn't had its sheet, and the shop lacks its blade or its sheet. The words that say why are only tested.
 - Whoever opens a handed-out plan is sent the shop's blade exactly when it differs from the plan's. That the page and the printout then warn of it is only tested.
-- Each person is offered just the actions on a plan that NOTES.md gives them. A request for a check, a check, a signature or a handout is accepted exactly when it's one of those, names the current revision, and the layout passes with the shop's blade. A request also needs room in the history. That the other actions are accepted just when they're offered is only tested.
+- Each person is offered just the actions on a plan that NOTES.md gives them. A request for a check, a check, a signature or a handout is accepted exactly when it's one of those, names the current revision, and the layout passes with the shop's blade on a listed sheet. A request also needs room in the history. That the other actions are accepted just when they're offered is only tested.
 - A plan and its history open for just the people that NOTES.md lists, at every stage, and a workbench lists no other plan. Asking for any other gets the same refusal as if it didn't exist.
 - A plan's history only shows a note to its writer, the plan's author or an instructor. No other code, now or later, can read a saved note except by the function that sees to that.
 
@@ -72,7 +73,7 @@ The proofs trust Stet's store and its sign-in, and take each account to be a dif
 - That a save's reply is what was typed, and that a stale screen can't overwrite it.
 - That a classmate can't learn a hidden plan's title, a note or an email address from any other reply.
 - That nobody joins without an invitation, that only instructors see the class list, what they and admins may do to accounts, and the limits on the shop's list.
-- People acting at once. Every order of up to six changes to a plan is compared with a model, and three races on the store are run in about 185 orders each. Two more go through the whole server, in only about ten.
+- People acting at once. Every order of up to six changes to a plan or the shop's sheet is compared with a model, and three races on the store are run in about 185 orders each. Two more go through the whole server, in only about ten.
 - Lost replies, crashes and restarts.
 - Everything on the page, including the drawing, printing, dragging and merging two devices' edits.
 

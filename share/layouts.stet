@@ -31,6 +31,18 @@ pub fn Sheet.rect(self) -> Rect {
 
 pub fn Sheet.description(self) -> Text { "{@name}, {@length} × {@width}" }
 
+// A sheet that's removed from the shop and added again has a new id, and is still the same sheet.
+pub fn Sheet.is_same_as(self, other: Sheet) -> Bool {
+  @name == other.name and @length == other.length and @width == other.width
+}
+
+pub fn Sheet.is_listed_in(self, sheets: [Sheet]) -> Bool { sheets.any(it => @is_same_as(it)) }
+
+// Choosing the same sheet under another id leaves the layout as it is, and so cancels nothing.
+pub fn Sheet.after_choosing(self, chosen: Sheet) -> Sheet {
+  if @is_same_as(chosen) { self } else { chosen }
+}
+
 pub fn Part.rect(self) -> Rect {
   claim result.left == @x and result.right - result.left == @length
   claim result.top == @y and result.bottom - result.top == @width

@@ -9,7 +9,7 @@ import server/http
 import server/rules
 import server/saved_state
 import ../share/geometry { rect }
-import ../share/layouts { parts_at }
+import ../share/layouts { Sheet, parts_at }
 import ../share/lengths { Extent }
 import ../share/statuses { Status }
 import ./plans { Design, Version }
@@ -31,9 +31,10 @@ table Person | role: Role {
 type Decision = submit | withdraw | check | send_back | sign | hand_out | delete
 
 // A decision has the revision that was on its maker's screen.
-type Call = decide(Decision, revision: Int) | resize(Extent) | retitle
+type Call = decide(Decision, revision: Int) | resize(Extent) | retitle | restock
 
 fn perform(edit db: State, edit tx: Tx, id: Text, call: Call) {
+  if call is :restock { return restock(edit db, tx) }
   :decide(decision, revision) = call else return save(edit db, edit tx, id, call)
   seen = Seen.of(Version { id, revision })
   match decision {
@@ -59,6 +60,15 @@ fn save(edit db: State, edit tx: Tx, id: Text, call: Call) {
   _ = plans.save(edit db, edit tx, id, 3.2, Edit.of(was, now))
 }
 
+// Iva replaces the shop's one sheet with a shorter one, or else adds the full one again.
+fn restock(edit db: State, tx: Tx) {
+  if tx.user_id != "iva" { fail calls.forbidden("Iva keeps the shop.") }
+  sheet = db.shop.sheets[0]
+  db.shop.sheets = [
+    Sheet { ..sheet, id: "new", length: if sheet.length == 2440 { 2400 } else { 2440 } },
+  ]
+}
+
 // Returns the id of a draft that passes, at revision 2.
 fn draw(edit db: State, edit tx: Tx) -> Text {
   id = plans.create(edit db, edit tx, "Stool", "full")
@@ -76,14 +86,17 @@ data Model {
   checker: Person? = none,
   signer: Person? = none,
   lines: Int = 0,
+  is_listed: Bool = true,
   is_deleted: Bool = false,
 }
 
 // Returns none if the call has to be refused.
 fn Model.after(self, who: Person, call: Call) -> Model? {
+  if call is :restock and who is :iva { return Model { ..self, is_listed: not @is_listed } }
   if @is_deleted or @status is :issued { return none }
   next = Model { ..self, revision: @revision + 1 }
   match call {
+    :restock => none
     :retitle => if who is :ann { next } else { none }
     :resize(_) if who is not :ann => none
     :resize(length) if length == @length => self
@@ -97,7 +110,12 @@ fn Model.after(self, who: Person, call: Call) -> Model? {
     }
     :decide(_, seen) if seen != @revision => none
     :decide(:submit, _) if @length > 2440 => none
-    :decide(:delete, _) => if who is :ann { Model { is_deleted: true } } else { none }
+    :decide(:submit | :check | :sign | :hand_out, _) if not @is_listed => none
+    :decide(:delete, _) => if who is :ann {
+      Model { is_listed: @is_listed, is_deleted: true }
+    } else {
+      none
+    }
     :decide(decision, _) => {
       status = try status_after(decision, who, @status)
       checker = if decision is :check {
@@ -134,7 +152,8 @@ table status_after(decision: Decision, who: Person, status: Status) -> Status? {
 
 fn as_saved(db: State, id: Str) -> Model {
   lines = db.history.count_under(id)
-  plan = db.plans.get(id) else return Model { lines, is_deleted: true }
+  is_listed = db.shop.sheets[0].length == 2440
+  plan = db.plans.get(id) else return Model { lines, is_listed, is_deleted: true }
   Model {
     status: plan.status(),
     revision: plan.revision,
@@ -142,6 +161,7 @@ fn as_saved(db: State, id: Str) -> Model {
     checker: Person.from_name(plan.check()?.user_id else ""),
     signer: Person.from_name(plan.signature()?.user_id else ""),
     lines,
+    is_listed,
   }
 }
 
@@ -157,7 +177,7 @@ fn attempt(db: State, id: Text, who: Person, call: Call) -> State? {
 // Has everyone try every call, from every screen that they could have open, and goes on from each
 // new state. Returns how many sheets were handed out.
 fn explore(db: State, id: Text, model: Model, depth: Int) -> Int {
-  var tries: List<Call> = [:retitle, :resize(300), :resize(2440.1)], sheets = 0
+  var tries: List<Call> = [:retitle, :restock, :resize(300), :resize(2440.1)], sheets = 0
   for decision in Decision.all {
     for revision in 1..=model.revision + 1 { tries.push(:decide(decision, revision)) }
   }

@@ -8,6 +8,7 @@ import ./access { Action }
 import ./account
 import ./history
 import ./limits
+import ./plan_rules
 import ./privacy
 import ./saved_plan { Plan, Stamp, Title }
 import ./shop
@@ -44,6 +45,13 @@ export query get(user: User, db: State, id: Text) -> ShownPlan {
       and result.actions == access.allowed_actions(access.reader(user), saved)
       and result.layout == saved.layout
       and result.version == Version { id, revision: saved.revision }
+  }
+
+  claim if succeeds and db.plans.row(id) is some(saved) {
+    (result.hold is none)
+      == (saved.stage is :issued(_, _, _)
+        or (saved.layout.blade == db.shop.blade
+          and plan_rules.lists(db.shop.sheets, saved.layout.sheet)))
   }
 
   // Whoever opens a plan that has had its sheet learns which blade is really on the saw.
@@ -129,16 +137,18 @@ export mutation save(
   }
 
   Layout { sheet, parts, .. } = plan.layout
-  design = change.over(Design { title: plan.title, sheet_id: sheet.id, parts })
+  var design = change.over(Design { title: plan.title, sheet_id: sheet.id, parts })
   layout = Layout {
     sheet: if design.sheet_id == sheet.id {
       sheet
     } else {
-      shop.stocked_sheet(db, design.sheet_id)
+      sheet.after_choosing(shop.stocked_sheet(db, design.sheet_id))
     },
     blade,
     parts: design.parts,
   }
+
+  design.sheet_id = layout.sheet.id
 
   // Saving a plan as it was mustn't interrupt someone who is reading it.
   if design.title == plan.title and layout == plan.layout { return design }

@@ -55,7 +55,8 @@ test "a plan and its copy keep a sheet that the shop stops listing, and no other
     expect ann.send(Server.plans.get(id)).layout.sheet.length == 2440
 
     copy_id = ann.send(Server.plans.duplicate(id))
-    ann.send(Server.sign_off.submit(seen_by(ann, copy_id)))
+    expect ann.send(Server.sign_off.submit(seen_by(ann, copy_id))) fails e
+      and e.message.contains("on hold")
     expect ann.send(Server.plans.get(copy_id)).layout.sheet.length == 2440
 
     half = ann.send(Server.shop.setup()).sheets[0].id

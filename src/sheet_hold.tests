@@ -1,10 +1,11 @@
 // Plans on a sheet that the shop has stopped listing.
+import calls { Edit }
 import test_tabs { css }
 import server/scenarios
 import ../share/geometry { rect }
 import ../share/lengths { Extent }
 import ./main { play }
-import ./plans { drawn, redraw }
+import ./plans { Design, design_of, drawn, redraw }
 import ./shop
 import ./sign_off { Class }
 
@@ -51,5 +52,84 @@ test "a plan for a sheet of the wrong size is held until its author chooses anot
     ann.click("Save plan")
     expect ann.is_visible("Draft") and ann.count(css(".autograph")) == 0
     expect ann.is_visible("A runs off the sheet.") and not ann.has_text(css("main"), "on hold")
+  })
+}
+
+test "a plan goes on with nothing lost once a sheet of just that name and size is added again" {
+  play(() => {
+    class = Class()
+    id = class.signed_on_removed_half()
+    handing_out = Server.sign_off.hand_out(class.seen(id))
+    _ = class.add_sheet("Half sheet", 1250)
+    _ = class.add_sheet("half", 1250)
+    _ = class.add_sheet("Half", 1250.1)
+    _ = class.add_sheet("Half", 1250, width: 1220.1)
+    expect class.iva.send(handing_out) fails e and e.message.contains(missing_half)
+
+    _ = class.add_sheet("Half", 1250)
+    expect class.ann.send(Server.plans.get(id)).hold is none
+    class.iva.send(handing_out)
+    expect class.status(id) is :issued
+  })
+}
+
+test "a sheet that's added again is offered once, and choosing it cancels nothing" with test_tabs {
+  play(() => {
+    class = Class()
+    id = class.signed_on_removed_half()
+    (again, design) = (class.add_sheet("Half", 1250), design_of(class.ann, id))
+    signed = class.ann.send(Server.plans.get(id))
+    choosing = Edit.of(design, Design { ..design, sheet_id: again })
+    expect class.ann.send(Server.plans.save(id, 3.2, choosing)) == design
+
+    ann = class.ann.open_tab("/plans/{id}/edit")
+    expect ann.count(css("option")) == 2 and ann.count(css(".alert.warning, .danger")) == 0
+    ann.type("Sheet", "Full sheet, 2440 × 1220")
+    expect ann.has_text(css("main"), "will cancel")
+    ann.type("Sheet", "Half, 1250 × 1220")
+    ann.click("Save plan")
+    expect ann.address() == "/plans/{id}" and class.ann.send(Server.plans.get(id)) == signed
+  })
+}
+
+test "a plan on a removed sheet can do anything but move forward, unless it has had its sheet"
+    with test_tabs {
+  play(() => {
+    class = Class()
+    (draft, checked) = (class.plan_that_is(:draft), class.plan_that_is(:checked))
+    (waiting, taken_back) = (class.plan_that_is(:waiting), class.plan_that_is(:waiting))
+    issued = class.plan_that_is(:issued)
+    _ = class.add_sheet("Half", 1220)
+    class.iva.send(Server.shop.remove_sheet("full"))
+
+    expect class.bo.send(Server.sign_off.check(class.seen(waiting))) fails e
+      and e.message.contains("on hold")
+    expect class.iva.send(Server.sign_off.sign(class.seen(checked))) fails e
+      and e.message.contains("on hold")
+
+    class.bo.send(Server.sign_off.send_back(class.seen(waiting), "Choose another sheet."))
+    class.ann.send(Server.sign_off.withdraw(class.seen(taken_back)))
+    redraw(class.ann, draft, design => { design.parts[0].width = 250 })
+    copies = [draft, issued].map(id => class.ann.send(Server.plans.duplicate(id)))
+    for id in copies + [draft, waiting, taken_back] {
+      expect class.ann.send(Server.sign_off.submit(class.seen(id))) fails e
+        and e.message.contains("on hold")
+      class.ann.send(Server.plans.delete(class.seen(id)))
+    }
+
+    ann = class.ann.open_tab("/plans/{issued}")
+    expect ann.count(css(".alert.warning, .alert.danger")) == 0
+    expect ann.is_visible("Print the plan, and take it to the saw.")
+  })
+}
+
+test "a plan that's held for its blade and its sheet gives both reasons" with test_tabs {
+  play(() => {
+    class = Class()
+    id = class.signed_on_removed_half()
+    _ = class.iva.send(Server.shop.set_blade(Edit.of(3.2, 4)))
+    expect class.ann.open_tab("/plans/{id}").texts(css(".alert.warning")) == [
+      "This plan allows for a 3.2 mm blade, but the shop's is now 4 mm. {missing_half} It's on hold until its author chooses another sheet.",
+    ]
   })
 }

@@ -2,7 +2,7 @@
 // would pass with a thin enough blade on a large enough sheet.
 import calls { Edit }
 import server/backend { Staff, Tx, User }
-import ../share/layouts { Label, Sheet }
+import ../share/layouts { Label, Layout, Sheet }
 import ../share/lengths { BladeWidth, Extent }
 import ./saved_plan { Plan }
 import ./state { State }
@@ -40,7 +40,7 @@ export mutation add_sheet(
   db.shop.sheets.push(Sheet { id: tx.new_id(), name, length, width })
 }
 
-// Each plan has its own copy of its sheet, so this changes no layout.
+// Each plan has its own copy of its sheet, so this changes no layout. It puts those plans on hold.
 export mutation remove_sheet(_: Staff, edit db: State, id: Text) {
   db.shop.sheets.retain(sheet => sheet.id != id)
   if db.shop.sheets.is_empty() {
@@ -53,11 +53,20 @@ pub fn stocked_sheet(db: State, id: Str) -> Sheet {
     else fail calls.invalid("The shop no longer has that sheet. Choose another.")
 }
 
-// A plan's cuts are only right for the blade that it was drawn for. It's held, and not cancelled,
-// so that an instructor's slip in typing the width costs nobody their signature.
+// A plan's cuts are only right for the blade and the sheet that it was drawn for. It's held, and
+// not cancelled, so that an instructor's slip in changing those costs nobody their signature.
 pub fn reason_to_hold(db: State, plan: Plan) -> Text? {
-  if plan.layout.blade == db.shop.blade or plan.status() is :issued { return none }
-  "This plan allows for a {plan.layout.blade} mm blade, but the shop's is now {db.shop.blade} mm. It's on hold until its author edits and saves it."
+  Layout { sheet, blade, .. } = plan.layout
+  is_listed = sheet.is_listed_in(db.shop.sheets)
+  if (is_listed and blade == db.shop.blade) or plan.status() is :issued { return none }
+
+  new_blade = "This plan allows for a {blade} mm blade, but the shop's is now {db.shop.blade} mm."
+  if is_listed {
+    return "{new_blade} It's on hold until its author edits and saves it."
+  }
+
+  no_sheet = "The shop no longer lists this plan's sheet, {sheet.description()} mm. It's on hold until its author chooses another sheet."
+  if blade == db.shop.blade { no_sheet } else { "{new_blade} {no_sheet}" }
 }
 
 // It's too late to hold a plan that has had its sheet, so its page warns of this blade instead.

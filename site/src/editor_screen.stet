@@ -37,12 +37,13 @@ view Editor(plan: ShownPlan, setup: Setup) {
     Draft.of(Design { title: plan.title, sheet_id: plan.layout.sheet.id, parts: plan.layout.parts })
   var selected: Int? = none
 
-  live sheets = sheet_choices(setup, plan.layout.sheet)
+  live own_sheet = plan.layout.sheet
+  live sheets = sheet_choices(setup, @own_sheet)
 
   // An instructor may remove a sheet just after it's chosen.
   live chosen_sheet = @sheets.first_where(sheet => sheet.id == @draft.sheet_id.text())
   live preview = Layout {
-    sheet: @chosen_sheet else plan.layout.sheet,
+    sheet: @own_sheet.after_choosing(@chosen_sheet else @own_sheet),
     blade: setup.blade,
     parts: drawable_parts(@draft),
   }
@@ -129,15 +130,22 @@ view Editor(plan: ShownPlan, setup: Setup) {
           </select>
         </label>
       </div>
+      if @chosen_sheet == @own_sheet and not @own_sheet.is_listed_in(setup.sheets) {
+        <p class="alert warning" role="status">
+          "The shop no longer lists this plan's sheet, {@own_sheet.description()} mm. It's on hold until you choose another sheet."
+        </p>
+      }
       <PartRows draft={edit @draft} preview={@preview} selected={edit @selected}/>
       <drafts.Autosave name="layout"/>
     </div>
   </form>
 }
 
-// A plan may stay on its own sheet, even if the shop no longer lists that.
+// A plan may stay on its own sheet, even if the shop no longer lists that. If it has been added
+// again, it's still only offered once.
 fn sheet_choices(setup: Setup, own: Sheet) -> List<Sheet> {
-  if setup.sheets.has(own) { setup.sheets } else { setup.sheets + [own] }
+  if setup.sheets.has(own) { return setup.sheets }
+  setup.sheets.filter(sheet => not sheet.is_same_as(own)) + [own]
 }
 
 table cost_of_change(status: Status) -> Str? {

@@ -47,7 +47,9 @@ view BladeForm(blade: BladeWidth) {
 view Sheets(sheets: List<Sheet>) {
   <div class="card stack">
     <h2>"Sheets"</h2>
-    <p class="muted">"Students choose from these. A plan keeps its sheet if you remove it here."</p>
+    <p class="muted">
+      "Students choose from these. If you remove one, its plans are put on hold until their students choose another, or you add it again with the same name and size."
+    </p>
     <ul class="list" tabindex="-1">
       for sheet in sheets {
         <li>
