@@ -10,7 +10,6 @@ The brief is silent on these, so each has an answer for now.
 - **Who sets the blade's width?** The instructor, since a student could get any layout through with a thin enough blade.
 - **Who may join?** Only people whom an instructor invites. Otherwise a student could check their own plan from a second account. One server is one class.
 - **Can a layout change once its sheet has been handed out?** No. The plan is then the record of that sheet, and the student makes a copy to change.
-- **Should a signature keep the name that it was given in?** It doesn't. An instructor who changes their name, even to a student's, changes it on every past plan and in its history. The alternative is to save the name with each stamp.
 - **May a checked or signed plan get a new title?** Yes, and its history doesn't say so. A plan signed as "Stool" can get its sheet as "Bookcase", with the same parts. The alternative is to fix the title from the check onward.
 - **May a student delete a plan that was returned?** Yes, and the note goes with it, so they can send a copy that shows no sign of it. The alternative is to keep such plans for the instructor.
 - **Should a disabled student's plans leave the queues?** They stay, until someone returns each one.
@@ -29,6 +28,7 @@ The brief is silent on these, so each has an answer for now.
 9. Nobody checks or signs a plan that has changed since they saw it.
 10. A plan is only returned with a note. A plan's history says just what was done to it, and by whom, and is never rewritten.
 11. While the shop's blade differs from a handed-out plan's, wider or narrower, the plan's page and its printout warn everyone who can open it.
+12. Each check, return, signature, handout and line of history keeps the name that its maker had at that moment. Who may do what goes by the account, and never by the name.
 
 ### Who may see and do what
 
@@ -61,4 +61,5 @@ The brief is silent on these, so each has an answer for now.
 - Someone who has 50 plans that haven't had a sheet can't start or copy another. A plan with 200 lines of history can't be sent for a check again, but a copy of it can.
 - A copy is a new draft, with no check, signature or history. Deleting a plan deletes its history.
 - An instructor may draw plans too, which need a student's check and another instructor's signature and handout.
-- Students keep the name that they were invited by. An instructor can change their own, and their past signatures then show the new one.
+- Students keep the name that they were invited by. An instructor can change their own. A plan's author and the lists of people show current names, but the class list's checker and signer are the names on the plan.
+- A stamp or a line that was saved with no name keeps the one that it showed when the server was upgraded.

@@ -45,6 +45,7 @@ No call to the server, including one that's added later, can save a change that 
 - A plan is only returned with a note, by someone other than its author.
 - Each change of stage adds a line to the plan's history. Every new line is in the caller's name, and says what they've just done.
 - No line is changed, or removed without its plan, and a deleted plan leaves none behind.
+- Each new check, return, signature, handout and line is saved with the name that its maker has then, and that name never changes. Nor does a name that has been kept for stamps that were saved with none.
 - Nobody starts a plan while they're at the limit for unfinished ones, and a plan whose history is full isn't sent again. Which plans count, and that the limits are 50 plans and 200 lines, is only tested.
 
 These are about changes, so they say nothing of rows that an earlier release saved.
@@ -55,6 +56,7 @@ A call that's added later needs claims of its own for these.
 
 - A plan is only sent, taken back, checked, returned, signed or given a sheet at the revision that the caller names. An open page always names the latest one that it has shown. That it makes a reviewer look again if that isn't the plan they opened is only tested.
 - A save stores the title, sheet and parts that it replies with, and the blade that the caller names. If the layout stays the same, it cancels nothing.
+- A plan and its history give each stamp and line the name that was saved or kept for it.
 - A plan opens as on hold exactly when it hasn't had its sheet, and the shop lacks its blade or its sheet. The words that say why are only tested.
 - Whoever opens a handed-out plan is sent the shop's blade exactly when it differs from the plan's. That the page and the printout then warn of it is only tested.
 - Each person is offered just the actions on a plan that NOTES.md gives them. A request for a check, a check, a signature or a handout is accepted exactly when it's one of those, names the current revision, and the layout passes with the shop's blade on a listed sheet. A request also needs room in the history. That the other actions are accepted just when they're offered is only tested.
@@ -73,6 +75,7 @@ The proofs trust Stet's store and its sign-in, and take each account to be a dif
 - That a save's reply is what was typed, and that a stale screen can't overwrite it.
 - That a classmate can't learn a hidden plan's title, a note or an email address from any other reply.
 - That nobody joins without an invitation, that only instructors see the class list, what they and admins may do to accounts, and the limits on the shop's list.
+- That the class list shows the names on the stamps, and that the first start keeps the names for stamps that were saved with none. A script tries that on an earlier release's data.
 - People acting at once. Every order of up to six changes to a plan or the shop's sheet is compared with a model, and three races on the store are run in about 185 orders each. Two more go through the whole server, in only about ten.
 - Lost replies, crashes and restarts.
 - Everything on the page, including the drawing, printing, dragging and merging two devices' edits.

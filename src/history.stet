@@ -3,9 +3,9 @@ import server/backend { Tx, User }
 import server/private_rows { Private }
 import ../share/statuses { Happening }
 import ./access
-import ./account
 import ./privacy
-import ./saved_plan { Entry, Plan, Stamp }
+import ./saved_plan { Entry, Plan }
+import ./stamps
 import ./state { State }
 
 pub data ShownEntry { key revision: Int, name: Text, at: Moment, what: Happening }
@@ -16,13 +16,15 @@ export query of_plan(user: User, db: State, id: Text) -> List<ShownEntry> {
   claim if succeeds {
     every shown in result {
       db.history.row((id, shown.revision)) is some(stored)
-        and access.read_entry(access.reader(user), stored)?.what == shown.what
+        and access.read_entry(access.reader(user), stored) is some(entry)
+        and shown.what == entry.what
+        and shown.name == stamps.name_on(db, entry.stamp)
     }
   }
 
   access.history(db, access.reader(user), id).reversed().map(((revision, entry)) => ShownEntry {
     revision,
-    name: account.name_of(db, entry.stamp.user_id),
+    name: stamps.name_on(db, entry.stamp),
     at: entry.stamp.at,
     what: entry.what,
   })
@@ -30,7 +32,7 @@ export query of_plan(user: User, db: State, id: Text) -> List<ShownEntry> {
 
 // Saves a changed plan, with a line in its history that says what happened.
 pub fn record(edit db: State, tx: Tx, id: Str, plan: Plan, what: Happening) {
-  entry = Entry { stamp: Stamp { user_id: tx.user_id, at: tx.now }, what }
+  entry = Entry { stamp: stamps.stamp(db, tx), what }
   db.history.insert((id, plan.revision), Private(plan.author_id, entry))
   db.plans.put(id, plan)
 }

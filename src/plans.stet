@@ -12,6 +12,7 @@ import ./plan_rules
 import ./privacy
 import ./saved_plan { Plan, Stamp, Title }
 import ./shop
+import ./stamps
 import ./state { State }
 
 // A plan as someone saw it. Their screen may be out of date, so a decision passes this in place of
@@ -45,6 +46,9 @@ export query get(user: User, db: State, id: Text) -> ShownPlan {
       and result.actions == access.allowed_actions(access.reader(user), saved)
       and result.layout == saved.layout
       and result.version == Version { id, revision: saved.revision }
+      and result.check?.name == saved.check().map(it => stamps.name_on(db, it))
+      and result.signature?.name == saved.signature().map(it => stamps.name_on(db, it))
+      and result.handout?.name == saved.handout().map(it => stamps.name_on(db, it))
   }
 
   claim if succeeds and db.plans.row(id) is some(saved) {
@@ -82,7 +86,7 @@ export query get(user: User, db: State, id: Text) -> ShownPlan {
 }
 
 fn shown_stamp(db: State, stamp: Stamp?) -> ShownStamp? {
-  stamp.map(it => ShownStamp { name: account.name_of(db, it.user_id), at: it.at })
+  stamp.map(it => ShownStamp { name: stamps.name_on(db, it), at: it.at })
 }
 
 export mutation create(edit db: State, edit tx: Tx, title: Title, sheet_id: Text) -> Text {

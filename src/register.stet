@@ -6,6 +6,7 @@ import ./access
 import ./account
 import ./roles
 import ./saved_plan { Stamp }
+import ./stamps
 import ./state { database, State }
 
 pub data Line {
@@ -34,9 +35,7 @@ export query lines(staff: Staff, db: State) -> List<Line> {
   })
 }
 
-fn name_on(db: State, stamp: Stamp?) -> Text {
-  stamp.map(it => account.name_of(db, it.user_id)) else ""
-}
+fn name_on(db: State, stamp: Stamp?) -> Text { stamp.map(it => stamps.name_on(db, it)) else "" }
 
 // The names of the students who have no plan at all.
 export query not_started(_: Staff) -> List<Text> {

@@ -5,8 +5,9 @@ import ../share/statuses { Happening, Status }
 pub type Title = Text
   where not it.is_blank() and it.char_count() <= 60, "Enter a title of up to 60 characters."
 
-// Who did something to a plan, and when.
-pub data Stamp { user_id: Text, at: Moment }
+// Who did something to a plan, by what name, and when. Early releases saved no name, so read that
+// with `stamps.name_on`.
+pub data Stamp { user_id: Text, name: Text?, at: Moment }
 
 pub data Entry { stamp: Stamp, what: Happening }
 

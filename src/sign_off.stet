@@ -8,8 +8,9 @@ import ./history
 import ./limits
 import ./plan_rules
 import ./plans { Version, as_seen }
-import ./saved_plan { Plan, Stamp }
+import ./saved_plan { Plan }
 import ./shop
+import ./stamps { stamp }
 import ./state { State }
 
 export mutation submit(edit db: State, edit tx: Tx, seen: Seen<Version>) {
@@ -41,14 +42,14 @@ export mutation check(edit db: State, edit tx: Tx, seen: Seen<Version>) {
 
   plan = as_seen(:check, db, tx, seen)
   check_can_advance(db, plan)
-  checked = plan.moved_to(:checked(stamp(tx)), tx.now)
+  checked = plan.moved_to(:checked(stamp(db, tx)), tx.now)
   history.record(edit db, tx, seen.value.id, checked, :checked)
 }
 
 export mutation send_back(edit db: State, edit tx: Tx, seen: Seen<Version>, note: Note) {
   claim if succeeds { moved_as_seen(old db, db, seen.value, :returned) }
 
-  returned = as_seen(:send_back, db, tx, seen).moved_to(:returned(stamp(tx)), tx.now)
+  returned = as_seen(:send_back, db, tx, seen).moved_to(:returned(stamp(db, tx)), tx.now)
   history.record(edit db, tx, seen.value.id, returned, :returned(note))
 }
 
@@ -59,7 +60,7 @@ export mutation sign(edit db: State, edit tx: Tx, seen: Seen<Version>) {
   plan = as_seen(:sign, db, tx, seen)
   :checked(checker) = plan.stage else panic("only a checked plan may be signed")
   check_can_advance(db, plan)
-  signed = plan.moved_to(:signed(checker, stamp(tx)), tx.now)
+  signed = plan.moved_to(:signed(checker, stamp(db, tx)), tx.now)
   history.record(edit db, tx, seen.value.id, signed, :signed)
 }
 
@@ -70,7 +71,7 @@ export mutation hand_out(edit db: State, edit tx: Tx, seen: Seen<Version>) {
   plan = as_seen(:hand_out, db, tx, seen)
   :signed(checker, signer) = plan.stage else panic("only a signed plan may have a sheet")
   check_can_advance(db, plan)
-  issued = plan.moved_to(:issued(checker, signer, stamp(tx)), tx.now)
+  issued = plan.moved_to(:issued(checker, signer, stamp(db, tx)), tx.now)
   history.record(edit db, tx, seen.value.id, issued, :issued)
 }
 
@@ -91,8 +92,6 @@ spec fn is_ready(action: Action, db: State, tx: Tx, seen: Version) -> Bool {
     and plan_rules.lists(db.shop.sheets, plan.layout.sheet)
     and passes(plan.layout)
 }
-
-fn stamp(tx: Tx) -> Stamp { Stamp { user_id: tx.user_id, at: tx.now } }
 
 fn check_can_advance(db: State, plan: Plan) {
   if shop.reason_to_hold(db, plan) is some(reason) { fail calls.invalid(reason) }

@@ -10,7 +10,7 @@ import ./access
 import ./limits
 import ./plan_rules
 import ./roles { Role }
-import ./saved_plan { Entry, Plan }
+import ./saved_plan { Entry, Plan, Stamp }
 
 // A form shows the message that follows each `where`.
 pub type UserName = Text
@@ -41,6 +41,9 @@ pub type State {
 
   // By user id. Show these to others, and not email addresses.
   pub names: store.Table<Text, UserName> = store.Table(),
+
+  // Everyone's name when stamps began to have one, for the stamps that were saved before that.
+  pub old_names: store.Table<Text, UserName> = store.Table(),
   pub plans: store.Table<Text, Plan, store.InMemory, PlanIndexes> = store.Table(),  // by id
 
   // By the plan's id and revision. A note is feedback on a student's work, so these rows are
@@ -72,13 +75,21 @@ pub State is saved_state.Stored {
   // nothing is saved. To add a rule, copy one of these, and test it in state.tests.
   fn rules(before: State, after: State, edit tx: saved_state.Tx) {
     // A new table won't compile until it's listed here. Give it a rule, or write `name: _`.
-    State { shop, names, plans, history } = after
+    State { shop, names, old_names, plans, history } = after
     is_instructor = roles.is_instructor(tx.role)
 
     // A check is shown under its checker's name. A student only gives their own as they join.
     is_joining = names.all_changes(before.names, (id, was, _) => id == tx.user_id and was is none)
     kept_names = tx.keeps_rule("only an instructor changes a name", is_instructor or is_joining)
     proved require kept_names
+
+    old_names_are_fixed = old_names.all_changes(before.old_names, (id, was, now) => {
+      was is none and now == before.names.get(id)
+    })
+
+    kept_old_names_are_fixed =
+      tx.keeps_rule("the name on an old stamp never changes", old_names_are_fixed)
+    proved require kept_old_names_are_fixed
 
     may_set_shop = is_instructor or shop == before.shop
     kept_may_set_shop =
@@ -224,13 +235,14 @@ pub State is saved_state.Stored {
 }
 
 // The line that a change has added under a plan's latest revision. It only counts if it has the
-// caller's name and the time of the change, and is private to the plan's author. The rules read it
-// as the caller, so that they need no way of their own into the notes.
+// caller's id and name and the time of the change, and is private to the plan's author. The rules
+// read it as the caller, so that they need no way of their own into the notes.
 fn added_line(before: State, after: State, tx: saved_state.Tx, id: Str) -> Entry? {
   plan = try after.plans.get(id)
   if before.history.has((id, plan.revision)) { return none }
   stored = try after.history.get((id, plan.revision))
   line = try access.read_entry(access.writer(tx), stored)
-  is_by_caller = line.stamp.user_id == tx.user_id and line.stamp.at == tx.now
+  name = before.names.get(tx.user_id) else ""
+  is_by_caller = line.stamp == Stamp { user_id: tx.user_id, name, at: tx.now }
   if is_by_caller and stored.owner == plan.author_id { line } else { none }
 }

@@ -5,9 +5,12 @@ import ../share/geometry { rect }
 import ../share/layouts { Layout, layout_of }
 import ../share/lengths { Mm }
 import ../share/statuses { Happening }
-import ./saved_plan { Stage, Stamp }
+import ./saved_plan { Stage }
 
-fn stamp(user_id: Str) -> Stamp { Stamp { user_id, at: Moment.epoch() } }
+fn stamp(user_id: Str) -> Stamp {
+  Stamp { user_id, name: "{user_id} Smith", at: Moment.epoch() }
+}
+
 fn checked(checker: Str = "bo") -> Stage { :checked(stamp(checker)) }
 fn signed(signer: Str = "iva") -> Stage { :signed(stamp("bo"), stamp(signer)) }
 fn issued(giver: Str = "iva") -> Stage { :issued(stamp("bo"), stamp("iva"), stamp(giver)) }
@@ -21,6 +24,7 @@ fn stool(stage: Stage = :draft, seat: Mm = 300, blade: BladeWidth = 3.2) -> Plan
 // A shop that lists the stool's sheet, and has this as its plan "1".
 fn holding(plan: Plan?) -> State {
   var state = State { shop: Shop { sheets: [stool().layout.sheet] } }
+  for id in ["ann", "bo", "cy", "iva"] { state.names.insert(id, "{id} Smith") }
   if plan is some(saved) { state.plans.insert("1", saved) }
   state
 }
@@ -335,7 +339,7 @@ fn Move.refusal_with(self, lines: [(Int, Private<Entry>)]) -> Text? {
 test "a plan is only returned with a note, which its author can read" {
   rule = "a plan is only returned with a note"
   note = Entry { stamp: stamp("iva"), what: :returned("No.") }
-  backdated = Entry { ..note, stamp: Stamp { user_id: "iva", at: Moment.epoch() - 1h } }
+  backdated = Entry { ..note, stamp: Stamp { ..stamp("iva"), at: Moment.epoch() - 1h } }
   expect returning().refusal_with([(2, Private("ann", note))]) is none
   expect returning().refusal_with([]) == rule
   expect returning().refusal_with([(2, line_by("iva", :signed))]) == rule
@@ -370,7 +374,7 @@ test "each change of stage has its own line, and no other" {
 
 test "a stamp isn't backdated, and a check isn't dropped by asking for another" {
   rule = "a new line of history says what its writer has just done"
-  backdated = Stamp { user_id: "bo", at: Moment.epoch() - 1h }
+  backdated = Stamp { ..stamp("bo"), at: Moment.epoch() - 1h }
   expect refusal("bo", :student, stool(:waiting), stool(:checked(backdated))) == rule
   expect refusal("ann", :student, stool(each(checked(), signed())), stool(:waiting)) == rule
 }
@@ -390,4 +394,41 @@ test "no line is added to a plan that nothing has happened to, or that doesn't e
       }
     }
   }
+}
+
+// ## Names on stamps
+
+fn misnamed(user_id: Str) -> Stamp {
+  Stamp { ..stamp(user_id), name: if each(true, false) { "cy Smith" } else { none } }
+}
+
+test "a new stamp and its line have the name that their maker has now" {
+  wrong = misnamed("bo")
+  checking = move("bo", :waiting, :checked(wrong))
+  expect checking.refusal_with([(2, line_by("bo", :checked))])
+    == "a new line of history says what its writer has just done"
+  expect checking.refusal_with([(2, Private("ann", Entry { stamp: wrong, what: :checked }))])
+    == "a plan's history has each change of stage"
+}
+
+test "a check or a signature doesn't get another name as its plan moves on" {
+  expect refusal("iva", :instructor, stool(checked()), stool(:signed(misnamed("bo"), stamp("iva"))))
+    == "only a classmate checks a plan, and never its author"
+
+  handed_out = stool(:issued(stamp("bo"), misnamed("iva"), stamp("iva")))
+  expect refusal("iva", :instructor, stool(signed()), handed_out)
+    == "only an instructor signs, after someone else has checked"
+}
+
+test "the name on an old stamp is the one that it showed, and never changes" {
+  rule = "the name on an old stamp never changes"
+  var before = holding(none)
+  expect rule_against("", :student, before, current => current.old_names.put("bo", "bo Smith"))
+    is none
+  expect rule_against("", :student, before, current => current.old_names.put("bo", "Cy")) == rule
+
+  before.old_names.insert("bo", "Bo")
+  expect rule_against("iva", :admin, before, current => current.old_names.put("bo", "bo Smith"))
+    == rule
+  expect rule_against("iva", :admin, before, current => current.old_names.remove("bo")) == rule
 }

@@ -1,0 +1,1 @@
+X¸ØÄ$î%M°Î)¥Ë2Ûü˜¢§qšB¬b$S|ª£

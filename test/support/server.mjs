@@ -1,0 +1,43 @@
+// Starts the built server for a script, and calls it as one person.
+import assert from "node:assert/strict";
+import { spawn } from "node:child_process";
+import { randomUUID } from "node:crypto";
+import { once } from "node:events";
+import { setTimeout as sleep } from "node:timers/promises";
+
+const { PROGRAM, URL: site } = process.env;
+let cookie = "";
+
+export async function call(name, body, expectedStatus = 200) {
+  const reply = await fetch(new URL(`/_calls/${name}`, site), {
+    method: "POST",
+    headers: { "content-type": "application/json", "idempotency-key": randomUUID(), cookie },
+    body: JSON.stringify(body),
+    signal: AbortSignal.timeout(20_000),
+  });
+  const text = await reply.text();
+  assert.equal(reply.status, expectedStatus, `${name}: ${text}`);
+  cookie ||= reply.headers.getSetCookie().map((line) => line.split(";")[0]).join("; ");
+  return JSON.parse(text);
+}
+
+async function waitUntilServing() {
+  for (let tries = 0; tries < 300; tries++) {
+    const reply = await fetch(new URL("/healthz", site)).catch(() => null);
+    if (reply?.ok) return;
+    await sleep(100);
+  }
+  assert.fail("The server didn't start.");
+}
+
+export async function whileServing(settings, work) {
+  const server = spawn(PROGRAM, { env: { ...process.env, ...settings }, stdio: "inherit", timeout: 60_000 });
+  const stopped = once(server, "exit");
+  try {
+    await waitUntilServing();
+    await work();
+  } finally {
+    server.kill();
+    await stopped;
+  }
+}
