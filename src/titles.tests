@@ -1,0 +1,36 @@
+// A check and a signature only stand under the title that they were given for.
+import server/scenarios
+import ./main { play }
+import ./plans { design_of, redraw }
+import ./sign_off { Class }
+
+with scenarios
+
+test "a title is free until the check, and then only changes with the layout" {
+  play(() => {
+    class = Class()
+    id = class.plan_that_is(:waiting, "Stool")
+    redraw(class.ann, id, design => { design.title = "Step stool" })
+    expect class.status(id) is :waiting
+
+    class.bo.send(Server.sign_off.check(class.seen(id)))
+    class.expect_fixed_title(id, "Step stool")
+    class.iva.send(Server.sign_off.sign(class.seen(id)))
+    class.expect_fixed_title(id, "Step stool")
+
+    redraw(class.ann, id, design => {
+      design.title = "Bookcase"
+      design.parts[0].y = 1
+    })
+
+    expect class.status(id) is :draft and design_of(class.ann, id).title == "Bookcase"
+  })
+}
+
+fn Class.expect_fixed_title(self, id: Str, title: Str) {
+  plan = @ann.send(Server.plans.get(id))
+  expect redraw(@ann, id, design => { design.title = "Bookcase" }) fails e
+    and e.message.contains("was checked as “{title}”")
+  redraw(@ann, id, _ => {})
+  expect @ann.send(Server.plans.get(id)) == plan and plan.title == title
+}
