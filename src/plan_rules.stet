@@ -94,6 +94,12 @@ pub fn new_layout_is_a_draft(was: Plan?, now: Plan?) -> Bool {
   was?.layout == later.layout or later.stage is :draft
 }
 
+// Every plan that has a signature has a check.
+pub fn check_keeps_its_title(was: Plan?, now: Plan?) -> Bool {
+  later = now else return true
+  later.check() is none or was?.title == later.title
+}
+
 // A decision names the revision that it was made on, so no two states of a plan may share one.
 pub fn change_has_new_revision(was: Plan?, now: Plan?) -> Bool {
   earlier = was else return true

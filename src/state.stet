@@ -156,6 +156,14 @@ pub State is saved_state.Stored {
     kept_cancels_stamps = tx.keeps_rule("a plan with a new layout is a draft", cancels_stamps)
     proved require kept_cancels_stamps
 
+    same_title = plans.all_changes(before.plans, (_, was, now) => {
+      plan_rules.check_keeps_its_title(was, now)
+    })
+
+    kept_same_title =
+      tx.keeps_rule("a check only stands under the title that it was for", same_title)
+    proved require kept_same_title
+
     one_sheet = plans.all_changes(before.plans, (_, was, now) => {
       plan_rules.gets_one_sheet_once_signed(was, now, tx.user_id, is_instructor)
     })

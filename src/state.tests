@@ -195,8 +195,20 @@ test "changing a layout cancels the check, the signature and the request for a c
   rule = "a plan with a new layout is a draft"
   stage = each(checked(), signed(), Stage.waiting, Stage.returned(stamp("iva")))
   expect refusal("ann", :student, stool(stage), stool(seat: 300.1)) is none
-  expect refusal("ann", :student, stool(stage), Plan { ..stool(stage), title: "Bench" }) is none
   expect refusal("ann", :student, stool(stage), stool(stage, seat: 300.1)) == rule
+}
+
+test "a check and a signature only stand under the title that they were given for" {
+  rule = "a check only stands under the title that it was for"
+  for stage in [Stage.draft, :waiting, :returned(stamp("iva"))] {
+    expect refusal("ann", :student, stool(stage), Plan { ..stool(stage), title: "Bench" }) is none
+  }
+
+  for stage in [checked(), signed()] {
+    expect refusal("ann", :student, stool(stage), Plan { ..stool(stage), title: "Bench" }) == rule
+    expect refusal("ann", :student, stool(stage), Plan { ..stool(seat: 400), title: "Bench" })
+      is none
+  }
 }
 
 test "a new plan starts as a draft" {
