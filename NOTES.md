@@ -10,7 +10,6 @@ The brief is silent on these, so each has an answer for now.
 - **Who sets the blade's width?** The instructor, since a student could get any layout through with a thin enough blade.
 - **Who may join?** Only people whom an instructor invites. Otherwise a student could check their own plan from a second account. One server is one class.
 - **Can a layout change once its sheet has been handed out?** No. The plan is then the record of that sheet, and the student makes a copy to change.
-- **May a checked or signed plan get a new title?** Yes, and its history doesn't say so. A plan signed as "Stool" can get its sheet as "Bookcase", with the same parts. The alternative is to fix the title from the check onward.
 - **May a student delete a plan that was returned?** Yes, and the note goes with it, so they can send a copy that shows no sign of it. The alternative is to keep such plans for the instructor.
 - **Should a disabled student's plans leave the queues?** They stay, until someone returns each one.
 - **Are 50 unfinished plans, and 200 lines of history for each, enough?** Some limit is needed, or one student can fill the server and break their classmates' workbench.
@@ -29,6 +28,7 @@ The brief is silent on these, so each has an answer for now.
 10. A plan is only returned with a note. A plan's history says just what was done to it, and by whom, and is never rewritten.
 11. While the shop's blade differs from a handed-out plan's, wider or narrower, the plan's page and its printout warn everyone who can open it.
 12. Each check, return, signature, handout and line of history keeps the name that its maker had at that moment. Who may do what goes by the account, and never by the name.
+13. A check and a signature only ever stand under the title that they were given for.
 
 ### Who may see and do what
 
@@ -42,7 +42,8 @@ The brief is silent on these, so each has an answer for now.
 
 ## Other rules
 
-- A layout is its sheet, its blade, and each part's name, size and position. A plan's title isn't part of it, so a new title cancels nothing.
+- A layout is its sheet, its blade, and each part's name, size and position. A plan's title isn't part of it.
+- While a plan is checked or signed, a save that changes only its title is refused, and the editor says why. One that changes the layout may change the title too. Before the check, a new title cancels nothing.
 - Changing a layout also takes it out of the queue for a check. Changing it back restores nothing.
 - A draft can be saved even if it fails. A layout with no parts doesn't pass.
 - A plan is for one sheet, with up to 26 parts, lettered A to Z. A side is 1 to 5000 mm, and a blade is 0.5 to 15 mm.

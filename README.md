@@ -38,6 +38,7 @@ No call to the server, including one that's added later, can save a change that 
 - Nobody checks their own plan. A check is a student's, in their own name, on a plan that's waiting.
 - Only an instructor signs, in their own name, and only a checked plan that they neither drew nor checked.
 - A new plan is a draft, and so is one whose layout has changed. That cancels its check, its signature and its place in the queue.
+- A plan's title doesn't change while it keeps a check or a signature.
 - Every change to a plan raises its revision.
 - Only an instructor hands out a sheet, for a signed plan, which then never changes.
 - Only its author draws, renames, sends or deletes a plan. Only an instructor changes the shop, or anyone's name.
@@ -76,7 +77,7 @@ The proofs trust Stet's store and its sign-in, and take each account to be a dif
 - That a classmate can't learn a hidden plan's title, a note or an email address from any other reply.
 - That nobody joins without an invitation, that only instructors see the class list, what they and admins may do to accounts, and the limits on the shop's list.
 - That the class list shows the names on the stamps, and that the first start keeps the names for stamps that were saved with none. A script tries that on an earlier release's data.
-- People acting at once. Every order of up to six changes to a plan or the shop's sheet is compared with a model, and three races on the store are run in about 185 orders each. Two more go through the whole server, in only about ten.
+- People acting at once. Every order of up to six changes to a plan or the shop's sheet is compared with a model, and four races on the store are run in up to about 185 orders each. Two more go through the whole server, in only about ten.
 - Lost replies, crashes and restarts.
 - Everything on the page, including the drawing, printing, dragging and merging two devices' edits.
 

@@ -172,7 +172,7 @@ test "a new title that crosses a slip in the blade's width doesn't cost the sign
     _ = class.iva.send(Server.shop.set_blade(Edit.of(2.3, 3.2)))
     wait(20s)
     tab.click("Save plan")
-    expect tab.texts(css("h1")) == ["Wall shelves"] and class.status(id) is :signed
+    expect tab.has_text(css("form"), "was checked as “Shelves”") and class.status(id) is :signed
   })
 }
 

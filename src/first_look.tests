@@ -105,6 +105,11 @@ test "a reviewer's first press counts just when the plan is still the one that t
       catch_up()
     }
 
+    // A checked plan has to lose its check before it can have a new title.
+    if change is :title and approval.opened is :checked {
+      signed_in("admin").send(Server.sign_off.send_back(class.seen(id), "That's a bench."))
+    }
+
     redraw(class.ann, id, design => match change {
       :nothing => {}
       :layout => design.parts[0].width = 900

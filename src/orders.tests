@@ -97,7 +97,7 @@ fn Model.after(self, who: Person, call: Call) -> Model? {
   next = Model { ..self, revision: @revision + 1 }
   match call {
     :restock => none
-    :retitle => if who is :ann { next } else { none }
+    :retitle => if who is :ann and @status is :draft | :returned | :waiting { next } else { none }
     :resize(_) if who is not :ann => none
     :resize(length) if length == @length => self
     :resize(length) => Model {
@@ -253,6 +253,13 @@ test "of three reviews and a withdrawal at once, just one counts" {
   expect accepted.count(it => it) == 1
   (who, call) = crossing[accepted.find(true) else panic("one was accepted")]
   expect plan == Model { status: :waiting, revision: 3, lines: 1 }.after(who, call)
+}
+
+test "if a new title crosses a check, just one of them counts" {
+  set_time_limit(2m)
+  (accepted, plan) = race([submission], [review, (:ann, :retitle)])
+  expect accepted[0] != accepted[1] and plan.revision == 4
+  expect plan.status == if accepted[0] { Status.checked } else { Status.waiting }
 }
 
 test "if a change crosses two signatures, the new layout has neither" {

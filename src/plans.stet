@@ -157,6 +157,13 @@ export mutation save(
   // Saving a plan as it was mustn't interrupt someone who is reading it.
   if design.title == plan.title and layout == plan.layout { return design }
 
+  if layout == plan.layout and plan.check() is not none {
+    fail calls.invalid(
+      "This plan was checked as “{plan.title}”, so its title can only change along with its layout.",
+      field: "title",
+    )
+  }
+
   changed = plan.redrawn(design.title, layout, tx.now)
   if changed.stage == plan.stage {
     db.plans.put(id, changed)

@@ -83,12 +83,14 @@ test "any change to the layout cancels the check and the signature, and changing
   })
 }
 
-test "a new title cancels nothing" {
+test "a new title cancels nothing before the check" {
   play(() => {
     class = Class()
-    id = class.plan_that_is(:signed)
-    redraw(class.ann, id, design => { design.title = "Wall shelves" })
-    expect class.status(id) is :signed
+    for status in [Status.draft, :returned, :waiting] {
+      id = class.plan_that_is(status)
+      redraw(class.ann, id, design => { design.title = "Wall shelves" })
+      expect class.status(id) == status and design_of(class.ann, id).title == "Wall shelves"
+    }
   })
 }
 
