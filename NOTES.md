@@ -2,17 +2,7 @@
 
 ## Open questions
 
-The brief is silent on these, so each has an answer for now.
-
-- **Does the class work in millimetres?** Every length is in millimetres, to a tenth. There are no inches.
-- **May the blade hang over the edge of a piece?** Yes. A strip of waste that's thinner than the blade is shaved off, so a part may sit 1 mm from the sheet's edge. Two parts always need the blade's full width between them.
-- **Are the sheet's factory edges good enough?** Yes. A part may lie right on one, and no trim is required.
-- **Who sets the blade's width?** The instructor, since a student could get any layout through with a thin enough blade.
-- **Who may join?** Only people whom an instructor invites. Otherwise a student could check their own plan from a second account. One server is one class.
-- **Can a layout change once its sheet has been handed out?** No. The plan is then the record of that sheet, and the student makes a copy to change.
-- **May a student delete a plan that was returned?** Yes, and the note goes with it, so they can send a copy that shows no sign of it. The alternative is to keep such plans for the instructor.
-- **Should a disabled student's plans leave the queues?** They stay, until someone returns each one.
-- **Are 50 unfinished plans, and 200 lines of history for each, enough?** Some limit is needed, or one student can fill the server and break their classmates' workbench.
+- **Should a plan that an earlier release retitled after its check be checked again?** It keeps its check and signature, since the title that they were given for wasn't saved. An instructor can return it.
 
 ## Rules that must always hold
 
@@ -21,7 +11,7 @@ The brief is silent on these, so each has an answer for now.
 3. Students never check their own plans. A check comes from a classmate, in their own name, on a plan that's waiting for one.
 4. Only an instructor signs, in their own name, and only a checked plan that they neither drew nor checked.
 5. Changing a layout cancels both the check and the signature.
-6. Only an instructor hands out a sheet, and only for a signed plan. That plan is then never changed or deleted, so it never gets a second sheet.
+6. Only an instructor hands out a sheet, and only for a signed plan that isn't their own. That plan is then never changed or deleted, so it never gets a second sheet. Its author makes a copy to change.
 7. Only its author draws, renames or deletes a plan, or sends it for a check.
 8. A plan only moves forward while the shop has its blade and lists its sheet. Only an instructor changes the blade or the list of sheets, and a plan's sheet comes from that list.
 9. Nobody checks or signs a plan that has changed since they saw it.
@@ -42,6 +32,10 @@ The brief is silent on these, so each has an answer for now.
 
 ## Other rules
 
+- One server is one class, and only people whom an instructor invites may join it.
+- Every length is in millimetres, to a tenth. There are no inches.
+- The blade may hang over the edge of a piece, so a part may sit 1 mm from the sheet's edge. Two parts always need the blade's full width between them.
+- A part may lie right on a factory edge, with no trim.
 - A layout is its sheet, its blade, and each part's name, size and position. A plan's title isn't part of it.
 - While a plan is checked or signed, a save that changes only its title is refused, and the editor says why. One that changes the layout may change the title too. Before the check, a new title cancels nothing.
 - Changing a layout also takes it out of the queue for a check. Changing it back restores nothing.
@@ -52,6 +46,7 @@ The brief is silent on these, so each has an answer for now.
 - Parts that overlap, are too close or run off the sheet are reported first. Parts that lock each other in are reported once those are fixed.
 - If a plan's title or layout changes while a reviewer has it open, they have to say that they've looked it over again before they can check it, sign it or hand out its sheet. Opening it afresh counts as a new look.
 - The first classmate to check or return a plan settles it. Each queue lists the plan that has gone longest without a change first.
+- A disabled student's plans stay in the queues, until someone returns each one.
 - An instructor may return a plan at any time from its request for a check until its sheet is handed out. That cancels its check and signature. It may be sent again unchanged.
 - A plan that's on hold for a new blade goes on if the old width is put back. Saving it takes the new blade, which is a change of layout, even if only the title was typed. A save is refused if the editor hadn't yet shown that blade.
 - The warning on a handed-out plan gives both widths, and says to see the instructor before cutting, in place of the advice to go to the saw. It goes if the old width is put back, and doesn't touch the plan, its history or its workbench card.
@@ -60,7 +55,7 @@ The brief is silent on these, so each has an answer for now.
 - Two sheets are the same if they have exactly the same name, length and width. Choosing a different sheet is a change of layout, and choosing the same one again isn't.
 - A plan that's on hold keeps its check and signature, and can still be saved, copied, taken back, returned and deleted. One that has had its sheet is never on hold, and gets no warning of a removed sheet.
 - Someone who has 50 plans that haven't had a sheet can't start or copy another. A plan with 200 lines of history can't be sent for a check again, but a copy of it can.
-- A copy is a new draft, with no check, signature or history. Deleting a plan deletes its history.
+- A copy is a new draft, with no check, signature or history. Deleting a plan deletes its history, including any note that it was returned with.
 - An instructor may draw plans too, which need a student's check and another instructor's signature and handout.
 - Students keep the name that they were invited by. An instructor can change their own. A plan's author and the lists of people show current names, but the class list's checker and signer are the names on the plan.
 - A stamp or a line that was saved with no name keeps the one that it showed when the server was upgraded.

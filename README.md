@@ -40,7 +40,7 @@ No call to the server, including one that's added later, can save a change that 
 - A new plan is a draft, and so is one whose layout has changed. That cancels its check, its signature and its place in the queue.
 - A plan's title doesn't change while it keeps a check or a signature.
 - Every change to a plan raises its revision.
-- Only an instructor hands out a sheet, for a signed plan, which then never changes.
+- Only an instructor hands out a sheet, for someone else's signed plan, which then never changes.
 - Only its author draws, renames, sends or deletes a plan. Only an instructor changes the shop, or anyone's name.
 - A plan only gets a sheet that the shop lists. The one exception is a new plan, which may take the sheet of another of its author's, as a copy does.
 - A plan is only returned with a note, by someone other than its author.

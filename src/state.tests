@@ -230,6 +230,7 @@ test "only a signed plan gets a sheet, and then it never changes" {
   expect refusal("iva", :instructor, stool(signed()), stool(issued())) is none
   expect refusal("iva", :instructor, stool(checked()), stool(issued())) == rule
   expect refusal("ann", :student, stool(signed()), stool(issued("ann"))) == rule
+  expect refusal("ann", :instructor, stool(signed()), stool(issued("ann"))) == rule
   expect refusal("iva", :instructor, stool(signed()), stool(issued("jo"))) == rule
   expect refusal("iva", :instructor, stool(issued()), stool(signed())) == rule
   expect refusal("ann", :student, stool(issued()), stool(seat: 400)) == rule
