@@ -42,7 +42,7 @@ No call to the server, including one that's added later, can save a change that 
 - Every change to a plan raises its revision.
 - Only an instructor hands out a sheet, for someone else's signed plan, which then never changes.
 - Only its author draws, renames, sends or deletes a plan. Only an instructor changes the shop, or anyone's name.
-- A plan only gets a sheet that the shop lists. The one exception is a new plan, which may take the sheet of another of its author's, as a copy does.
+- A plan is only started on, or changed to, a sheet that the shop lists. The one exception is a new plan, which may take the sheet of another of its author's, as a copy does.
 - A plan is only returned with a note, by someone other than its author.
 - Each change of stage adds a line to the plan's history. Every new line is in the caller's name, and says what they've just done.
 - No line is changed, or removed without its plan, and a deleted plan leaves none behind.
