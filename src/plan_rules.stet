@@ -116,7 +116,10 @@ pub fn gets_one_sheet_once_signed(
   if was is some(earlier) and earlier.stage is :issued(_, _, _) { return now == was }
   later = now else return true
   stamp = later.handout() else return true
-  is_instructor and stamp.user_id == user_id and user_id != later.author_id and was?.stage is some(:signed(_, _))
+  is_instructor
+    and stamp.user_id == user_id
+    and user_id != later.author_id
+    and was?.stage is some(:signed(_, _))
 }
 
 // ## The history
