@@ -2,7 +2,7 @@
 
 ## Open questions
 
-- **Should a plan that an earlier release retitled after its check be checked again?** It keeps its check and signature, since the title that they were given for wasn't saved. An instructor can return it.
+None.
 
 ## Rules that must always hold
 
@@ -18,7 +18,9 @@
 10. A plan is only returned with a note. A plan's history says just what was done to it, and by whom, and is never rewritten.
 11. While the shop's blade differs from a handed-out plan's, wider or narrower, the plan's page and its printout warn everyone who can open it.
 12. Each check, return, signature, handout and line of history keeps the name that its maker had at that moment. Who may do what goes by the account, and never by the name.
-13. A check and a signature only ever stand under the title that they were given for.
+13. A check and a signature only ever stand under the title that they were given for. The one exception is a plan that an earlier release retitled, which keeps both.
+14. No plan is sent, checked, signed or given a sheet with a part's grain the wrong way.
+15. Arranging never changes what's being made. It gives a passing layout of exactly the same parts, or leaves everything as it was.
 
 ### Who may see and do what
 
@@ -36,20 +38,24 @@
 - Every length is in millimetres, to a tenth. There are no inches.
 - The blade may hang over the edge of a piece, so a part may sit 1 mm from the sheet's edge. Two parts always need the blade's full width between them.
 - A part may lie right on a factory edge, with no trim.
-- A layout is its sheet, its blade, and each part's name, size and position. A plan's title isn't part of it.
+- A layout is its sheet, its blade, and each part's name, size, position and grain. A plan's title isn't part of it.
+- A sheet's grain runs along its length, left to right on the drawing. Each part says which of its sides must follow it: "Long side", "Short side" or "Either way". A square part is always right.
+- A new part starts as "Long side", and one that was saved before parts had a grain is "Either way". Turning or copying a part, or copying a plan, keeps the choice.
+- The list of parts and the printout give each part's grain in words, and the drawing shows it on each part that has room.
 - While a plan is checked or signed, a save that changes only its title is refused, and the editor says why. One that changes the layout may change the title too. Before the check, a new title cancels nothing.
 - Changing a layout also takes it out of the queue for a check. Changing it back restores nothing.
 - A draft can be saved even if it fails. A layout with no parts doesn't pass.
 - A plan is for one sheet, with up to 26 parts, lettered A to Z. A side is 1 to 5000 mm, and a blade is 0.5 to 15 mm.
 - A length may be typed as 603.2 or 603,2. Thousands can't be grouped, so 1.200 and 1,200 are refused.
 - If edits from two devices come to over 26 parts, the editor keeps them all, and gives no verdict and saves nothing until some are removed.
-- Parts that overlap, are too close or run off the sheet are reported first. Parts that lock each other in are reported once those are fixed.
+- Parts that overlap, are too close or run off the sheet are reported first. Parts that lock each other in are reported once those are fixed. Parts that lie the wrong way fail the layout, and are marked and named alongside either.
 - If a plan's title or layout changes while a reviewer has it open, they have to say that they've looked it over again before they can check it, sign it or hand out its sheet. Opening it afresh counts as a new look.
 - The first classmate to check or return a plan settles it. Each queue lists the plan that has gone longest without a change first.
 - A disabled student's plans stay in the queues, until someone returns each one.
 - An instructor may return a plan at any time from its request for a check until its sheet is handed out. That cancels its check and signature. It may be sent again unchanged.
 - A plan that's on hold for a new blade goes on if the old width is put back. Saving it takes the new blade, which is a change of layout, even if only the title was typed. A save is refused if the editor hadn't yet shown that blade.
 - The warning on a handed-out plan gives both widths, and says to see the instructor before cutting, in place of the advice to go to the saw. It goes if the old width is put back, and doesn't touch the plan, its history or its workbench card.
+- On a plan that warns or is on hold, the "Passes" banner is plain, and says that it's for the plan's own blade and sheet.
 - The shop lists 1 to 30 sheets, each with its longer side as its length.
 - A plan, and any copy of it, keeps a sheet that's taken off the list, and is on hold until its author chooses another or the sheet is added again. Its page and the editor name the sheet, and the page gives both reasons if the blade differs too.
 - Two sheets are the same if they have exactly the same name, length and width. Choosing a different sheet is a change of layout, and choosing the same one again isn't.
@@ -59,3 +65,12 @@
 - An instructor may draw plans too, which need a student's check and another instructor's signature and handout.
 - Students keep the name that they were invited by. An instructor can change their own. A plan's author and the lists of people show current names, but the class list's checker and signer are the names on the plan.
 - A stamp or a line that was saved with no name keeps the one that it showed when the server was upgraded.
+
+### Arrange
+
+- It lays out all the parts on the chosen sheet, for the shop's blade, by moving and turning them. Positions may be blank or wrong. If a size is missing or invalid, it names that part and moves nothing.
+- If it finds no passing layout, nothing moves. It says that the parts can't fit only when no layout exists, and otherwise that it couldn't find one. It names any part that can't fit even alone.
+- One layout is better than another if it reaches less far from the sheet's top edge, or, if they tie, from its left edge. With up to eight parts, it finds a best layout whenever any exists.
+- With more parts, it does at least as well as plain strips. Those lay each part with its grain right, and an "Either way" part with its long side along the sheet. The widest goes first, and the longest among equals, at the end of the first strip that has room, or else in a new strip below.
+- It answers within a second, and pressing it again changes nothing.
+- It saves nothing. Until the next edit, "Undo" puts back what was there before the parts moved.
