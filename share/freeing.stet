@@ -1,7 +1,8 @@
 // What the brief means by "edge-to-edge cuts, allowing for the blade's width, free every part at
-// its stated size". Nothing here runs. The claims in sawing.stet and verdicts.stet hold the code to
-// it.
+// its stated size", and what it means for a part's grain to be right. Nothing here runs. The claims
+// in sawing.stet and verdicts.stet hold the code to it.
 import ./geometry { Cut, Rect }
+import ./layouts { Part }
 import ./lengths { Mm }
 import ./sawing { Sawing }
 
@@ -38,6 +39,12 @@ pub spec fn blade_fits_between(a: Rect, b: Rect, blade: Mm) -> Bool {
     or b.right.units + blade.units <= a.left.units
     or a.bottom.units + blade.units <= b.top.units
     or b.bottom.units + blade.units <= a.top.units
+}
+
+// The side that the part names is the one that runs left to right.
+pub spec fn follows_grain(part: Part) -> Bool {
+  (part.grain is not :long_side or part.length == max(part.length, part.width))
+    and (part.grain is not :short_side or part.length == min(part.length, part.width))
 }
 
 // Whether a cut has some of the parts on each side of it, and saws into none.

@@ -10,8 +10,23 @@ pub type Label = Text
 
 pub data Sheet { key id: Text, name: Label, length: Extent, width: Extent }
 
-// `x` and `y` are where its top left corner is.
-pub data Part { key id: Int, name: Label, length: Extent, width: Extent, x: Offset, y: Offset }
+// Which of a part's sides has to follow the sheet's grain, which runs along the sheet's length.
+pub table Grain | label: Str {
+  long_side     | "Long side"
+  short_side    | "Short side"
+  either_way    | "Either way"
+}
+
+// `length` runs along the sheet, and `x` and `y` are where its top left corner is.
+pub data Part {
+  key id: Int,
+  name: Label,
+  length: Extent,
+  width: Extent,
+  x: Offset,
+  y: Offset,
+  grain: Grain = :either_way,  // The default is for parts that were saved without one.
+}
 
 pub type Parts = List<Part>
   where it.size <= max_parts, "A plan can have up to 26 parts.",
@@ -48,6 +63,14 @@ pub fn Part.rect(self) -> Rect {
   claim result.top == @y and result.bottom - result.top == @width
 
   Rect { left: @x, top: @y, right: @x + @length, bottom: @y + @width }
+}
+
+pub fn Part.is_grain_right(self) -> Bool {
+  match @grain {
+    :long_side => @length >= @width
+    :short_side => @length <= @width
+    :either_way => true
+  }
 }
 
 pub fn Layout.rects(self) -> List<Rect> {

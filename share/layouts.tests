@@ -1,6 +1,6 @@
 import ./geometry { rect }
 
-pub fn parts_at(rects: [Rect]) -> Parts {
+pub fn parts_at(rects: [Rect], grain: Grain = :either_way) -> Parts {
   List.filled_by(rects.size, id => {
     place = rects[id]
     Part {
@@ -10,6 +10,7 @@ pub fn parts_at(rects: [Rect]) -> Parts {
       width: place.width(),
       x: place.left,
       y: place.top,
+      grain,
     }
   })
 }
@@ -19,8 +20,13 @@ pub fn layout_of(
   length: Extent = 1000,
   width: Extent = 500,
   blade: BladeWidth = 3,
+  grain: Grain = :either_way,
 ) -> Layout {
-  Layout { sheet: Sheet { id: "ply", name: "Ply", length, width }, blade, parts: parts_at(rects) }
+  Layout {
+    sheet: Sheet { id: "ply", name: "Ply", length, width },
+    blade,
+    parts: parts_at(rects, grain: grain),
+  }
 }
 
 expect [letters([]), letters([25]), letters([0, 2]), letters([0, 1, 3])]

@@ -1,11 +1,11 @@
 // Decides whether a layout passes. The page asks as a student types, and the server asks again
 // before a plan goes any further.
 import ./freeing {
-  are_distinct, blade_fits_between, freed_part_lies_within, freed_parts_are_apart, frees_all,
-  lies_within,
+  are_distinct, blade_fits_between, freed_part_lies_within, freed_parts_are_apart, follows_grain,
+  frees_all, lies_within,
 }
 import ./geometry { Rect }
-import ./layouts { Layout, letter, letters }
+import ./layouts { Layout, Part, letter, letters }
 import ./lengths { BladeWidth, Mm }
 import ./sawing { Sawing, follows_edges, is_knot, saw }
 
@@ -16,6 +16,7 @@ pub type Fault =
   | overlap(first: Int, second: Int)
   | too_close(first: Int, second: Int, gap: Mm)
   | locked(parts: List<Int>)
+  | wrong_grain(parts: List<Int>)
 
 pub type Verdict = passed(Sawing) | failed(List<Fault>)
 
@@ -24,6 +25,10 @@ pub fn passes(layout: Layout) -> Bool {
     are_distinct(layout.rects()) and any cuts: Sawing {
       frees_all(cuts, layout.sheet.rect(), layout.blade, layout.rects())
     }
+  }
+
+  claim if result {
+    every part in layout.parts { follows_grain(part) }
   }
 
   judge(layout) is :passed(_)
@@ -49,10 +54,31 @@ pub fn judge(layout: Layout) -> Verdict {
   // A layout that fails is given a reason, and every reason is true.
   claim if result is :failed(faults) {
     not faults.is_empty() and every fault in faults {
-      is_true(fault, layout.sheet.rect(), layout.rects(), layout.blade)
+      if fault is :wrong_grain(positions) {
+        not positions.is_empty() and every position in positions {
+          layout.parts.get(position) is some(part) and not follows_grain(part)
+        }
+      } else {
+        is_true(fault, layout.sheet.rect(), layout.rects(), layout.blade)
+      }
     }
   }
 
+  // A part that lies the wrong way is named in the first fault, whatever else is wrong.
+  claim every position, part in layout.parts {
+    follows_grain(part) or (result.faults() is [:wrong_grain(named), ..] and named.has(position))
+  }
+
+  (verdict, crossed) = (judge_cuts(layout), parts_across_grain(layout.parts))
+  if crossed.is_empty() {
+    verdict
+  } else {
+    :failed([Fault.wrong_grain(crossed)] + verdict.faults())
+  }
+}
+
+// The verdict that a layout would get if grain didn't matter.
+pub fn judge_cuts(layout: Layout) -> Verdict {
   (sheet, parts) = (layout.sheet.rect(), layout.rects())
   if parts.is_empty() { return :failed([:no_parts]) }
 
@@ -65,6 +91,15 @@ pub fn judge(layout: Layout) -> Verdict {
   }
 }
 
+fn parts_across_grain(parts: [Part]) -> List<Int> {
+  var positions = List<Int>()
+  for position, part in parts {
+    if not part.is_grain_right() { positions.push(position) }
+  }
+
+  positions
+}
+
 fn positions_of(knot: [Rect], parts: [Rect]) -> List<Int> {
   claim every position in result { 0 <= position < parts.size }
   claim if every part in knot { parts.has(part) } {
@@ -74,10 +109,11 @@ fn positions_of(knot: [Rect], parts: [Rect]) -> List<Int> {
   knot.filter_map(part => parts.find(part))
 }
 
-// No student is turned away with a layout that could be sawn.
+// No student is turned away with a layout that could be sawn, and has its grain right.
 pub proof fn whatever_can_be_sawn_passes(layout: Layout, cuts: Sawing) {
   require not layout.parts.is_empty() and are_distinct(layout.rects())
   require frees_all(cuts, layout.sheet.rect(), layout.blade, layout.rects())
+  require every part in layout.parts { follows_grain(part) }
   claim passes(layout)
 
   (sheet, parts, blade) = (layout.sheet.rect(), layout.rects(), layout.blade)
@@ -108,6 +144,7 @@ spec fn is_true(fault: Fault, sheet: Rect, parts: [Rect], blade: Mm) -> Bool {
       and not blade_fits_between(a, b, gap + 0.1)
     :locked(positions) => (every position in positions { 0 <= position < parts.size })
       and is_knot(positions.map(position => parts[position]), parts, blade)
+    :wrong_grain(_) => false  // Rectangles alone can't show that.
   }
 }
 
@@ -178,7 +215,7 @@ pub fn Fault.parts(self) -> List<Int> {
     :no_parts => []
     :off_sheet(part) => [part]
     :overlap(first, second) | :too_close(first, second, _) => [first, second]
-    :locked(parts) => parts
+    :locked(parts) | :wrong_grain(parts) => parts
   }
 }
 
@@ -191,5 +228,7 @@ pub fn Fault.explanation(self, blade: BladeWidth) -> Text {
     :too_close(_, _, gap) => "{names} are {gap} mm apart, and the blade needs {blade} mm."
     :locked(_) =>
       "{names} can't be separated. Any edge-to-edge cut between them would saw into one."
+    :wrong_grain([_]) => "{names} has its grain the wrong way."
+    :wrong_grain(_) => "{names} have their grain the wrong way."
   }
 }

@@ -1,6 +1,6 @@
 import random
 import ./geometry { rect }
-import ./layouts { layout_of }
+import ./layouts { Grain, layout_of }
 
 // Four parts that chase each other round a square, with room for a 3 mm blade between any two.
 pub fn pinwheel(x: Mm = 0) -> List<Rect> {
@@ -50,6 +50,36 @@ test "a line that's clear isn't enough if the blade doesn't fit along all of it"
   ]
   expect judge(layout_of(parts)) == :failed([:locked([0, 1, 2, 3])])
   expect passes(layout_of(parts, blade: 2))
+}
+
+// ## Grain
+
+fn on_full_sheet(rects: [Rect], grain: Grain = :long_side) -> Layout {
+  layout_of(rects, length: 2440, width: 1220, blade: 3.2, grain: grain)
+}
+
+fn explained(layout: Layout) -> List<Text> {
+  judge(layout).faults().map(fault => fault.explanation(layout.blade))
+}
+
+test "the side that a part names has to run along the sheet" {
+  (along, across) = (rect(0, 0, 900, 300), rect(0, 0, 300, 900))
+  expect Grain.all.map(grain => passes(on_full_sheet([along], grain))) == [true, false, true]
+  expect Grain.all.map(grain => passes(on_full_sheet([across], grain))) == [false, true, true]
+  expect explained(on_full_sheet([across])) == ["A has its grain the wrong way."]
+}
+
+test "a square part is always right, and one that's a tenth off square isn't" {
+  expect Grain.all.all(grain => passes(on_full_sheet([rect(0, 0, 400, 400)], grain)))
+  expect not passes(on_full_sheet([rect(0, 0, 400, 400.1)]))
+  expect not passes(on_full_sheet([rect(0, 0, 400.1, 400)], :short_side))
+}
+
+test "grain is reported alongside a gap that's too small, or a knot" {
+  expect explained(on_full_sheet([rect(0, 0, 300, 900), rect(303, 0, 600, 300)]))
+    == ["A has its grain the wrong way.", "A and B are 3 mm apart, and the blade needs 3.2 mm."]
+  expect judge(layout_of(pinwheel(), grain: :long_side))
+    == :failed([:wrong_grain([1, 3]), :locked([0, 1, 2, 3])])
 }
 
 // ## Against a slow model

@@ -31,7 +31,7 @@ table Person | role: Role {
 type Decision = submit | withdraw | check | send_back | sign | hand_out | delete
 
 // A decision has the revision that was on its maker's screen.
-type Call = decide(Decision, revision: Int) | resize(Extent) | retitle | restock
+type Call = decide(Decision, revision: Int) | resize(Extent) | regrain | retitle | restock
 
 fn perform(edit db: State, edit tx: Tx, id: Text, call: Call) {
   if call is :restock { return restock(edit db, tx) }
@@ -52,7 +52,9 @@ fn save(edit db: State, edit tx: Tx, id: Text, call: Call) {
   plan = db.plans.get(id) else fail calls.not_found()
   was = Design { title: plan.title, sheet_id: "full", parts: plan.layout.parts }
   now = if call is :resize(length) {
-    Design { ..was, parts: parts_at([rect(0, 0, length, 300)]) }
+    Design { ..was, parts: parts_at([rect(0, 0, length, 200)], grain: :long_side) }
+  } else if call is :regrain {
+    Design { ..was, parts: parts_at(plan.layout.rects(), grain: :short_side) }
   } else {
     Design { ..was, title: "{was.title}!" }
   }
@@ -79,10 +81,12 @@ fn draw(edit db: State, edit tx: Tx) -> Text {
 // ## Every order, against a model
 
 // Ann's plan, as NOTES.md describes it. Its one part fits the sheet if it's up to 2440 mm long.
+// It lies lengthwise, so `regrain` makes its grain wrong, until `resize` draws it afresh.
 data Model {
   status: Status = :draft,
   revision: Int = 2,
   length: Extent = 300,
+  is_grain_wrong: Bool = false,
   checker: Person? = none,
   signer: Person? = none,
   lines: Int = 0,
@@ -98,18 +102,13 @@ fn Model.after(self, who: Person, call: Call) -> Model? {
   match call {
     :restock => none
     :retitle => if who is :ann and @status is :draft | :returned | :waiting { next } else { none }
-    :resize(_) if who is not :ann => none
-    :resize(length) if length == @length => self
-    :resize(length) => Model {
-      ..next,
-      length,
-      status: :draft,
-      checker: none,
-      signer: none,
-      lines: @lines + if @status is :draft { 0 } else { 1 },
-    }
+    :resize(_) | :regrain if who is not :ann => none
+    :resize(length) if length == @length and not @is_grain_wrong => self
+    :resize(length) => Model { ..next.redrawn(), length, is_grain_wrong: false }
+    :regrain if @is_grain_wrong => self
+    :regrain => Model { ..next.redrawn(), is_grain_wrong: true }
     :decide(_, seen) if seen != @revision => none
-    :decide(:submit, _) if @length > 2440 => none
+    :decide(:submit, _) if @length > 2440 or @is_grain_wrong => none
     :decide(:submit | :check | :sign | :hand_out, _) if not @is_listed => none
     :decide(:delete, _) => if who is :ann {
       Model { is_listed: @is_listed, is_deleted: true }
@@ -139,6 +138,11 @@ fn Model.after(self, who: Person, call: Call) -> Model? {
   }
 }
 
+fn Model.redrawn(self) -> Model {
+  lines = @lines + if @status is :draft { 0 } else { 1 }
+  Model { ..self, status: :draft, checker: none, signer: none, lines }
+}
+
 table status_after(decision: Decision, who: Person, status: Status) -> Status? {
   :submit    | :ann        | :draft or :returned             => :waiting
   :withdraw  | :ann        | :waiting                        => :draft
@@ -158,6 +162,7 @@ fn as_saved(db: State, id: Str) -> Model {
     status: plan.status(),
     revision: plan.revision,
     length: plan.layout.parts[0].length,
+    is_grain_wrong: plan.layout.parts[0].grain is :short_side,
     checker: Person.from_name(plan.check()?.user_id else ""),
     signer: Person.from_name(plan.signature()?.user_id else ""),
     lines,
@@ -177,7 +182,7 @@ fn attempt(db: State, id: Text, who: Person, call: Call) -> State? {
 // Has everyone try every call, from every screen that they could have open, and goes on from each
 // new state. Returns how many sheets were handed out.
 fn explore(db: State, id: Text, model: Model, depth: Int) -> Int {
-  var tries: List<Call> = [:retitle, :restock, :resize(300), :resize(2440.1)], sheets = 0
+  var tries: List<Call> = [:retitle, :regrain, :restock, :resize(300), :resize(2440.1)], sheets = 0
   for decision in Decision.all {
     for revision in 1..=model.revision + 1 { tries.push(:decide(decision, revision)) }
   }

@@ -37,6 +37,14 @@ pub fn advances_only_if_it_passes(was: Plan?, now: Plan?, shop_blade: Mm) -> Boo
   not advances(was, later) or (later.layout.blade == shop_blade and passes(later.layout))
 }
 
+pub fn advances_only_with_the_grain(was: Plan?, now: Plan?) -> Bool {
+  later = now else return true
+  not advances(was, later) or later.layout.parts.all(part => {
+    (part.grain is not :long_side or part.width <= part.length)
+      and (part.grain is not :short_side or part.length <= part.width)
+  })
+}
+
 pub fn advances_only_on_a_listed_sheet(was: Plan?, now: Plan?, shop_sheets: [Sheet]) -> Bool {
   later = now else return true
   not advances(was, later) or lists(shop_sheets, later.layout.sheet)

@@ -59,18 +59,35 @@ test "a layout that can't be sawn isn't sent for a check" {
   })
 }
 
+test "a part that lies the wrong way is saved and copied, but isn't sent for a check" {
+  play(() => {
+    ann = joined("ann")
+    id = drawn(ann, "Shelf", [rect(0, 0, 300, 900)])
+    redraw(ann, id, design => { design.parts[0].grain = :long_side })
+    for plan_id in [id, ann.send(Server.plans.duplicate(id))] {
+      expect design_of(ann, plan_id).parts[0].grain is :long_side
+      expect ann.send(Server.sign_off.submit(seen_by(ann, plan_id))) fails e
+        and e.message.contains("can't be sawn")
+    }
+
+    redraw(ann, id, design => { design.parts[0].grain = :short_side })
+    ann.send(Server.sign_off.submit(seen_by(ann, id)))
+  })
+}
+
 test "any change to the layout cancels the check and the signature, and changing it back doesn't restore them" {
   play(() => {
     class = Class()
     class.iva.send(Server.shop.add_sheet("Birch", 2440, 1220))
     birch = class.ann.send(Server.shop.setup()).sheets[1].id
-    for change in ["move", "resize", "rename", "remove", "sheet"] {
+    for change in ["move", "resize", "rename", "grain", "remove", "sheet"] {
       id = class.plan_that_is(:signed)
       original = design_of(class.ann, id)
       redraw(class.ann, id, design => match change {
         "move" => design.parts[1].y = 0.1
         "resize" => design.parts[1].length = 599.9
         "rename" => design.parts[1].name = "Lid"
+        "grain" => design.parts[1].grain = :long_side
         "remove" => design.parts = [original.parts[0]]
         else => design.sheet_id = birch
       })

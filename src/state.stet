@@ -110,6 +110,14 @@ pub State is saved_state.Stored {
     kept_on_shop_sheet = tx.keeps_rule("a plan's sheet comes from the shop's list", on_shop_sheet)
     proved require kept_on_shop_sheet
 
+    follows_grain = plans.all_changes(before.plans, (_, was, now) => {
+      plan_rules.advances_only_with_the_grain(was, now)
+    })
+
+    kept_follows_grain =
+      tx.keeps_rule("a plan only moves forward with every part's grain right", follows_grain)
+    proved require kept_follows_grain
+
     can_be_sawn = plans.all_changes(before.plans, (_, was, now) => {
       plan_rules.advances_only_if_it_passes(was, now, shop.blade)
     })

@@ -2,7 +2,7 @@
 // would notice if a rule were weakened or removed. Each names the rule that has to refuse, or else
 // another rule could refuse in its place. Ann, Bo and Cy are students, and Iva teaches.
 import ../share/geometry { rect }
-import ../share/layouts { Layout, layout_of }
+import ../share/layouts { Grain, Layout, layout_of }
 import ../share/lengths { Mm }
 import ../share/statuses { Happening }
 import ./saved_plan { Stage }
@@ -140,6 +140,22 @@ test "a plan only moves forward if it passes with the shop's blade" {
   expect refusal("ann", :student, stool(:waiting), stool(:waiting, seat: 1001)) == rule
   expect refusal("ann", :student, stool(blade: 1), stool(:waiting, blade: 1)) == rule
   expect refusal("iva", :admin, stool(signed(), blade: 1), stool(issued(), blade: 1)) == rule
+}
+
+test "a plan only moves forward with every part's grain right" {
+  rule = "a plan only moves forward with every part's grain right"
+  (grain, seat) = each((Grain.long_side, Mm.units(2999)), (Grain.short_side, Mm.units(3001)))
+  layout = layout_of([rect(0, 0, 300, 300), rect(400, 0, seat, 300)], blade: 3.2, grain: grain)
+  expect refusal("ann", :student, stool(), Plan { ..stool(), layout }) is none
+  for (user_id, role, was, now) in [
+    ("ann", Role.student, Stage.draft, Stage.waiting),
+    ("bo", Role.student, Stage.waiting, checked()),
+    ("iva", Role.instructor, checked(), signed()),
+    ("iva", Role.instructor, signed(), issued()),
+  ] {
+    expect refusal(user_id, role, Plan { ..stool(was), layout }, Plan { ..stool(now), layout })
+      == rule
+  }
 }
 
 test "a plan only moves forward while the shop lists a sheet of its name and size" {

@@ -2,11 +2,11 @@
 import ../../share/geometry { Direction, Rect }
 import ../../share/layouts { Layout, Part, Parts }
 import ../../share/lengths { Mm, Offset }
-import ../../share/verdicts { passes }
+import ../../share/verdicts { judge_cuts }
 import ./paper { Point }
 
-// Moves a new part to the first free spot, preferring one where the layout then passes. If there's
-// no room it's left where it is, and the verdict says what's wrong.
+// Moves a new part to the first free spot, preferring one where the parts can then be sawn. If
+// there's no room it's left where it is, and the verdict says what's wrong.
 pub fn in_free_spot(layout: Layout, part: Part) -> Part {
   (sheet, others) = (layout.sheet.rect(), layout.rects())
   var first_free: Part? = none
@@ -19,7 +19,7 @@ pub fn in_free_spot(layout: Layout, part: Part) -> Part {
       }
 
       parts = Parts.of((copy layout.parts) + [moved]) else return part
-      if passes(Layout { ..layout, parts }) { return moved }
+      if judge_cuts(Layout { ..layout, parts }) is :passed(_) { return moved }
       if first_free is none { first_free = moved }
     }
   }
