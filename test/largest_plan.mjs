@@ -15,6 +15,7 @@ function diagonal(count) {
     width: "30",
     x: `${10 + id * 85}`,
     y: `${10 + id * 44}`,
+    grain: "long_side",
   }));
   return { title: "Stairs", sheet_id: "full", parts };
 }

@@ -1,4 +1,4 @@
-// Starts the built server for a script, and calls it as one person.
+// Starts the built server for a script, and calls it as one person at a time.
 import assert from "node:assert/strict";
 import { spawn } from "node:child_process";
 import { randomUUID } from "node:crypto";
@@ -19,6 +19,10 @@ export async function call(name, body, expectedStatus = 200) {
   assert.equal(reply.status, expectedStatus, `${name}: ${text}`);
   cookie ||= reply.headers.getSetCookie().map((line) => line.split(";")[0]).join("; ");
   return JSON.parse(text);
+}
+
+export function forgetSession() {
+  cookie = "";
 }
 
 async function waitUntilServing() {

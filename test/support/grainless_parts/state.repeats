@@ -1,0 +1,1 @@
+ьYbћзЁ'‘Z\h2Е1cЪк}y=4C!±kZ!±лЗx$
