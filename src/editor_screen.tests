@@ -29,7 +29,8 @@ test "the verdict follows a student's typing, and what's saved is what was typed
     expect tab.is_visible("A and B are 3 mm apart, and the blade needs 3.2 mm.")
     tab.type("B: From top", "800")
     tab.click("Turn B")
-    expect tab.texts(css(".verdict li")) == ["B runs off the sheet."]
+    expect tab.texts(css(".verdict li"))
+      == ["B has its grain the wrong way.", "B runs off the sheet."]
 
     tab.click("Save plan")
     expect tab.address() == "/plans/{id}"

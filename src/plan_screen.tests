@@ -19,8 +19,14 @@ test "a plan shows its parts to scale, and its cuts in order" with test_tabs {
     tab = ann.open_tab("/plans/{drawn(ann)}")
     expect tab.is_visible("ann · Full sheet, 2440 × 1220 mm · 3.2 mm blade")
     expect tab.is_visible("Passes. 2 parts in 3 cuts, using 14% of the sheet.")
-    expect tab.texts(css("tbody td"))
-      == ["A Part 1", "800 × 300", "0, 0", "B Part 2", "600 × 300", "803.2, 0"]
+    expect tab.texts(css("tbody td")) == [
+      "A Part 1 Grain: Either way",
+      "800 × 300",
+      "0, 0",
+      "B Part 2 Grain: Either way",
+      "600 × 300",
+      "803.2, 0",
+    ]
     expect tab.texts(css(".cuts strong")) == [
       "Rip 300 mm from the top",
       "Crosscut 800 mm from the left",

@@ -83,7 +83,7 @@ test "a sheet that's added again is offered once, and choosing it cancels nothin
     expect class.ann.send(Server.plans.save(id, 3.2, choosing)) == design
 
     ann = class.ann.open_tab("/plans/{id}/edit")
-    expect ann.count(css("option")) == 2 and ann.count(css(".alert.warning, .danger")) == 0
+    expect ann.count(css(".fields option")) == 2 and ann.count(css(".alert.warning, .danger")) == 0
     ann.type("Sheet", "Full sheet, 2440 × 1220")
     expect ann.has_text(css("main"), "will cancel")
     ann.type("Sheet", "Half, 1250 × 1220")

@@ -35,6 +35,13 @@ pub fn Class.plan_that_is(self, status: Status, title: Str = "Shelves") -> Text 
   id
 }
 
+// Takes a draft of Ann's as far as its signature.
+pub fn Class.get_signed(self, id: Str) {
+  @ann.send(Server.sign_off.submit(@seen(id)))
+  @bo.send(Server.sign_off.check(@seen(id)))
+  @iva.send(Server.sign_off.sign(@seen(id)))
+}
+
 pub fn Class.seen(self, id: Str) -> Seen<Version> { seen_by(@ann, id) }
 pub fn Class.status(self, id: Str) -> Status { @ann.send(Server.plans.get(id)).status }
 

@@ -16,6 +16,8 @@ text { text-anchor: middle; dominant-baseline: central; font-variant-numeric: ta
 .part .name { font-weight: 650 }
 .part.at-fault rect { fill: #fbc9c2; fill-opacity: 0.8; stroke: #b42318; stroke-width: 2; stroke-dasharray: 6 3 }
 .part.at-fault text { fill: #7a150c }
+.grain-mark path { fill: none; stroke: #6b4f28; stroke-width: 1.25; stroke-linecap: round; stroke-linejoin: round }
+.at-fault .grain-mark path { stroke: #7a150c }
 .part.selected rect { stroke-width: 4 }
 
 .cut { stroke: #17604e; stroke-width: 2 }

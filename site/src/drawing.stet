@@ -36,6 +36,7 @@ pub view Drawing(
       <g class="part" class.at-fault={@at_fault.has(position)} class.selected={selected == part.id}>
         <Area place={part.rect()}/>
         <PartLabel part={part} position={all_ids.find(part.id) else position} unit={@page.unit}/>
+        <GrainMark part={part} unit={@page.unit}/>
       </g>
     }
     // The cuts that are still to come are only hidden on a screen, so a printout has them all.
@@ -126,10 +127,47 @@ view PartLabel(part: Part, position: Int, unit: F64) {
   if width >= unit * 7.5 and length >= text_length {
     <text class="name" x={x} y={y - unit * 1.1} font-size={unit * 1.9}>{title}</text>
     <text x={x} y={y + unit * 1.2} font-size={unit * 1.6}>{size}</text>
+    if width >= unit * 10.0 and length >= unit * 11.0 {
+      <text class="grain-words" x={x} y={y + unit * 3.2} font-size={unit * 1.4}>
+        {part.grain.label}
+      </text>
+    }
   } else {
     <text class="name" x={x} y={y} font-size={min(unit * 2.2, room)}>{letter(position)}</text>
   }
   <text class="on-phone" x={x} y={y} font-size={min(unit * 4.5, room)}>{letter(position)}</text>
+}
+
+// An arrow in a part's top left corner, along the side that has to follow the grain. "Either way"
+// gets both. It needs room to keep clear of the part's letter.
+view GrainMark(part: Part, unit: F64) {
+  (length, width) = (F64(part.length), F64(part.width))
+
+  if min(length, width) < unit * 2.0 or max(length, width) < unit * 8.0 { return }
+
+  inset = min(min(length, width) / 2.0, unit * 1.7)
+  (x, y, reach) = (F64(part.x) + inset, F64(part.y) + inset, inset * 0.75)
+  is_either = part.grain is :either_way
+
+  <g class="grain-mark">
+    <title>"Grain: {part.grain.label}"</title>
+    if part.is_grain_right() {
+      <Arrow class="along" x={x} y={y} dx={reach} dy={0.0}/>
+    }
+    if is_either or not part.is_grain_right() {
+      <Arrow class="across" x={x} y={y} dx={0.0} dy={reach}/>
+    }
+  </g>
+}
+
+// It has a head at each end, and runs `dx` and `dy` each way from its middle.
+view Arrow(x: F64, y: F64, dx: F64, dy: F64, ...path) {
+  (plus, minus) = ((dx + dy) / 3.0, (dx - dy) / 3.0)
+
+  <path
+    d="M {x - dx} {y - dy} L {x + dx} {y + dy} m {-plus} {minus} l {plus} {-minus} l {-minus} {-plus} M {x - dx} {y - dy} m {plus} {-minus} l {-plus} {minus} l {minus} {plus}"
+    ...
+  />
 }
 
 view CutLine(step: Step, ...line) {

@@ -2,7 +2,7 @@
 .editor > header { grid-column: 1 / -1 }
 
 @media (min-width: 64rem) {
-  .editor { grid-template-columns: minmax(0, 1fr) 32rem }
+  .editor { grid-template-columns: minmax(0, 1fr) clamp(37rem, 49vw, 39rem) }
 
   /* The drawing stays in view beside a long list of parts. */
   .preview { position: sticky; top: 4.5rem }

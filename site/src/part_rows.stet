@@ -1,9 +1,19 @@
 // The editor's fields, with a row for each part.
 import editing { Draft }
 import icons { Icon }
-import ../../share/layouts { Layout, Part, Parts, letter, max_parts }
+import ../../share/layouts { Grain, Layout, Part, Parts, letter, max_parts }
 import ../../src/plans { Design }
 import ./placing
+
+const new_part = Part {
+  id: 0,
+  name: "Part",
+  length: 600,
+  width: 300,
+  x: 0,
+  y: 0,
+  grain: :long_side,
+}
 
 // The parts that have enough typed in to be drawn.
 pub fn drawable_parts(draft: Draft<Design>) -> Parts {
@@ -14,6 +24,7 @@ pub fn drawable_parts(draft: Draft<Design>) -> Parts {
     width: try row.width.value(),
     x: try row.x.value(),
     y: try row.y.value(),
+    grain: try row.grain.value(),
   })
 
   // Merging two devices' edits can leave too many rows. The editor then says so.
@@ -43,11 +54,7 @@ pub view PartRows(edit draft: Draft<Design>, preview: Layout, edit selected: Int
     }
   </div>
   <div class="row">
-    <button
-      type="button"
-      disabled={@is_full}
-      on.click={add(Part { id: 0, name: "Part", length: 600, width: 300, x: 0, y: 0 })}
-    >
+    <button type="button" disabled={@is_full} on.click={add(new_part)}>
       <Icon name={icons.plus}/>
       "Add a part"
     </button>
@@ -65,6 +72,12 @@ view PartRow(edit part: Draft<Part>, tag: Str, can_copy: Bool, on.repeat: Part, 
     <Cell label="Width" tag={tag} inputmode="decimal" value={edit @part.width}/>
     <Cell label="From left" tag={tag} inputmode="decimal" value={edit @part.x}/>
     <Cell label="From top" tag={tag} inputmode="decimal" value={edit @part.y}/>
+    <label>
+      <span>"Grain"</span>
+      <select aria-label="{tag}: Grain" value={edit @part.grain}>
+        for grain in Grain.all { <option value={grain.name}>{grain.label}</option> }
+      </select>
+    </label>
     <div class="tools">
       <Tool
         label="Turn {tag}"

@@ -3,7 +3,7 @@ import fields
 import extra/data_table
 import ../../share/layouts { Part, letter }
 
-data Row { letter: Text, name: Text, size: Text, corner: Text }
+data Row { letter: Text, name: Text, grain: Text, size: Text, corner: Text }
 
 Row is fields.Fields
 
@@ -11,6 +11,7 @@ fn Row.new(position: Int, part: Part) -> Row {
   Row {
     letter: letter(position),
     name: part.name,
+    grain: part.grain.label,
     size: part.rect().size_text(),
     corner: "{part.x}, {part.y}",
   }
@@ -29,6 +30,9 @@ pub view PartsTable(parts: List<Part>) {
     view cell(row, field) {
       if field == "name" { <strong>"{row.letter} "</strong> }
       {@table.cell_text(row, field)}
+
+      // A fourth column wouldn't fit on a phone, or beside the cuts.
+      if field == "name" { <div><small class="muted">"Grain: {row.grain}"</small></div> }
     }
   </data_table.Table>
 }

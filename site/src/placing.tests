@@ -1,5 +1,5 @@
 import ../../share/geometry { rect }
-import ../../share/layouts { layout_of }
+import ../../share/layouts { Grain, layout_of }
 
 fn spot_among(others: [Rect]) -> Text {
   shelf = Part { id: 99, name: "Shelf", length: 400, width: 200, x: 7, y: 7 }
@@ -12,6 +12,15 @@ test "a new part goes along the row, then on to the next, and stays put if there
   expect spot_among([rect(0, 0, 597, 200)]) == "600, 0"
   expect spot_among([rect(0, 0, 598, 200)]) == "0, 203"
   expect spot_among([rect(0, 0, 598, 298)]) == "7, 7"
+}
+
+test "a new part avoids making a knot, even while another's grain is wrong" {
+  others = [rect(0, 0, 200, 100), rect(203, 0, 100, 200), rect(103, 203, 200, 100)]
+  part = Part { id: 99, name: "Shelf", length: 100, width: 200, x: 7, y: 7 }
+  for grain in [Grain.either_way, :long_side] {
+    placed = in_free_spot(layout_of(others, length: 303, width: 600, grain: grain), part)
+    expect (placed.x, placed.y) == (0, 203)  // 0, 103 is free too.
+  }
 }
 
 fn dropped(x: F64, y: F64) -> Text {

@@ -1,0 +1,85 @@
+// Choosing a part's grain in the editor, and reading it back from a plan's screen.
+import test_tabs { css }
+import server/scenarios
+import ../share/geometry { rect }
+import ../share/lengths { Mm }
+import ./account { joined }
+import ./main { play }
+import ./plans { design_of, drawn, redraw }
+import ./sign_off { Class }
+
+with scenarios
+
+test "a part that's turned across the grain fails, and can be saved but not sent" with test_tabs {
+  play(() => {
+    ann = joined("ann")
+    tab = ann.open_tab("/plans/{drawn(ann, "Shelf", [])}/edit")
+    tab.click("Add a part")
+    tab.type("A: Length", "900")
+    expect tab.value("A: Grain") == "long_side" and tab.has_text(css(".verdict"), "Passes.")
+    expect (tab.count(css(".along")), tab.count(css(".across"))) == (1, 0)
+
+    tab.click("Turn A")
+    for (grain, arrows) in [("Short side", 1), ("Either way", 2)] {
+      tab.type("A: Grain", grain)
+      expect tab.has_text(css(".verdict"), "Passes.")
+      expect tab.count(css(".along")) == 1 and tab.count(css(".grain-mark path")) == arrows
+    }
+
+    tab.type("A: Grain", "Long side")
+    tab.click("Save plan")
+    expect tab.texts(css(".verdict li")) == ["A has its grain the wrong way."]
+    expect tab.count(css(".at-fault")) == 1 and tab.count(css(".cut, .cut-number")) == 0
+    expect (tab.count(css(".along")), tab.count(css(".across"))) == (0, 1)
+    expect tab.is_disabled("Ask for a check")
+  })
+}
+
+test "turning or copying a part keeps its grain, which the list and the printout give"
+    with test_tabs {
+  play(() => {
+    ann = joined("ann")
+    id = drawn(ann, "Doors", [rect(0, 0, 600, 400)])
+    tab = ann.open_tab("/plans/{id}/edit")
+    tab.type("A: Grain", "Short side")
+    tab.click("Turn A")
+    tab.click("Copy A")
+    tab.click("Add a part")
+    tab.click("Save plan")
+    words: List<Text> = ["Short side", "Short side", "Long side"]
+    expect design_of(ann, id).parts.map(part => Text(part.grain.label)) == words
+    for is_printing in [false, true] {
+      tab.set_printing(is_printing)
+      expect tab.texts(css("tbody small")) == words.map(grain => "Grain: {grain}")
+      expect tab.texts(css(".grain-words")) == words
+    }
+  })
+}
+
+test "every part that lies the wrong way is named, however many other faults there are"
+    with test_tabs {
+  play(() => {
+    ann = joined("ann")
+    id = drawn(ann, "Heap", List.filled_by(7, i => rect(Mm(i), 0, 300, 900)))
+    redraw(ann, id, design => {
+      for position in 1..7 { design.parts[position].grain = :long_side }
+    })
+
+    expect ann.open_tab("/plans/{id}").texts(css(".verdict li"))[..2]
+      == ["B, C, D, E, F and G have their grain the wrong way.", "A and B overlap."]
+  })
+}
+
+test "a new grain cancels the check and the signature, after a warning" with test_tabs {
+  play(() => {
+    class = Class()
+    id = drawn(class.ann, "Shelf", [rect(0, 0, 900, 300)])
+    redraw(class.ann, id, design => { design.parts[0].grain = :long_side })
+    class.get_signed(id)
+    tab = class.ann.open_tab("/plans/{id}/edit")
+    tab.type("A: Grain", "Either way")
+    expect tab.is_visible("Saving this layout will cancel both the check and the signature.")
+    tab.click("Save plan")
+    expect class.status(id) is :draft and tab.count(css(".autograph")) == 0
+  })
+}
