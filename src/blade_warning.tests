@@ -39,6 +39,9 @@ test "everyone is warned, on screen and on paper, while the blade isn't a handed
         for is_printing in [true, false] {
           tab.set_printing(is_printing)
           expect tab.is_visible(warning) == (blade != 3.2)
+          expect tab.is_visible(css(".verdict .success")) == (blade == 3.2)
+          expect tab.has_text(css(".verdict"), "Passes for this plan's own blade and sheet.")
+            == (blade != 3.2)
         }
       }
 

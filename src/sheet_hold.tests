@@ -1,6 +1,6 @@
 // Plans on a sheet that the shop has stopped listing.
 import calls { Edit }
-import test_tabs { css }
+import test_tabs { BrowserTab, css }
 import server/scenarios
 import ../share/geometry { rect }
 import ../share/lengths { Extent }
@@ -30,6 +30,11 @@ fn Class.signed_on_removed_half(self) -> Text {
   id
 }
 
+pub fn has_plain_banner(tab: BrowserTab) -> Bool {
+  tab.has_text(css(".verdict"), "Passes for this plan's own blade and sheet.")
+    and tab.count(css(".verdict .success")) == 0
+}
+
 test "a plan for a sheet of the wrong size is held until its author chooses another"
     with test_tabs {
   play(() => {
@@ -42,11 +47,13 @@ test "a plan for a sheet of the wrong size is held until its author chooses anot
     iva = class.iva.open_tab("/plans/{id}")
     expect iva.is_visible("{missing_half} It's on hold until its author chooses another sheet.")
     expect iva.is_disabled("Hand out a sheet") and iva.texts(css(".autograph")) == ["bo", "iva"]
+    expect has_plain_banner(iva)
 
     ann = class.ann.open_tab("/")
     expect ann.texts(css("#own .badge")) == ["Signed", "On hold"]
     ann.visit("/plans/{id}/edit")
     expect ann.is_visible("{missing_half} It's on hold until you choose another sheet.")
+    expect has_plain_banner(ann)
     ann.type("Sheet", "Half, 1220 × 1220")
     expect not ann.has_text(css("main"), "on hold")
     ann.click("Save plan")

@@ -49,6 +49,7 @@ view Editor(plan: ShownPlan, setup: Setup) {
   }
 
   live is_whole = @chosen_sheet is not none and @preview.parts.size == @draft.parts.size
+  live stays_on_hold = @chosen_sheet == @own_sheet and not @own_sheet.is_listed_in(setup.sheets)
   live lettering = @draft.parts.filter_map(row => row.id.value())
 
   fn move(part: Part) {
@@ -107,7 +108,7 @@ view Editor(plan: ShownPlan, setup: Setup) {
         </small>
       </div>
       if @is_whole {
-        <VerdictBanner layout={@preview}/>
+        <VerdictBanner layout={@preview} is_outdated={@stays_on_hold}/>
       } else if @chosen_sheet is none {
         <p class="alert" role="status">"The shop no longer has that sheet. Choose another."</p>
       } else if @draft.parts.size > max_parts {
@@ -130,7 +131,7 @@ view Editor(plan: ShownPlan, setup: Setup) {
           </select>
         </label>
       </div>
-      if @chosen_sheet == @own_sheet and not @own_sheet.is_listed_in(setup.sheets) {
+      if @stays_on_hold {
         <p class="alert warning" role="status">
           "The shop no longer lists this plan's sheet, {@own_sheet.description()} mm. It's on hold until you choose another sheet."
         </p>

@@ -34,7 +34,11 @@ view PlanScreen(id: Text) at "/plans/{id}" in Shell {
     <BladeWarning plan={@plan}/>
     if @plan.is_mine { <OpenNote entries={@entries}/> }
     <div class="plan">
-      <Workings layout={@plan.layout} key={@plan.version.revision}/>
+      <Workings
+        layout={@plan.layout}
+        is_outdated={@plan.hold is not none or @plan.changed_blade is not none}
+        key={@plan.version.revision}
+      />
       <aside class="stack"><SignOffCard plan={@plan}/><History entries={@entries}/></aside>
     </div>
   </main>
@@ -94,12 +98,12 @@ view Toolbar(plan: ShownPlan) {
   </div>
 }
 
-view Workings(layout: Layout) {
+view Workings(layout: Layout, is_outdated: Bool) {
   live steps = cut_list.assess(layout).steps
   var current_cut: Int? = none
 
   <div class="picture stack">
-    <VerdictBanner layout={layout}/>
+    <VerdictBanner layout={layout} is_outdated={is_outdated}/>
     <div class="card stack">
       if not @steps.is_empty() { <Stepper steps={@steps} current={edit @current_cut}/> }
       <Zoomable label="Drawing"><Drawing layout={layout} current_cut={@current_cut}/></Zoomable>

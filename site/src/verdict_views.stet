@@ -5,7 +5,9 @@ import ../../share/layouts { Layout, letters }
 import ../../share/verdicts { Fault }
 import ../../share/lengths { BladeWidth }
 
-pub view VerdictBanner(layout: Layout) {
+// Green reads as permission to cut, so it's left out if the layout `is_outdated`, which means that
+// the shop no longer has its blade or its sheet.
+pub view VerdictBanner(layout: Layout, is_outdated: Bool) {
   live assessment = cut_list.assess(layout)
 
   <div class="verdict" role="status">
@@ -13,10 +15,14 @@ pub view VerdictBanner(layout: Layout) {
       :passed(_) => {
         cuts = @assessment.steps.size.with_noun("cut", "cuts")
         parts = layout.parts.size.with_noun("part", "parts")
-        <div class="alert success">
-          <Icon name={icons.circle_check}/>
+        <div class="alert" class.success={not is_outdated}>
+          if not is_outdated { <Icon name={icons.circle_check}/> }
           <p>
-            <strong>"Passes. "</strong>
+            if is_outdated {
+              "Passes for this plan's own blade and sheet. "
+            } else {
+              <strong>"Passes. "</strong>
+            }
             "{parts} in {cuts}, using {layout.percent_used()}% of the sheet."
           </p>
         </div>
