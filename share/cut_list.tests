@@ -96,7 +96,7 @@ test "following the steps in order leaves every part on the bench, at its stated
 }
 
 // Divides a sheet by up to 25 edge-to-edge cuts, and puts a part in each piece.
-fn sawable(length: Extent, width: Extent, blade: BladeWidth, seed: u32) -> Layout {
+pub fn sawable(length: Extent, width: Extent, blade: BladeWidth, seed: u32) -> Layout {
   var dice = random.new(seed), pieces: List<Rect> = [rect(0, 0, length, width)]
   for _ in 0..dice.below(60) {
     if pieces.size == 26 { break }

@@ -65,6 +65,8 @@ pub fn Part.rect(self) -> Rect {
   Rect { left: @x, top: @y, right: @x + @length, bottom: @y + @width }
 }
 
+pub fn Part.turned(self) -> Part { Part { ..self, length: @width, width: @length } }
+
 pub fn Part.is_grain_right(self) -> Bool {
   match @grain {
     :long_side => @length >= @width

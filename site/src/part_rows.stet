@@ -84,7 +84,7 @@ view PartRow(edit part: Draft<Part>, tag: Str, can_copy: Bool, on.repeat: Part, 
         disabled={@part.value() is none}
         on.click={
           if @part.value() is some(typed) {
-            @part.set(Part { ..typed, length: typed.width, width: typed.length })
+            @part.set(typed.turned())
           }
         }
       >
