@@ -32,7 +32,8 @@ pub fn arrange(layout: Layout) -> Outcome {
   sheet = Block { length: layout.sheet.length, width: layout.sheet.width }
   places = packing.pack(ways, sheet, layout.blade) else {
     if passes(layout) { return :arranged(layout) }
-    return if needs_more_wood(layout) { :cannot_fit } else { :not_found }
+    is_certain = layout.parts.size <= packing.max_exhaustive or needs_more_wood(layout)
+    return if is_certain { :cannot_fit } else { :not_found }
   }
 
   proposed = moved_to(layout, places)
