@@ -75,6 +75,15 @@ test "twenty-six parts are arranged if there's room" {
   expect arrange(heap(many(26, 600, 300))) is :cannot_fit
 }
 
+test "more than eight parts are still stacked beside a large one" {
+  layout = heap(many(1, 1600, 1200) + many(12, 400, 190))
+  expect strips_extent(layout) is none and extent(arranged(layout)) == (1200, 2406.4)
+}
+
+test "with more than eight parts, a search that fails doesn't show that they can't fit" {
+  expect arrange(heap(many(2, 1300, 700) + many(7, 10, 10))) is :not_found
+}
+
 test "a layout that's already as good stays as it is" {
   layout = layout_of([rect(403, 0, 500, 100), rect(0, 0, 400, 90)])
   expect arranged(layout) == layout
@@ -106,6 +115,9 @@ test "parts that have a layout are never told that they can't fit" (
   set_time_limit(2m)
   known = with_grains(sawable(length, width, blade, seed), seed)
   expect arrange(jumbled(known)) is :arranged(_) | :not_found
+
+  // Even if the search finds nothing as good, a layout that passes doesn't get worse.
+  expect extent(arranged(known)) <= extent(known)
 }
 
 test "up to eight parts do at least as well as any layout that they're known to have" (

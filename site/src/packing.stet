@@ -8,6 +8,9 @@ import ../../share/lengths { Mm }
 // Up to this many parts, every layout is considered. Each one more would triple the work.
 pub const max_exhaustive = 8
 
+// With more parts, the search keeps only this many blocks for each group, to bound its time.
+const max_choices = 24
+
 // The size of a part as it lies, or of the room for some parts.
 pub data Block { length: Mm, width: Mm }
 
@@ -27,22 +30,32 @@ pub fn reach(places: [Rect]) -> (Mm, Mm) {
 
 // Returns each part's place on the sheet. Each of the parts' ways has to fit the sheet.
 pub fn pack(parts: [Ways], sheet: Block, blade: Mm) -> List<Rect>? {
-  if parts.size <= max_exhaustive {
-    widest_first = positions(parts.size).sorted_by(it => -lengthwise(parts[it]).width)
-    return search(parts, widest_first, sheet, blade)
-  }
+  blocks = parts.map(lengthwise)
+  widest_first = order_by(blocks.map(block => (-block.width, -block.length)))
+  if parts.size <= max_exhaustive { return search(parts, widest_first, sheet, blade) }
 
-  strips = in_strips(parts.map(lengthwise), sheet.length, blade)
-  if reach(strips).0 <= sheet.width { strips } else { none }
+  // A group is now only a run of neighbors in some order, so it's worth trying a few orders.
+  strips = in_strips(blocks, widest_first, sheet.length, blade)
+  strip_by_strip = order_by(strips.map(place => (place.top, place.left)))
+  longest_first = order_by(blocks.map(block => (-block.length, -block.width)))
+  orders = [strip_by_strip, widest_first, longest_first]
+  var found = orders.filter_map(order => search(parts, order, sheet, blade))
+  if reach(strips).0 <= sheet.width { found.push(strips) }
+  found.min_by(places => reach(places))
 }
 
 fn lengthwise(ways: Ways) -> Block { ways[ways.size - 1] }
 
-// Puts each part, widest first, at the end of the first strip that has room, or else in a new
-// strip. The strips may run off the bottom of the sheet.
-fn in_strips(parts: [Block], length: Mm, blade: Mm) -> List<Rect> {
+// The parts' positions, sorted by a key for each.
+fn order_by(keys: [(Mm, Mm)]) -> List<Int> {
+  List.filled_by(keys.size, position => Int(position)).sorted_by(position => keys[position])
+}
+
+// Puts each part at the end of the first strip that has room, or else in a new strip. The strips
+// may run off the bottom of the sheet.
+fn in_strips(parts: [Block], widest_first: [Int], length: Mm, blade: Mm) -> List<Rect> {
   var places = parts.map(part => part.at(0, 0)), strip_ends = List<Rect>(), next_top: Mm = 0
-  for position in positions(parts.size).sorted_by(it => (-parts[it].width, -parts[it].length)) {
+  for position in widest_first {
     part = parts[position]
     if strip_ends.find_where(last => last.right + blade + part.length <= length) is some(strip) {
       places[position] = part.at(strip_ends[strip].right + blade, strip_ends[strip].top)
@@ -56,8 +69,6 @@ fn in_strips(parts: [Block], length: Mm, blade: Mm) -> List<Rect> {
 
   places
 }
-
-fn positions(count: Size) -> List<Int> { List.filled_by(count, position => Int(position)) }
 
 // ## The search
 
@@ -87,13 +98,16 @@ fn search(parts: [Ways], order: [Int], sheet: Block, blade: Mm) -> List<Rect>? {
   places
 }
 
-// Each way to divide a group in two, as the half that has its first part.
-fn near_halves(group: Group) -> List<Group> {
+fn Search.is_exhaustive(self) -> Bool { @order.size <= max_exhaustive }
+
+// Each way to divide a group in two, as the half that has its first part. With many parts, it's
+// only divided into an earlier run and a later one.
+fn Search.near_halves(self, group: Group) -> List<Group> {
   others = group & (group - 1)
   var halves = List<Group>(), far = others
   while far != 0 {
     halves.push(group - far)
-    far = (far - 1) & others
+    far = (far - 1) & (if @is_exhaustive() { others } else { far })
   }
 
   halves
@@ -102,7 +116,7 @@ fn near_halves(group: Group) -> List<Group> {
 fn Search.find_choices(edit self, group: Group) {
   if @choices.has(group) { return }
   var found = Choices()
-  for near in near_halves(group) {
+  for near in @near_halves(group) {
     @find_choices(near)
     @find_choices(group - near)
     (first, second) = (@choices[near], @choices[group - near])
@@ -111,7 +125,13 @@ fn Search.find_choices(edit self, group: Group) {
     found = smallest_of(found, stacked)
   }
 
-  @choices[group] = found
+  @choices[group] = if @is_exhaustive() { found } else { thinned(found) }
+}
+
+// An even sample, which includes the shortest and the narrowest.
+fn thinned(choices: [Block]) -> Choices {
+  if choices.size <= max_choices { return choices }
+  List.filled_by(max_choices, i => choices[i * (choices.size - 1) / (max_choices - 1)])
 }
 
 // A pair is as wide as the wider of the two, so only a narrower choice for that one can help.
@@ -156,7 +176,7 @@ fn Search.place(self, group: Group, room: Rect, edit places: List<Rect>) {
     return
   }
 
-  for near in near_halves(group) {
+  for near in @near_halves(group) {
     for direction in Direction.all {
       first = @thinnest(near, room, direction) else continue
       second = @thinnest(group - near, room, direction) else continue
