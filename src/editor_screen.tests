@@ -138,6 +138,8 @@ test "if two devices' parts come to over 26, nothing passes or is saved until so
     expect tab.texts(css(".part-row > strong"))[25..] == ["Z", "27"]
     expect tab.is_visible("There are 27 parts, and a plan can have up to 26. Remove some first.")
     expect tab.count(css(".verdict")) == 0 and tab.count(css(".cut")) == 0
+    tab.click("Arrange")
+    expect tab.is_visible("A plan can have up to 26 parts. Nothing was moved.")
 
     tab.click("Save plan")
     expect tab.is_visible("Parts: A plan can have up to 26 parts.")

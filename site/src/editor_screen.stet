@@ -7,6 +7,7 @@ import ../../share/statuses { Status }
 import ../../src/history
 import ../../src/plans { Design, ShownPlan }
 import ../../src/shop { Setup }
+import ./arrange_bar { ArrangeBar }
 import ./drag_board { DragBoard }
 import ./drawing { Drawing }
 import ./history_views { OpenNote }
@@ -106,6 +107,7 @@ view Editor(plan: ShownPlan, setup: Setup) {
         <small class="muted">
           "You can also drag a part. It snaps a blade's width from its neighbors."
         </small>
+        <ArrangeBar draft={edit @draft} sheet={@chosen_sheet} blade={setup.blade}/>
       </div>
       if @is_whole {
         <VerdictBanner layout={@preview} is_outdated={@stays_on_hold}/>

@@ -1,4 +1,5 @@
-// Looks for places for a list of parts. Nothing here is proved, so arranging.stet checks the answer.
+// Looks for places for a list of parts. Nothing here is proved, so arranging.stet checks the
+// answer.
 //
 // Any layout that passes is two smaller ones with a cut between them. So the search works out, for
 // each group of parts, the smallest blocks that hold it, from those of every two halves of it.

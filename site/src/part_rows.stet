@@ -82,11 +82,7 @@ view PartRow(edit part: Draft<Part>, tag: Str, can_copy: Bool, on.repeat: Part, 
       <Tool
         label="Turn {tag}"
         disabled={@part.value() is none}
-        on.click={
-          if @part.value() is some(typed) {
-            @part.set(typed.turned())
-          }
-        }
+        on.click={if @part.value() is some(typed) { @part.set(typed.turned()) }}
       >
         <Icon name={icons.rotate_cw}/>
       </Tool>
