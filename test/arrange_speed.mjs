@@ -57,8 +57,8 @@ await whileServing({ ADMIN_EMAIL: admin.email, ADMIN_PASSWORD: admin.password },
       await send("Page.navigate", { url: new URL(`/plans/${id}/edit`, process.env.URL).href });
 
       const button = `[...document.querySelectorAll("button")].find((it) => it.textContent === "Arrange")`;
-      // The server draws the button disabled, until the page's script has taken over.
-      await until(`location.pathname.includes("${id}") && ${button}?.disabled === false`);
+      // The server draws the form first. It gets `novalidate` when the page's script takes over.
+      await until(`location.pathname.includes("${id}") && ${button}?.form.noValidate`);
       const before = await secondsBusy();
       await send("Runtime.evaluate", { expression: `${button}.click()` });
       assert.match(await until(`document.querySelector(".arrange-report").textContent`), expected);
