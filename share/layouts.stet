@@ -101,3 +101,9 @@ pub fn letters(positions: [Int]) -> Text {
   last = names.pop() else return ""
   if names.is_empty() { last } else { "{names.join(", ")} and {last}" }
 }
+
+pub fn positions_where(parts: [Part], is_wanted: fn(Part) -> Bool) -> List<Int> {
+  List
+    .filled_by(parts.size, position => Int(position))
+    .filter(position => is_wanted(parts[position]))
+}

@@ -5,7 +5,7 @@ import ./freeing {
   frees_all, lies_within,
 }
 import ./geometry { Rect }
-import ./layouts { Layout, Part, letter, letters }
+import ./layouts { Layout, Part, letter, letters, positions_where }
 import ./lengths { BladeWidth, Mm }
 import ./sawing { Sawing, follows_edges, is_knot, saw }
 
@@ -92,12 +92,10 @@ pub fn judge_cuts(layout: Layout) -> Verdict {
 }
 
 fn parts_across_grain(parts: [Part]) -> List<Int> {
-  var positions = List<Int>()
-  for position, part in parts {
-    if not part.is_grain_right() { positions.push(position) }
-  }
+  claim every position in result { 0 <= position < parts.size }
+  claim every position, part in parts { result.has(position) != follows_grain(part) }
 
-  positions
+  positions_where(parts, part => not part.is_grain_right())
 }
 
 fn positions_of(knot: [Rect], parts: [Rect]) -> List<Int> {

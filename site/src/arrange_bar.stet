@@ -52,7 +52,7 @@ pub view ArrangeBar(edit draft: Draft<Design>, sheet: Sheet?, blade: BladeWidth)
 
   <div class="row" tabindex="-1">
     <button type="button" on.click={arrange()}>
-      <Icon name={icons.layout_dashboard}/>"Arrange"
+      <Icon name={icons.wand_sparkles}/>"Arrange"
     </button>
     if @before_move is some(rows) {
       <button type="button" class="ghost" on.click={@draft.parts = rows}>

@@ -1,8 +1,8 @@
 // Lays out all of a plan's parts. packing.stet proposes the places, and this takes from it only
 // where each part goes and whether it's turned.
-import ../../share/freeing { follows_grain, lies_within }
+import ../../share/freeing { follows_grain }
 import ../../share/geometry { Rect }
-import ../../share/layouts { Layout, Part, Sheet }
+import ../../share/layouts { Layout, Part, Sheet, positions_where }
 import ../../share/verdicts { passes }
 import ./packing { Block, Ways, reach }
 
@@ -21,29 +21,33 @@ pub fn arrange(layout: Layout) -> Outcome {
       and (arranged == layout or reach(arranged.rects()) < reach(layout.rects()))
   }
 
-  ways = layout.parts.map(part => ways_to_lie(part, layout.sheet))
-  var too_large = List<Int>()
-  for position, choices in ways {
-    if choices.is_empty() { too_large.push(position) }
+  // The parts that are named as too large are just those that fit nowhere, even alone.
+  claim every position, part in layout.parts {
+    fits_alone(part, layout.sheet) != (result is :too_large(named) and named.has(position))
   }
 
+  is_passing = passes(layout)
+  too_large = positions_where(layout.parts, part => ways_to_lie(part, layout.sheet).is_empty())
   if not too_large.is_empty() { return :too_large(too_large) }
 
+  ways = layout.parts.map(part => ways_to_lie(part, layout.sheet))
   sheet = Block { length: layout.sheet.length, width: layout.sheet.width }
   places = packing.pack(ways, sheet, layout.blade) else {
-    if passes(layout) { return :arranged(layout) }
+    if is_passing { return :arranged(layout) }
     is_certain = layout.parts.size <= packing.max_exhaustive or needs_more_wood(layout)
     return if is_certain { :cannot_fit } else { :not_found }
   }
 
   proposed = moved_to(layout, places)
   if not passes(proposed) { panic("the search only proposes layouts that pass") }
-  is_no_better = passes(layout) and reach(layout.rects()) <= reach(proposed.rects())
+  is_no_better = is_passing and reach(layout.rects()) <= reach(proposed.rects())
   :arranged(if is_no_better { layout } else { proposed })
 }
 
 // The ways that have the part's grain right, and fit the sheet. How it lies now doesn't matter.
 fn ways_to_lie(part: Part, sheet: Sheet) -> Ways {
+  claim result.is_empty() != fits_alone(part, sheet)
+
   (long, short) = (max(part.length, part.width), min(part.length, part.width))
   (along, across) = (Block { length: long, width: short }, Block { length: short, width: long })
   ways: Ways = match part.grain {
@@ -71,6 +75,12 @@ fn needs_more_wood(layout: Layout) -> Bool {
   Layout { sheet, blade, parts } = layout
   parts.sum(part => (part.length + blade).units * (part.width + blade).units)
     > (sheet.length + blade).units * (sheet.width + blade).units
+}
+
+spec fn fits_alone(part: Part, sheet: Sheet) -> Bool {
+  any lying in [part, Part { ..part, length: part.width, width: part.length }] {
+    follows_grain(lying) and lying.length <= sheet.length and lying.width <= sheet.width
+  }
 }
 
 // The same sheet and blade, and the same parts in the same order, which are only moved or turned.
