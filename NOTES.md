@@ -41,7 +41,7 @@ None.
 - A layout is its sheet, its blade, and each part's name, size, position and grain. A plan's title isn't part of it.
 - A sheet's grain runs along its length, left to right on the drawing. Each part says which of its sides must follow it: "Long side", "Short side" or "Either way". A square part is always right.
 - A new part starts as "Long side", and one that was saved before parts had a grain is "Either way". Turning or copying a part, or copying a plan, keeps the choice.
-- The list of parts and the printout give each part's grain in words, and the drawing shows it on each part that has room.
+- The list of parts and the printout give each part's grain in words, and the drawing shows it on each part that has room, by an arrow along the side that has to follow the grain. "Either way" has both arrows.
 - While a plan is checked or signed, a save that changes only its title is refused, and the editor says why. One that changes the layout may change the title too. Before the check, a new title cancels nothing.
 - Changing a layout also takes it out of the queue for a check. Changing it back restores nothing.
 - A draft can be saved even if it fails. A layout with no parts doesn't pass.
@@ -55,7 +55,7 @@ None.
 - An instructor may return a plan at any time from its request for a check until its sheet is handed out. That cancels its check and signature. It may be sent again unchanged.
 - A plan that's on hold for a new blade goes on if the old width is put back. Saving it takes the new blade, which is a change of layout, even if only the title was typed. A save is refused if the editor hadn't yet shown that blade.
 - The warning on a handed-out plan gives both widths, and says to see the instructor before cutting, in place of the advice to go to the saw. It goes if the old width is put back, and doesn't touch the plan, its history or its workbench card.
-- On a plan that warns or is on hold, the "Passes" banner is plain, and says that it's for the plan's own blade and sheet.
+- On a plan that warns or is on hold, the "Passes" banner is plain, and says that it's for the plan's own blade and sheet. The editor judges by the shop's blade, so its banner is only plain while the plan stays on a removed sheet.
 - The shop lists 1 to 30 sheets, each with its longer side as its length.
 - A plan, and any copy of it, keeps a sheet that's taken off the list, and is on hold until its author chooses another or the sheet is added again. Its page and the editor name the sheet, and the page gives both reasons if the blade differs too.
 - Two sheets are the same if they have exactly the same name, length and width. Choosing a different sheet is a change of layout, and choosing the same one again isn't.
@@ -72,5 +72,6 @@ None.
 - If it finds no passing layout, nothing moves. It says that the parts can't fit only when no layout exists, and otherwise that it couldn't find one. It names any part that can't fit even alone.
 - One layout is better than another if it reaches less far from the sheet's top edge, or, if they tie, from its left edge. With up to eight parts, it finds a best layout whenever any exists.
 - With more parts, it does at least as well as plain strips. Those lay each part with its grain right, and an "Either way" part with its long side along the sheet. The widest goes first, and the longest among equals, at the end of the first strip that has room, or else in a new strip below.
+- A layout that already passes stays as it is, unless Arrange finds a better one.
 - It answers within a second, and pressing it again changes nothing.
-- It saves nothing. Until the next edit, "Undo" puts back what was there before the parts moved.
+- It saves nothing. Until the next edit, "Undo" puts back what was there before the parts moved. An edit is any change to the title, the sheet or a part, including one that's saved on another device. A reload also ends Undo, but a new blade or a press that moves nothing doesn't.

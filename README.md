@@ -1,6 +1,8 @@
 # Cutting Plan Sign-Off
 
-A plywood planner for a carpentry class. A student types in or drags a few rectangular parts, and the app draws the sheet. It numbers the edge-to-edge cuts that free every part, or marks the parts that can't be separated. A classmate checks the plan, and the instructor signs it or returns it with a note, and then hands out the sheet. NOTES.md has the rules.
+A plywood planner for a carpentry class. A student types in a few rectangular parts, each with the way that its grain has to run, and places them or has the app arrange them. It draws the sheet. It numbers the edge-to-edge cuts that free every part, or marks the parts that can't be separated or lie the wrong way. A classmate checks the plan, and the instructor signs it or returns it with a note, and then hands out the sheet. NOTES.md has the rules.
+
+**Arrange finds a best layout for up to eight parts,** which is one that reaches least far from the sheet's top edge, and then from its left. With more parts it does at least as well as plain strips, but may miss the best layout, or find none where one exists.
 
 ## Starting it
 
@@ -21,7 +23,8 @@ The server also starts with no settings, but nobody can sign in until it has an 
 ### The verdict and the steps
 
 - A layout passes only if edge-to-edge cuts of the blade's width free every part, as a piece of its own, at exactly its size. Every part is then on the sheet, and at least a blade's width from the others.
-- Every layout that has parts and can be sawn in that way does pass.
+- A layout passes only if the side that each part names runs along the sheet. Every part that lies the wrong way is named, whatever else is wrong.
+- Every layout that has parts, has their grain right and can be sawn in that way does pass.
 - A layout that fails is given at least one fault, and each is true. No cut can pass between the parts that are shown as locked.
 - A student who follows the numbered steps, by each one's mark and the side that the blade runs on, ends up with every part at exactly its size.
   - The steps count from 1, and each is for a piece that's on the bench when its turn comes.
@@ -30,11 +33,21 @@ The server also starts with no settings, but nobody can sign in until it has an 
 
 These stop at the numbers. Putting them into words and drawing them is only tested.
 
+### Arrange
+
+- A layout that it gives has the same sheet and blade, and the same parts in the same order, with their names, sizes and grain. They're only moved or turned.
+- That layout passes. This is checked on every call, since the search itself isn't proved.
+- A layout that already passes is kept, unless the new one reaches less far. Measuring the reach is only tested.
+- It names every part that can't fit even alone, and no other.
+
+These stop at the layout. Reading it from the editor's fields, writing it back and leaving them alone after a refusal are only tested.
+
 ### Every change to saved data
 
 No call to the server, including one that's added later, can save a change that breaks these rules. They're also checked on every change.
 
 - A plan is only sent for a check, checked, signed or given a sheet if it passes with the shop's blade, and the shop lists a sheet with the name and size of its own.
+- No plan is sent, checked, signed or given a sheet with a part's grain the wrong way.
 - Nobody checks their own plan. A check is a student's, in their own name, on a plan that's waiting.
 - Only an instructor signs, in their own name, and only a checked plan that they neither drew nor checked.
 - A new plan is a draft, and so is one whose layout has changed. That cancels its check, its signature and its place in the queue.
@@ -72,7 +85,10 @@ The proofs trust Stet's store and its sign-in, and take each account to be a dif
 
 - The steps' words. A test follows them on generated layouts, with sheets of up to 5000 mm, in tenths. They aren't always the fewest cuts possible.
 - Reading a length as it's typed or saved. A test tries every one.
-- That every part at fault is named, and the words that say why.
+- That Arrange finds a best layout for up to eight parts, and only says that parts can't fit when they can't. It's compared with two slow models on tiny sheets, and with generated layouts that are known to pass.
+- That it does as well as plain strips, that a second press changes nothing, and Undo. A script times it in Chromium, where 26 parts take about 0.1 s.
+- That parts saved with no grain are "Either way", and their plan keeps its signature. A script tries that on an earlier release's data.
+- That every part with any other fault is named, and the words that say why.
 - That a save's reply is what was typed, and that a stale screen can't overwrite it.
 - That a classmate can't learn a hidden plan's title, a note or an email address from any other reply.
 - That nobody joins without an invitation, that only instructors see the class list, what they and admins may do to accounts, and the limits on the shop's list.
@@ -85,14 +101,15 @@ The proofs trust Stet's store and its sign-in, and take each account to be a dif
 
 - share/ is the carpentry, which both the page and the server run. Start at verdicts.stet. freeing.stet defines what it means to free a part, and following.stet what it means to follow the steps.
 - src/ is the server. state.stet and plan_rules.stet have the rules, and access.stet says who may see and do what. privacy.stet defines who may see a plan, for the proofs.
-- site/ is the page, which starts in site/src/app.stet.
+- site/ is the page, which starts in site/src/app.stet. Arrange is in arranging.stet, and its search in packing.stet.
 
 The page uses Stet's look, data_table, zoomable, dialog, toasts, menus, tooltips and icons. It leaves these:
 
 - **data_table's grid,** for the editor's rows. They're a form's fields, so that the drawing follows each keystroke and unsaved work lasts through a reload.
 - **zoomable,** in the editor, where a drag moves a part.
 - **sortable, tree_view and panes.** The order of parts doesn't matter, cuts are followed as a flat list, and the editor's columns stack on a phone.
-- **combobox,** since a select is enough for a shop's few sheets.
+- **combobox,** since a select is enough for a shop's few sheets, or a part's grain.
+- **undo, and a toast's button,** for Arrange's Undo. It's a single step, which has to last until the next edit and no longer.
 
 ## Putting it online
 Stet's pages are experimental.
