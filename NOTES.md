@@ -2,14 +2,15 @@
 
 ## Open questions
 
-None.
+1. May a plan be passed to the student who checked it? The ticket keeps the check and doesn't bar them, but the plan would then bear its own author's check, against rule 3. It's refused while that check stands, and the instructor can return the plan first. The same goes for a signer who has since been made a student, by rule 4.
+2. May a former author check a plan that was passed on? The ticket doesn't say, and they'd be vouching for their own drawing. So by rules 3 and 4 they can never check or sign it, even after it's redrawn. They can still return it, as any classmate can.
 
 ## Rules that must always hold
 
 1. A plan passes only if straight edge-to-edge cuts, allowing for the blade's width, free every part at its stated size. Following its numbered steps does that.
 2. Only a plan that passes is sent for a check, checked, signed or given a sheet.
-3. Students never check their own plans. A check comes from a classmate, in their own name, on a plan that's waiting for one.
-4. Only an instructor signs, in their own name, and only a checked plan that they neither drew nor checked.
+3. Students never check their own plans, including one that used to be theirs, and a plan isn't passed to the student whose check it bears. A check comes from a classmate, in their own name, on a plan that's waiting for one.
+4. Only an instructor signs, in their own name, and only a checked plan that they neither drew nor checked. Everyone who has been its author counts as having drawn it, and it isn't passed to its signer.
 5. Changing a layout cancels both the check and the signature.
 6. Only an instructor hands out a sheet, and only for a signed plan that isn't their own. That plan is then never changed or deleted, so it never gets a second sheet. Its author makes a copy to change.
 7. Only its author draws, renames or deletes a plan, or sends it for a check.
@@ -21,6 +22,8 @@ None.
 13. A check and a signature only ever stand under the title that they were given for. The one exception is a plan that an earlier release retitled, which keeps both.
 14. No plan is sent, checked, signed or given a sheet with a part's grain the wrong way.
 15. Arranging never changes what's being made. It gives a passing layout of exactly the same parts, or leaves everything as it was.
+16. Only an instructor passes a plan on, and never one that has had its sheet.
+17. Passing a plan on never changes its title, its layout or the earlier lines of its history.
 
 ### Who may see and do what
 
@@ -28,8 +31,8 @@ None.
 |-|-|-|
 | A visitor | Nothing but the sign-in form | Signs in, or resets their password |
 | A student, on their own plan | All of it, with its history and notes | Draws, copies and deletes it, asks for a check, and takes that request back |
-| A student, on a classmate's plan | The plan, while it waits for a check or bears their own check or return. Of its history, only what they did themselves | Checks it, or returns it with a note |
-| An instructor | Every plan, with its history, and everyone's email address | Signs or returns a plan, hands out its sheet, sets up the shop, and invites and disables students |
+| A student, on a classmate's plan, or one that used to be theirs | The plan, while it waits for a check or bears their own check or return. Of its history, only what they did themselves | Checks it, unless it used to be theirs, or returns it with a note |
+| An instructor | Every plan, with its history, and everyone's email address | Signs or returns a plan, hands out its sheet, passes a student's plan on, sets up the shop, and invites and disables students |
 | An admin | The same as an instructor | The same, and also gives out roles |
 
 ## Other rules
@@ -42,6 +45,8 @@ None.
 - A sheet's grain runs along its length, left to right on the drawing. Each part says which of its sides must follow it: "Long side", "Short side" or "Either way". A square part is always right.
 - A new part starts as "Long side", and one that was saved before parts had a grain is "Either way". Turning or copying a part, or copying a plan, keeps the choice.
 - The list of parts and the printout give each part's grain in words, and the drawing shows it on each part that has room, by an arrow along the side that has to follow the grain. "Either way" has both arrows.
+- An arrow is in its part's top left corner. If a cut's number would cover it there, it moves to a clear spot on the part, if there is one.
+- Turn and Copy need a part's name and size, but not its position. Turn leaves the position as it was typed.
 - While a plan is checked or signed, a save that changes only its title is refused, and the editor says why. One that changes the layout may change the title too. Before the check, a new title cancels nothing.
 - Changing a layout also takes it out of the queue for a check. Changing it back restores nothing.
 - A draft can be saved even if it fails. A layout with no parts doesn't pass.
@@ -51,7 +56,7 @@ None.
 - Parts that overlap, are too close or run off the sheet are reported first. Parts that lock each other in are reported once those are fixed. Parts that lie the wrong way fail the layout, and are marked and named alongside either.
 - If a plan's title or layout changes while a reviewer has it open, they have to say that they've looked it over again before they can check it, sign it or hand out its sheet. Opening it afresh counts as a new look.
 - The first classmate to check or return a plan settles it. Each queue lists the plan that has gone longest without a change first.
-- A disabled student's plans stay in the queues, until someone returns each one.
+- A disabled student's plans stay in the queues, until someone returns each one. An instructor can also pass them on.
 - An instructor may return a plan at any time from its request for a check until its sheet is handed out. That cancels its check and signature. It may be sent again unchanged.
 - A plan that's on hold for a new blade goes on if the old width is put back. Saving it takes the new blade, which is a change of layout, even if only the title was typed. A save is refused if the editor hadn't yet shown that blade.
 - The warning on a handed-out plan gives both widths, and says to see the instructor before cutting, in place of the advice to go to the saw. It goes if the old width is put back, and doesn't touch the plan, its history or its workbench card.
@@ -60,11 +65,21 @@ None.
 - A plan, and any copy of it, keeps a sheet that's taken off the list, and is on hold until its author chooses another or the sheet is added again. Its page and the editor name the sheet, and the page gives both reasons if the blade differs too.
 - Two sheets are the same if they have exactly the same name, length and width. Choosing a different sheet is a change of layout, and choosing the same one again isn't.
 - A plan that's on hold keeps its check and signature, and can still be saved, copied, taken back, returned and deleted. One that has had its sheet is never on hold, and gets no warning of a removed sheet.
-- Someone who has 50 plans that haven't had a sheet can't start or copy another. A plan with 200 lines of history can't be sent for a check again, but a copy of it can.
+- Someone who has 50 plans that haven't had a sheet can't start, copy or be passed another. A plan with 200 lines of history can't be sent for a check again, but a copy of it can.
 - A copy is a new draft, with no check, signature or history. Deleting a plan deletes its history, including any note that it was returned with.
 - An instructor may draw plans too, which need a student's check and another instructor's signature and handout.
 - Students keep the name that they were invited by. An instructor can change their own. A plan's author and the lists of people show current names, but the class list's checker and signer are the names on the plan.
 - A stamp or a line that was saved with no name keeps the one that it showed when the server was upgraded.
+
+### Passing a plan on
+
+- An instructor may pass a student's plan to another student at any stage until its sheet is handed out, even if it's on hold, its history is full or its author is disabled. Whether it's a student's plan goes by its author's role now.
+- The new author can do all that an author can, and sees its whole history, with the notes. A note that it was returned with stays in front of them until they ask for a check.
+- It keeps its stage, its check, its signature and its blade. It also keeps its place in a queue, so the time that's shown for its last change stays as it was.
+- Its history gets one line, with the names that the instructor and both students had then.
+- It can't go to its present author, an instructor, a disabled student or one who hasn't accepted their invitation, and the page doesn't list those. Nor can it go to a student who has 50 unfinished plans, or whose check or signature it bears. It can go back to a former author, or to the student who returned it.
+- It isn't passed if it has changed since the instructor saw it. Every refusal says why, and changes nothing.
+- Students who share a name are listed with their email addresses.
 
 ### Arrange
 
