@@ -2,7 +2,7 @@
 // test the user themselves.
 import calls
 import server/backend { Staff, Tx, User }
-import server/private_rows { Private }
+import server/private_rows
 import ../share/statuses { Status }
 import ./privacy
 import ./roles
@@ -70,26 +70,31 @@ pub fn queue(db: State, actor: Actor, status: Status, action: Action) -> List<(T
 // The lines of a plan's history that the actor may read, each with its revision.
 pub fn history(db: State, actor: Actor, id: Str) -> List<(Int, Entry)> {
   claim if succeeds {
-    every line in result {
-      db.history.row((id, line.0)) is some(stored) and read_entry(actor, stored) == line.1
-    }
+    every line in result { read_entry(db, actor, id, line.0) == line.1 }
   }
 
   _ = plan(db, actor, id)
-  db.history.all()
-    .under(id)
-    .to_list()
-    .filter_map(((key, stored)) => (key.1, try read_entry(actor, stored)))
+  keys = db.history.all().under(id).keys()
+  keys.filter_map(key => (key.1, try read_entry(db, actor, id, key.1)))
 }
 
-pub fn read_entry(actor: Actor, stored: Private<Entry>) -> Entry? {
+// This goes by the plan's author, and not by the row's owner, who was its author when it was saved.
+pub fn read_entry(db: State, actor: Actor, id: Str, revision: Int) -> Entry? {
+  spec is_own = db.plans.row(id)?.author_id == actor.id
   claim if result is some(shown) {
-    actor.is_instructor or actor.id == stored.owner or actor.id == shown.stamp.user_id
+    actor.is_instructor or is_own or actor.id == shown.stamp.user_id
   }
 
+  claim if actor.is_instructor or is_own {
+    (result is none) == (db.history.row((id, revision)) is none)
+  }
+
+  stored = try db.history.get((id, revision))
   entry = try stored.read(private_rows.read_as(stored.owner))
-  is_involved = actor.id == stored.owner or actor.id == entry.stamp.user_id
-  if is_involved or actor.is_instructor { entry } else { none }
+  may_read = actor.is_instructor
+    or actor.id == entry.stamp.user_id
+    or db.plans.get(id)?.author_id == actor.id
+  if may_read { entry } else { none }
 }
 
 // ## Doing

@@ -15,8 +15,7 @@ export query of_plan(user: User, db: State, id: Text) -> List<ShownEntry> {
   claim succeeds == privacy.may_open(db, user, id)
   claim if succeeds {
     every shown in result {
-      db.history.row((id, shown.revision)) is some(stored)
-        and access.read_entry(access.reader(user), stored) is some(entry)
+      access.read_entry(db, access.reader(user), id, shown.revision) is some(entry)
         and shown.what == entry.what
         and shown.name == stamps.name_on(db, entry.stamp)
     }

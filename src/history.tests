@@ -1,7 +1,10 @@
+import server/saved_state
 import server/scenarios { TestClient }
+import ../share/layouts { layout_of }
 import ./account { joined }
 import ./main { play }
 import ./plans { redraw }
+import ./saved_plan { Stamp }
 import ./sign_off { Class }
 
 with scenarios
@@ -48,4 +51,21 @@ test "a plan can't be returned without a note" {
       expect class.iva.post("/_calls/sign_off/send_back", call).status() == status
     }
   })
+}
+
+test "a note is for whoever is its plan's author now, and not for the owner of its row" {
+  stamp = Stamp { user_id: "bo", name: "Bo", at: Moment.epoch() }
+  var db = State {}
+  db.plans.insert("1", Plan {
+    author_id: "cy",
+    title: "Stool",
+    layout: layout_of([]),
+    changed_at: stamp.at,
+  })
+
+  db.history.insert(("1", 1), Private("ann", Entry { stamp, what: :returned("No.") }))
+  for (user_id, may_read) in [("ann", false), ("bo", true), ("cy", true), ("di", false)] {
+    actor = access.writer(saved_state.fake_tx(user_id, stamp.at))
+    expect (access.read_entry(db, actor, "1", 1) is not none) == may_read
+  }
 }

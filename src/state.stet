@@ -47,7 +47,8 @@ pub type State {
   pub plans: store.Table<Text, Plan, store.InMemory, PlanIndexes> = store.Table(),  // by id
 
   // By the plan's id and revision. A note is feedback on a student's work, so these rows are
-  // private, and their owner is the plan's author.
+  // private. Their owner is the plan's author at the time, and access.read_entry says who reads
+  // them.
   pub history: store.Table<(Text, Int), Private<Entry>> = store.Table(),
 }
 
@@ -257,7 +258,7 @@ fn added_line(before: State, after: State, tx: saved_state.Tx, id: Str) -> Entry
   plan = try after.plans.get(id)
   if before.history.has((id, plan.revision)) { return none }
   stored = try after.history.get((id, plan.revision))
-  line = try access.read_entry(access.writer(tx), stored)
+  line = try access.read_entry(after, access.writer(tx), id, plan.revision)
   name = before.names.get(tx.user_id) else ""
   is_by_caller = line.stamp == Stamp { user_id: tx.user_id, name, at: tx.now }
   if is_by_caller and stored.owner == plan.author_id { line } else { none }
