@@ -12,7 +12,8 @@ pub type Note = Text
   where not it.is_blank() and it.char_count() <= 1_000,
     "Say what to change, in up to 1,000 characters."
 
-// A line in a plan's history. `redrawn` has the status that the change cost it.
+// A line in a plan's history. `redrawn` has the status that the change cost it, and `passed` has
+// the names that both students had then.
 pub type Happening =
   | submitted
   | withdrawn
@@ -21,3 +22,4 @@ pub type Happening =
   | signed
   | issued
   | redrawn(Status)
+  | passed(giver: Text, taker: Text)

@@ -5,7 +5,7 @@
 import ../share/layouts { Sheet }
 import ../share/lengths { Mm }
 import ../share/verdicts { passes }
-import ./saved_plan { Entry, Plan }
+import ./saved_plan { Entry, Plan, Stamp }
 import ./state { State }
 
 pub fn is_drawn_by_author(was: Plan?, now: Plan?, user_id: Str) -> Bool {
@@ -14,7 +14,56 @@ pub fn is_drawn_by_author(was: Plan?, now: Plan?, user_id: Str) -> Bool {
   is_untouched = later.title == earlier.title
     and later.layout == earlier.layout
     and (later.stage is not :waiting or earlier.stage is :waiting)
-  later.author_id == earlier.author_id and (is_untouched or earlier.author_id == user_id)
+  is_untouched or earlier.author_id == user_id
+}
+
+// A plan that has had its sheet can't be passed on, since it never changes at all.
+pub fn is_passed_on_by_instructor(
+  was: Plan?,
+  now: Plan?,
+  user_id: Str,
+  is_instructor: Bool,
+) -> Bool {
+  earlier = was else return true
+  later = now else return true
+  later.author_id == earlier.author_id
+    or (is_instructor and user_id != earlier.author_id and user_id != later.author_id)
+}
+
+pub fn is_passed_on_unchanged(was: Plan?, now: Plan?) -> Bool {
+  earlier = was else return true
+  later = now else return true
+  later.author_id == earlier.author_id
+    or (later.title == earlier.title
+      and later.layout == earlier.layout
+      and later.stage == earlier.stage)
+}
+
+pub fn remembers_its_authors(was: Plan?, now: Plan?) -> Bool {
+  earlier = was else return true
+  later = now else return true
+  if later.author_id == earlier.author_id {
+    return later.former_author_ids == earlier.former_author_ids
+  }
+
+  later.former_author_ids == earlier.former_author_ids + [earlier.author_id]
+}
+
+// A plan would get its own author's stamp if it went to its checker or signer, or if someone who
+// had passed it on then checked or signed it.
+pub fn gains_no_stamp_of_an_author(was: Plan?, now: Plan?) -> Bool {
+  later = now else return true
+  not bears_stamp_of_an_author(later)
+    or (was is some(earlier) and bears_stamp_of_an_author(earlier))
+}
+
+fn bears_stamp_of_an_author(plan: Plan) -> Bool {
+  is_by_an_author(plan.check(), plan) or is_by_an_author(plan.signature(), plan)
+}
+
+fn is_by_an_author(given: Stamp?, plan: Plan) -> Bool {
+  given is some(stamp)
+    and (stamp.user_id == plan.author_id or plan.former_author_ids.has(stamp.user_id))
 }
 
 // A plan keeps a sheet that's taken off the list, and so does its author's copy of it.
@@ -140,14 +189,14 @@ pub fn is_returned_with_a_note(was: Plan?, now: Plan?, line: Entry?) -> Bool {
   line?.what is some(:returned(_))
 }
 
-pub fn new_stage_has_a_line(was: Plan?, now: Plan?, line: Entry?) -> Bool {
+pub fn new_stage_or_author_has_a_line(was: Plan?, now: Plan?, line: Entry?) -> Bool {
   earlier = was else return true
   later = now else return true
-  later.stage == earlier.stage or line is not none
+  (later.stage == earlier.stage and later.author_id == earlier.author_id) or line is not none
 }
 
 // Whether a line says just what was done to a plan. The other rules say who may do that.
-pub fn tells_the_truth(line: Entry, earlier: Plan, later: Plan) -> Bool {
+pub fn tells_the_truth(line: Entry, earlier: Plan, later: Plan, before: State) -> Bool {
   is_redrawn = later.layout != earlier.layout
   match line.what {
     :submitted => earlier.stage is :draft | :returned(_) and later.stage is :waiting
@@ -157,5 +206,8 @@ pub fn tells_the_truth(line: Entry, earlier: Plan, later: Plan) -> Bool {
     :signed => earlier.signature() is none and later.signature() == line.stamp
     :issued => earlier.handout() is none and later.handout() == line.stamp
     :redrawn(lost) => is_redrawn and lost == earlier.status()
+    :passed(giver, taker) => later.author_id != earlier.author_id
+      and giver == (before.names.get(earlier.author_id) else "")
+      and taker == (before.names.get(later.author_id) else "")
   }
 }

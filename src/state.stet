@@ -104,6 +104,31 @@ pub State is saved_state.Stored {
     kept_by_author = tx.keeps_rule("only its author draws, sends or deletes a plan", by_author)
     proved require kept_by_author
 
+    passed_by_instructor = plans.all_changes(before.plans, (_, was, now) => {
+      plan_rules.is_passed_on_by_instructor(was, now, tx.user_id, is_instructor)
+    })
+
+    kept_passed_by_instructor = tx.keeps_rule(
+      "only an instructor passes a plan on, between two other people",
+      passed_by_instructor,
+    )
+    proved require kept_passed_by_instructor
+
+    passed_unchanged = plans.all_changes(before.plans, (_, was, now) => {
+      plan_rules.is_passed_on_unchanged(was, now)
+    })
+
+    kept_passed_unchanged =
+      tx.keeps_rule("a plan is passed on with its title, layout and stage", passed_unchanged)
+    proved require kept_passed_unchanged
+
+    has_all_authors = plans.all_changes(before.plans, (_, was, now) => {
+      plan_rules.remembers_its_authors(was, now)
+    })
+
+    kept_has_all_authors = tx.keeps_rule("a plan remembers its former authors", has_all_authors)
+    proved require kept_has_all_authors
+
     on_shop_sheet = plans.all_changes(before.plans, (_, was, now) => {
       plan_rules.has_a_shop_sheet(was, now, before)
     })
@@ -150,6 +175,14 @@ pub State is saved_state.Stored {
     kept_by_instructor =
       tx.keeps_rule("only an instructor signs, after someone else has checked", by_instructor)
     proved require kept_by_instructor
+
+    is_independent = plans.all_changes(before.plans, (_, was, now) => {
+      plan_rules.gains_no_stamp_of_an_author(was, now)
+    })
+
+    kept_is_independent =
+      tx.keeps_rule("no author of a plan, past or present, vouches for it", is_independent)
+    proved require kept_is_independent
 
     by_reviewer = plans.all_changes(before.plans, (_, was, now) => {
       plan_rules.is_set_back_fairly(was, now, tx.user_id, is_instructor)
@@ -203,10 +236,11 @@ pub State is saved_state.Stored {
     proved require kept_has_note
 
     is_recorded = plans.all_changes(before.plans, (id, was, now) => {
-      plan_rules.new_stage_has_a_line(was, now, added_line(before, after, tx, id))
+      plan_rules.new_stage_or_author_has_a_line(was, now, added_line(before, after, tx, id))
     })
 
-    kept_is_recorded = tx.keeps_rule("a plan's history has each change of stage", is_recorded)
+    kept_is_recorded =
+      tx.keeps_rule("a plan's history has each change of stage or author", is_recorded)
     proved require kept_is_recorded
 
     is_truthful = history.all_changes(before.history, (key, was, now) => {
@@ -214,7 +248,7 @@ pub State is saved_state.Stored {
       earlier = before.plans.get(key.0) else return false
       later = plans.get(key.0) else return false
       line = added_line(before, after, tx, key.0) else return false
-      key.1 == later.revision and plan_rules.tells_the_truth(line, earlier, later)
+      key.1 == later.revision and plan_rules.tells_the_truth(line, earlier, later, before)
     })
 
     kept_is_truthful =
@@ -236,7 +270,7 @@ pub State is saved_state.Stored {
       },
     )
 
-    kept_has_room = tx.keeps_rule("nobody starts a plan if they have too many unfinished", has_room)
+    kept_has_room = tx.keeps_rule("nobody gets a plan if they have too many unfinished", has_room)
     proved require kept_has_room
 
     history_has_room = plans.all_changes(before.plans, (id, was, now) => {

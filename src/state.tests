@@ -38,22 +38,27 @@ fn rule_against(user_id: Str, role: Role, before: State, make_edit: fn(edit Stat
 }
 
 // The same, for someone who replaces one plan with another, as its next revision. A change of stage
-// gets the line of history that belongs to it.
+// or author gets the line of history that belongs to it.
 fn refusal(user_id: Str, role: Role, was: Plan?, now: Plan?) -> Text? {
   rule_against(user_id, role, holding(was), current => {
     plan = now else return current.plans.remove("1")
     current.plans.put("1", Plan { ..plan, revision: 2 })
-    if was is some(earlier) and earlier.stage != plan.stage {
-      current.history.insert(("1", 2), line_by(user_id, happening(earlier, plan)))
+    if was is some(earlier) and (earlier.stage, earlier.author_id) != (plan.stage, plan.author_id) {
+      line = line_by(user_id, happening(earlier, plan), owner: plan.author_id)
+      current.history.insert(("1", 2), line)
     }
   })
 }
 
-fn line_by(user_id: Str, what: Happening) -> Private<Entry> {
-  Private("ann", Entry { stamp: stamp(user_id), what })
+fn line_by(user_id: Str, what: Happening, owner: Str = "ann") -> Private<Entry> {
+  Private(owner, Entry { stamp: stamp(user_id), what })
 }
 
 fn happening(was: Plan, now: Plan) -> Happening {
+  if was.author_id != now.author_id {
+    return :passed("{was.author_id} Smith", "{now.author_id} Smith")
+  }
+
   match now.stage {
     :draft => if now.layout == was.layout { :withdrawn } else { :redrawn(was.status()) }
     :returned(_) => :returned("No.")
@@ -95,7 +100,6 @@ test "only its author draws, sends or deletes a plan" {
   expect refusal(user_id, role, stool(), Plan { ..stool(), title: "Bench" }) == expected
   expect refusal(user_id, role, stool(), stool(:waiting)) == expected
   expect refusal(user_id, role, stool(), none) == expected
-  expect refusal(user_id, role, stool(), Plan { ..stool(), author_id: "bo" }) == rule
 }
 
 fn stool_on(sheet: Sheet, stage: Stage = :draft) -> Plan {
@@ -286,16 +290,12 @@ test "a plan's history is never rewritten, and only goes with its plan" {
   }) is none
 }
 
-test "nobody starts a plan if they have 50 unfinished, but they can work on those" {
+test "nobody gets a plan if they have 50 unfinished, but they can work on those" {
   count = each(49, 50, 60)
   var before = holding(stool(issued()))
   for number in 0..count { before.plans.insert("draft {number}", stool()) }
   expect rule_against("ann", :student, before, current => current.plans.put("2", stool()))
-    == if count < 50 {
-      none
-    } else {
-      some("nobody starts a plan if they have too many unfinished")
-    }
+    == if count < 50 { none } else { some("nobody gets a plan if they have too many unfinished") }
 
   expect rule_against("ann", :student, before, current => {
     current.plans.put("draft 0", Plan { ..stool(seat: 400), revision: 2 })
@@ -354,6 +354,7 @@ fn any_happening() -> Happening {
     :issued,
     :redrawn(:waiting),
     :redrawn(:signed),
+    :passed("ann Smith", "ann Smith"),
   )
 }
 
@@ -395,7 +396,7 @@ test "each change of stage has its own line, and no other" {
   for fair in other_moves() {
     truth = happening(fair.was, fair.now)
     (line, true_line) = (line_by(fair.user_id, what), line_by(fair.user_id, truth))
-    expect fair.refusal_with([]) == "a plan's history has each change of stage"
+    expect fair.refusal_with([]) == "a plan's history has each change of stage or author"
     expect fair.refusal_with([(2, line)]) == if what == truth { none } else { some(rule) }
     expect fair.refusal_with([(2, true_line), (3, line)]) == rule
   }
@@ -425,6 +426,92 @@ test "no line is added to a plan that nothing has happened to, or that doesn't e
   }
 }
 
+// ## Passing a plan on
+
+fn passed(plan: Plan, taker: Str = "cy") -> Plan {
+  Plan { ..plan, author_id: taker, former_author_ids: plan.former_author_ids + [plan.author_id] }
+}
+
+test "only an instructor passes a plan on, and never one that has had its sheet" {
+  rule = "only an instructor passes a plan on, between two other people"
+  plan = stool(each(Stage.draft, Stage.returned(stamp("bo")), Stage.waiting, checked(), signed()))
+  expect refusal("iva", :instructor, plan, passed(plan)) is none
+  for student in ["ann", "bo", "cy"] {
+    expect refusal(student, :student, plan, passed(plan)) == rule
+  }
+
+  for party in ["ann", "cy"] {
+    expect refusal(party, :instructor, plan, passed(plan)) == rule
+  }
+
+  expect refusal("iva", :instructor, stool(issued()), passed(stool(issued())))
+    == "only a signed plan gets a sheet, and then it never changes"
+}
+
+test "a plan is passed on with its title, layout and stage" {
+  for redrawn in [stool(seat: 400), Plan { ..stool(), title: "Bench" }] {
+    expect refusal("iva", :instructor, stool(), passed(redrawn))
+      == "only its author draws, sends or deletes a plan"
+  }
+
+  for stage in [Stage.draft, checked(), issued()] {
+    expect refusal("iva", :instructor, stool(signed()), passed(stool(stage)))
+      == "a plan is passed on with its title, layout and stage"
+  }
+}
+
+test "a plan remembers its former authors" {
+  rule = "a plan remembers its former authors"
+  cys = passed(stool())
+  expect refusal("iva", :instructor, cys, passed(cys, taker: "ann")) is none
+  expect refusal("iva", :instructor, stool(), Plan { ..cys, former_author_ids: [] }) == rule
+  expect refusal("iva", :instructor, cys, Plan {
+    ..passed(cys, taker: "bo"),
+    former_author_ids: ["cy"],
+  }) == rule
+
+  expect refusal("cy", :student, cys, Plan { ..cys, former_author_ids: [] }) == rule
+}
+
+test "a plan isn't passed to its checker or signer, or checked or signed by a former author" {
+  rule = "no author of a plan, past or present, vouches for it"
+  for (stage, taker) in [(checked(), "bo"), (signed(), "bo"), (signed("cy"), "cy")] {
+    expect refusal("iva", :instructor, stool(stage), passed(stool(stage), taker: taker)) == rule
+  }
+
+  for (user_id, expected) in [("ann", some(rule)), ("iva", none)] {
+    expect refusal(user_id, :student, passed(stool(:waiting)), passed(stool(checked(user_id))))
+      == expected
+    expect refusal(user_id, :instructor, passed(stool(checked())), passed(stool(signed(user_id))))
+      == expected
+  }
+}
+
+test "a pass has its own line, with both students' names" {
+  rule = "a new line of history says what its writer has just done"
+  passing = Move {
+    user_id: "iva",
+    role: :instructor,
+    was: stool(signed()),
+    now: Plan { ..passed(stool(signed())), revision: 2 },
+  }
+
+  expect passing.refusal_with([]) == "a plan's history has each change of stage or author"
+  for what in [any_happening(), :passed("bo Smith", "cy Smith"), :passed("cy Smith", "ann Smith")] {
+    expect passing.refusal_with([(2, line_by("iva", what, owner: "cy"))]) == rule
+  }
+}
+
+test "nobody is passed a plan if they have 50 unfinished" {
+  count = each(49, 50)
+  var before = holding(stool())
+  for number in 0..count { before.plans.insert("draft {number}", passed(stool())) }
+  expect rule_against("iva", :instructor, before, current => {
+    current.plans.put("1", Plan { ..passed(stool()), revision: 2 })
+    current.history.insert(("1", 2), line_by("iva", :passed("ann Smith", "cy Smith"), owner: "cy"))
+  }) == if count < 50 { none } else { some("nobody gets a plan if they have too many unfinished") }
+}
+
 // ## Names on stamps
 
 fn misnamed(user_id: Str) -> Stamp {
@@ -437,7 +524,7 @@ test "a new stamp and its line have the name that their maker has now" {
   expect checking.refusal_with([(2, line_by("bo", :checked))])
     == "a new line of history says what its writer has just done"
   expect checking.refusal_with([(2, Private("ann", Entry { stamp: wrong, what: :checked }))])
-    == "a plan's history has each change of stage"
+    == "a plan's history has each change of stage or author"
 }
 
 test "a check or a signature doesn't get another name as its plan moves on" {

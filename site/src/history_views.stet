@@ -6,7 +6,7 @@ import ../../src/history { ShownEntry }
 
 // The note stays up while the student works on it, until they ask for another check.
 pub view OpenNote(entries: List<ShownEntry>) {
-  latest = entries.first_where(entry => entry.what is not :redrawn(_)) else return
+  latest = entries.first_where(entry => entry.what is not :redrawn(_) | :passed(_, _)) else return
 
   if latest.what is :returned(note) {
     <div class="alert warning open-note">
@@ -32,7 +32,7 @@ pub view History(entries: List<ShownEntry>) {
   </div>
 }
 
-fn deed(what: Happening) -> Str {
+fn deed(what: Happening) -> Text {
   match what {
     :submitted => "asked for a check"
     :withdrawn => "took it back"
@@ -43,5 +43,6 @@ fn deed(what: Happening) -> Str {
     :redrawn(:signed) => "changed the layout, which cancelled the check and the signature"
     :redrawn(:checked) => "changed the layout, which cancelled the check"
     :redrawn(_) => "changed the layout"
+    :passed(giver, taker) => "passed it from {giver} to {taker}"
   }
 }
