@@ -2,6 +2,7 @@
 // test the user themselves.
 import calls
 import server/backend { Staff, Tx, User }
+import server/members { Member }
 import server/private_rows
 import ../share/statuses { Status }
 import ./privacy
@@ -129,15 +130,15 @@ pub fn allowed_actions(actor: Actor, saved: Plan) -> List<Action> {
 fn refusal(action: Action, actor: Actor, saved: Plan) -> Str? {
   // The rules in state.stet would all hold if everything were refused, so these say exactly who
   // may.
+  spec has_been_own = actor.id == saved.author_id or saved.former_author_ids.has(actor.id)
   claim if action is :check {
-    (result is none)
-      == (saved.stage is :waiting and actor.id != saved.author_id and not actor.is_instructor)
+    (result is none) == (saved.stage is :waiting and not has_been_own and not actor.is_instructor)
   }
 
   claim if action is :sign {
     (result is none)
       == (actor.is_instructor
-        and actor.id != saved.author_id
+        and not has_been_own
         and saved.stage is :checked(stamp)
         and actor.id != stamp.user_id)
   }
@@ -162,7 +163,12 @@ fn refusal(action: Action, actor: Actor, saved: Plan) -> Str? {
     return "You checked this plan, so another instructor has to sign it."
   }
 
-  refusals(action, relation(actor, saved), saved.status())
+  reason = refusals(action, relation(actor, saved), saved.status())
+  if reason is none and action is :check | :sign and saved.former_author_ids.has(actor.id) {
+    return "This plan used to be yours, so someone else has to vouch for it."
+  }
+
+  reason
 }
 
 type Relation = author | classmate | instructor
@@ -201,4 +207,39 @@ table refusals(action: Action, who: Relation, status: Status) -> Str? {
   :hand_out          | :instructor | _                   => "This plan isn't signed."
   :sign or :hand_out | :classmate  | _                   => "Only an instructor can do that."
   _                  | _           | _                   => "That isn't your plan."
+}
+
+// ## Passing a plan on
+
+pub fn refusal_to_pass(actor: Actor, saved: Plan, author: Member?) -> Str? {
+  if not actor.is_instructor { return "Only an instructor can do that." }
+  if saved.status() is :issued { return "This plan has already had its sheet." }
+  is_students = author is some(account) and not roles.is_instructor(account.role)
+  if is_students and not is_author(actor, saved) { return none }
+  "Only a student's plan can be passed on."
+}
+
+// Why this member's account can't take the plan, in words that follow their name.
+pub fn bar_to_taking(member: Member, saved: Plan) -> Str? {
+  if member.id == saved.author_id { return "is already this plan's author." }
+  if roles.is_instructor(member.role) {
+    return "is an instructor, and a plan can only go to a student."
+  }
+
+  if member.disabled { return "is disabled." }
+  if member.invited { return "hasn't accepted their invitation yet." }
+  none
+}
+
+// The same, for a stamp of theirs that the plan would keep. A signer may now be a student.
+pub fn stamp_against_taking(member: Member, saved: Plan) -> Str? {
+  if saved.check()?.user_id == member.id {
+    return "checked this plan, and nobody checks their own. Return it first, or choose someone else."
+  }
+
+  if saved.signature()?.user_id == member.id {
+    return "signed this plan, and nobody signs their own. Return it first, or choose someone else."
+  }
+
+  none
 }

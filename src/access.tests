@@ -5,7 +5,8 @@ import server/two_worlds
 import ../share/statuses { Status }
 import ./account { joined, signed_in }
 import ./main { play }
-import ./people { invited }
+import ./passing
+import ./people { id_of, invited }
 import ./plans { drawn, seen_by }
 import ./shop
 import ./sign_off { Class }
@@ -64,6 +65,28 @@ test "a classmate can't tell what an instructor's note says, even on a plan that
     class.ann.send(Server.sign_off.submit(class.seen(id)))
     class.bo.send(Server.sign_off.check(class.seen(id)))
     class.bo.send(Server.sign_off.submit(seen_by(class.bo, drawn(class.bo))))
+  })
+}
+
+test "a former author can't tell what a note on the plan says, whenever it was written"
+    with scenarios {
+  set_time_limit(5m)
+  is_passed_first = each(false, true)
+  two_worlds.run(play, worlds => {
+    (class, cy) = (Class(), joined("cy"))
+    id = class.plan_that_is(:checked)
+    if is_passed_first { passing.pass(class, id, "cy") }
+    seen = seen_by(class.iva, id)
+    _ = worlds.secretly_either(
+      owner: class.iva,
+      outsiders: [class.ann, anonymous()],
+      () => class.iva.post_call(Server.sign_off.send_back(seen, "Careless work.")),
+      () => class.iva.post_call(Server.sign_off.send_back(seen, "Nearly there!")),
+    )
+
+    if not is_passed_first { passing.pass(class, id, "cy") }
+    cy.send(Server.sign_off.submit(seen_by(cy, id)))
+    class.ann.send(Server.sign_off.submit(seen_by(class.ann, drawn(class.ann))))
   })
 }
 
@@ -145,14 +168,16 @@ fn set_up_users(name: Str) -> Customer {
   _ = admin.send(Server.account.rename(Edit.of(admins_name, admins_name)))
   _ = admin.post_call(Server.shop.set_blade(Edit.of(3.2, 3.2)))
   classmate = joined("mate-{name}")
+  (stool, user_id) = (seen_by(classmate, drawn(classmate, "Stool for {name}")), id_of(admin, name))
   take_every_step(Class { ann: user, bo: classmate, iva: admin }, "Shelves for {name}")
+  admin.send(Server.passing.pass_on(stool, user_id))
   Customer {
     people: [user, classmate],
     staff: [copy admin, copy clerk],  // They may see every user's data.
     staff_only: [
       "/_calls/people/*", "/_calls/register/*", "/_calls/account/rename", "/_calls/shop/set_blade",
       "/_calls/shop/add_sheet", "/_calls/shop/remove_sheet", "/_calls/sign_off/sign",
-      "/_calls/sign_off/hand_out",
+      "/_calls/sign_off/hand_out", "/_calls/passing/pass_on",
     ],
     refused: [(signed_out, "/_calls/account/me"), (clerk, only_for_admins)],
     leavers: [(leaver, admin.new_call(Server.people.set_disabled(leaver_id, true)))],

@@ -9,7 +9,7 @@ import ./sign_off { Class }
 
 with scenarios
 
-fn history_for(person: TestClient, id: Str) -> List<Text> {
+pub fn history_for(person: TestClient, id: Str) -> List<Text> {
   person.send(Server.history.of_plan(id)).reversed().map(entry => "{entry.name} {entry.what}")
 }
 

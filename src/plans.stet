@@ -186,11 +186,14 @@ pub fn as_seen(action: Action, db: State, tx: Tx, seen: Seen<Version>) -> Plan {
     db.plans.row(seen.value.id) == result and result.revision == seen.value.revision
   }
 
-  id = seen.value.id
-  plan = access.plan_to(action, db, access.writer(tx), id)
+  plan = access.plan_to(action, db, access.writer(tx), seen.value.id)
+  check_unchanged(seen, plan)
+  plan
+}
+
+pub fn check_unchanged(seen: Seen<Version>, plan: Plan) {
   seen.check_unchanged(
-    Version { id, revision: plan.revision },
+    Version { id: seen.value.id, revision: plan.revision },
     message: "This plan has changed since you saw it. Look it over again first.",
   )
-  plan
 }

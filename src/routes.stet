@@ -4,6 +4,7 @@ import server/http
 import ./account
 import ./account_mail
 import ./history
+import ./passing
 import ./people
 import ./plans
 import ./register
@@ -24,6 +25,7 @@ pub fn config() -> http.Config {
 pub fn add(edit router: backend.Router) {
   account.add_routes(edit router)
   history.add_routes(edit router)
+  passing.add_routes(edit router)
   people.add_routes(edit router)
   plans.add_routes(edit router)
   register.add_routes(edit router)

@@ -80,3 +80,13 @@ pub fn Plan.redrawn(self, title: Title, layout: Layout, now: Moment) -> Plan {
   stage = if layout == @layout { @stage } else { Stage.draft }
   Plan { ..@moved_to(stage, now), title, layout }
 }
+
+// `changed_at` stays as it is, so that the plan keeps its place in a queue.
+pub fn Plan.passed_to(self, student_id: Str) -> Plan {
+  Plan {
+    ..self,
+    author_id: student_id,
+    former_author_ids: @former_author_ids + [@author_id],
+    revision: @revision + 1,
+  }
+}

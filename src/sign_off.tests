@@ -19,12 +19,16 @@ pub fn Class.new() -> Class {
 
 // Takes a new plan of Ann's as far as `status`, and returns its id.
 pub fn Class.plan_that_is(self, status: Status, title: Str = "Shelves") -> Text {
-  id = drawn(@ann, title)
+  @advanced(drawn(@ann, title), status, "{title}: too narrow.")
+}
+
+// The same for a draft that she already has. Bo gives the note, if he's to return it.
+pub fn Class.advanced(self, id: Text, status: Status, note: Note) -> Text {
   if status is :draft { return id }
   @ann.send(Server.sign_off.submit(@seen(id)))
   if status is :waiting { return id }
   if status is :returned {
-    @bo.send(Server.sign_off.send_back(@seen(id), "{title}: too narrow."))
+    @bo.send(Server.sign_off.send_back(@seen(id), note))
     return id
   }
 
