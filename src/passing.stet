@@ -1,14 +1,52 @@
 // Passing a plan to another student. Who may give and get one depends on their accounts, which
 // `plans.get` can't see. So this isn't one of a plan's `actions`, and has a query of its own.
 import calls { Seen }
-import server/backend { Tx }
+import unicode
+import server/backend { Tx, User }
 import server/members { Member, Members }
 import ./access
 import ./account
 import ./history
 import ./limits
 import ./plans { Version }
-import ./state { State }
+import ./saved_plan { Plan }
+import ./state { database, State }
+
+pub data Candidate { key id: Text, label: Text }
+
+// Whom the caller may choose from, or why they can't pass this plan on.
+pub type Offer = open(List<Candidate>) | closed(reason: Text)
+
+export query offer(user: User, id: Text) -> Offer {
+  offer_in(database.state(), database.members(), user, id)
+}
+
+// Someone who has no room for the plan, or who checked it, is listed, and the refusal explains.
+fn offer_in(db: State, accounts: Members, user: User, id: Str) -> Offer {
+  actor = access.reader(user)
+  plan = access.plan(db, actor, id)
+  if access.refusal_to_pass(actor, plan, accounts.get(plan.author_id)) is some(reason) {
+    return :closed(reason)
+  }
+
+  :open(candidates(db, accounts.list().items, plan))
+}
+
+// Those who share a name are told apart by their email addresses.
+fn candidates(db: State, everyone: [Member], plan: Plan) -> List<Candidate> {
+  var name_counts = Map<Text, Int>()
+  for member in everyone {
+    name_counts.get_or_insert(unicode.name_key(account.name_of(db, member.id)), 0) += 1
+  }
+
+  listed = everyone.filter(member => access.bar_to_taking(member, plan) is none).map(member => {
+    name = account.name_of(db, member.id)
+    is_unique = name_counts.get(unicode.name_key(name)) == 1
+    Candidate { id: member.id, label: if is_unique { name } else { "{name} ({member.name})" } }
+  })
+
+  listed.sorted_by(candidate => unicode.name_key(candidate.label))
+}
 
 export mutation pass_on(edit db: State, edit tx: Tx, seen: Seen<Version>, student_id: Text) {
   author = author_of(db, tx.members, seen.value.id)

@@ -8,17 +8,20 @@ import widgets/menus
 import ../../share/cut_list
 import ../../share/layouts { Layout }
 import ../../src/history
+import ../../src/passing { Offer }
 import ../../src/plans { ShownPlan }
 import ./drawing { Drawing }
 import ./history_views { History, OpenNote }
 import ./layout { Shell }
 import ./parts_table { PartsTable }
+import ./pass_button { PassButton }
 import ./sign_off_card { SignOffCard }
 import ./verdict_views { CutList, Stepper, VerdictBanner }
 
 view PlanScreen(id: Text) at "/plans/{id}" in Shell {
   live plan = await Server.plans.get(id)
   live entries = await Server.history.of_plan(id)
+  live offer = await Server.passing.offer(id)
 
   <title>{@plan.title}</title>
   <main class="flow">
@@ -29,7 +32,7 @@ view PlanScreen(id: Text) at "/plans/{id}" in Shell {
           "{@plan.author} · {@plan.layout.sheet.description()} mm · {@plan.layout.blade} mm blade"
         </p>
       </hgroup>
-      <Toolbar plan={@plan}/>
+      <Toolbar plan={@plan} offer={@offer}/>
     </header>
     <BladeWarning plan={@plan}/>
     if @plan.is_mine { <OpenNote entries={@entries}/> }
@@ -56,7 +59,7 @@ view BladeWarning(plan: ShownPlan) {
   </div>
 }
 
-view Toolbar(plan: ShownPlan) {
+view Toolbar(plan: ShownPlan, offer: Offer) {
   live id = plan.version.id
   live decision = calls.deciding_on(plan.version)
 
@@ -85,6 +88,7 @@ view Toolbar(plan: ShownPlan) {
     if plan.actions.has(:redraw) {
       <a class="button" href="/plans/{@id}/edit"><Icon name={icons.pencil}/>"Edit layout"</a>
     }
+    <PassButton plan={plan} offer={offer}/>
     <button on.click={Window.print()}><Icon name={icons.printer}/>"Print"</button>
     if plan.actions.has(:duplicate) {
       <menus.Menu class="icon" aria-label="More">
