@@ -6,12 +6,14 @@ import system { FakeDisk }
 import tasks
 import server/backend { Tx }
 import server/http
+import server/members { Member }
 import server/rules
 import server/saved_state
 import ../share/geometry { rect }
 import ../share/layouts { Sheet, parts_at }
 import ../share/lengths { Extent }
 import ../share/statuses { Status }
+import ./passing
 import ./plans { Design, Version }
 import ./roles { Role }
 import ./sign_off
@@ -31,10 +33,20 @@ table Person | role: Role {
 type Decision = submit | withdraw | check | send_back | sign | hand_out | delete
 
 // A decision has the revision that was on its maker's screen.
-type Call = decide(Decision, revision: Int) | resize(Extent) | regrain | retitle | restock
+type Call =
+  | decide(Decision, revision: Int)
+  | pass(taker: Person, revision: Int)
+  | resize(Extent)
+  | regrain
+  | retitle
+  | restock
 
 fn perform(edit db: State, edit tx: Tx, id: Text, call: Call) {
   if call is :restock { return restock(edit db, tx) }
+  if call is :pass(taker, seen) {
+    return pass(edit db, tx, Version { id, revision: seen }, taker)
+  }
+
   :decide(decision, revision) = call else return save(edit db, edit tx, id, call)
   seen = Seen.of(Version { id, revision })
   match decision {
@@ -62,6 +74,15 @@ fn save(edit db: State, edit tx: Tx, id: Text, call: Call) {
   _ = plans.save(edit db, edit tx, id, 3.2, Edit.of(was, now))
 }
 
+fn pass(edit db: State, tx: Tx, seen: Version, taker: Person) {
+  author = Person.from_name(db.plans.get(seen.id)?.author_id else "")
+  passing.pass_between(edit db, tx, Seen.of(seen), author.map(account), account(taker))
+}
+
+fn account(who: Person) -> Member {
+  Member { id: who.name, name: who.name, role: who.role.rank() }
+}
+
 // Iva replaces the shop's one sheet with a shorter one, or else adds the full one again.
 fn restock(edit db: State, tx: Tx) {
   if tx.user_id != "iva" { fail calls.forbidden("Iva keeps the shop.") }
@@ -80,9 +101,11 @@ fn draw(edit db: State, edit tx: Tx) -> Text {
 
 // ## Every order, against a model
 
-// Ann's plan, as NOTES.md describes it. Its one part fits the sheet if it's up to 2440 mm long.
+// The plan, as NOTES.md describes it. Its one part fits the sheet if it's up to 2440 mm long.
 // It lies lengthwise, so `regrain` makes its grain wrong, until `resize` draws it afresh.
 data Model {
+  author: Person = :ann,
+  former_authors: List<Person> = [],
   status: Status = :draft,
   revision: Int = 2,
   length: Extent = 300,
@@ -101,22 +124,35 @@ fn Model.after(self, who: Person, call: Call) -> Model? {
   next = Model { ..self, revision: @revision + 1 }
   match call {
     :restock => none
-    :retitle => if who is :ann and @status is :draft | :returned | :waiting { next } else { none }
-    :resize(_) | :regrain if who is not :ann => none
+    :retitle => if who == @author and @status is :draft | :returned | :waiting {
+      next
+    } else {
+      none
+    }
+    :resize(_) | :regrain if who != @author => none
     :resize(length) if length == @length and not @is_grain_wrong => self
     :resize(length) => Model { ..next.redrawn(), length, is_grain_wrong: false }
     :regrain if @is_grain_wrong => self
     :regrain => Model { ..next.redrawn(), is_grain_wrong: true }
-    :decide(_, seen) if seen != @revision => none
+    :decide(_, seen) | :pass(_, seen) if seen != @revision => none
+    :pass(taker, _) if who.role is :student or taker.role is not :student => none
+    :pass(taker, _) if taker == @author or taker == @checker => none
+    :pass(taker, _) => Model {
+      ..next,
+      author: taker,
+      former_authors: @former_authors + [@author],
+      lines: @lines + 1,
+    }
+    :decide(:check, _) if @former_authors.has(who) => none
     :decide(:submit, _) if @length > 2440 or @is_grain_wrong => none
     :decide(:submit | :check | :sign | :hand_out, _) if not @is_listed => none
-    :decide(:delete, _) => if who is :ann {
+    :decide(:delete, _) => if who == @author {
       Model { is_listed: @is_listed, is_deleted: true }
     } else {
       none
     }
     :decide(decision, _) => {
-      status = try status_after(decision, who, @status)
+      status = try status_after(decision, who == @author, who.role, @status)
       checker = if decision is :check {
         some(who)
       } else if decision is :send_back {
@@ -143,15 +179,15 @@ fn Model.redrawn(self) -> Model {
   Model { ..self, status: :draft, checker: none, signer: none, lines }
 }
 
-table status_after(decision: Decision, who: Person, status: Status) -> Status? {
-  :submit    | :ann        | :draft or :returned             => :waiting
-  :withdraw  | :ann        | :waiting                        => :draft
-  :check     | :bo or :cy  | :waiting                        => :checked
-  :send_back | :bo or :cy  | :waiting                        => :returned
-  :send_back | :iva or :jo | :waiting or :checked or :signed => :returned
-  :sign      | :iva or :jo | :checked                        => :signed
-  :hand_out  | :iva or :jo | :signed                         => :issued
-  _          | _           | _                               => none
+table status_after(decision: Decision, is_author: Bool, role: Role, status: Status) -> Status? {
+  :submit    | true  | _           | :draft or :returned             => :waiting
+  :withdraw  | true  | _           | :waiting                        => :draft
+  :check     | false | :student    | :waiting                        => :checked
+  :send_back | false | :student    | :waiting                        => :returned
+  :send_back | false | :instructor | :waiting or :checked or :signed => :returned
+  :sign      | false | :instructor | :checked                        => :signed
+  :hand_out  | false | :instructor | :signed                         => :issued
+  _          | _     | _           | _                               => none
 }
 
 fn as_saved(db: State, id: Str) -> Model {
@@ -159,6 +195,8 @@ fn as_saved(db: State, id: Str) -> Model {
   is_listed = db.shop.sheets[0].length == 2440
   plan = db.plans.get(id) else return Model { lines, is_listed, is_deleted: true }
   Model {
+    author: Person.from_name(plan.author_id) else panic("that's nobody in the class"),
+    former_authors: plan.former_author_ids.filter_map(name => Person.from_name(name)),
     status: plan.status(),
     revision: plan.revision,
     length: plan.layout.parts[0].length,
@@ -180,11 +218,16 @@ fn attempt(db: State, id: Text, who: Person, call: Call) -> State? {
 }
 
 // Has everyone try every call, from every screen that they could have open, and goes on from each
-// new state. Returns how many sheets were handed out.
-fn explore(db: State, id: Text, model: Model, depth: Int) -> Int {
+// new state. Passes make too many orders, so after one it only goes on from a model and depth that
+// aren't yet `explored`. Returns how many sheets were handed out.
+fn explore(db: State, id: Text, model: Model, depth: Int, edit explored: Set<Text>) -> Int {
   var tries: List<Call> = [:retitle, :regrain, :restock, :resize(300), :resize(2440.1)], sheets = 0
   for decision in Decision.all {
     for revision in 1..=model.revision + 1 { tries.push(:decide(decision, revision)) }
+  }
+
+  for taker in Person.all {
+    for revision in model.revision - 1..=model.revision { tries.push(:pass(taker, revision)) }
   }
 
   for who in Person.all {
@@ -193,7 +236,9 @@ fn explore(db: State, id: Text, model: Model, depth: Int) -> Int {
       expect saved.map(state => as_saved(state, id)) == expected
       if saved is some(state) and expected is some(next) and next != model {
         if next.status is :issued { sheets += 1 }
-        if depth > 1 { sheets += explore(state, id, next, depth - 1) }
+        if depth > 1 and (next.former_authors.is_empty() or explored.add("{depth} {next}")) {
+          sheets += explore(state, id, next, depth - 1, edit explored)
+        }
       }
     }
   }
@@ -205,7 +250,8 @@ test "in every order of up to six changes, each call does just what the model sa
   set_time_limit(2m)
   var db = State {}, tx = saved_state.fake_tx("ann", Moment.epoch())
   id = draw(edit db, edit tx)
-  expect explore(db, id, Model {}, 6) > 0
+  var explored = Set<Text>()
+  expect explore(db, id, Model {}, 6, edit explored) > 0
 }
 
 // ## At the same time, on the real store
@@ -289,4 +335,29 @@ test "if two handouts cross a change, there's one sheet for the signed layout, o
     } else {
       Model { status: :issued, revision: 6, checker: :bo, signer: :iva, lines: 4 }
     }
+}
+
+test "of two passes and a handout at once, just one counts" {
+  set_time_limit(2m)
+  crossing: [(Person, Call)] = [
+    (:iva, :pass(:cy, 5)), (:jo, :pass(:cy, 5)), (:jo, :decide(:hand_out, 5)),
+  ]
+  (accepted, plan) = race([submission, review, signature], crossing)
+  expect accepted.count(it => it) == 1
+  (who, call) = crossing[accepted.find(true) else panic("one was accepted")]
+  expect plan
+    == Model { status: :signed, revision: 5, checker: :bo, signer: :iva, lines: 3 }.after(who, call)
+}
+
+test "if a pass crosses its taker's check and its author's change, just one of them gets there first" {
+  set_time_limit(2m)
+  (accepted, plan) = race([submission], [(:iva, :pass(:bo, 3)), review, (:ann, :resize(900))])
+  if accepted[0] {
+    expect accepted == [true, false, false]
+    expect plan
+      == Model { author: :bo, former_authors: [:ann], status: :waiting, revision: 4, lines: 2 }
+  } else {
+    checks = accepted[1..2].count(it => it)
+    expect accepted[2] and plan == Model { length: 900, revision: 4 + checks, lines: 2 + checks }
+  }
 }
