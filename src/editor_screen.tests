@@ -53,6 +53,29 @@ test "a size that makes no sense gets no verdict, and isn't saved" with test_tab
   })
 }
 
+test "a part with no position can be turned and copied, but not one with no size or name"
+    with test_tabs {
+  play(() => {
+    ann = joined("ann")
+    tab = ann.open_tab("/plans/{drawn(ann, "Stool", [rect(0, 0, 800, 300)])}/edit")
+    tab.type("A: Grain", "Short side")
+    tab.type("A: From left", "")
+    tab.type("A: From top", "")
+    tab.click("Turn A")
+    tab.click("Copy A")
+    fields = ["Length", "Width", "Grain", "From left", "From top"]
+    expect fields.map(field => tab.value("A: {field}")) == ["300", "800", "short_side", "", ""]
+    expect fields.map(field => tab.value("B: {field}")) == ["300", "800", "short_side", "0", "0"]
+
+    tab.type("A: From top", "12,5")
+    tab.click("Turn A")
+    expect fields.map(field => tab.value("A: {field}")) == ["800", "300", "short_side", "", "12,5"]
+
+    tab.type(each("A: Name", "A: Length", "A: Width"), "")
+    expect tab.is_disabled("Turn A") and tab.is_disabled("Copy A")
+  })
+}
+
 test "tenths can be typed after a comma" with test_tabs {
   play(() => {
     ann = joined("ann")

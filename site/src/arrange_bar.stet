@@ -6,6 +6,7 @@ import ../../share/lengths { BladeWidth }
 import ../../src/plans { Design }
 import ./arranging
 import ./packing
+import ./part_rows { sized_part }
 
 type Refusal { reason: Text }
 
@@ -97,19 +98,6 @@ fn arranged(rows: Draft<Parts>, chosen: Sheet?, blade: BladeWidth) -> Layout {
   }
 
   fail Refusal { reason }
-}
-
-// A part needs no name to be arranged, and one with no position starts in the corner.
-fn sized_part(row: Draft<Part>) -> Part? {
-  Part {
-    id: try row.id.value(),
-    name: row.name.value() else "?",
-    length: try row.length.value(),
-    width: try row.width.value(),
-    x: row.x.value() else 0,
-    y: row.y.value() else 0,
-    grain: try row.grain.value(),
-  }
 }
 
 // Gives "A (Side), C (Shelf)".

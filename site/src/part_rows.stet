@@ -31,6 +31,19 @@ pub fn drawable_parts(draft: Draft<Design>) -> Parts {
   Parts.of(typed) else []
 }
 
+// A part needs no name to be arranged, and one with no position starts in the corner.
+pub fn sized_part(row: Draft<Part>) -> Part? {
+  Part {
+    id: try row.id.value(),
+    name: row.name.value() else "?",
+    length: try row.length.value(),
+    width: try row.width.value(),
+    x: row.x.value() else 0,
+    y: row.y.value() else 0,
+    grain: try row.grain.value(),
+  }
+}
+
 pub view PartRows(edit draft: Draft<Design>, preview: Layout, edit selected: Int?) {
   live is_full = @draft.parts.size >= max_parts
 
@@ -65,6 +78,15 @@ pub view PartRows(edit draft: Draft<Design>, preview: Layout, edit selected: Int
 }
 
 view PartRow(edit part: Draft<Part>, tag: Str, can_copy: Bool, on.repeat: Part, on.remove, ...div) {
+  live typed = if @part.name.value() is not none { sized_part(@part) } else { none }
+
+  // The position isn't touched, since it may be blank.
+  fn turn() {
+    turned = (@typed else return).turned()
+    @part.length.set(turned.length)
+    @part.width.set(turned.width)
+  }
+
   <div class="part-row" role="group" aria-label="Part {tag}" ...>
     <strong>{tag}</strong>
     <Cell label="Name" tag={tag} value={edit @part.name}/>
@@ -81,15 +103,15 @@ view PartRow(edit part: Draft<Part>, tag: Str, can_copy: Bool, on.repeat: Part, 
     <div class="tools">
       <Tool
         label="Turn {tag}"
-        disabled={@part.value() is none}
-        on.click={if @part.value() is some(typed) { @part.set(typed.turned()) }}
+        disabled={@typed is none}
+        on.click={turn()}
       >
         <Icon name={icons.rotate_cw}/>
       </Tool>
       <Tool
         label="Copy {tag}"
-        disabled={not can_copy or @part.value() is none}
-        on.click={if @part.value() is some(typed) { on.repeat(typed) }}
+        disabled={not can_copy or @typed is none}
+        on.click={if @typed is some(typed) { on.repeat(typed) }}
       >
         <Icon name={icons.copy_plus}/>
       </Tool>
