@@ -45,7 +45,7 @@
 - A sheet's grain runs along its length, left to right on the drawing. Each part says which of its sides must follow it: "Long side", "Short side" or "Either way". A square part is always right.
 - A new part starts as "Long side", and one that was saved before parts had a grain is "Either way". Turning or copying a part, or copying a plan, keeps the choice.
 - The list of parts and the printout give each part's grain in words, and the drawing shows it on each part that has room, by an arrow along the side that has to follow the grain. "Either way" has both arrows.
-- An arrow is in its part's top left corner. If a cut's number would cover it there, it moves to a clear spot on the part, if there is one.
+- An arrow is in its part's top left corner. If a cut's number would cover it there, it moves to a clear spot on the part, and shrinks if it has to. On a part with no such spot, it stays in the corner.
 - Turn and Copy need a part's name and size, but not its position. Turn leaves the position as it was typed.
 - While a plan is checked or signed, a save that changes only its title is refused, and the editor says why. One that changes the layout may change the title too. Before the check, a new title cancels nothing.
 - Changing a layout also takes it out of the queue for a check. Changing it back restores nothing.

@@ -1,5 +1,5 @@
 // Choosing a part's grain in the editor, and reading it back from a plan's screen.
-import test_tabs { css }
+import test_tabs { BoundingBox, css }
 import server/scenarios
 import ../share/geometry { rect }
 import ../share/lengths { Mm }
@@ -81,5 +81,35 @@ test "a new grain cancels the check and the signature, after a warning" with tes
     expect tab.is_visible("Saving this layout will cancel both the check and the signature.")
     tab.click("Save plan")
     expect class.status(id) is :draft and tab.count(css(".autograph")) == 0
+  })
+}
+
+// The strokes reach a pixel or two past these boxes, so that much has to be left between them.
+fn are_apart(a: BoundingBox, b: BoundingBox) -> Bool {
+  max(
+    max(a.x - b.x - b.width, b.x - a.x - a.width),
+    max(a.y - b.y - b.height, b.y - a.y - a.height),
+  ) >= 2.0
+}
+
+test "no cut's number covers a grain arrow, on a laptop, a phone or paper" with test_tabs {
+  play(() => {
+    ann = joined("ann")
+    id = drawn(ann, "Chest", [
+      rect(0, 0, 1531.2, 900), rect(1534.4, 0, 762, 563.2), rect(1534.4, 566.4, 762, 280),
+    ])
+    redraw(ann, id, design => {
+      for position in 0..3 { design.parts[position].grain = :long_side }
+    })
+
+    tab = ann.open_tab("/plans/{id}")
+    for (window_width, is_printing) in [(1280, false), (1280, true), (390, false)] {
+      tab.resize(window_width, 800)
+      tab.set_printing(is_printing)
+      (arrows, numbers) =
+        (tab.bounding_boxes(css(".grain-mark path")), tab.bounding_boxes(css(".cut-number circle")))
+      expect arrows.size == 3 and numbers.size >= 5
+      expect arrows.all(arrow => numbers.all(number => are_apart(arrow, number)))
+    }
   })
 }

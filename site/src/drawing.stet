@@ -4,7 +4,7 @@ import ../../share/cut_list { Step }
 import ../../share/geometry { Rect }
 import ../../share/layouts { Layout, Part, Sheet, letter }
 import ../../share/verdicts { judge }
-import ./paper { Paper, Point }
+import ./paper { ArrowSpot, Paper, Point }
 
 // `current_cut` shows the sheet as it is at that step, and `selected` is a part's id. The
 // editor gives `all_ids`, which includes the parts that are only half typed. The others then keep
@@ -36,7 +36,7 @@ pub view Drawing(
       <g class="part" class.at-fault={@at_fault.has(position)} class.selected={selected == part.id}>
         <Area place={part.rect()}/>
         <PartLabel part={part} position={all_ids.find(part.id) else position} unit={@page.unit}/>
-        <GrainMark part={part} unit={@page.unit}/>
+        <GrainMark part={part} unit={@page.unit} numbers={@spots}/>
       </g>
     }
     // The cuts that are still to come are only hidden on a screen, so a printout has them all.
@@ -58,7 +58,7 @@ pub view Drawing(
         class.done={step.number < (current_cut else 0)}
         class.to-come={step.number > reached}
       >
-        <circle cx={spot.x} cy={spot.y} r={@page.unit * 1.45}/>
+        <circle cx={spot.x} cy={spot.y} r={@page.unit * paper.number_radius}/>
         <text x={spot.x} y={spot.y} font-size={@page.unit * 1.7}>"{step.number}"</text>
       </g>
     }
@@ -121,13 +121,12 @@ view PartLabel(part: Part, position: Int, unit: F64) {
   Point { x, y } = paper.center(part.rect())
   (length, width) = (F64(part.length), F64(part.width))
   (title, size) = ("{letter(position)} {part.name}", part.rect().size_text())
-  text_length = unit * (3.0 + 1.1 * F64(max(title.char_count(), size.char_count())))
   room = min(length, width) * 0.8
 
-  if width >= unit * 7.5 and length >= text_length {
+  if paper.has_room_for_name(part, unit) {
     <text class="name" x={x} y={y - unit * 1.1} font-size={unit * 1.9}>{title}</text>
     <text x={x} y={y + unit * 1.2} font-size={unit * 1.6}>{size}</text>
-    if width >= unit * 10.0 and length >= unit * 11.0 {
+    if paper.has_room_for_grain_words(part, unit) {
       <text class="grain-words" x={x} y={y + unit * 3.2} font-size={unit * 1.4}>
         {part.grain.label}
       </text>
@@ -138,15 +137,10 @@ view PartLabel(part: Part, position: Int, unit: F64) {
   <text class="on-phone" x={x} y={y} font-size={min(unit * 4.5, room)}>{letter(position)}</text>
 }
 
-// An arrow in a part's top left corner, along the side that has to follow the grain. "Either way"
-// gets both. It needs room to keep clear of the part's letter.
-view GrainMark(part: Part, unit: F64) {
-  (length, width) = (F64(part.length), F64(part.width))
-
-  if min(length, width) < unit * 2.0 or max(length, width) < unit * 8.0 { return }
-
-  inset = min(min(length, width) / 2.0, unit * 1.7)
-  (x, y, reach) = (F64(part.x) + inset, F64(part.y) + inset, inset * 0.75)
+// An arrow along the side that has to follow the grain. "Either way" gets both.
+view GrainMark(part: Part, unit: F64, numbers: List<Point>) {
+  ArrowSpot { middle, reach } = paper.arrow_spot(part, unit, numbers) else return
+  Point { x, y } = middle
   is_either = part.grain is :either_way
 
   <g class="grain-mark">

@@ -1,10 +1,13 @@
 // Where things go on the drawing of a sheet.
 import ../../share/cut_list { Step }
 import ../../share/geometry { Rect }
-import ../../share/layouts { Sheet }
+import ../../share/layouts { Part, Sheet }
 import ../../share/lengths { Mm }
 
 pub data Point { x: F64, y: F64 }
+
+// In units. drawing.css makes a number 1.8 times as large on a phone.
+pub const number_radius = 1.45
 
 // The sheet, with margins for its rulers. Lettering is sized in `unit`s, so that it looks the same
 // on a sheet of any size.
@@ -60,6 +63,82 @@ pub fn Paper.number_spots(self, steps: [Step], parts: [Rect]) -> List<Point> {
   taken[parts.size..]
 }
 
-fn Paper.are_apart(self, a: Point, b: Point) -> Bool {
-  max((a.x - b.x).abs(), (a.y - b.y).abs()) >= 3.0 * @unit
+fn Paper.are_apart(self, a: Point, b: Point) -> Bool { gap(a, b) >= 3.0 * @unit }
+
+fn gap(a: Point, b: Point) -> F64 { max((a.x - b.x).abs(), (a.y - b.y).abs()) }
+
+// ## What's drawn on a part
+
+// Half the length of a line with the part's letter and name, or with its size.
+fn half_line(part: Part, unit: F64) -> F64 {
+  unit * 0.55 * F64(max(2 + part.name.char_count(), part.rect().size_text().char_count()))
+}
+
+pub fn has_room_for_name(part: Part, unit: F64) -> Bool {
+  F64(part.width) >= unit * 7.5 and F64(part.length) >= unit * 3.0 + 2.0 * half_line(part, unit)
+}
+
+pub fn has_room_for_grain_words(part: Part, unit: F64) -> Bool {
+  F64(part.width) >= unit * 10.0 and F64(part.length) >= unit * 11.0
+}
+
+// A grain arrow stays within `reach` of its middle, both ways.
+pub data ArrowSpot { middle: Point, reach: F64 }
+
+// An arrow goes in the top left corner, or else as near the top as it's clear of the cuts' numbers.
+// It shrinks if it has to. If it can't clear a phone's larger numbers, it settles for the ordinary
+// ones. A part that's too small to keep an arrow off its letter gets none.
+pub fn arrow_spot(part: Part, unit: F64, numbers: [Point]) -> ArrowSpot? {
+  (length, width) = (F64(part.length), F64(part.width))
+  if min(length, width) < unit * 2.0 or max(length, width) < unit * 8.0 { return none }
+  full_inset = min(min(length, width) / 2.0, unit * 1.7)
+
+  // Each leaves a little extra for the strokes.
+  for radius in [number_radius * 1.8 + 0.7, number_radius + 0.3] {
+    for inset in [full_inset, unit] {
+      if clear_spot(part, unit, inset, numbers, radius * unit) is some(spot) { return spot }
+    }
+  }
+
+  corner_spot(part, full_inset)
+}
+
+fn corner_spot(part: Part, inset: F64) -> ArrowSpot {
+  ArrowSpot {
+    middle: Point { x: F64(part.x) + inset, y: F64(part.y) + inset },
+    reach: inset * 0.75,
+  }
+}
+
+fn clear_spot(part: Part, unit: F64, inset: F64, numbers: [Point], radius: F64) -> ArrowSpot? {
+  corner = corner_spot(part, inset)
+  step = unit / 4.0
+  for down in 0..=steps_within(F64(part.width) - 2.0 * inset, step) {
+    for across in 0..=steps_within(F64(part.length) - 2.0 * inset, step) {
+      (x, y) = (corner.middle.x + F64(across) * step, corner.middle.y + F64(down) * step)
+      spot = ArrowSpot { ..corner, middle: Point { x, y } }
+      if spot != corner and touches_label(spot, part, unit) { continue }
+      if numbers.all(number => gap(spot.middle, number) >= spot.reach + radius) { return spot }
+    }
+  }
+
+  none
+}
+
+// The label is the part's words, or the large letter that it has on a phone.
+fn touches_label(spot: ArrowSpot, part: Part, unit: F64) -> Bool {
+  (middle, reach) = (center(part.rect()), spot.reach)
+  (aside, below) = ((spot.middle.x - middle.x).abs(), spot.middle.y - middle.y)
+  if has_room_for_name(part, unit) {
+    depth = if has_room_for_grain_words(part, unit) { 3.9 } else { 2.0 }
+    return aside < half_line(part, unit) + reach
+      and -2.0 * unit - reach < below < depth * unit + reach
+  }
+
+  half_letter = 0.4 * min(unit * 4.5, F64(min(part.length, part.width)) * 0.8)
+  max(aside, below.abs()) < half_letter + reach
+}
+
+fn steps_within(room: F64, step: F64) -> Int {
+  (room / step).floor().to_int() else panic("a sheet has a size")
 }
