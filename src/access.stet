@@ -220,9 +220,9 @@ pub fn refusal_to_pass(actor: Actor, saved: Plan, author: Member?) -> Str? {
 }
 
 // Why this member's account can't take the plan, in words that follow their name.
-pub fn bar_to_taking(member: Member, saved: Plan) -> Str? {
+pub fn bar_to_taking(instructor: Actor, member: Member, saved: Plan) -> Str? {
   if member.id == saved.author_id { return "is already this plan's author." }
-  if roles.is_instructor(member.role) {
+  if member.id == instructor.id or roles.is_instructor(member.role) {
     return "is an instructor, and a plan can only go to a student."
   }
 

@@ -101,11 +101,7 @@ view PartRow(edit part: Draft<Part>, tag: Str, can_copy: Bool, on.repeat: Part, 
       </select>
     </label>
     <div class="tools">
-      <Tool
-        label="Turn {tag}"
-        disabled={@typed is none}
-        on.click={turn()}
-      >
+      <Tool label="Turn {tag}" disabled={@typed is none} on.click={turn()}>
         <Icon name={icons.rotate_cw}/>
       </Tool>
       <Tool
