@@ -3,7 +3,7 @@
 ## Open questions
 
 1. May a plan be passed to the student who checked it? The ticket keeps the check and doesn't bar them, but the plan would then bear its own author's check, against rule 3. It's refused while that check stands, and the instructor can return the plan first. The same goes for a signer who has since been made a student, by rule 4.
-2. May a former author check a plan that was passed on? The ticket doesn't say, and they'd be vouching for their own drawing. So by rules 3 and 4 they can never check or sign it, even after it's redrawn. They can still return it, as any classmate can.
+2. May a former author check a plan that was passed on? The ticket doesn't say, and they'd be vouching for their own drawing. So by rules 3 and 4 they can never check or sign it, even after it's redrawn. They can still return it, as any classmate can, and check a copy of it, which is a new plan. In a class of two students, such a copy is the only way to a check.
 
 ## Rules that must always hold
 

@@ -1,6 +1,6 @@
 # Cutting Plan Sign-Off
 
-A plywood planner for a carpentry class. A student types in a few rectangular parts, each with the way that its grain has to run, and places them or has the app arrange them. It draws the sheet. It numbers the edge-to-edge cuts that free every part, or marks the parts that can't be separated or lie the wrong way. A classmate checks the plan, and the instructor signs it or returns it with a note, and then hands out the sheet. NOTES.md has the rules.
+A plywood planner for a carpentry class. A student types in a few rectangular parts, each with the way that its grain has to run, and places them or has the app arrange them. It draws the sheet. It numbers the edge-to-edge cuts that free every part, or marks the parts that can't be separated or lie the wrong way. A classmate checks the plan, and the instructor signs it or returns it with a note, and then hands out the sheet. Until then, they can pass the plan to another student, who carries on with it. NOTES.md has the rules.
 
 **Arrange finds a best layout for up to eight parts,** which is one that reaches least far from the sheet's top edge, and then from its left. With more parts it does at least as well as plain strips, but may miss the best layout, or find none where one exists.
 
@@ -50,6 +50,8 @@ No call to the server, including one that's added later, can save a change that 
 - No plan is sent, checked, signed or given a sheet with a part's grain the wrong way.
 - Nobody checks their own plan. A check is a student's, in their own name, on a plan that's waiting.
 - Only an instructor signs, in their own name, and only a checked plan that they neither drew nor checked.
+- Only an instructor passes a plan on, and never one that has had its sheet. It keeps its title, layout and stage, with any check and signature.
+- No plan comes to bear the check or the signature of anyone who is or has been its author. A copy counts as a new plan.
 - A new plan is a draft, and so is one whose layout has changed. That cancels its check, its signature and its place in the queue.
 - A plan's title doesn't change while it keeps a check or a signature.
 - Every change to a plan raises its revision.
@@ -57,10 +59,10 @@ No call to the server, including one that's added later, can save a change that 
 - Only its author draws, renames, sends or deletes a plan. Only an instructor changes the shop, or anyone's name.
 - A plan is only started on, or changed to, a sheet that the shop lists. The one exception is a new plan, which may take the sheet of another of its author's, as a copy does.
 - A plan is only returned with a note, by someone other than its author.
-- Each change of stage adds a line to the plan's history. Every new line is in the caller's name, and says what they've just done.
+- Each change of stage or author adds a line to the plan's history. Every new line is in the caller's name, and says what they've just done. One for a pass has the names that both students have then.
 - No line is changed, or removed without its plan, and a deleted plan leaves none behind.
 - Each new check, return, signature, handout and line is saved with the name that its maker has then, and that name never changes. Nor does a name that has been kept for stamps that were saved with none.
-- Nobody starts a plan while they're at the limit for unfinished ones, and a plan whose history is full isn't sent again. Which plans count, and that the limits are 50 plans and 200 lines, is only tested.
+- Nobody starts or is passed a plan while they're at the limit for unfinished ones, and a plan whose history is full isn't sent again. Which plans count, and that the limits are 50 plans and 200 lines, is only tested.
 
 These are about changes, so they say nothing of rows that an earlier release saved.
 
@@ -68,14 +70,15 @@ These are about changes, so they say nothing of rows that an earlier release sav
 
 A call that's added later needs claims of its own for these.
 
-- A plan is only sent, taken back, checked, returned, signed or given a sheet at the revision that the caller names. An open page always names the latest one that it has shown. That it makes a reviewer look again if that isn't the plan they opened is only tested.
+- A plan is only sent, taken back, checked, returned, signed, passed on or given a sheet at the revision that the caller names. An open page always names the latest one that it has shown. That it makes a reviewer look again if that isn't the plan they opened is only tested.
 - A save stores the title, sheet and parts that it replies with, and the blade that the caller names. If the layout stays the same, it cancels nothing.
 - A plan and its history give each stamp and line the name that was saved or kept for it.
 - A plan opens as on hold exactly when it hasn't had its sheet, and the shop lacks its blade or its sheet. The words that say why are only tested.
 - Whoever opens a handed-out plan is sent the shop's blade exactly when it differs from the plan's. That the page and the printout then warn of it is only tested.
 - Each person is offered just the actions on a plan that NOTES.md gives them. A request for a check, a check, a signature or a handout is accepted exactly when it's one of those, names the current revision, and the layout passes with the shop's blade on a listed sheet. A request also needs room in the history. That the other actions are accepted just when they're offered is only tested.
+- Passing on is offered exactly to an instructor, for a student's plan that hasn't had its sheet. It's then accepted exactly when it names the current revision, and another student who has accepted their invitation, isn't disabled, has room for it, and whose check or signature it doesn't bear. The plan goes to that student, keeps the time that the queues go by, and no other plan or line changes. Whom the page lists, and the words of a refusal, are only tested.
 - A plan and its history open for just the people that NOTES.md lists, at every stage, and a workbench lists no other plan. Asking for any other gets the same refusal as if it didn't exist.
-- A plan's history only shows a note to its writer, the plan's author or an instructor. No other code, now or later, can read a saved note except by the function that sees to that.
+- A plan's history only shows a note to its writer, the plan's present author or an instructor. No other code, now or later, can read a saved note except by the function that sees to that. That a new author is sent every line is only tested.
 
 The proofs trust Stet's store and its sign-in, and take each account to be a different person. They say nothing of a call that panics, which saves nothing, or of how long a reply takes.
 
@@ -88,27 +91,28 @@ The proofs trust Stet's store and its sign-in, and take each account to be a dif
 - That Arrange finds a best layout for up to eight parts, and only says that parts can't fit when they can't. It's compared with two slow models on tiny sheets, and with generated layouts that are known to pass.
 - That it does as well as plain strips, that a second press changes nothing, and Undo. A script times it in Chromium, where 26 parts take about 0.1 s.
 - That parts saved with no grain are "Either way", and their plan keeps its signature. A script tries that on an earlier release's data.
+- That a plan from an earlier release can be passed on, with its history. A script tries that.
 - That every part with any other fault is named, and the words that say why.
 - That a save's reply is what was typed, and that a stale screen can't overwrite it.
 - That a classmate can't learn a hidden plan's title, a note or an email address from any other reply.
 - That nobody joins without an invitation, that only instructors see the class list, what they and admins may do to accounts, and the limits on the shop's list.
 - That the class list shows the names on the stamps, and that the first start keeps the names for stamps that were saved with none. A script tries that on an earlier release's data.
-- People acting at once. Every order of up to six changes to a plan or the shop's sheet is compared with a model, and four races on the store are run in up to about 185 orders each. Two more go through the whole server, in only about ten.
+- People acting at once. Every order of up to six changes to a plan or the shop's sheet is compared with a model, though after a pass, orders that leave the model alike are followed only once. Six races on the store are run in up to about 185 orders each. Two more go through the whole server, in only about ten.
 - Lost replies, crashes and restarts.
-- Everything on the page, including the drawing, printing, dragging and merging two devices' edits.
+- Everything on the page, including the drawing, keeping its arrows clear of the cuts' numbers, printing, dragging and merging two devices' edits.
 
 ## Reading the code
 
 - share/ is the carpentry, which both the page and the server run. Start at verdicts.stet. freeing.stet defines what it means to free a part, and following.stet what it means to follow the steps.
-- src/ is the server. state.stet and plan_rules.stet have the rules, and access.stet says who may see and do what. privacy.stet defines who may see a plan, for the proofs.
+- src/ is the server. state.stet and plan_rules.stet have the rules, and access.stet says who may see and do what. passing.stet passes a plan on. privacy.stet defines who may see a plan, for the proofs.
 - site/ is the page, which starts in site/src/app.stet. Arrange is in arranging.stet, and its search in packing.stet.
 
-The page uses Stet's look, data_table, zoomable, dialog, toasts, menus, tooltips and icons. It leaves these:
+The page uses Stet's look, data_table, zoomable, dialog, combobox, toasts, menus, tooltips and icons. It leaves these:
 
 - **data_table's grid,** for the editor's rows. They're a form's fields, so that the drawing follows each keystroke and unsaved work lasts through a reload.
 - **zoomable,** in the editor, where a drag moves a part.
 - **sortable, tree_view and panes.** The order of parts doesn't matter, cuts are followed as a flat list, and the editor's columns stack on a phone.
-- **combobox,** since a select is enough for a shop's few sheets, or a part's grain.
+- **combobox,** for a shop's few sheets or a part's grain, where a select is enough.
 - **undo, and a toast's button,** for Arrange's Undo. It's a single step, which has to last until the next edit and no longer.
 
 ## Putting it online
