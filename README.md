@@ -40,45 +40,65 @@ These stop at the numbers. Putting them into words and drawing them is only test
 - A layout that already passes is kept, unless the new one reaches less far. Measuring the reach is only tested.
 - It names every part that can't fit even alone, and no other.
 
-These stop at the layout. Reading it from the editor's fields, writing it back and leaving them alone after a refusal are only tested.
+That it finds a layout at all, or a best one, is only tested. So is reading and filling in the editor's fields.
 
 ### Every change to saved data
 
 No call to the server, including one that's added later, can save a change that breaks these rules. They're also checked on every change.
 
-- A plan is only sent for a check, checked, signed or given a sheet if it passes with the shop's blade, and the shop lists a sheet with the name and size of its own.
+**A copy counts as a new plan, drawn by whoever copied it.** So once a plan has been passed on, the student who first drew it can check the new author's copy of it.
+
+- A plan is only sent for a check, checked, signed or given a sheet if it passes with the shop's blade, and the shop lists its sheet, by name and size.
 - No plan is sent, checked, signed or given a sheet with a part's grain the wrong way.
 - Nobody checks their own plan. A check is a student's, in their own name, on a plan that's waiting.
 - Only an instructor signs, in their own name, and only a checked plan that they neither drew nor checked.
 - Only an instructor passes a plan on, and never one that has had its sheet. It keeps its title, layout and stage, with any check and signature.
-- No plan comes to bear the check or the signature of anyone who is or has been its author. A copy counts as a new plan.
+- Nobody checks or signs a plan that used to be theirs, and a plan isn't passed to someone whose check or signature is on it.
 - A new plan is a draft, and so is one whose layout has changed. That cancels its check, its signature and its place in the queue.
 - A plan's title doesn't change while it keeps a check or a signature.
-- Every change to a plan raises its revision.
+- Every change to a plan raises its revision, a number that tells one version of it from the next.
 - Only an instructor hands out a sheet, for someone else's signed plan, which then never changes.
 - Only its author draws, renames, sends or deletes a plan. Only an instructor changes the shop, or anyone's name.
-- A plan is only started on, or changed to, a sheet that the shop lists. The one exception is a new plan, which may take the sheet of another of its author's, as a copy does.
+- A plan is only started on, or changed to, a sheet that the shop lists. But a new plan, such as a copy, may use the same sheet as another of its author's plans.
 - A plan is only returned with a note, by someone other than its author.
-- Each change of stage or author adds a line to the plan's history. Every new line is in the caller's name, and says what they've just done. One for a pass has the names that both students have then.
+- Each change of stage or author adds a line to the plan's history. Every new line is in the caller's name, and says what they've just done. When a plan is passed on, its line has the names that both students have then.
 - No line is changed, or removed without its plan, and a deleted plan leaves none behind.
-- Each new check, return, signature, handout and line is saved with the name that its maker has then, and that name never changes. Nor does a name that has been kept for stamps that were saved with none.
+- Each new check, return, signature, handout and line is saved with the name that its maker has then, and that name never changes. Early releases saved no names, and the ones that are filled in for those never change either.
 - Nobody starts or is passed a plan while they're at the limit for unfinished ones, and a plan whose history is full isn't sent again. Which plans count, and that the limits are 50 plans and 200 lines, is only tested.
 
-These are about changes, so they say nothing of rows that an earlier release saved.
+These are about changes, so they say nothing of what an earlier release saved. Who may be made an instructor is only tested.
 
 ### Today's calls
 
-A call that's added later needs claims of its own for these.
+These are about what the server accepts and sends. A call that's added later needs claims of its own for them.
 
-- A plan is only sent, taken back, checked, returned, signed, passed on or given a sheet at the revision that the caller names. An open page always names the latest one that it has shown. That it makes a reviewer look again if that isn't the plan they opened is only tested.
-- A save stores the title, sheet and parts that it replies with, and the blade that the caller names. If the layout stays the same, it cancels nothing.
-- A plan and its history give each stamp and line the name that was saved or kept for it.
-- A plan opens as on hold exactly when it hasn't had its sheet, and the shop lacks its blade or its sheet. The words that say why are only tested.
-- Whoever opens a handed-out plan is sent the shop's blade exactly when it differs from the plan's. That the page and the printout then warn of it is only tested.
-- Each person is offered just the actions on a plan that NOTES.md gives them. A request for a check, a check, a signature or a handout is accepted exactly when it's one of those, names the current revision, and the layout passes with the shop's blade on a listed sheet. A request also needs room in the history. That the other actions are accepted just when they're offered is only tested.
-- Passing on is offered exactly to an instructor, for a student's plan that hasn't had its sheet. It's then accepted exactly when it names the current revision, and another student who has accepted their invitation, isn't disabled, has room for it, and whose check or signature it doesn't bear. The plan goes to that student, keeps the time that the queues go by, and no other plan or line changes. Whom the page lists, and the words of a refusal, are only tested.
-- A plan and its history open for just the people that NOTES.md lists, at every stage, and a workbench lists no other plan. Asking for any other gets the same refusal as if it didn't exist.
-- A plan's history only shows a note to its writer, the plan's present author or an instructor. No other code, now or later, can read a saved note except by the function that sees to that. That a new author is sent every line is only tested.
+**Who sees what**
+
+- A plan and its history open for just the people that NOTES.md lists, at every stage. Anyone else who tries to open it is answered as if it didn't exist.
+- A workbench lists only plans that its owner may open.
+- A plan's history only shows a note to its writer, the plan's present author or an instructor. All code, now or later, has to read notes through the one function that checks this.
+- A plan and its history give each check, signature, handout and line under the name that was saved for it.
+
+**Who does what**
+
+- Each person is offered just the actions on a plan that NOTES.md gives them.
+- A plan is only sent, taken back, checked, returned, signed, passed on or given a sheet if it's still at the revision that the caller says they saw.
+- At that revision, sending, checking, signing and handing out succeed exactly when they're offered and the layout passes with the shop's blade on a listed sheet. Sending also needs room in the history.
+- Passing on is offered only to instructors, for every student's plan that hasn't had its sheet. It can go to any other student who has accepted their invitation, isn't disabled and has room for it, unless their check or signature is on it. It can go to nobody else.
+- A passed plan goes to the student who was chosen, and keeps the time that sets its place in a queue. No other plan changes.
+- A save stores the title, sheet and parts that it replies with, and the blade that the editor says it used. If the layout stays the same, it cancels nothing.
+
+**When the shop changes**
+
+- A plan opens as on hold exactly when it hasn't had its sheet, and the shop lacks its blade or its sheet.
+- Whoever opens a handed-out plan is sent the shop's blade exactly when it differs from the plan's.
+
+**What these leave to tests**
+
+- What the page and the printout show, including the warning of a new blade, and the words of a refusal or a hold.
+- That a reviewer has to look again if a plan changes while they have it open. Their page follows the change, so the server can't tell which revision they read.
+- That a plan is shown with the right title, author and stage, and that nothing is left out of a workbench, a history or the list of students to pass a plan to.
+- That the other actions, such as returning or deleting a plan, succeed when they're offered.
 
 The proofs trust Stet's store and its sign-in, and take each account to be a different person. They say nothing of a call that panics, which saves nothing, or of how long a reply takes.
 
@@ -96,10 +116,10 @@ The proofs trust Stet's store and its sign-in, and take each account to be a dif
 - That a save's reply is what was typed, and that a stale screen can't overwrite it.
 - That a classmate can't learn a hidden plan's title, a note or an email address from any other reply.
 - That nobody joins without an invitation, that only instructors see the class list, what they and admins may do to accounts, and the limits on the shop's list.
-- That the class list shows the names on the stamps, and that the first start keeps the names for stamps that were saved with none. A script tries that on an earlier release's data.
+- That the class list shows the names that were saved with each check and signature, and that the first start fills in those that early releases didn't save. A script tries that on an earlier release's data.
 - People acting at once. Every order of up to six changes to a plan or the shop's sheet is compared with a model, though after a pass, orders that leave the model alike are followed only once. Six races on the store are run in up to about 185 orders each. Two more go through the whole server, in only about ten.
 - Lost replies, crashes and restarts.
-- Everything on the page, including the drawing, keeping its arrows clear of the cuts' numbers, printing, dragging and merging two devices' edits.
+- Everything on the page, including the drawing, keeping its arrows clear of the cuts' numbers where there's room, printing, dragging and merging two devices' edits.
 
 ## Reading the code
 
