@@ -49,7 +49,7 @@ fn can_open(person: TestClient, id: Str) -> Bool {
   false
 }
 
-fn set_role(name: Str, role: Role) {
+pub fn set_role(name: Str, role: Role) {
   admin = signed_in("admin")
   admin.send(Server.people.set_role(id_of(admin, name), role))
 }
