@@ -254,6 +254,60 @@ test "in every order of up to six changes, each call does just what the model sa
   expect explore(db, id, Model {}, 6, edit explored) > 0
 }
 
+// ## Who has drawn each plan, as plans are passed on and copied
+
+type Handling = start(Person) | duplicate | pass(Person) | resize(Extent) | delete
+
+data Drawn { id: Text, author: Person, drawers: List<Person> }
+
+// Does this to one of the plans, and notes who has then drawn what, as NOTES.md has it.
+fn handle(edit db: State, edit known: List<Drawn>, at: Int, handling: Handling, edit tx: Tx) {
+  plan = copy known[at]
+  revision = db.plans.get(plan.id)?.revision else panic("it hasn't been deleted")
+  saved_state.act_as(edit tx, plan.author.name)
+  match handling {
+    :start(author) if author.role is :student => {
+      saved_state.act_as(edit tx, author.name)
+      known.push(Drawn { id: draw(edit db, edit tx), author, drawers: [author] })
+    }
+    :duplicate => known.push(Drawn { ..plan, id: plans.duplicate(edit db, edit tx, plan.id) })
+    :pass(taker) if taker.role is :student and taker != plan.author => {
+      db = attempt(db, plan.id, :iva, :pass(taker, revision)) else panic("they may take it")
+      known[at] = Drawn { ..plan, author: taker, drawers: plan.drawers + [taker] }
+    }
+    :resize(length) => save(edit db, edit tx, plan.id, :resize(length.clamp(200, 2440)))
+    :delete if known.size > 1 => {
+      perform(edit db, edit tx, plan.id, :decide(:delete, revision))
+      _ = known.remove(at)
+    }
+    else => {}
+  }
+}
+
+test "just the students who haven't drawn a plan, or what it was copied from, can check it" (
+  steps: List<(u8, Handling)>,
+) {
+  set_time_limit(2m)
+  var db = State {}, tx = saved_state.fake_tx("ann", Moment.epoch())
+  var known: List<Drawn> = [Drawn { id: draw(edit db, edit tx), author: :ann, drawers: [:ann] }]
+
+  // Any more could come to the limit on a student's plans.
+  for (choice, handling) in steps[..min(steps.size, 49)] {
+    handle(edit db, edit known, Int(choice) % known.size, handling, edit tx)
+  }
+
+  for plan in known {
+    revision = db.plans.get(plan.id)?.revision else panic("it hasn't been deleted")
+    sent = attempt(db, plan.id, plan.author, :decide(:submit, revision)) else panic("it passes")
+    for who in [Person.ann, :bo, :cy] {
+      expect (attempt(sent, plan.id, who, :decide(:check, revision + 1)) is none)
+        == plan.drawers.has(who)
+      expect (attempt(sent, plan.id, who, :decide(:send_back, revision + 1)) is none)
+        == (who == plan.author)
+    }
+  }
+}
+
 // ## At the same time, on the real store
 
 // Makes the call as one change to the store, with no sign-in. Returns whether it was accepted.

@@ -49,6 +49,18 @@ pub fn remembers_its_authors(was: Plan?, now: Plan?) -> Bool {
   later.former_author_ids == earlier.former_author_ids + [earlier.author_id]
 }
 
+// A new plan that has just the parts of one of its author's plans is a copy, whichever call made it.
+// If several have those parts, it may be a copy of any of them.
+pub fn copy_remembers_its_authors(was: Plan?, now: Plan?, before: State) -> Bool {
+  later = now else return true
+  if was is not none or later.layout.parts.is_empty() { return true }
+  own_plans = before.plans.all_with_key(it => it.author, later.author_id).values()
+  own_plans.all(other => other.layout.parts != later.layout.parts) or own_plans.any(original => {
+    original.layout.parts == later.layout.parts
+      and original.former_author_ids == later.former_author_ids
+  })
+}
+
 // A plan would get its own author's stamp if it went to its checker or signer, or if someone who
 // had passed it on then checked or signed it.
 pub fn gains_no_stamp_of_an_author(was: Plan?, now: Plan?) -> Bool {

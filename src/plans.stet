@@ -90,11 +90,21 @@ fn shown_stamp(db: State, stamp: Stamp?) -> ShownStamp? {
 }
 
 export mutation create(edit db: State, edit tx: Tx, title: Title, sheet_id: Text) -> Text {
+  claim if succeeds { db.plans.row(result) is some(made) and made.former_author_ids.is_empty() }
+
   layout = Layout { sheet: shop.stocked_sheet(db, sheet_id), blade: db.shop.blade, parts: [] }
   add_draft(edit db, edit tx, title, layout)
 }
 
 export mutation duplicate(edit db: State, edit tx: Tx, id: Text) -> Text {
+  // Just the people who have drawn the original have drawn the copy.
+  claim if succeeds {
+    (old db).plans.row(id) is some(copied)
+      and db.plans.row(result) is some(made)
+      and made.author_id == copied.author_id
+      and made.former_author_ids == copied.former_author_ids
+  }
+
   original = access.plan_to(:duplicate, db, access.writer(tx), id)
   title = Title.of("Copy of {original.title}") else original.title
   add_draft(edit db, edit tx, title, Layout { ..original.layout, blade: db.shop.blade })

@@ -129,6 +129,14 @@ pub State is saved_state.Stored {
     kept_has_all_authors = tx.keeps_rule("a plan remembers its former authors", has_all_authors)
     proved require kept_has_all_authors
 
+    copy_has_authors = plans.all_changes(before.plans, (_, was, now) => {
+      plan_rules.copy_remembers_its_authors(was, now, before)
+    })
+
+    kept_copy_has_authors =
+      tx.keeps_rule("a copy remembers its original's former authors", copy_has_authors)
+    proved require kept_copy_has_authors
+
     on_shop_sheet = plans.all_changes(before.plans, (_, was, now) => {
       plan_rules.has_a_shop_sheet(was, now, before)
     })

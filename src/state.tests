@@ -473,6 +473,20 @@ test "a plan remembers its former authors" {
   expect refusal("cy", :student, cys, Plan { ..cys, former_author_ids: [] }) == rule
 }
 
+test "a copy remembers its original's former authors" {
+  rule = "a copy remembers its original's former authors"
+  cys = passed(stool())
+  for (made, is_fair) in [
+    (cys, true),
+    (Plan { ..cys, former_author_ids: [] }, false),
+    (Plan { ..cys, former_author_ids: ["bo"], title: "Bench" }, false),
+    (Plan { ..stool(seat: 400), author_id: "cy" }, true),
+  ] {
+    expect rule_against("cy", :student, holding(cys), current => current.plans.put("2", made))
+      == if is_fair { none } else { some(rule) }
+  }
+}
+
 test "a plan isn't passed to its checker or signer, or checked or signed by a former author" {
   rule = "no author of a plan, past or present, vouches for it"
   for (stage, taker) in [(checked(), "bo"), (signed(), "bo"), (signed("cy"), "cy")] {
