@@ -2,15 +2,14 @@
 
 ## Open questions
 
-1. May a plan be passed to the student who checked it? The ticket keeps the check and doesn't bar them, but the plan would then bear its own author's check, against rule 3. It's refused while that check stands, and the instructor can return the plan first. The same goes for a signer who has since been made a student, by rule 4.
-2. May a former author check a plan that was passed on? The ticket doesn't say, and they'd be vouching for their own drawing. So by rules 3 and 4 they can never check or sign it, even after it's redrawn. They can still return it, as any classmate can, and check a copy of it, which is a new plan. In a class of two students, such a copy is the only way to a check.
+There are none.
 
 ## Rules that must always hold
 
 1. A plan passes only if straight edge-to-edge cuts, allowing for the blade's width, free every part at its stated size. Following its numbered steps does that.
 2. Only a plan that passes is sent for a check, checked, signed or given a sheet.
-3. Students never check their own plans, including one that used to be theirs, and a plan isn't passed to the student whose check it bears. A check comes from a classmate, in their own name, on a plan that's waiting for one.
-4. Only an instructor signs, in their own name, and only a checked plan that they neither drew nor checked. Everyone who has been its author counts as having drawn it, and it isn't passed to its signer.
+3. Students never check their own plans, including one that they've drawn, and a plan isn't passed to the student whose check it bears. A check comes from a classmate, in their own name, on a plan that's waiting for one.
+4. Only an instructor signs, in their own name, and only a checked plan that they neither drew nor checked. It isn't passed to its signer.
 5. Changing a layout cancels both the check and the signature.
 6. Only an instructor hands out a sheet, and only for a signed plan that isn't their own. That plan is then never changed or deleted, so it never gets a second sheet. Its author makes a copy to change.
 7. Only its author draws, renames or deletes a plan, or sends it for a check.
@@ -24,6 +23,7 @@
 15. Arranging never changes what's being made. It gives a passing layout of exactly the same parts, or leaves everything as it was.
 16. Only an instructor passes a plan on, and never one that has had its sheet.
 17. Passing a plan on never changes its title, its layout or the earlier lines of its history.
+18. Nobody checks or signs a plan that they drew, or a later copy of it. Everyone who has been its author has drawn it, and everyone who has drawn it by the time that it's copied has drawn the copy too. That lasts when either is redrawn, or the original is deleted.
 
 ### Who may see and do what
 
@@ -31,7 +31,7 @@
 |-|-|-|
 | A visitor | Nothing but the sign-in form | Signs in, or resets their password |
 | A student, on their own plan | All of it, with its history and notes | Draws, copies and deletes it, asks for a check, and takes that request back |
-| A student, on a classmate's plan, or one that used to be theirs | The plan, while it waits for a check or bears their own check or return. Of its history, only what they did themselves | Checks it, unless it used to be theirs, or returns it with a note |
+| A student, on a classmate's plan, or one that used to be theirs | The plan, while it waits for a check or bears their own check or return. Of its history, only what they did themselves | Checks it, unless they've drawn it, or returns it with a note |
 | An instructor | Every plan, with its history, and everyone's email address | Signs or returns a plan, hands out its sheet, passes a student's plan on, sets up the shop, and invites and disables students |
 | An admin | The same as an instructor | The same, and also gives out roles |
 
@@ -66,7 +66,9 @@
 - Two sheets are the same if they have exactly the same name, length and width. Choosing a different sheet is a change of layout, and choosing the same one again isn't.
 - A plan that's on hold keeps its check and signature, and can still be saved, copied, taken back, returned and deleted. One that has had its sheet is never on hold, and gets no warning of a removed sheet.
 - Someone who has 50 plans that haven't had a sheet can't start, copy or be passed another. A plan with 200 lines of history can't be sent for a check again, but a copy of it can.
-- A copy is a new draft, with no check, signature or history. Deleting a plan deletes its history, including any note that it was returned with.
+- A copy is a new draft, with no check, signature or history. One that was made before copies kept their original's authors counts as drawn only by its own.
+- While a plan that someone else has drawn is waiting, its author's page says that it needs a classmate who hasn't drawn it.
+- Deleting a plan deletes its history, including any note that it was returned with.
 - An instructor may draw plans too, which need a student's check and another instructor's signature and handout.
 - Students keep the name that they were invited by. An instructor can change their own. A plan's author and the lists of people show current names, but the class list's checker and signer are the names on the plan.
 - A stamp or a line that was saved with no name keeps the one that it showed when the server was upgraded.
@@ -77,7 +79,7 @@
 - The new author can do all that an author can, and sees its whole history, with the notes. A note that it was returned with stays in front of them until they ask for a check.
 - It keeps its stage, its check, its signature and its blade. It also keeps its place in a queue, so the time that's shown for its last change stays as it was.
 - Its history gets one line, with the names that the instructor and both students had then.
-- It can't go to its present author, an instructor, a disabled student or one who hasn't accepted their invitation, and the page doesn't list those. Nor can it go to a student who has 50 unfinished plans, or whose check or signature it bears. It can go back to a former author, or to the student who returned it.
+- It can't go to its present author, an instructor, a disabled student or one who hasn't accepted their invitation, and the page doesn't list those. Nor can it go to a student who has 50 unfinished plans, or whose check or signature it bears, though the instructor can return it first. It can go back to a former author, or to the student who returned it.
 - It isn't passed if it has changed since the instructor saw it. Every refusal says why, and changes nothing.
 - Students who share a name are listed with their email addresses.
 

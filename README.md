@@ -4,6 +4,8 @@ A plywood planner for a carpentry class. A student types in a few rectangular pa
 
 **Arrange finds a best layout for up to eight parts,** which is one that reaches least far from the sheet's top edge, and then from its left. With more parts it does at least as well as plain strips, but may miss the best layout, or find none where one exists.
 
+**A plan needs a check from a classmate who hasn't drawn it,** or any plan that it was copied from. In a class of two students, a plan that one has had from the other has no such classmate, and nor has a copy of it. Its author has to start a new plan.
+
 ## Starting it
 
     ADMIN_EMAIL=you@example.com ADMIN_PASSWORD=a-long-password stet run --watch
@@ -46,14 +48,13 @@ That it finds a layout at all, or a best one, is only tested. So is reading and 
 
 No call to the server, including one that's added later, can save a change that breaks these rules. They're also checked on every change.
 
-**A copy counts as a new plan, drawn by whoever copied it.** So once a plan has been passed on, the student who first drew it can check the new author's copy of it.
-
 - A plan is only sent for a check, checked, signed or given a sheet if it passes with the shop's blade, and the shop lists its sheet, by name and size.
 - No plan is sent, checked, signed or given a sheet with a part's grain the wrong way.
 - Nobody checks their own plan. A check is a student's, in their own name, on a plan that's waiting.
 - Only an instructor signs, in their own name, and only a checked plan that they neither drew nor checked.
 - Only an instructor passes a plan on, and never one that has had its sheet. It keeps its title, layout and stage, with any check and signature.
 - Nobody checks or signs a plan that used to be theirs, and a plan isn't passed to someone whose check or signature is on it.
+- A new plan that starts with just the parts of some of its author's plans has the former authors of one of those, so they can't check or sign it either.
 - A new plan is a draft, and so is one whose layout has changed. That cancels its check, its signature and its place in the queue.
 - A plan's title doesn't change while it keeps a check or a signature.
 - Every change to a plan raises its revision, a number that tells one version of it from the next.
@@ -86,6 +87,7 @@ These are about what the server accepts and sends. A call that's added later nee
 - At that revision, sending, checking, signing and handing out succeed exactly when they're offered and the layout passes with the shop's blade on a listed sheet. Sending also needs room in the history.
 - Passing on is offered only to instructors, for every student's plan that hasn't had its sheet. It can go to any other student who has accepted their invitation, isn't disabled and has room for it, unless their check or signature is on it. It can go to nobody else.
 - A passed plan goes to the student who was chosen, and keeps the time that sets its place in a queue. No other plan changes.
+- A copy has just the former authors that its original has then, and a plan that's started from nothing has none.
 - A save stores the title, sheet and parts that it replies with, and the blade that the editor says it used. If the layout stays the same, it cancels nothing.
 
 **When the shop changes**
@@ -98,6 +100,7 @@ These are about what the server accepts and sends. A call that's added later nee
 - What the page and the printout show, including the warning of a new blade, and the words of a refusal or a hold.
 - That a reviewer has to look again if a plan changes while they have it open. Their page follows the change, so the server can't tell which revision they read.
 - That a plan is shown with the right title, author and stage, and that nothing is left out of a workbench, a history or the list of students to pass a plan to.
+- That its author is told when a plan needs a classmate who hasn't drawn it.
 - That the other actions, such as returning or deleting a plan, succeed when they're offered.
 
 The proofs trust Stet's store and its sign-in, and take each account to be a different person. They say nothing of a call that panics, which saves nothing, or of how long a reply takes.

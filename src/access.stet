@@ -165,7 +165,7 @@ fn refusal(action: Action, actor: Actor, saved: Plan) -> Str? {
 
   reason = refusals(action, relation(actor, saved), saved.status())
   if reason is none and action is :check | :sign and saved.former_author_ids.has(actor.id) {
-    return "This plan used to be yours, so someone else has to vouch for it."
+    return "This plan, or one that it was copied from, used to be yours, so someone else has to vouch for it."
   }
 
   reason

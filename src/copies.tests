@@ -10,7 +10,7 @@ import ./sign_off { Class }
 import ./workbench
 
 const for_anyone = "Any classmate can now check it."
-const for_another = "It needs a check from a classmate who hasn't drawn it."
+const for_another = "It needs a classmate who hasn't drawn it to check it."
 
 fn send_for_check(author: TestClient, id: Str) {
   author.send(Server.sign_off.submit(seen_by(author, id)))
@@ -28,6 +28,7 @@ test "a former author can't check or sign the new author's copy" with scenarios,
     expect class.ann.send(Server.sign_off.check(seen_by(cy, id))) fails e
       and e.message.contains("used to be yours")
 
+    expect not class.bo.send(Server.plans.get(id)).has_former_authors
     send_for_check(cy, original)
     for waiting in [id, original] {
       tab = cy.open_tab("/plans/{waiting}")

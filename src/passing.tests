@@ -86,7 +86,8 @@ test "at every stage, a plan carries on as it was, and its new author has the fo
         (class.ann.send(Server.plans.get(id)), class.ann.send(Server.history.of_plan(id)))
       pass(class, id, "cy")
       version = Version { id, revision: was.version.revision + 1 }
-      expect cy.send(Server.plans.get(id)) == ShownPlan { ..was, author: "cy", version }
+      expect cy.send(Server.plans.get(id))
+        == ShownPlan { ..was, author: "cy", has_former_authors: true, version }
       expect cy.send(Server.history.of_plan(id))[1..] == lines
       expect can_open(class.ann, id) == (status is :waiting)
       for call in [

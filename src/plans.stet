@@ -26,6 +26,7 @@ pub data ShownPlan {
   title: Title,
   author: Text,
   is_mine: Bool,
+  has_former_authors: Bool,  // Only its author is told, since it's part of the plan's history.
   layout: Layout,
   status: Status,
   check: ShownStamp?,
@@ -69,11 +70,13 @@ export query get(user: User, db: State, id: Text) -> ShownPlan {
 
   actor = access.reader(user)
   plan = access.plan(db, actor, id)
+  is_mine = access.is_author(actor, plan)
   ShownPlan {
     version: Version { id, revision: plan.revision },
     title: plan.title,
     author: account.name_of(db, plan.author_id),
-    is_mine: access.is_author(actor, plan),
+    is_mine,
+    has_former_authors: is_mine and not plan.former_author_ids.is_empty(),
     layout: plan.layout,
     status: plan.status(),
     check: shown_stamp(db, plan.check()),
@@ -90,10 +93,12 @@ fn shown_stamp(db: State, stamp: Stamp?) -> ShownStamp? {
 }
 
 export mutation create(edit db: State, edit tx: Tx, title: Title, sheet_id: Text) -> Text {
-  claim if succeeds { db.plans.row(result) is some(made) and made.former_author_ids.is_empty() }
+  claim if succeeds {
+    db.plans.row(result) is some(made) and made.former_author_ids.is_empty()
+  }
 
   layout = Layout { sheet: shop.stocked_sheet(db, sheet_id), blade: db.shop.blade, parts: [] }
-  add_draft(edit db, edit tx, title, layout)
+  add_draft(edit db, edit tx, title, layout, [])
 }
 
 export mutation duplicate(edit db: State, edit tx: Tx, id: Text) -> Text {
@@ -107,10 +112,17 @@ export mutation duplicate(edit db: State, edit tx: Tx, id: Text) -> Text {
 
   original = access.plan_to(:duplicate, db, access.writer(tx), id)
   title = Title.of("Copy of {original.title}") else original.title
-  add_draft(edit db, edit tx, title, Layout { ..original.layout, blade: db.shop.blade })
+  layout = Layout { ..original.layout, blade: db.shop.blade }
+  add_draft(edit db, edit tx, title, layout, original.former_author_ids)
 }
 
-fn add_draft(edit db: State, edit tx: Tx, title: Title, layout: Layout) -> Text {
+fn add_draft(
+  edit db: State,
+  edit tx: Tx,
+  title: Title,
+  layout: Layout,
+  former_author_ids: List<Text>,
+) -> Text {
   if db.plans.count_by(it => it.unfinished, tx.user_id) >= limits.max_unfinished_plans {
     fail calls.invalid(
       "You can have up to {limits.max_unfinished_plans} plans that haven't had a sheet. Delete one first."
@@ -118,7 +130,14 @@ fn add_draft(edit db: State, edit tx: Tx, title: Title, layout: Layout) -> Text 
   }
 
   id = tx.new_id()
-  db.plans.insert(id, Plan { author_id: tx.user_id, title, layout, changed_at: tx.now })
+  db.plans.insert(id, Plan {
+    author_id: tx.user_id,
+    former_author_ids,
+    title,
+    layout,
+    changed_at: tx.now,
+  })
+
   id
 }
 

@@ -23,7 +23,7 @@ pub type Stage =
 // `revision` goes up with every change, so that a decision can name the plan that it was made on.
 pub data Plan {
   author_id: Text,
-  former_author_ids: List<Text> = [],  // from first to last
+  former_author_ids: List<Text> = [],  // From first to last. A copy starts with its original's.
   title: Title,
   layout: Layout,
   stage: Stage = :draft,

@@ -65,7 +65,7 @@ view NextSteps(plan: ShownPlan, can_advance: Bool) {
 
   <div class="next stack screen-only" tabindex="-1">
     if plan.is_mine and plan.hold is none and plan.changed_blade is none {
-      <p class="muted">{advice(plan.status, can_advance)}</p>
+      <p class="muted">{advice(plan.status, can_advance, plan.has_former_authors)}</p>
     }
     if plan.actions.has(:submit) {
       <button
@@ -148,12 +148,13 @@ fn confirm_handout(plan: ShownPlan) -> Bool {
   )
 }
 
-table advice(status: Status, is_passing: Bool) -> Str {
-  :draft or :returned | false => "Once the layout passes, you can ask for a check."
-  :draft              | true  => "When you're happy with it, open it to your classmates."
-  :returned           | true  => "Read the note, make your changes, and ask again."
-  :waiting            | _     => "Any classmate can now check it."
-  :checked            | _     => "It's with your instructor."
-  :signed             | _     => "Ask your instructor for your sheet."
-  :issued             | _     => "Print the plan, and take it to the saw."
+table advice(status: Status, is_passing: Bool, has_former_authors: Bool) -> Str {
+  :draft or :returned | false | _ => "Once the layout passes, you can ask for a check."
+  :draft              | true  | _ => "When you're happy with it, open it to your classmates."
+  :returned           | true  | _ => "Read the note, make your changes, and ask again."
+  :waiting            | _     | false => "Any classmate can now check it."
+  :waiting            | _     | true => "It needs a classmate who hasn't drawn it to check it."
+  :checked            | _     | _ => "It's with your instructor."
+  :signed             | _     | _ => "Ask your instructor for your sheet."
+  :issued             | _     | _ => "Print the plan, and take it to the saw."
 }
