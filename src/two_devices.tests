@@ -1,8 +1,9 @@
 // Settling the edits that Ann makes to one plan on two devices.
+import random
 import test_tabs { BrowserTab, css }
 import server/scenarios { TestClient }
 import ../share/geometry { Rect, rect }
-import ../share/layouts { Grain }
+import ../share/layouts { Grain, parts_at }
 import ./account { joined, signed_in }
 import ./main { play }
 import ./plans { drawn, redraw }
@@ -87,5 +88,67 @@ test "a new size and a new position combine, with no choice to make" with test_t
     expect devices.first.count("Use theirs") == 0
     devices.first.click("Save plan")
     expect devices.saved() == rect(100, 0, 900, 300)
+  })
+}
+
+// ## Any edits
+
+type Touch = length | width | turn | arrange | move | reload
+
+// Makes up to three edits at random, and returns the size that's then in the fields.
+fn edit_at_random(tab: BrowserTab, edit dice: random.Rng) -> Text {
+  for _ in 0..=dice.below(3) {
+    typed = ["300", "350", "800", "900"][dice.below(4)]
+    match Touch.all[dice.below(Touch.all.size)] {
+      :length => tab.type("A: Length", typed)
+      :width => tab.type("A: Width", typed)
+      :turn => tab.click("Turn A")
+      :arrange => tab.click("Arrange")
+      :move => tab.type("A: From left", typed)
+      :reload => tab.reload()
+    }
+  }
+
+  "{tab.value("A: Length")} × {tab.value("A: Width")}"
+}
+
+// Presses Save until it has worked, and gives this answer to every question. Returns what the
+// part's row showed after the first press.
+fn settle(tab: BrowserTab, choice: Str) -> Text {
+  tab.click("Save plan")
+  shown = tab.texts(css(".part-row")).join("")
+  first_answer = css(".field-error:not(.field-error ~ *) button", text: choice)
+  for _ in 0..tab.count(choice) { tab.click(first_answer) }
+  if tab.address().ends_with("/edit") { tab.click("Save plan") }
+  expect not tab.address().ends_with("/edit")
+  shown
+}
+
+test "whatever two devices do, a part is saved at the size that one of them gave it"
+    with test_tabs {
+  set_time_limit(5m)
+  play(() => {
+    devices = Devices()
+    var dice = random.new(1), choices_made = 0
+    for _ in 0..40 {
+      redraw(devices.ann, devices.id, design => { design.parts = parts_at([rect(0, 0, 300, 800)]) })
+      for tab in [devices.first, devices.second] { tab.visit("/plans/{devices.id}/edit") }
+      mine = edit_at_random(devices.first, edit dice)
+      theirs = edit_at_random(devices.second, edit dice)
+      devices.second.click("Save plan")
+      if dice.below(3) == 0 { devices.first.reload() }
+
+      choice = ["Keep mine", "Use theirs"][dice.below(2)]
+      shown = settle(devices.first, choice)
+      new_sizes = [mine, theirs].filter(size => size != "300 × 800")
+      expected = if choice == "Keep mine" { new_sizes.first() } else { new_sizes.last() }
+      expect devices.saved().size_text() == (expected else "300 × 800")
+      is_choice = new_sizes.size == 2 and mine != theirs
+      expect (shown.contains(mine) and shown.contains(theirs)) == is_choice
+      if is_choice { choices_made += 1 }
+    }
+
+    // The test would show little if the two sizes seldom clashed.
+    expect choices_made >= 10
   })
 }
