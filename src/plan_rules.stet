@@ -49,8 +49,8 @@ pub fn remembers_its_authors(was: Plan?, now: Plan?) -> Bool {
   later.former_author_ids == earlier.former_author_ids + [earlier.author_id]
 }
 
-// A new plan that has just the parts of one of its author's plans is a copy, whichever call made it.
-// If several have those parts, it may be a copy of any of them.
+// A new plan that has just the parts of one of its author's plans is a copy, whichever call made
+// it. If several have those parts, it may be a copy of any of them.
 pub fn copy_remembers_its_authors(was: Plan?, now: Plan?, before: State) -> Bool {
   later = now else return true
   if was is not none or later.layout.parts.is_empty() { return true }

@@ -149,12 +149,12 @@ fn confirm_handout(plan: ShownPlan) -> Bool {
 }
 
 table advice(status: Status, is_passing: Bool, has_former_authors: Bool) -> Str {
-  :draft or :returned | false | _ => "Once the layout passes, you can ask for a check."
-  :draft              | true  | _ => "When you're happy with it, open it to your classmates."
-  :returned           | true  | _ => "Read the note, make your changes, and ask again."
+  :draft or :returned | false | _     => "Once the layout passes, you can ask for a check."
+  :draft              | true  | _     => "When you're happy with it, open it to your classmates."
+  :returned           | true  | _     => "Read the note, make your changes, and ask again."
   :waiting            | _     | false => "Any classmate can now check it."
-  :waiting            | _     | true => "It needs a classmate who hasn't drawn it to check it."
-  :checked            | _     | _ => "It's with your instructor."
-  :signed             | _     | _ => "Ask your instructor for your sheet."
-  :issued             | _     | _ => "Print the plan, and take it to the saw."
+  :waiting            | _     | true  => "It needs a classmate who hasn't drawn it to check it."
+  :checked            | _     | _     => "It's with your instructor."
+  :signed             | _     | _     => "Ask your instructor for your sheet."
+  :issued             | _     | _     => "Print the plan, and take it to the saw."
 }
