@@ -24,6 +24,7 @@ There are none.
 16. Only an instructor passes a plan on, and never one that has had its sheet.
 17. Passing a plan on never changes its title, its layout or the earlier lines of its history.
 18. Nobody checks or signs a plan that they drew, or a later copy of it. Everyone who has been its author has drawn it, and everyone who has drawn it by the time that it's copied has drawn the copy too. That lasts when either is redrawn, or the original is deleted.
+19. Settling two devices' edits never gives a part a size that neither device had.
 
 ### Who may see and do what
 
@@ -52,6 +53,7 @@ There are none.
 - A draft can be saved even if it fails. A layout with no parts doesn't pass.
 - A plan is for one sheet, with up to 26 parts, lettered A to Z. A side is 1 to 5000 mm, and a blade is 0.5 to 15 mm.
 - A length may be typed as 603.2 or 603,2. Thousands can't be grouped, so 1.200 and 1,200 are refused.
+- If two devices give a part different new sizes, by typing, Turn or Arrange, Save shows both whole sizes and asks which to keep. Their other edits combine field by field.
 - If edits from two devices come to over 26 parts, the editor keeps them all, and gives no verdict and saves nothing until some are removed.
 - Parts that overlap, are too close or run off the sheet are reported first. Parts that lock each other in are reported once those are fixed. Parts that lie the wrong way fail the layout, and are marked and named alongside either.
 - If a plan's title or layout changes while a reviewer has it open, they have to say that they've looked it over again before they can check it, sign it or hand out its sheet. Opening it afresh counts as a new look.
@@ -91,4 +93,4 @@ There are none.
 - With more parts, it does at least as well as plain strips. Those lay each part with its grain right, and an "Either way" part with its long side along the sheet. The widest goes first, and the longest among equals, at the end of the first strip that has room, or else in a new strip below.
 - A layout that already passes stays as it is, unless Arrange finds a better one.
 - It answers within a second, and pressing it again changes nothing.
-- It saves nothing. Until the next edit, "Undo" puts back what was there before the parts moved. An edit is any change to the title, the sheet or a part, including one that's saved on another device. A reload also ends Undo, but a new blade or a press that moves nothing doesn't.
+- It saves nothing. Until the next edit, "Undo" puts back what was there before the parts moved. An edit is any change to the title, the sheet or a part, including one that's saved on another device. But Undo may outlast another device's save that changed only parts which Arrange had moved, and Save then still stops and asks. A reload also ends Undo, but a new blade or a press that moves nothing doesn't.

@@ -121,6 +121,7 @@ The proofs trust Stet's store and its sign-in, and take each account to be a dif
 - That nobody joins without an invitation, that only instructors see the class list, what they and admins may do to accounts, and the limits on the shop's list.
 - That the class list shows the names that were saved with each check and signature, and that the first start fills in those that early releases didn't save. A script tries that on an earlier release's data.
 - People acting at once. Every order of up to six changes to a plan or the shop's sheet is compared with a model, though after a pass, orders that leave the model alike are followed only once. Six races on the store are run in up to about 185 orders each. Two more go through the whole server, in only about ten.
+- That two devices' edits end with a size that one of them gave the part. A test draws typing, turns, Arrange and reloads for both.
 - Lost replies, crashes and restarts.
 - Everything on the page, including the drawing, keeping its arrows clear of the cuts' numbers where there's room, printing, dragging and merging two devices' edits.
 

@@ -14,7 +14,7 @@ import ../share/layouts { Sheet, parts_at }
 import ../share/lengths { Extent }
 import ../share/statuses { Status }
 import ./passing
-import ./plans { Design, Version }
+import ./plans { Sketch, Version }
 import ./roles { Role }
 import ./sign_off
 import ./state { database, State }
@@ -62,16 +62,16 @@ fn perform(edit db: State, edit tx: Tx, id: Text, call: Call) {
 
 fn save(edit db: State, edit tx: Tx, id: Text, call: Call) {
   plan = db.plans.get(id) else fail calls.not_found()
-  was = Design { title: plan.title, sheet_id: "full", parts: plan.layout.parts }
+  was = Sketch { title: plan.title, sheet_id: "full", parts: plan.layout.parts }
   now = if call is :resize(length) {
-    Design { ..was, parts: parts_at([rect(0, 0, length, 200)], grain: :long_side) }
+    Sketch { ..was, parts: parts_at([rect(0, 0, length, 200)], grain: :long_side) }
   } else if call is :regrain {
-    Design { ..was, parts: parts_at(plan.layout.rects(), grain: :short_side) }
+    Sketch { ..was, parts: parts_at(plan.layout.rects(), grain: :short_side) }
   } else {
-    Design { ..was, title: "{was.title}!" }
+    Sketch { ..was, title: "{was.title}!" }
   }
 
-  _ = plans.save(edit db, edit tx, id, 3.2, Edit.of(was, now))
+  _ = plans.save(edit db, edit tx, id, 3.2, Edit.of(was.design(), now.design()))
 }
 
 fn pass(edit db: State, tx: Tx, seen: Version, taker: Person) {

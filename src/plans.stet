@@ -1,7 +1,8 @@
 // Opening a plan, and what its author does to it.
 import calls { Edit, Seen }
 import server/backend { Tx, User }
-import ../share/layouts { Layout, Parts }
+import ../share/designs { DesignParts, design_parts, layout_parts }
+import ../share/layouts { Layout }
 import ../share/lengths { BladeWidth }
 import ../share/statuses { Status }
 import ./access { Action }
@@ -38,7 +39,7 @@ pub data ShownPlan {
 }
 
 // What a student chooses. The sheet's size and the blade's width come from the shop.
-pub data Design { title: Title, sheet_id: Text, parts: Parts }
+pub data Design { title: Title, sheet_id: Text, parts: DesignParts }
 
 export query get(user: User, db: State, id: Text) -> ShownPlan {
   claim succeeds == privacy.may_open(db, user, id)
@@ -153,7 +154,7 @@ export mutation save(
     db.plans.row(id) is some(saved)
       and saved.title == result.title
       and saved.layout.sheet.id == result.sheet_id
-      and saved.layout.parts == result.parts
+      and saved.layout.parts == result.parts.map(row => row.part())
       and saved.layout.blade == blade
   }
 
@@ -170,7 +171,8 @@ export mutation save(
   }
 
   Layout { sheet, parts, .. } = plan.layout
-  var design = change.over(Design { title: plan.title, sheet_id: sheet.id, parts })
+  var design =
+    change.over(Design { title: plan.title, sheet_id: sheet.id, parts: design_parts(parts) })
   layout = Layout {
     sheet: if design.sheet_id == sheet.id {
       sheet
@@ -178,7 +180,7 @@ export mutation save(
       sheet.after_choosing(shop.stocked_sheet(db, design.sheet_id))
     },
     blade,
-    parts: design.parts,
+    parts: layout_parts(design.parts),
   }
 
   design.sheet_id = layout.sheet.id

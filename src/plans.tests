@@ -1,6 +1,6 @@
 import server/scenarios { TestClient }
 import ../share/geometry { Rect, rect }
-import ../share/layouts { parts_at }
+import ../share/layouts { Parts, parts_at }
 import ./account { joined, signed_in }
 import ./main { play }
 import ./sign_off
@@ -17,17 +17,26 @@ pub fn drawn(author: TestClient, title: Title = "Shelves", rects: [Rect] = two_s
   id
 }
 
-pub fn design_of(author: TestClient, id: Str) -> Design {
-  plan = author.send(Server.plans.get(id))
-  Design { title: plan.title, sheet_id: plan.layout.sheet.id, parts: plan.layout.parts }
+// A design with a layout's parts, which are easier for a test to make and to change.
+pub data Sketch { title: Title, sheet_id: Text, parts: Parts }
+
+pub fn Sketch.design(self) -> Design {
+  Design { title: @title, sheet_id: @sheet_id, parts: design_parts(@parts) }
 }
 
-pub fn redraw(author: TestClient, id: Str, change: fn(edit Design)) {
-  saved = design_of(author, id)
+pub fn sketch_of(author: TestClient, id: Str) -> Sketch {
+  plan = author.send(Server.plans.get(id))
+  Sketch { title: plan.title, sheet_id: plan.layout.sheet.id, parts: plan.layout.parts }
+}
+
+pub fn design_of(author: TestClient, id: Str) -> Design { sketch_of(author, id).design() }
+
+pub fn redraw(author: TestClient, id: Str, change: fn(edit Sketch)) {
+  saved = sketch_of(author, id)
   var changed = copy saved
   change(edit changed)
   blade = author.send(Server.shop.setup()).blade
-  _ = author.send(Server.plans.save(id, blade, Edit.of(saved, changed)))
+  _ = author.send(Server.plans.save(id, blade, Edit.of(saved.design(), changed.design())))
 }
 
 pub fn seen_by(person: TestClient, id: Str) -> Seen<Version> {

@@ -35,7 +35,7 @@ test "if a change and a signature cross, the new layout isn't signed" {
     id = class.plan_that_is(:checked)
     design = design_of(class.ann, id)
     var changed = copy design
-    changed.parts[0].width = 900
+    changed.parts[0].size[1] = 900
     (signing, saving) =
       (Server.sign_off.sign(class.seen(id)), Server.plans.save(id, 3.2, Edit.of(design, changed)))
     _ = simulate(only: [], () => tasks.map_index(2, i => if i == 0 {

@@ -6,7 +6,7 @@ import ./access { Action }
 import ./account { joined, signed_in }
 import ./main { play }
 import ./people { invited }
-import ./plans { design_of, drawn, redraw, seen_by }
+import ./plans { design_of, drawn, redraw, seen_by, sketch_of }
 
 with scenarios
 
@@ -93,7 +93,7 @@ test "any change to the layout cancels the check and the signature, and changing
     birch = class.ann.send(Server.shop.setup()).sheets[1].id
     for change in ["move", "resize", "rename", "grain", "remove", "sheet"] {
       id = class.plan_that_is(:signed)
-      original = design_of(class.ann, id)
+      original = sketch_of(class.ann, id)
       redraw(class.ann, id, design => match change {
         "move" => design.parts[1].y = 0.1
         "resize" => design.parts[1].length = 599.9

@@ -1,7 +1,7 @@
 // Settling the edits that Ann makes to one plan on two devices.
 import random
 import test_tabs { BrowserTab, css }
-import server/scenarios { TestClient }
+import server/scenarios { TestClient, wait }
 import ../share/geometry { Rect, rect }
 import ../share/layouts { Grain, parts_at }
 import ./account { joined, signed_in }
@@ -91,6 +91,49 @@ test "a new size and a new position combine, with no choice to make" with test_t
   })
 }
 
+test "a size that only the other device changed is named, with no choice to make" with test_tabs {
+  play(() => {
+    devices = Devices()
+    devices.first.type("A: From left", "100")
+    devices.second.type("A: Length", "900")
+    devices.second.click("Save plan")
+    expect devices.first.texts(css(".size-change small")).is_empty()
+    devices.first.click("Save plan")
+    expect devices.first.texts(css(".size-change small")) == ["The size of A is now 900 × 300."]
+    devices.first.click("Save plan")
+    expect devices.saved() == rect(100, 0, 900, 300)
+  })
+}
+
+test "a size that's half typed when the other is saved isn't mixed with it" with test_tabs {
+  set_time_limit(2m)
+  play(() => {
+    devices = Devices()
+    devices.first.type("A: Length", "")
+    devices.second.type("A: Width", "350")
+    devices.second.click("Save plan")
+    wait(20s)
+    devices.first.type("A: Length", "900")
+    devices.second.click("Edit layout")
+    devices.expect_choice(rect(0, 0, 900, 300), rect(0, 0, 800, 350))
+  })
+}
+
+test "Undo may outlast a save of just what Arrange moved, and Save then asks" with test_tabs {
+  set_time_limit(2m)
+  play(() => {
+    devices = Devices(part: rect(0, 0, 300, 800), grain: :long_side)
+    devices.first.click("Arrange")
+    devices.second.type("A: Width", "900")
+    devices.second.click("Save plan")
+    wait(20s)
+    devices.first.click("Undo")
+    devices.first.click("Save plan")
+    expect devices.first.is_visible("Your size for A is 300 × 800, and theirs is 300 × 900.")
+    expect devices.saved() == rect(0, 0, 300, 900)
+  })
+}
+
 // ## Any edits
 
 type Touch = length | width | turn | arrange | move | reload
@@ -127,16 +170,23 @@ fn settle(tab: BrowserTab, choice: Str) -> Text {
 test "whatever two devices do, a part is saved at the size that one of them gave it"
     with test_tabs {
   set_time_limit(5m)
+  seed = each(0..4)
   play(() => {
     devices = Devices()
-    var dice = random.new(1), choices_made = 0
-    for _ in 0..40 {
+    var dice = random.new(seed), choices_made = 0
+    for _ in 0..10 {
       redraw(devices.ann, devices.id, design => { design.parts = parts_at([rect(0, 0, 300, 800)]) })
       for tab in [devices.first, devices.second] { tab.visit("/plans/{devices.id}/edit") }
-      mine = edit_at_random(devices.first, edit dice)
+      var mine = edit_at_random(devices.first, edit dice)
       theirs = edit_at_random(devices.second, edit dice)
       devices.second.click("Save plan")
       if dice.below(3) == 0 { devices.first.reload() }
+
+      // After a reload, the form only lists the edits to a row that has changed in another way.
+      if devices.first.has_text(css("form"), "These couldn't be put back") {
+        devices.first.click("Discard")
+        mine = "300 × 800"
+      }
 
       choice = ["Keep mine", "Use theirs"][dice.below(2)]
       shown = settle(devices.first, choice)
@@ -144,11 +194,11 @@ test "whatever two devices do, a part is saved at the size that one of them gave
       expected = if choice == "Keep mine" { new_sizes.first() } else { new_sizes.last() }
       expect devices.saved().size_text() == (expected else "300 × 800")
       is_choice = new_sizes.size == 2 and mine != theirs
-      expect (shown.contains(mine) and shown.contains(theirs)) == is_choice
+      expect shown.contains("Your size for A is {mine}, and theirs is {theirs}.") == is_choice
       if is_choice { choices_made += 1 }
     }
 
     // The test would show little if the two sizes seldom clashed.
-    expect choices_made >= 10
+    expect choices_made >= 3
   })
 }

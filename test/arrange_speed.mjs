@@ -12,8 +12,8 @@ const admin = { email: "admin@example.com", password: randomUUID() };
 
 function heap(count, size, grain = "either_way") {
   return Array.from({ length: count }, (_, id) => {
-    const [length, width] = size(id).map((side) => side.toFixed(1));
-    return { id, name: "x".repeat(40), length, width, x: "0", y: "0", grain };
+    const sides = size(id).map((side) => side.toFixed(1));
+    return { id, name: "x".repeat(40), size: sides, x: "0", y: "0", grain };
   });
 }
 

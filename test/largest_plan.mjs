@@ -11,8 +11,7 @@ function diagonal(count) {
   const parts = Array.from({ length: count }, (_, id) => ({
     id,
     name: "x".repeat(40),
-    length: "70",
-    width: "30",
+    size: ["70", "30"],
     x: `${10 + id * 85}`,
     y: `${10 + id * 44}`,
     grain: "long_side",

@@ -15,7 +15,8 @@ await whileServing({ DATA: "data" }, async () => {
   assert.deepEqual(parts.map((part) => [+part.length, +part.width, part.grain]), [[300, 900, "either_way"]]);
   assert.deepEqual([plan.status, plan.check.name, plan.hold], ["signed", "Bo", undefined]);
 
-  const design = { title: plan.title, sheet_id: "full", parts };
+  const rows = parts.map(({ length, width, ...rest }) => ({ ...rest, size: [length, width] }));
+  const design = { title: plan.title, sheet_id: "full", parts: rows };
   await call("plans/save", { id, blade: "3.2", change: { was: design, now: design } });
   assert.deepEqual(await call("plans/get", { id }), plan);
 

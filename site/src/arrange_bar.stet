@@ -1,6 +1,7 @@
 // The editor's Arrange button, and the Undo that goes with it.
 import editing { Draft }
 import icons { Icon }
+import ../../share/designs { DesignPart, DesignParts }
 import ../../share/layouts { Layout, Part, Parts, Sheet, letter, max_parts }
 import ../../share/lengths { BladeWidth }
 import ../../src/plans { Design }
@@ -16,7 +17,7 @@ pub view ArrangeBar(edit draft: Draft<Design>, sheet: Sheet?, blade: BladeWidth)
   var is_refused = false
 
   // Whole rows are kept, so that Undo also brings back what was blank or made no sense.
-  var before_move: Draft<Parts>? = none
+  var before_move: Draft<DesignParts>? = none
   var after_press: Draft<Design>? = none
 
   task forget_at_next_edit {
@@ -67,14 +68,14 @@ pub view ArrangeBar(edit draft: Draft<Design>, sheet: Sheet?, blade: BladeWidth)
 }
 
 // A field that's already right isn't touched, so that it doesn't count as a move.
-fn move(edit row: Draft<Part>, part: Part) {
-  if row.length.value() != part.length { row.length.set(part.length) }
-  if row.width.value() != part.width { row.width.set(part.width) }
+fn move(edit row: Draft<DesignPart>, part: Part) {
+  size = DesignPart(part).size
+  if row.size.value() != size { row.size.set(size) }
   if row.x.value() != part.x { row.x.set(part.x) }
   if row.y.value() != part.y { row.y.set(part.y) }
 }
 
-fn arranged(rows: Draft<Parts>, chosen: Sheet?, blade: BladeWidth) -> Layout {
+fn arranged(rows: Draft<DesignParts>, chosen: Sheet?, blade: BladeWidth) -> Layout {
   sheet = chosen else fail Refusal { reason: "Choose a sheet first." }
   if rows.is_empty() { fail Refusal { reason: "Add a part first." } }
   var sized = List<Part>(), unsized = List<Int>()
@@ -101,7 +102,7 @@ fn arranged(rows: Draft<Parts>, chosen: Sheet?, blade: BladeWidth) -> Layout {
 }
 
 // Gives "A (Side), C (Shelf)".
-fn names(positions: [Int], rows: Draft<Parts>) -> Text {
+fn names(positions: [Int], rows: Draft<DesignParts>) -> Text {
   named = positions.map(position => {
     if rows[position].name.value() is some(name) {
       "{letter(position)} ({name})"

@@ -2,6 +2,7 @@
 import drafts
 import editing { Draft }
 import router
+import ../../share/designs { design_parts }
 import ../../share/layouts { Layout, Part, Sheet, max_parts }
 import ../../share/statuses { Status }
 import ../../src/history
@@ -34,8 +35,12 @@ view EditorScreen(id: Text) at "/plans/{id}/edit" in Shell {
 
 view Editor(plan: ShownPlan, setup: Setup) {
   live id = plan.version.id
-  var draft =
-    Draft.of(Design { title: plan.title, sheet_id: plan.layout.sheet.id, parts: plan.layout.parts })
+  var draft = Draft.of(Design {
+    title: plan.title,
+    sheet_id: plan.layout.sheet.id,
+    parts: design_parts(plan.layout.parts),
+  })
+
   var selected: Int? = none
 
   live own_sheet = plan.layout.sheet
@@ -138,7 +143,12 @@ view Editor(plan: ShownPlan, setup: Setup) {
           "The shop no longer lists this plan's sheet, {@own_sheet.description()} mm. It's on hold until you choose another sheet."
         </p>
       }
-      <PartRows draft={edit @draft} preview={@preview} selected={edit @selected}/>
+      <PartRows
+        draft={edit @draft}
+        preview={@preview}
+        saved={plan.layout.parts}
+        selected={edit @selected}
+      />
       <drafts.Autosave name="layout"/>
     </div>
   </form>

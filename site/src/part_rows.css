@@ -10,6 +10,11 @@ select { min-width: 0; padding-inline-start: 0.45rem }
 /* A field is too narrow for its message, so that goes under the whole row. */
 .part-row :global(.field-error) { order: 1; grid-column: 2 / -1 }
 
+/* Until it's marked, this takes no room. It isn't hidden, or the form would ask its question elsewhere. */
+.size-change { order: 1; grid-column: 2 / -1; outline: none; font-weight: 650 }
+.size-change:not([aria-invalid="true"]) { position: absolute }
+.size-change:not([aria-invalid="true"]) small { display: none }
+
 /* The first row's labels head the columns. */
 @media (min-width: 42rem) {
   .part-row + .part-row label span { display: none }

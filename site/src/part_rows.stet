@@ -1,6 +1,7 @@
 // The editor's fields, with a row for each part.
 import editing { Draft }
 import icons { Icon }
+import ../../share/designs { DesignPart, Sides }
 import ../../share/layouts { Grain, Layout, Part, Parts, letter, max_parts }
 import ../../src/plans { Design }
 import ./placing
@@ -20,8 +21,8 @@ pub fn drawable_parts(draft: Draft<Design>) -> Parts {
   typed = draft.parts.filter_map(row => Part {
     id: try row.id.value(),
     name: row.name.value() else "?",
-    length: try row.length.value(),
-    width: try row.width.value(),
+    length: try row.size[0].value(),
+    width: try row.size[1].value(),
     x: try row.x.value(),
     y: try row.y.value(),
     grain: try row.grain.value(),
@@ -32,24 +33,25 @@ pub fn drawable_parts(draft: Draft<Design>) -> Parts {
 }
 
 // A part needs no name to be arranged, and one with no position starts in the corner.
-pub fn sized_part(row: Draft<Part>) -> Part? {
+pub fn sized_part(row: Draft<DesignPart>) -> Part? {
   Part {
     id: try row.id.value(),
     name: row.name.value() else "?",
-    length: try row.length.value(),
-    width: try row.width.value(),
+    length: try row.size[0].value(),
+    width: try row.size[1].value(),
     x: row.x.value() else 0,
     y: row.y.value() else 0,
     grain: try row.grain.value(),
   }
 }
 
-pub view PartRows(edit draft: Draft<Design>, preview: Layout, edit selected: Int?) {
+// `saved` has the parts as they were last saved, by any device.
+pub view PartRows(edit draft: Draft<Design>, preview: Layout, saved: Parts, edit selected: Int?) {
   live is_full = @draft.parts.size >= max_parts
 
   fn add(model: Part) {
     part = placing.in_free_spot(preview, Part { ..model, id: Random.below(1 << 50) })
-    @draft.parts.push(Draft.of(part))
+    @draft.parts.push(Draft.of(DesignPart(part)))
     @selected = part.id
   }
 
@@ -57,6 +59,7 @@ pub view PartRows(edit draft: Draft<Design>, preview: Layout, edit selected: Int
     for i, row in @draft.parts {
       <PartRow
         part={edit @draft.parts[i]}
+        saved={saved.first_where(part => part.id == row.id.value())}
         tag={letter(i)}
         can_copy={not @is_full}
         class.selected={@selected == row.id.value()}
@@ -77,21 +80,31 @@ pub view PartRows(edit draft: Draft<Design>, preview: Layout, edit selected: Int
   </div>
 }
 
-view PartRow(edit part: Draft<Part>, tag: Str, can_copy: Bool, on.repeat: Part, on.remove, ...div) {
+view PartRow(
+  edit part: Draft<DesignPart>,
+  saved: Part?,
+  tag: Str,
+  can_copy: Bool,
+  on.repeat: Part,
+  on.remove,
+  ...div,
+) {
   live typed = if @part.name.value() is not none { sized_part(@part) } else { none }
 
   // The position isn't touched, since it may be blank.
   fn turn() {
     turned = (@typed else return).turned()
-    @part.length.set(turned.length)
-    @part.width.set(turned.width)
+    @part.size.set(DesignPart(turned).size)
   }
 
   <div class="part-row" role="group" aria-label="Part {tag}" ...>
     <strong>{tag}</strong>
     <Cell label="Name" tag={tag} value={edit @part.name}/>
-    <Cell label="Length" tag={tag} inputmode="decimal" value={edit @part.length}/>
-    <Cell label="Width" tag={tag} inputmode="decimal" value={edit @part.width}/>
+    <Cell label="Length" tag={tag} inputmode="decimal" value={edit @part.size[0]}/>
+    <Cell label="Width" tag={tag} inputmode="decimal" value={edit @part.size[1]}/>
+    if saved is some(theirs) {
+      <SizeChange tag={tag} size={edit @part.size} theirs={theirs}/>
+    }
     <Cell label="From left" tag={tag} inputmode="decimal" value={edit @part.x}/>
     <Cell label="From top" tag={tag} inputmode="decimal" value={edit @part.y}/>
     <label>
@@ -113,6 +126,28 @@ view PartRow(edit part: Draft<Part>, tag: Str, can_copy: Bool, on.repeat: Part, 
       </Tool>
       <Tool label="Remove {tag}" on.click={on.remove()}><Icon name={icons.x}/></Tool>
     </div>
+  </div>
+}
+
+// The form marks this when another device has changed the size, and asks below it which to keep.
+// Its own words name neither size, so these show for as long as it's marked.
+view SizeChange(tag: Str, edit size: Draft<Sides>, theirs: Part) {
+  live their_size = theirs.rect().size_text()
+
+  <div
+    class="size-change"
+    role="group"
+    aria-label="{tag}: Size"
+    tabindex="-1"
+    form-part={edit @size}
+  >
+    <small>
+      if @size.value() == DesignPart(theirs).size {
+        "The size of {tag} is now {@their_size}."
+      } else {
+        "Your size for {tag} is {@size[0].text()} × {@size[1].text()}, and theirs is {@their_size}."
+      }
+    </small>
   </div>
 }
 
