@@ -47,6 +47,7 @@ There are none.
 - A new part starts as "Long side", and one that was saved before parts had a grain is "Either way". Turning or copying a part, or copying a plan, keeps the choice.
 - The list of parts and the printout give each part's grain in words, and the drawing shows it on each part that has room, by an arrow along the side that has to follow the grain. "Either way" has both arrows.
 - An arrow is in its part's top left corner. If a cut's number would cover it there, it moves to a clear spot on the part, and shrinks if it has to. On a part with no such spot, it stays in the corner.
+- Once a second finger is on the editor's drawing, a part that's being dragged goes back to where it was, and nothing moves until every finger has lifted. It doesn't zoom.
 - Turn and Copy need a part's name and size, but not its position. Turn leaves the position as it was typed.
 - While a plan is checked or signed, a save that changes only its title is refused, and the editor says why. One that changes the layout may change the title too. Before the check, a new title cancels nothing.
 - Changing a layout also takes it out of the queue for a check. Changing it back restores nothing.

@@ -123,7 +123,7 @@ The proofs trust Stet's store and its sign-in, and take each account to be a dif
 - People acting at once. Every order of up to six changes to a plan or the shop's sheet is compared with a model, though after a pass, orders that leave the model alike are followed only once. Six races on the store are run in up to about 185 orders each. Two more go through the whole server, in only about ten.
 - That two devices' edits end with a size that one of them gave the part. A test draws typing, turns, Arrange and reloads for both.
 - Lost replies, crashes and restarts.
-- Everything on the page, including the drawing, keeping its arrows clear of the cuts' numbers where there's room, printing, dragging and merging two devices' edits.
+- Everything on the page, including the drawing, keeping its arrows clear of the cuts' numbers where there's room, printing, dragging with one finger or several, and merging two devices' edits.
 
 ## Reading the code
 

@@ -61,6 +61,27 @@ test "a second finger puts a dragged part back, and one finger drags again once 
   })
 }
 
+test "a finger is seen to lift, even if the number that it landed on has gone" with test_tabs {
+  play(() => {
+    (tab, drawing, last) =
+      (editor_on_phone(), css(".drawing"), css(".cut-number:last-child circle"))
+    cuts = tab.count(css(".cut"))
+    tab.finger_down(drawing, 400.0, 150.0)
+    tab.finger_move(drawing, 700.0, 450.0)
+    expect tab.count(css(".cut")) > cuts
+    spot = ["cx", "cy"].filter_map(name => tab.attribute(last, name)?.to_float())
+    tab.finger_down(drawing, spot[0], spot[1], finger: 2)
+    tab.finger_up()
+    tab.finger_move(drawing, 1200.0, 2500.0, finger: 2)
+    tab.finger_up(finger: 2)
+    expect positions(tab) == at_rest
+
+    tab.finger_down(drawing, 400.0, 150.0)
+    tab.finger_move(drawing, 1900.0, 150.0)
+    expect positions(tab) == "1500, 0 and 1500, 800"
+  })
+}
+
 // ## Any touches
 
 const sizes = [(800.0, 300.0), (600.0, 300.0)]
