@@ -19,7 +19,7 @@ const bookcase: [(Mm, Mm)] = [
 ]
 
 // A plan with "Long side" parts of these sizes, all at 0, 0.
-fn heaped(author: TestClient, sizes: [(Mm, Mm)]) -> Text {
+pub fn heaped(author: TestClient, sizes: [(Mm, Mm)]) -> Text {
   id = drawn(author, "Bookcase", [])
   rects = sizes.map(((length, width)) => rect(0, 0, length, width))
   redraw(author, id, design => { design.parts = parts_at(rects, grain: :long_side) })

@@ -1,0 +1,43 @@
+// The cuts' numbers, as a browser draws them. site/src/paper.tests has the placing itself.
+import test_tabs { BoundingBox, BrowserTab, css }
+import server/scenarios
+import ../share/lengths { Mm }
+import ./account { joined }
+import ./arrange_bar { heaped }
+import ./main { play }
+
+with scenarios
+
+fn middle(box: BoundingBox) -> (F64, F64) { (box.x + box.width / 2.0, box.y + box.height / 2.0) }
+
+fn expect_clear_numbers(tab: BrowserTab, count: Int) {
+  (numbers, cuts) = (tab.bounding_boxes(css(".cut-number circle")), tab.bounding_boxes(css(".cut")))
+  expect tab.texts(css(".cut-number")) == List.filled_by(count, i => "{i + 1}")
+  for i, number in numbers {
+    expect not numbers[..i].any(earlier => earlier.overlaps(number))
+    ((x, y), cut) = (middle(number), cuts[i])
+    expect cut.x - 0.5 <= x <= cut.x + cut.width + 0.5
+    expect cut.y - 0.5 <= y <= cut.y + cut.height + 0.5
+  }
+}
+
+test "no number hides another along a row of narrow parts, on any screen or the printout"
+    with test_tabs {
+  set_time_limit(2m)
+  (count, width) = each((8, Mm(40)), (4, Mm(20)))
+  play(() => {
+    ann = joined("ann")
+    tab = ann.open_tab("/plans/{heaped(ann, List.filled(count, (Mm(300), width)))}/edit")
+    tab.resize(each(1280, 390), 800)
+    tab.click("Arrange")
+    expect_clear_numbers(tab, count + 1)
+    tab.click("Save plan")
+    expect_clear_numbers(tab, count + 1)
+    tab.set_printing(true)
+    expect_clear_numbers(tab, count + 1)
+
+    steps = tab.texts(css(".cuts strong"))
+    expect steps[0] == "Rip {width} mm from the top"
+    expect steps[1..] == List.filled(count, "Crosscut 300 mm from the left")
+  })
+}
