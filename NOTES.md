@@ -46,6 +46,7 @@ There are none.
 - A sheet's grain runs along its length, left to right on the drawing. Each part says which of its sides must follow it: "Long side", "Short side" or "Either way". A square part is always right.
 - A new part starts as "Long side", and one that was saved before parts had a grain is "Either way". Turning or copying a part, or copying a plan, keeps the choice.
 - The list of parts and the printout give each part's grain in words, and the drawing shows it on each part that has room, by an arrow along the side that has to follow the grain. "Either way" has both arrows.
+- In the editor, on the page and on the printout, each cut's number is on its own cut, and doesn't overlap another while that cut has a spot that's clear of the other numbers. It covers a part's letter sooner than a number. A phone's numbers are larger, so they may be in other spots.
 - An arrow is in its part's top left corner. If a cut's number would cover it there, it moves to a clear spot on the part, and shrinks if it has to. On a part with no such spot, it stays in the corner.
 - Once a second finger is on the editor's drawing, a part that's being dragged goes back to where it was, and nothing moves until every finger has lifted. It doesn't zoom.
 - Turn and Copy need a part's name and size, but not its position. Turn leaves the position as it was typed.

@@ -6,6 +6,8 @@ A plywood planner for a carpentry class. A student types in a few rectangular pa
 
 **A plan needs a check from a classmate who hasn't drawn it,** or any plan that it was copied from. In a class of two students, a plan that one has had from the other has no such classmate, and nor has a copy of it. Its author has to start a new plan.
 
+**On a crowded drawing, cuts' numbers can still overlap.** That takes a cut with no spot that's clear of the other numbers, as they lie, such as among several small parts side by side. A number is about 70 mm across on a full sheet, and 130 mm on a phone. The written steps always give every cut, and the page can show them one at a time.
+
 ## Starting it
 
     ADMIN_EMAIL=you@example.com ADMIN_PASSWORD=a-long-password stet run --watch
@@ -122,6 +124,7 @@ The proofs trust Stet's store and its sign-in, and take each account to be a dif
 - That the class list shows the names that were saved with each check and signature, and that the first start fills in those that early releases didn't save. A script tries that on an earlier release's data.
 - People acting at once. Every order of up to six changes to a plan or the shop's sheet is compared with a model, though after a pass, orders that leave the model alike are followed only once. Six races on the store are run in up to about 185 orders each. Two more go through the whole server, in only about ten.
 - That two devices' edits end with a size that one of them gave the part. A test draws typing, turns, Arrange and reloads for both.
+- That a cut's number only overlaps another when all of its cut is taken. A test tries generated layouts, at the usual size and at a phone's.
 - Lost replies, crashes and restarts.
 - Everything on the page, including the drawing, keeping its arrows clear of the cuts' numbers where there's room, printing, dragging with one finger or several, and merging two devices' edits.
 

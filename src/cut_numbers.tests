@@ -1,10 +1,12 @@
 // The cuts' numbers, as a browser draws them. site/src/paper.tests has the placing itself.
 import test_tabs { BoundingBox, BrowserTab, css }
 import server/scenarios
+import ../share/geometry { rect }
 import ../share/lengths { Mm }
 import ./account { joined }
 import ./arrange_bar { heaped }
 import ./main { play }
+import ./plans { drawn }
 
 with scenarios
 
@@ -39,5 +41,16 @@ test "no number hides another along a row of narrow parts, on any screen or the 
     steps = tab.texts(css(".cuts strong"))
     expect steps[0] == "Rip {width} mm from the top"
     expect steps[1..] == List.filled(count, "Crosscut 300 mm from the left")
+  })
+}
+
+test "a phone's larger numbers move apart where the usual ones needn't" with test_tabs {
+  play(() => {
+    ann = joined("ann")
+    slats = List.filled_by(4, i => rect(Mm(i) * 93 + Mm.units(2 * i), 0, 90, 1220))
+    tab = ann.open_tab("/plans/{drawn(ann, "Slats", slats)}")
+    expect_clear_numbers(tab, 4)
+    tab.resize(390, 800)
+    expect_clear_numbers(tab, 4)
   })
 }

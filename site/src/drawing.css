@@ -32,7 +32,7 @@ text { text-anchor: middle; dominant-baseline: central; font-variant-numeric: ta
 @media screen and (max-width: 36rem) {
   .part text { display: none }
   .part .on-phone { display: block }
-  .cut-number { transform: scale(1.8); transform-box: fill-box; transform-origin: center }
+  .cut-number { transform: translate(var(--phone-x), var(--phone-y)) scale(1.8); transform-box: fill-box; transform-origin: center }
 }
 
 @media screen { .to-come { visibility: hidden } }

@@ -4,7 +4,7 @@ import ../../share/cut_list { Step }
 import ../../share/geometry { Rect }
 import ../../share/layouts { Layout, Part, Sheet, letter }
 import ../../share/verdicts { judge }
-import ./paper { ArrowSpot, Paper, Point }
+import ./paper { ArrowSpot, NumberSpots, Paper, Point }
 
 // `current_cut` shows the sheet as it is at that step, and `selected` is a part's id. The
 // editor gives `all_ids`, which includes the parts that are only half typed. The others then keep
@@ -52,11 +52,14 @@ pub view Drawing(
       <Spotlight sheet={layout.sheet.rect()} piece={step.piece}/>
     }
     for step in @steps {
-      spot = @spots.get(step.number - 1) else continue
+      spot = @spots.usual.get(step.number - 1) else continue
+      on_phone = @spots.on_phone.get(step.number - 1) else continue
       <g
         class="cut-number"
         class.done={step.number < (current_cut else 0)}
         class.to-come={step.number > reached}
+        style.--phone-x="{on_phone.x - spot.x}px"
+        style.--phone-y="{on_phone.y - spot.y}px"
       >
         <circle cx={spot.x} cy={spot.y} r={@page.unit * paper.number_radius}/>
         <text x={spot.x} y={spot.y} font-size={@page.unit * 1.7}>"{step.number}"</text>
@@ -138,7 +141,7 @@ view PartLabel(part: Part, position: Int, unit: F64) {
 }
 
 // An arrow along the side that has to follow the grain. "Either way" gets both.
-view GrainMark(part: Part, unit: F64, numbers: List<Point>) {
+view GrainMark(part: Part, unit: F64, numbers: NumberSpots) {
   ArrowSpot { middle, reach } = paper.arrow_spot(part, unit, numbers) else return
   Point { x, y } = middle
   is_either = part.grain is :either_way

@@ -2,14 +2,16 @@ import ../../share/cut_list { assess, sawable }
 import ../../share/geometry { rect }
 import ../../share/layouts { parts_at }
 
+fn numbers_at(spots: List<Point>) -> NumberSpots { NumberSpots { usual: spots, on_phone: spots } }
+
 test "an arrow stays in its corner until a number is in the way, and a tiny part has none" {
   part = parts_at([rect(100, 100, 434, 200)])[0]
   for (number_x, arrow_x) in [(300.0, 117.0), (100.0, 147.0)] {
-    expect arrow_spot(part, 10.0, [Point { x: number_x, y: 100.0 }])
+    expect arrow_spot(part, 10.0, numbers_at([Point { x: number_x, y: 100.0 }]))
       == ArrowSpot { middle: Point { x: arrow_x, y: 117.0 }, reach: 12.75 }
   }
 
-  expect arrow_spot(part, 55.0, []) is none
+  expect arrow_spot(part, 55.0, numbers_at([])) is none
 }
 
 // Whether a number's circle reaches into a box, which is given by its middle and half its sides.
@@ -30,12 +32,13 @@ test "an arrow stays on its part, and is only covered on a narrow one that's cro
       place = part.rect()
       expect F64(place.left) <= middle.x - reach and middle.x + reach <= F64(place.right)
       expect F64(place.top) <= middle.y - reach and middle.y + reach <= F64(place.bottom)
-      if middle != arrow_spot(part, page.unit, [])?.middle { moved += 1 }
-      if numbers.any(number => reaches(number, page.unit, middle, reach, reach)) {
+      if middle != arrow_spot(part, page.unit, numbers_at([]))?.middle { moved += 1 }
+      if numbers.usual.any(number => reaches(number, page.unit, middle, reach, reach)) {
         (half_length, half_width) = (F64(part.length) / 2.0, F64(part.width) / 2.0)
         expect min(part.length, part.width) < 200
-        expect numbers.count(it => reaches(it, page.unit, center(place), half_length, half_width))
-          >= 3
+        expect numbers.usual.count(
+          it => reaches(it, page.unit, center(place), half_length, half_width)
+        ) >= 3
       }
     }
   }
@@ -77,10 +80,10 @@ test "a number is on its cut, and only overlaps another if all of its cut is tak
     layout = sawable(length, width, 3.2, u32(seed))
     (page, steps) = (Paper(layout.sheet), assess(layout).steps)
     spots = page.number_spots(steps, layout.rects())
-    crowded += expect_best_spots(spots, steps, 1.45 * page.unit)
+    crowded += expect_best_spots(spots.usual, steps, 1.45 * page.unit)
 
     // A phone's numbers are 1.8 times as large.
-    _ = expect_best_spots(spots, steps, 1.8 * 1.45 * page.unit)
+    _ = expect_best_spots(spots.on_phone, steps, 1.8 * 1.45 * page.unit)
   }
 
   // The test would show little if every drawing had room to spare.
