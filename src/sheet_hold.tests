@@ -99,6 +99,31 @@ test "a sheet that's added again is offered once, and choosing it cancels nothin
   })
 }
 
+test "stray spaces in a sheet's name don't count, but capitals do" with test_tabs {
+  play(() => {
+    class = Class()
+    (id, spaced) =
+      (drawn(class.ann, "Stool", [rect(0, 0, 800, 300)]), class.add_sheet("12 mm  birch ", 1220))
+    redraw(class.ann, id, design => { design.sheet_id = spaced })
+    class.get_signed(id)
+    signed = class.ann.send(Server.plans.get(id))
+    class.iva.send(Server.shop.remove_sheet(spaced))
+    expect class.ann.send(Server.plans.get(id)).hold is not none
+    _ = class.add_sheet("12 mm Birch", 1220)
+    expect class.ann.send(Server.plans.get(id)).hold is not none
+    tidy = class.add_sheet("12 mm birch", 1220)
+    expect class.ann.send(Server.plans.get(id)) == signed
+
+    redraw(class.ann, id, design => { design.sheet_id = tidy })
+    ann = class.ann.open_tab("/plans/{id}/edit")
+    expect ann.count(css(".fields option")) == 3 and ann.count(css(".alert.warning, .danger")) == 0
+    ann.type("Sheet", "12 mm birch, 1220 × 1220")
+    ann.click("Save plan")
+    expect ann.address() == "/plans/{id}" and class.ann.send(Server.plans.get(id)) == signed
+    class.iva.send(Server.sign_off.hand_out(class.seen(id)))
+  })
+}
+
 test "a plan on a removed sheet can do anything but move forward, unless it has had its sheet"
     with test_tabs {
   play(() => {

@@ -1,0 +1,2 @@
+
+2616217438 21823 37 2 5125

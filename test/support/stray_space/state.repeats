@@ -1,0 +1,1 @@
+Q¶keÚñŒQ»1@ÕÔ49ÿsh±þxžŽ¼Ì ò ¥›
