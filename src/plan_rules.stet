@@ -2,6 +2,7 @@
 // it. `was` is none for a new plan, and `now` is none for a deleted one.
 //
 // They share no tests with access.stet, so that a slip there isn't repeated here.
+import unicode
 import ../share/layouts { Sheet }
 import ../share/lengths { Mm }
 import ../share/verdicts { passes }
@@ -112,9 +113,20 @@ pub fn advances_only_on_a_listed_sheet(was: Plan?, now: Plan?, shop_sheets: [She
 }
 
 pub fn lists(shop_sheets: [Sheet], sheet: Sheet) -> Bool {
-  shop_sheets.any(it => {
-    it.name == sheet.name and it.length == sheet.length and it.width == sheet.width
-  })
+  shop_sheets.any(it => are_alike(it, sheet))
+}
+
+// Stray spaces in a name don't count.
+fn are_alike(a: Sheet, b: Sheet) -> Bool {
+  unicode.words(a.name) == unicode.words(b.name) and a.length == b.length and a.width == b.width
+}
+
+// That would be a new layout, and so would cost the plan its check and its signature.
+pub fn is_not_moved_to_a_like_sheet(was: Plan?, now: Plan?) -> Bool {
+  earlier = was else return true
+  later = now else return true
+  later.layout.sheet == earlier.layout.sheet
+    or not are_alike(earlier.layout.sheet, later.layout.sheet)
 }
 
 pub fn is_checked_by_classmate(was: Plan?, now: Plan?, user_id: Str, is_instructor: Bool) -> Bool {

@@ -144,6 +144,14 @@ pub State is saved_state.Stored {
     kept_on_shop_sheet = tx.keeps_rule("a plan's sheet comes from the shop's list", on_shop_sheet)
     proved require kept_on_shop_sheet
 
+    has_own_sheet = plans.all_changes(before.plans, (_, was, now) => {
+      plan_rules.is_not_moved_to_a_like_sheet(was, now)
+    })
+
+    kept_has_own_sheet =
+      tx.keeps_rule("a plan's sheet isn't swapped for one of its name and size", has_own_sheet)
+    proved require kept_has_own_sheet
+
     follows_grain = plans.all_changes(before.plans, (_, was, now) => {
       plan_rules.advances_only_with_the_grain(was, now)
     })

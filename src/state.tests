@@ -137,6 +137,16 @@ test "a sheet that's off the list is only for the plan that has it, and its auth
   }) == rule
 }
 
+test "a plan's sheet isn't swapped for one of its name and size" {
+  rule = "a plan's sheet isn't swapped for one of its name and size"
+  listed = stool().layout.sheet
+  for (name, is_alike) in [("Ply", true), (" Ply  ", true), ("ply", false), ("P ly", false)] {
+    signed_on_it = stool_on(Sheet { ..listed, id: "removed", name }, stage: signed())
+    expect refusal("ann", :student, signed_on_it, stool())
+      == if is_alike { some(rule) } else { none }
+  }
+}
+
 test "a plan only moves forward if it passes with the shop's blade" {
   rule = "a plan only moves forward if it passes with the shop's blade"
   expect refusal("ann", :student, stool(), stool(seat: 1001)) is none
@@ -165,7 +175,7 @@ test "a plan only moves forward with every part's grain right" {
 test "a plan only moves forward while the shop lists a sheet of its name and size" {
   rule = "a plan only moves forward while the shop lists its sheet"
   listed = stool().layout.sheet
-  same = Sheet { ..listed, id: "removed" }
+  same = Sheet { ..listed, id: "removed", name: each("Ply", " Ply  ") }
   other = each(
     Sheet { ..listed, name: "ply" },
     Sheet { ..listed, length: 999.9 },
