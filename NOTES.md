@@ -25,6 +25,7 @@ There are none.
 17. Passing a plan on never changes its title, its layout or the earlier lines of its history.
 18. Nobody checks or signs a plan that they drew, or a later copy of it. Everyone who has been its author has drawn it, and everyone who has drawn it by the time that it's copied has drawn the copy too. That lasts when either is redrawn, or the original is deleted.
 19. Settling two devices' edits never gives a part a size that neither device had.
+20. Two sheets that differ only in stray spaces never put a plan on hold, or cost it a check or a signature.
 
 ### Who may see and do what
 
@@ -67,7 +68,7 @@ There are none.
 - On a plan that warns or is on hold, the "Passes" banner is plain, and says that it's for the plan's own blade and sheet. The editor judges by the shop's blade, so its banner is only plain while the plan stays on a removed sheet.
 - The shop lists 1 to 30 sheets, each with its longer side as its length.
 - A plan, and any copy of it, keeps a sheet that's taken off the list, and is on hold until its author chooses another or the sheet is added again. Its page and the editor name the sheet, and the page gives both reasons if the blade differs too.
-- Two sheets are the same if they have exactly the same name, length and width. Choosing a different sheet is a change of layout, and choosing the same one again isn't.
+- Two sheets are the same if they have the same name, length and width. Spaces at either end of a name don't count, and several in a row count as one, even in a name that's already saved. A tab or a no-break space is a space too. Capitals count. Choosing a different sheet is a change of layout, and choosing the same one again isn't.
 - A plan that's on hold keeps its check and signature, and can still be saved, copied, taken back, returned and deleted. One that has had its sheet is never on hold, and gets no warning of a removed sheet.
 - Someone who has 50 plans that haven't had a sheet can't start, copy or be passed another. A plan with 200 lines of history can't be sent for a check again, but a copy of it can.
 - A copy is a new draft, with no check, signature or history. One that was made before copies kept their original's authors counts as drawn only by its own.

@@ -50,7 +50,7 @@ That it finds a layout at all, or a best one, is only tested. So is reading and 
 
 No call to the server, including one that's added later, can save a change that breaks these rules. They're also checked on every change.
 
-- A plan is only sent for a check, checked, signed or given a sheet if it passes with the shop's blade, and the shop lists its sheet, by name and size.
+- A plan is only sent for a check, checked, signed or given a sheet if it passes with the shop's blade, and the shop lists its sheet, by name and size. Here and below, stray spaces in a sheet's name don't count.
 - No plan is sent, checked, signed or given a sheet with a part's grain the wrong way.
 - Nobody checks their own plan. A check is a student's, in their own name, on a plan that's waiting.
 - Only an instructor signs, in their own name, and only a checked plan that they neither drew nor checked.
@@ -63,6 +63,7 @@ No call to the server, including one that's added later, can save a change that 
 - Only an instructor hands out a sheet, for someone else's signed plan, which then never changes.
 - Only its author draws, renames, sends or deletes a plan. Only an instructor changes the shop, or anyone's name.
 - A plan is only started on, or changed to, a sheet that the shop lists. But a new plan, such as a copy, may use the same sheet as another of its author's plans.
+- A plan's sheet is never swapped for one of the same name and size, which would cancel its check and signature.
 - A plan is only returned with a note, by someone other than its author.
 - Each change of stage or author adds a line to the plan's history. Every new line is in the caller's name, and says what they've just done. When a plan is passed on, its line has the names that both students have then.
 - No line is changed, or removed without its plan, and a deleted plan leaves none behind.
@@ -116,6 +117,7 @@ The proofs trust Stet's store and its sign-in, and take each account to be a dif
 - That Arrange finds a best layout for up to eight parts, and only says that parts can't fit when they can't. It's compared with two slow models on tiny sheets, and with generated layouts that are known to pass.
 - That it does as well as plain strips, that a second press changes nothing, and Undo. A script times it in Chromium, where 26 parts take about 0.1 s.
 - That parts saved with no grain are "Either way", and their plan keeps its signature. A script tries that on an earlier release's data.
+- Which spaces in a sheet's name are stray. The proofs leave that to Stet's `unicode.words`, and a test draws names with any spacing. A script tries a plan that an earlier release held for one.
 - That a plan from an earlier release can be passed on, with its history. A script tries that.
 - That every part with any other fault is named, and the words that say why.
 - That a save's reply is what was typed, and that a stale screen can't overwrite it.

@@ -1,4 +1,5 @@
 // A layout is everything that a check and a signature vouch for.
+import unicode
 import ./geometry { Rect }
 import ./lengths { BladeWidth, Extent, Offset }
 
@@ -44,11 +45,14 @@ pub fn Sheet.rect(self) -> Rect {
   Rect { left: 0, top: 0, right: @length, bottom: @width }
 }
 
-pub fn Sheet.description(self) -> Text { "{@name}, {@length} × {@width}" }
+// A name is saved as it was typed, but its stray spaces can't be seen, and so don't count.
+fn Sheet.name_words(self) -> List<Str> { unicode.words(@name) }
+
+pub fn Sheet.description(self) -> Text { "{@name_words().join(" ")}, {@length} × {@width}" }
 
 // A sheet that's removed from the shop and added again has a new id, and is still the same sheet.
 pub fn Sheet.is_same_as(self, other: Sheet) -> Bool {
-  @name == other.name and @length == other.length and @width == other.width
+  @name_words() == other.name_words() and @length == other.length and @width == other.width
 }
 
 pub fn Sheet.is_listed_in(self, sheets: [Sheet]) -> Bool { sheets.any(it => @is_same_as(it)) }
