@@ -56,7 +56,7 @@ There are none.
 - A draft can be saved even if it fails. A layout with no parts doesn't pass.
 - A plan is for one sheet, with up to 26 parts, lettered A to Z. A side is 1 to 5000 mm, and a blade is 0.5 to 15 mm.
 - A length may be typed as 603.2 or 603,2. Thousands can't be grouped, so 1.200 and 1,200 are refused.
-- If two devices give a part different new sizes, by typing, Turn or Arrange, Save shows both whole sizes and asks which to keep. Their other edits combine field by field.
+- If two devices give a part different new sizes, by typing, Turn or Arrange, Save shows both whole sizes and asks which to keep. Their other edits combine field by field. Unsaved edits to a part from a release before that are only listed, to type again.
 - If edits from two devices come to over 26 parts, the editor keeps them all, and gives no verdict and saves nothing until some are removed.
 - Parts that overlap, are too close or run off the sheet are reported first. Parts that lock each other in are reported once those are fixed. Parts that lie the wrong way fail the layout, and are marked and named alongside either.
 - If a plan's title or layout changes while a reviewer has it open, they have to say that they've looked it over again before they can check it, sign it or hand out its sheet. Opening it afresh counts as a new look.

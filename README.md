@@ -56,7 +56,7 @@ No call to the server, including one that's added later, can save a change that 
 - Only an instructor signs, in their own name, and only a checked plan that they neither drew nor checked.
 - Only an instructor passes a plan on, and never one that has had its sheet. It keeps its title, layout and stage, with any check and signature.
 - Nobody checks or signs a plan that used to be theirs, and a plan isn't passed to someone whose check or signature is on it.
-- A new plan that starts with just the parts of some of its author's plans has the former authors of one of those, so they can't check or sign it either.
+- If a new plan starts with parts, and they're just those of some of its author's plans, it has the former authors of one of those. So they can't check or sign it either.
 - A new plan is a draft, and so is one whose layout has changed. That cancels its check, its signature and its place in the queue.
 - A plan's title doesn't change while it keeps a check or a signature.
 - Every change to a plan raises its revision, a number that tells one version of it from the next.
@@ -118,7 +118,7 @@ The proofs trust Stet's store and its sign-in, and take each account to be a dif
 - That it does as well as plain strips, that a second press changes nothing, and Undo. A script times it in Chromium, where 26 parts take about 0.1 s.
 - That parts saved with no grain are "Either way", and their plan keeps its signature. A script tries that on an earlier release's data.
 - Which spaces in a sheet's name are stray. The proofs leave that to Stet's `unicode.words`, and a test draws names with any spacing. A script tries a plan that an earlier release held for one.
-- That a plan from an earlier release can be passed on, with its history. A script tries that.
+- That a plan from an earlier release can be passed on, with its history, and that a copy from then stays as it was. Scripts try those.
 - That every part with any other fault is named, and the words that say why.
 - That a save's reply is what was typed, and that a stale screen can't overwrite it.
 - That a classmate can't learn a hidden plan's title, a note or an email address from any other reply.
