@@ -7,7 +7,7 @@ import ./account { joined, signed_in }
 import ./main { play }
 import ./passing
 import ./people { id_of, invited }
-import ./plans { drawn, seen_by }
+import ./plans { drawn, redraw, seen_by }
 import ./shop
 import ./sign_off { Class }
 import ./history
@@ -187,6 +187,11 @@ fn set_up_users(name: Str) -> Customer {
 // This leaves no plan waiting for a check, since the whole class may see those.
 fn take_every_step(class: Class, title: Str) {
   _ = class.plan_that_is(:issued, title)
-  _ = class.plan_that_is(:returned, title)
+  returned = class.plan_that_is(:returned, title)
+  redraw(class.ann, returned, design => {
+    design.parts[0].grain = :long_side
+    design.parts[1].grain = :short_side
+  })
+
   class.ann.send(Server.sign_off.withdraw(class.seen(class.plan_that_is(:waiting, title))))
 }
