@@ -6,26 +6,21 @@ There are none.
 
 ## Rules that must always hold
 
-1. A plan passes only if straight edge-to-edge cuts, allowing for the blade's width, free every part at its stated size. Following its numbered steps does that.
-2. Only a plan that passes is sent for a check, checked, signed or given a sheet.
-3. Students never check their own plans, including one that they've drawn, and a plan isn't passed to the student whose check it bears. A check comes from a classmate, in their own name, on a plan that's waiting for one.
-4. Only an instructor signs, in their own name, and only a checked plan that they neither drew nor checked. It isn't passed to its signer.
-5. Changing a layout cancels both the check and the signature.
-6. Only an instructor hands out a sheet, and only for a signed plan that isn't their own. That plan is then never changed or deleted, so it never gets a second sheet. Its author makes a copy to change.
-7. Only its author draws, renames or deletes a plan, or sends it for a check.
-8. A plan only moves forward while the shop has its blade and lists its sheet. Only an instructor changes the blade or the list of sheets, and a plan's sheet comes from that list.
-9. Nobody checks or signs a plan that has changed since they saw it.
-10. A plan is only returned with a note. A plan's history says just what was done to it, and by whom, and is never rewritten.
-11. While the shop's blade differs from a handed-out plan's, wider or narrower, the plan's page and its printout warn everyone who can open it.
-12. Each check, return, signature, handout and line of history keeps the name that its maker had at that moment. Who may do what goes by the account, and never by the name.
-13. A check and a signature only ever stand under the title that they were given for. The one exception is a plan that an earlier release retitled, which keeps both.
-14. No plan is sent, checked, signed or given a sheet with a part's grain the wrong way.
-15. Arranging never changes what's being made. It gives a passing layout of exactly the same parts, or leaves everything as it was.
-16. Only an instructor passes a plan on, and never one that has had its sheet.
-17. Passing a plan on never changes its title, its layout or the earlier lines of its history.
-18. Nobody checks or signs a plan that they drew, or a later copy of it. Everyone who has been its author has drawn it, and everyone who has drawn it by the time that it's copied has drawn the copy too. That lasts when either is redrawn, or the original is deleted.
-19. Settling two devices' edits never gives a part a size that neither device had.
-20. Two sheets that differ only in stray spaces never put a plan on hold, or cost it a check or a signature.
+1. **The verdict.** A plan passes only if straight edge-to-edge cuts, allowing for the blade's width, free every part at its stated size. Following its numbered steps does that.
+2. **Moving forward.** A plan is only sent for a check, checked, signed or given a sheet if it passes, with every part's grain right, while the shop has its blade and lists its sheet.
+3. **The shop.** Only an instructor changes the blade or the list of sheets, and a plan's sheet comes from that list. Two sheets are the same if they have the same name, length and width. Stray spaces in a name don't count, so they never put a plan on hold, or cost it a check or a signature.
+4. **Vouching.** Nobody checks or signs a plan that they've drawn, and a plan isn't passed to someone whose check or signature it bears.
+   - A check comes from a classmate, in their own name, on a plan that's waiting for one.
+   - A signature comes from an instructor, in their own name, on a plan that someone else has checked.
+   - Everyone who has been a plan's author has drawn it. Everyone who has drawn it by the time that it's copied has drawn the copy too, even once either is redrawn or the original is deleted.
+5. **Authors.** Only its author draws, renames or deletes a plan, or sends it for a check. Only an instructor passes it on to a new author, which never changes its title or its layout.
+6. **Changes.** Changing a layout cancels both the check and the signature, and nobody checks or signs a plan that has changed since they saw it. A check and a signature only stand under the title that they were given for, except on a plan that an earlier release retitled, which keeps both.
+7. **The handout.** Only an instructor hands out a sheet, and only for a signed plan that isn't their own. That plan is then never changed, passed on or deleted, so it never gets a second sheet. Its author makes a copy to change.
+8. **History.** A plan is only returned with a note. Its history says just what was done to it, and by whom, and is never rewritten, even when the plan is passed on.
+9. **Names.** Each check, return, signature, handout and line of history keeps the name that its maker had at that moment. Who may do what goes by the account, and never by the name.
+10. **The blade warning.** While the shop's blade differs from a handed-out plan's, wider or narrower, the plan's page and its printout warn everyone who can open it. They give both widths, and say to see the instructor before cutting, in place of the advice to go to the saw.
+11. **Arrange.** Arranging never changes what's being made. It gives a passing layout of exactly the same parts, or leaves everything as it was.
+12. **Two devices.** Settling two devices' edits never gives a part a size that neither device had. If they give it different new sizes, by typing, Turn or Arrange, Save shows both whole sizes and asks which to keep.
 
 ### Who may see and do what
 
@@ -39,44 +34,65 @@ There are none.
 
 ## Other rules
 
-- One server is one class, and only people whom an instructor invites may join it.
-- Every length is in millimetres, to a tenth. There are no inches.
-- The blade may hang over the edge of a piece, so a part may sit 1 mm from the sheet's edge. Two parts always need the blade's full width between them.
-- A part may lie right on a factory edge, with no trim.
+### Layouts
+
 - A layout is its sheet, its blade, and each part's name, size, position and grain. A plan's title isn't part of it.
+- Every length is in millimetres, to a tenth. It may be typed as 603.2 or 603,2. Thousands can't be grouped, so 1.200 and 1,200 are refused.
+- The blade may hang over the edge of a piece, so a part may sit 1 mm from the sheet's edge, or right on it with no trim. Two parts always need the blade's full width between them.
 - A sheet's grain runs along its length, left to right on the drawing. Each part says which of its sides must follow it: "Long side", "Short side" or "Either way". A square part is always right.
 - A new part starts as "Long side", and one that was saved before parts had a grain is "Either way". Turning or copying a part, or copying a plan, keeps the choice.
-- The list of parts and the printout give each part's grain in words, and the drawing shows it on each part that has room, by an arrow along the side that has to follow the grain. "Either way" has both arrows.
-- In the editor, on the page and on the printout, each cut's number is on its own cut, and doesn't overlap another while that cut has a spot that's clear of the other numbers. It covers a part's letter sooner than a number. A phone's numbers are larger, so they may be in other spots.
+- A draft can be saved even if it fails. A layout with no parts doesn't pass.
+- Parts that overlap, are too close or run off the sheet are reported first. Parts that lock each other in are reported once those are fixed. Parts that lie the wrong way are marked and named alongside either.
+
+### Limits
+
+- A plan is for one sheet, with up to 26 parts, lettered A to Z. A side is 1 to 5000 mm, and a blade is 0.5 to 15 mm.
+- The shop lists 1 to 30 sheets, each with its longer side as its length.
+- Someone who has 50 plans that haven't had a sheet can't start, copy or be passed another.
+- A plan with 200 lines of history can't be sent for a check again, but a copy of it can.
+
+### The drawing
+
+- In the editor, on the page and on the printout, each cut's number is on its own cut. It covers a part's letter sooner than another number. A phone's numbers are larger, so they may be in other spots.
+- The list of parts and the printout give each part's grain in words. The drawing shows it on each part that has room, by an arrow along the side that has to follow the grain. "Either way" has both arrows.
 - An arrow is in its part's top left corner. If a cut's number would cover it there, it moves to a clear spot on the part, and shrinks if it has to. On a part with no such spot, it stays in the corner.
-- Once a second finger is on the editor's drawing, a part that's being dragged goes back to where it was, and nothing moves until every finger has lifted. It doesn't zoom.
+
+### The editor
+
+- Once a second finger is on the drawing, a part that's being dragged goes back to where it was, and nothing moves until every finger has lifted.
 - Turn and Copy need a part's name and size, but not its position. Turn leaves the position as it was typed.
 - While a plan is checked or signed, a save that changes only its title is refused, and the editor says why. One that changes the layout may change the title too. Before the check, a new title cancels nothing.
+- Apart from a part's size, two devices' edits combine field by field. If they come to over 26 parts, the editor keeps them all, and gives no verdict and saves nothing until some are removed.
+- Unsaved edits to a part, from a release in which its size wasn't one field, are only listed, to type again.
+
+### Arranging
+
+- Arrange lays out all the parts on the chosen sheet, for the shop's blade, by moving and turning them. Positions may be blank or wrong. If a size is missing or invalid, it names that part and moves nothing.
+- It says that the parts can't fit only when no layout exists, and otherwise that it couldn't find one. It names any part that can't fit even alone.
+- The plain strips that it has to match lay each part with its grain right, and an "Either way" part with its long side along the sheet. The widest goes first, and the longest among equals, at the end of the first strip that has room, or else in a new strip below.
+- A layout that already passes stays as it is, unless Arrange finds a better one.
+- It answers within a second, and pressing it again changes nothing.
+- It saves nothing. Until the next edit, "Undo" puts back what was there before the parts moved. An edit is any change to the title, the sheet or a part, including one that's saved on another device. But Undo may outlast another device's save that changed only parts which Arrange had moved, and Save then still stops and asks. A reload also ends Undo, but a new blade or a press that moves nothing doesn't.
+
+### Signing off
+
 - Changing a layout also takes it out of the queue for a check. Changing it back restores nothing.
-- A draft can be saved even if it fails. A layout with no parts doesn't pass.
-- A plan is for one sheet, with up to 26 parts, lettered A to Z. A side is 1 to 5000 mm, and a blade is 0.5 to 15 mm.
-- A length may be typed as 603.2 or 603,2. Thousands can't be grouped, so 1.200 and 1,200 are refused.
-- If two devices give a part different new sizes, by typing, Turn or Arrange, Save shows both whole sizes and asks which to keep. Their other edits combine field by field. Unsaved edits to a part from a release before that are only listed, to type again.
-- If edits from two devices come to over 26 parts, the editor keeps them all, and gives no verdict and saves nothing until some are removed.
-- Parts that overlap, are too close or run off the sheet are reported first. Parts that lock each other in are reported once those are fixed. Parts that lie the wrong way fail the layout, and are marked and named alongside either.
 - If a plan's title or layout changes while a reviewer has it open, they have to say that they've looked it over again before they can check it, sign it or hand out its sheet. Opening it afresh counts as a new look.
 - The first classmate to check or return a plan settles it. Each queue lists the plan that has gone longest without a change first.
-- A disabled student's plans stay in the queues, until someone returns each one. An instructor can also pass them on.
-- An instructor may return a plan at any time from its request for a check until its sheet is handed out. That cancels its check and signature. It may be sent again unchanged.
-- A plan that's on hold for a new blade goes on if the old width is put back. Saving it takes the new blade, which is a change of layout, even if only the title was typed. A save is refused if the editor hadn't yet shown that blade.
-- The warning on a handed-out plan gives both widths, and says to see the instructor before cutting, in place of the advice to go to the saw. It goes if the old width is put back, and doesn't touch the plan, its history or its workbench card.
-- On a plan that warns or is on hold, the "Passes" banner is plain, and says that it's for the plan's own blade and sheet. The editor judges by the shop's blade, so its banner is only plain while the plan stays on a removed sheet.
-- The shop lists 1 to 30 sheets, each with its longer side as its length.
-- A plan, and any copy of it, keeps a sheet that's taken off the list, and is on hold until its author chooses another or the sheet is added again. Its page and the editor name the sheet, and the page gives both reasons if the blade differs too.
-- Two sheets are the same if they have the same name, length and width. Spaces at either end of a name don't count, and several in a row count as one, even in a name that's already saved. A tab or a no-break space is a space too. Capitals count. Choosing a different sheet is a change of layout, and choosing the same one again isn't.
-- A plan that's on hold keeps its check and signature, and can still be saved, copied, taken back, returned and deleted. One that has had its sheet is never on hold, and gets no warning of a removed sheet.
-- Someone who has 50 plans that haven't had a sheet can't start, copy or be passed another. A plan with 200 lines of history can't be sent for a check again, but a copy of it can.
-- A copy is a new draft, with no check, signature or history. One that was made before copies kept their original's authors counts as drawn only by its own.
 - While a plan that someone else has drawn is waiting, its author's page says that it needs a classmate who hasn't drawn it.
-- Deleting a plan deletes its history, including any note that it was returned with.
+- An instructor may return a plan at any time from its request for a check until its sheet is handed out. That cancels its check and signature. It may be sent again unchanged.
 - An instructor may draw plans too, which need a student's check and another instructor's signature and handout.
-- Students keep the name that they were invited by. An instructor can change their own. A plan's author and the lists of people show current names, but the class list's checker and signer are the names on the plan.
-- A stamp or a line that was saved with no name keeps the one that it showed when the server was upgraded.
+- A copy is a new draft, with no check, signature or history. One that was made before copies kept their original's authors counts as drawn only by its own.
+- Deleting a plan deletes its history, including any note that it was returned with.
+
+### Plans on hold
+
+- A plan that's on hold keeps its check and signature, and can still be saved, copied, taken back, returned and deleted. One that has had its sheet is never on hold, and gets no warning of a removed sheet.
+- A plan that's on hold for a new blade goes on if the old width is put back. Saving it takes the new blade, which is a change of layout, even if only the title was typed. A save is refused if the editor hadn't yet shown that blade.
+- A plan, and any copy of it, keeps a sheet that's taken off the list, and is on hold until its author chooses another or the sheet is added again. Its page and the editor name the sheet, and the page gives both reasons if the blade differs too.
+- Choosing a different sheet is a change of layout, and choosing the same one again isn't.
+- A space in a sheet's name is stray if it's at either end or follows another, even in a name that's already saved. A tab or a no-break space is a space too. Capitals count.
+- On a plan that's on hold or has the blade warning, the "Passes" banner is plain, and says that it's for the plan's own blade and sheet. The editor judges by the shop's blade, so its banner is only plain while the plan stays on a removed sheet.
 
 ### Passing a plan on
 
@@ -84,16 +100,12 @@ There are none.
 - The new author can do all that an author can, and sees its whole history, with the notes. A note that it was returned with stays in front of them until they ask for a check.
 - It keeps its stage, its check, its signature and its blade. It also keeps its place in a queue, so the time that's shown for its last change stays as it was.
 - Its history gets one line, with the names that the instructor and both students had then.
-- It can't go to its present author, an instructor, a disabled student or one who hasn't accepted their invitation, and the page doesn't list those. Nor can it go to a student who has 50 unfinished plans, or whose check or signature it bears, though the instructor can return it first. It can go back to a former author, or to the student who returned it.
+- It can't go to its present author, an instructor, a disabled student or one who hasn't accepted their invitation, and the page doesn't list those. It can go back to a former author, or to the student who returned it. It can go to its checker or signer once it has been returned.
 - It isn't passed if it has changed since the instructor saw it. Every refusal says why, and changes nothing.
 - Students who share a name are listed with their email addresses.
 
-### Arrange
+### People
 
-- It lays out all the parts on the chosen sheet, for the shop's blade, by moving and turning them. Positions may be blank or wrong. If a size is missing or invalid, it names that part and moves nothing.
-- If it finds no passing layout, nothing moves. It says that the parts can't fit only when no layout exists, and otherwise that it couldn't find one. It names any part that can't fit even alone.
-- One layout is better than another if it reaches less far from the sheet's top edge, or, if they tie, from its left edge. With up to eight parts, it finds a best layout whenever any exists.
-- With more parts, it does at least as well as plain strips. Those lay each part with its grain right, and an "Either way" part with its long side along the sheet. The widest goes first, and the longest among equals, at the end of the first strip that has room, or else in a new strip below.
-- A layout that already passes stays as it is, unless Arrange finds a better one.
-- It answers within a second, and pressing it again changes nothing.
-- It saves nothing. Until the next edit, "Undo" puts back what was there before the parts moved. An edit is any change to the title, the sheet or a part, including one that's saved on another device. But Undo may outlast another device's save that changed only parts which Arrange had moved, and Save then still stops and asks. A reload also ends Undo, but a new blade or a press that moves nothing doesn't.
+- A disabled student's plans stay in the queues, until someone returns each one.
+- Students keep the name that they were invited by. An instructor can change their own. A plan's author and the lists of people show current names, but the class list's checker and signer are the names on the plan.
+- A stamp or a line that was saved with no name keeps the one that it showed when the server was upgraded.
