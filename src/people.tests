@@ -59,3 +59,34 @@ test "an admin can disable another, even the first, but not themselves" with sce
     expect ann.send(Server.people.set_disabled(ann_id, true)) fails e and e.kind is :forbidden
   })
 }
+
+test "a withdrawn invitation lets nobody in, and its address can be invited again" with scenarios {
+  play(() => {
+    ((iva, _), since) = (invited("iva", :instructor), checkpoint())
+    inviting = Server.people.invite("di", "di@example.com", :student)
+    iva.send(inviting)
+    old_code = mailed_code("di", since)
+    iva.send(Server.people.withdraw(id_of(iva, "di")))
+    expect iva.send(Server.people.list()).map(person => person.name).sorted() == ["Admin", "iva"]
+    expect anonymous().send(Server.reset.set_password(old_code, "a-password")) fails e
+      and e.message == "This link has been used or has expired."
+    expect anonymous().send(Server.account.join("di", "di@example.com", "a-password", none)) fails e
+      and e.message == "You need an invitation to join."
+
+    since_withdrawal = checkpoint()
+    iva.send(inviting)
+    anonymous().send(Server.reset.set_password(mailed_code("di", since_withdrawal), "a-password"))
+    expect signed_in("di").send(Server.account.me()).name == "di"
+  })
+}
+
+test "a disabled student can't sign in until they're enabled" with scenarios {
+  play(() => {
+    ((iva, _), (_, cy_id)) = (invited("iva", :instructor), invited("cy"))
+    iva.send(Server.people.set_disabled(cy_id, true))
+    expect anonymous().send(Server.account.sign_in("cy@example.com", "a-password")) fails e
+      and e.message == "That account has been disabled."
+    iva.send(Server.people.set_disabled(cy_id, false))
+    expect signed_in("cy").send(Server.account.me()).name == "cy"
+  })
+}
