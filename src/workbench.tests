@@ -1,6 +1,6 @@
 import test_tabs { css, open_tab }
 import server/scenarios { becomes_true }
-import ./account { join_by_form }
+import ./account { joined, sign_in_by_form }
 import ./main { play }
 import ./sign_off { Class }
 
@@ -31,8 +31,8 @@ test "each person's workbench has their own plans, and just those that wait for 
 
 test "a new student starts a plan, and a sign-out clears every tab" with test_tabs {
   play(() => {
-    tab = open_tab("/")
-    join_by_form(tab, "ann")
+    (tab, _) = (open_tab("/"), joined("ann"))
+    sign_in_by_form(tab, "ann", "a-password")
     expect tab.is_visible("Press New plan to lay out your first sheet.")
     tab.click("New plan")
     tab.type("What are you making?", "Stool")
