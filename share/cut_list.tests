@@ -1,8 +1,6 @@
-import random
-import ./geometry { rect }
-import ./layouts { layout_of }
 import ./lengths { BladeWidth, Extent }
-import ./verdicts { passes, pinwheel, scattered }
+import ./samples { layout_of, pinwheel, rect, sawable, scattered }
+import ./verdicts { passes }
 
 fn steps_for(layout: Layout) -> List<Step> { assess(layout).steps }
 
@@ -93,45 +91,6 @@ test "following the steps in order leaves every part on the bench, at its stated
     layout = scattered(seed)
     if passes(layout) { expect_steps_to_work(layout) }
   }
-}
-
-// Divides a sheet by up to 25 edge-to-edge cuts, and puts a part in each piece.
-pub fn sawable(length: Extent, width: Extent, blade: BladeWidth, seed: u32) -> Layout {
-  var dice = random.new(seed), pieces: List<Rect> = [rect(0, 0, length, width)]
-  for _ in 0..dice.below(60) {
-    if pieces.size == 26 { break }
-    (position, is_rip) = (dice.below(pieces.size), dice.below(2) == 0)
-    piece = pieces[position]
-    room = (if is_rip { piece.width() } else { piece.length() }) - blade - 2
-    if room < 0 { continue }
-    kept = Mm.units(dice.below(room.units + 1)) + 1
-    (near, far) = if is_rip {
-      (Rect { ..piece, bottom: piece.top + kept }, Rect { ..piece, top: piece.top + kept + blade })
-    } else {
-      (
-        Rect { ..piece, right: piece.left + kept },
-        Rect { ..piece, left: piece.left + kept + blade },
-      )
-    }
-
-    pieces[position] = near
-    pieces.push(far)
-  }
-
-  for edit piece in pieces {
-    piece.left += waste(edit dice, piece.length(), blade)
-    piece.right -= waste(edit dice, piece.length(), blade)
-    piece.top += waste(edit dice, piece.width(), blade)
-    piece.bottom -= waste(edit dice, piece.width(), blade)
-  }
-
-  layout_of(pieces, length: length, width: width, blade: blade)
-}
-
-// The waste beside one edge of a part: none, a sliver, just the blade's width or a real offcut.
-fn waste(edit dice: random.Rng, side: Mm, blade: Mm) -> Mm {
-  choices = [0, 0, dice.below(blade.units), blade.units, dice.below(side.units)]
-  min(Mm.units(choices[dice.below(5)]), side - 1)
 }
 
 test "the steps work on any sheet and blade, to a tenth of a millimetre" (

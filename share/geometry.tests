@@ -1,6 +1,4 @@
-pub fn rect(x: Mm, y: Mm, length: Mm, width: Mm) -> Rect {
-  Rect { left: x, top: y, right: x + length, bottom: y + width }
-}
+import ./samples { rect }
 
 test "a cut takes the blade's width out of a piece" {
   piece = rect(100, 50, 600, 400)

@@ -1,33 +1,4 @@
-import ./geometry { rect }
-
-pub fn parts_at(rects: [Rect], grain: Grain = :either_way) -> Parts {
-  List.filled_by(rects.size, id => {
-    place = rects[id]
-    Part {
-      id,
-      name: "Part {id + 1}",
-      length: place.length(),
-      width: place.width(),
-      x: place.left,
-      y: place.top,
-      grain,
-    }
-  })
-}
-
-pub fn layout_of(
-  rects: [Rect],
-  length: Extent = 1000,
-  width: Extent = 500,
-  blade: BladeWidth = 3,
-  grain: Grain = :either_way,
-) -> Layout {
-  Layout {
-    sheet: Sheet { id: "ply", name: "Ply", length, width },
-    blade,
-    parts: parts_at(rects, grain: grain),
-  }
-}
+import ./samples { layout_of, rect }
 
 expect [letters([]), letters([25]), letters([0, 2]), letters([0, 1, 3])]
   == ["", "Z", "A and C", "A, B and D"]

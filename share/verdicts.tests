@@ -1,16 +1,5 @@
-import random
-import ./geometry { rect }
-import ./layouts { Grain, layout_of }
-
-// Four parts that chase each other round a square, with room for a 3 mm blade between any two.
-pub fn pinwheel(x: Mm = 0) -> List<Rect> {
-  [
-    rect(x, 0, 200, 100),
-    rect(x + 203, 0, 100, 200),
-    rect(x + 103, 203, 200, 100),
-    rect(x, 103, 100, 200),
-  ]
-}
+import ./layouts { Grain }
+import ./samples { layout_of, pinwheel, rect, scattered }
 
 fn faults_of(rects: [Rect]) -> List<Text> {
   judge(layout_of(rects)).faults().map(fault => fault.explanation(3))
@@ -83,20 +72,6 @@ test "grain is reported alongside a gap that's too small, or a knot" {
 }
 
 // ## Against a slow model
-
-// Scatters parts on a tiny sheet. Most of those that crowd another are dropped, so that the verdict
-// usually turns on the cuts.
-pub fn scattered(seed: Int) -> Layout {
-  var dice = random.new(u64(seed)), parts = List<Rect>()
-  blade = Mm(1 + dice.below(2))
-  for _ in 0..40 {
-    (length, width) = (1 + dice.below(7), 1 + dice.below(7))
-    part = rect(Mm(dice.below(13 - length)), Mm(dice.below(13 - width)), Mm(length), Mm(width))
-    if parts.all(other => other.gap_to(part) >= blade) or dice.below(400) == 0 { parts.push(part) }
-  }
-
-  layout_of(parts, length: 12, width: 12, blade: blade)
-}
 
 // Tries every whole-millimetre position for the blade, in every order.
 fn can_separate(parts: [Rect], blade: Mm) -> Bool {

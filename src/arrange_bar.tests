@@ -2,9 +2,9 @@
 import calls { Edit }
 import test_tabs { BrowserTab, css }
 import server/scenarios { TestClient, becomes_true, wait }
-import ../share/geometry { rect }
-import ../share/layouts { letter, parts_at }
+import ../share/layouts { letter }
 import ../share/lengths { Mm }
+import ../share/samples { parts_at, rect }
 import ./account { joined, signed_in }
 import ./main { play }
 import ./plans { design_of, drawn, redraw }

@@ -2,8 +2,8 @@
 import calls { Edit }
 import test_tabs { css }
 import server/scenarios { wait }
-import ../share/geometry { rect }
 import ../share/lengths { BladeWidth }
+import ../share/samples { rect }
 import ./history
 import ./main { play }
 import ./plans { drawn }

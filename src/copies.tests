@@ -1,7 +1,7 @@
 // Everyone who has drawn a plan by the time that it's copied has drawn the copy too.
 import test_tabs
 import server/scenarios { TestClient, kill, start }
-import ../share/geometry { rect }
+import ../share/samples { rect }
 import ./account { joined }
 import ./main { play }
 import ./passing { pass, set_role, stool }

@@ -1,8 +1,8 @@
 // The cuts' numbers, as a browser draws them. site/src/paper.tests has the placing itself.
 import test_tabs { BoundingBox, BrowserTab, css }
 import server/scenarios
-import ../share/geometry { rect }
 import ../share/lengths { Mm }
+import ../share/samples { rect }
 import ./account { joined }
 import ./arrange_bar { heaped }
 import ./main { play }

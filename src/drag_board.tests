@@ -2,7 +2,7 @@
 import random
 import test_tabs { BrowserTab, css }
 import server/scenarios
-import ../share/geometry { rect }
+import ../share/samples { rect }
 import ./account { joined }
 import ./main { play }
 import ./plans { drawn }

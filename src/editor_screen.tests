@@ -1,9 +1,8 @@
 import calls { Edit }
 import test_tabs { css }
 import server/scenarios { becomes_true, wait }
-import ../share/geometry { rect }
-import ../share/layouts { parts_at }
 import ../share/lengths { Mm }
+import ../share/samples { parts_at, rect }
 import ./account { joined, signed_in }
 import ./main { play }
 import ./plans { drawn, redraw, two_shelves }

@@ -1,8 +1,8 @@
 // Choosing a part's grain in the editor, and reading it back from a plan's screen.
 import test_tabs { BoundingBox, css }
 import server/scenarios
-import ../share/geometry { rect }
 import ../share/lengths { Mm }
+import ../share/samples { rect }
 import ./account { joined }
 import ./main { play }
 import ./plans { design_of, drawn, redraw }

@@ -1,6 +1,6 @@
 import server/saved_state
 import server/scenarios { TestClient }
-import ../share/layouts { layout_of }
+import ../share/samples { layout_of }
 import ./account { joined }
 import ./main { play }
 import ./plans { redraw }

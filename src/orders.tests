@@ -9,9 +9,9 @@ import server/http
 import server/members { Member }
 import server/rules
 import server/saved_state
-import ../share/geometry { rect }
-import ../share/layouts { Sheet, parts_at }
+import ../share/layouts { Sheet }
 import ../share/lengths { Extent }
+import ../share/samples { parts_at, rect }
 import ../share/statuses { Status }
 import ./passing
 import ./plans { Sketch, Version }

@@ -5,7 +5,7 @@ import ./account { joined, mailed_code, signed_in }
 import ./main { play }
 import ./passing { pass, stool }
 import ./people { id_of }
-import ./plans { drawn, redraw, seen_by }
+import ./plans { drawn, redraw }
 import ./reset
 import ./sign_off { Class }
 

@@ -1,7 +1,7 @@
 // These call the server directly, as anyone could.
 import calls { Edit }
 import server/scenarios { TestClient, anonymous, kill, start }
-import ../share/geometry { rect }
+import ../share/samples { rect }
 import ../share/statuses { Status }
 import ./account { joined, signed_in }
 import ./history { history_for }

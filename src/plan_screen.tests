@@ -1,7 +1,7 @@
 // Reads back what a plan's screen shows. The expected figures were worked out by hand.
 import test_tabs { BoundingBox, BrowserTab, css, role }
 import server/scenarios { wait }
-import ../share/geometry { rect }
+import ../share/samples { rect }
 import ./account { joined }
 import ./main { play }
 import ./plans { drawn }

@@ -1,6 +1,7 @@
 import server/scenarios { TestClient }
-import ../share/geometry { Rect, rect }
-import ../share/layouts { Parts, parts_at }
+import ../share/geometry { Rect }
+import ../share/layouts { Parts }
+import ../share/samples { parts_at, rect }
 import ./account { joined, signed_in }
 import ./main { play }
 import ./sign_off

@@ -2,8 +2,8 @@
 import calls { Edit }
 import test_tabs { BrowserTab, css }
 import server/scenarios
-import ../share/geometry { rect }
 import ../share/lengths { Extent }
+import ../share/samples { rect }
 import ./main { play }
 import ./plans { Design, design_of, drawn, redraw }
 import ./shop

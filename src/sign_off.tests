@@ -1,6 +1,6 @@
 // These call the server directly, as anyone could.
 import server/scenarios { TestClient, anonymous }
-import ../share/geometry { rect }
+import ../share/samples { rect }
 import ../share/statuses { Status }
 import ./access { Action }
 import ./account { joined, signed_in }

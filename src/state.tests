@@ -1,9 +1,9 @@
 // These tests break each rule in `State.rules` on purpose. The mutations never do, so nothing else
 // would notice if a rule were weakened or removed. Each names the rule that has to refuse, or else
 // another rule could refuse in its place. Ann, Bo and Cy are students, and Iva teaches.
-import ../share/geometry { rect }
-import ../share/layouts { Grain, Layout, layout_of }
+import ../share/layouts { Grain, Layout }
 import ../share/lengths { Mm }
+import ../share/samples { layout_of, rect }
 import ../share/statuses { Happening }
 import ./saved_plan { Stage }
 

@@ -2,8 +2,9 @@
 import random
 import test_tabs { BrowserTab, css }
 import server/scenarios { TestClient, wait }
-import ../share/geometry { Rect, rect }
-import ../share/layouts { Grain, parts_at }
+import ../share/geometry { Rect }
+import ../share/layouts { Grain }
+import ../share/samples { parts_at, rect }
 import ./account { joined, signed_in }
 import ./main { play }
 import ./plans { drawn, redraw }

@@ -1,9 +1,7 @@
 import random
-import ../../share/cut_list { sawable }
-import ../../share/geometry { rect }
-import ../../share/layouts { Grain, layout_of }
+import ../../share/layouts { Grain }
 import ../../share/lengths { BladeWidth, Extent, Mm }
-import ../../share/verdicts { pinwheel }
+import ../../share/samples { layout_of, pinwheel, rect, sawable }
 
 // Parts of these sizes, all at 0, 0 on a full sheet.
 fn heap(sizes: [(Mm, Mm)], grain: Grain = :long_side, blade: BladeWidth = 3.2) -> Layout {

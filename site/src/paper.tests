@@ -1,6 +1,5 @@
-import ../../share/cut_list { assess, sawable }
-import ../../share/geometry { rect }
-import ../../share/layouts { parts_at }
+import ../../share/cut_list { assess }
+import ../../share/samples { parts_at, rect, sawable }
 
 fn numbers_at(spots: List<Point>) -> NumberSpots { NumberSpots { usual: spots, on_phone: spots } }
 

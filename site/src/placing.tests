@@ -1,5 +1,5 @@
-import ../../share/geometry { rect }
-import ../../share/layouts { Grain, layout_of }
+import ../../share/layouts { Grain }
+import ../../share/samples { layout_of, rect }
 
 fn spot_among(others: [Rect]) -> Text {
   shelf = Part { id: 99, name: "Shelf", length: 400, width: 200, x: 7, y: 7 }
