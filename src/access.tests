@@ -3,15 +3,16 @@ import server/access_test { Customer }
 import server/scenarios { Reply, anonymous }
 import server/two_worlds
 import ../share/statuses { Status }
-import ./account { joined, signed_in }
+import ./helpers { Class, drawn, id_of, invited, joined, pass, redraw, seen_by, signed_in }
 import ./main { play }
-import ./passing
-import ./people { id_of, invited }
-import ./plans { drawn, redraw, seen_by }
-import ./shop
-import ./sign_off { Class }
-import ./history
+import ./people
+import ./sign_off
+import ./plans
 import ./workbench
+import ./history
+import ./account
+import ./shop
+import ./passing
 
 // This fails if a user can see or change what's another's, or use what's only for staff. It finds
 // each export by itself, so only what's meant for everyone is listed here.
@@ -74,7 +75,7 @@ test "a former author can't tell what a note on the plan says, whenever it was w
   two_worlds.run(play, worlds => {
     (class, cy) = (Class(), joined("cy"))
     id = class.plan_that_is(:checked)
-    if is_passed_first { passing.pass(class, id, "cy") }
+    if is_passed_first { pass(class, id, "cy") }
     seen = seen_by(class.iva, id)
     _ = worlds.secretly_either(
       owner: class.iva,
@@ -83,7 +84,7 @@ test "a former author can't tell what a note on the plan says, whenever it was w
       () => class.iva.post_call(Server.sign_off.send_back(seen, "Nearly there!")),
     )
 
-    if not is_passed_first { passing.pass(class, id, "cy") }
+    if not is_passed_first { pass(class, id, "cy") }
     cy.send(Server.sign_off.submit(seen_by(cy, id)))
     class.ann.send(Server.sign_off.submit(seen_by(class.ann, drawn(class.ann))))
   })

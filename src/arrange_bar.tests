@@ -1,30 +1,20 @@
 // Arrange and Undo, in the editor. site/src/arranging.tests has the search itself.
 import calls { Edit }
 import test_tabs { BrowserTab, css }
-import server/scenarios { TestClient, becomes_true, wait }
+import server/scenarios { becomes_true, wait }
 import ../share/layouts { letter }
 import ../share/lengths { Mm }
-import ../share/samples { parts_at, rect }
-import ./account { joined, signed_in }
+import ../share/samples { rect }
+import ./helpers { Class, design_of, drawn, has_plain_banner, heaped, joined, redraw, signed_in }
 import ./main { play }
-import ./plans { design_of, drawn, redraw }
-import ./sheet_hold { has_plain_banner }
 import ./shop
-import ./sign_off { Class }
+import ./plans
 
 with scenarios
 
 const bookcase: [(Mm, Mm)] = [
   (1500, 300), (1500, 300), (764, 300), (764, 300), (762, 280), (762, 280), (762, 280), (80, 764),
 ]
-
-// A plan with "Long side" parts of these sizes, all at 0, 0.
-pub fn heaped(author: TestClient, sizes: [(Mm, Mm)]) -> Text {
-  id = drawn(author, "Bookcase", [])
-  rects = sizes.map(((length, width)) => rect(0, 0, length, width))
-  redraw(author, id, design => { design.parts = parts_at(rects, grain: :long_side) })
-  id
-}
 
 // What's in every field of each row.
 fn rows(tab: BrowserTab) -> List<Text> {

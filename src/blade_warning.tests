@@ -4,12 +4,12 @@ import test_tabs { css }
 import server/scenarios { wait }
 import ../share/lengths { BladeWidth }
 import ../share/samples { rect }
-import ./history
+import ./helpers { Class, drawn }
 import ./main { play }
-import ./plans { drawn }
-import ./shop
-import ./sign_off { Class }
+import ./sign_off
+import ./history
 import ./workbench
+import ./shop
 
 with scenarios
 

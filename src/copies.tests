@@ -2,11 +2,10 @@
 import test_tabs
 import server/scenarios { TestClient, kill, start }
 import ../share/samples { rect }
-import ./account { joined }
+import ./helpers { Class, drawn, joined, pass, redraw, seen_by, set_role, stool }
 import ./main { play }
-import ./passing { pass, set_role, stool }
-import ./plans { drawn, redraw, seen_by }
-import ./sign_off { Class }
+import ./sign_off
+import ./plans
 import ./workbench
 
 const for_anyone = "Any classmate can now check it."

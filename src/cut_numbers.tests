@@ -3,10 +3,8 @@ import test_tabs { BoundingBox, BrowserTab, css }
 import server/scenarios
 import ../share/lengths { Mm }
 import ../share/samples { rect }
-import ./account { joined }
-import ./arrange_bar { heaped }
+import ./helpers { drawn, heaped, joined }
 import ./main { play }
-import ./plans { drawn }
 
 with scenarios
 

@@ -3,9 +3,8 @@ import random
 import test_tabs { BrowserTab, css }
 import server/scenarios
 import ../share/samples { rect }
-import ./account { joined }
+import ./helpers { drawn, joined }
 import ./main { play }
-import ./plans { drawn }
 
 with scenarios
 

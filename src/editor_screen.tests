@@ -3,11 +3,10 @@ import test_tabs { css }
 import server/scenarios { becomes_true, wait }
 import ../share/lengths { Mm }
 import ../share/samples { parts_at, rect }
-import ./account { joined, signed_in }
+import ./helpers { Class, drawn, joined, redraw, signed_in, two_shelves }
 import ./main { play }
-import ./plans { drawn, redraw, two_shelves }
+import ./plans
 import ./shop
-import ./sign_off { Class }
 
 with scenarios
 

@@ -3,10 +3,9 @@
 import test_tabs { BrowserTab, css }
 import server/scenarios { wait }
 import ../share/statuses { Status }
-import ./account { signed_in }
+import ./helpers { Class, redraw, signed_in }
 import ./main { play }
-import ./plans { redraw }
-import ./sign_off { Class }
+import ./sign_off
 
 with scenarios
 

@@ -3,10 +3,8 @@ import test_tabs { BoundingBox, css }
 import server/scenarios
 import ../share/lengths { Mm }
 import ../share/samples { rect }
-import ./account { joined }
+import ./helpers { Class, design_of, drawn, joined, redraw }
 import ./main { play }
-import ./plans { design_of, drawn, redraw }
-import ./sign_off { Class }
 
 with scenarios
 

@@ -1,17 +1,13 @@
 import server/saved_state
-import server/scenarios { TestClient }
+import server/scenarios
 import ../share/samples { layout_of }
-import ./account { joined }
+import ./helpers { Class, history_for, joined, redraw }
 import ./main { play }
-import ./plans { redraw }
 import ./saved_plan { Stamp }
-import ./sign_off { Class }
+import ./sign_off
+import ./plans
 
 with scenarios
-
-pub fn history_for(person: TestClient, id: Str) -> List<Text> {
-  person.send(Server.history.of_plan(id)).reversed().map(entry => "{entry.name} {entry.what}")
-}
 
 test "a returned plan needs a new check, and its note is only for its author and the instructor" {
   play(() => {

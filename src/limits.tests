@@ -1,12 +1,12 @@
 // What one student can pile up. Each classmate's workbench loads every plan that's waiting.
 import calls { Seen }
 import server/scenarios
-import ./account { joined }
-import ./history
+import ./helpers { Class, drawn, joined, seen_by }
 import ./main { play }
-import ./plans { Version, drawn, seen_by }
-import ./sign_off { Class }
+import ./plans { Version }
+import ./sign_off
 import ./workbench
+import ./history
 
 test "one student can't flood their classmates' workbench" with scenarios {
   set_time_limit(2m)

@@ -13,8 +13,9 @@ import ../share/layouts { Sheet }
 import ../share/lengths { Extent }
 import ../share/samples { parts_at, rect }
 import ../share/statuses { Status }
+import ./helpers { Sketch }
 import ./passing
-import ./plans { Sketch, Version }
+import ./plans { Version }
 import ./roles { Role }
 import ./sign_off
 import ./state { database, State }

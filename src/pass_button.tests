@@ -1,13 +1,12 @@
 // Passes plans on by the page.
 import test_tabs { BrowserTab, css, role }
 import server/scenarios { anonymous, becomes_true, checkpoint, kill, start, wait }
-import ./account { joined, mailed_code, signed_in }
+import ./helpers { Class, drawn, id_of, joined, mailed_code, pass, redraw, signed_in, stool }
 import ./main { play }
-import ./passing { pass, stool }
-import ./people { id_of }
-import ./plans { drawn, redraw }
+import ./plans
+import ./people
 import ./reset
-import ./sign_off { Class }
+import ./sign_off
 
 with scenarios
 

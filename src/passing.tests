@@ -1,33 +1,20 @@
 // These call the server directly, as anyone could.
 import calls { Edit }
 import server/scenarios { TestClient, anonymous, kill, start }
-import ../share/samples { rect }
 import ../share/statuses { Status }
-import ./account { joined, signed_in }
-import ./history { history_for }
+import ./helpers {
+  Class, design_of, drawn, history_for, id_of, joined, pass, redraw, seen_by, set_role, signed_in,
+  stool,
+}
 import ./main { play }
-import ./people { id_of }
-import ./plans { Design, ShownPlan, design_of, drawn, redraw, seen_by }
-import ./register
-import ./roles { Role }
-import ./shop
-import ./sign_off { Class }
+import ./plans { Design, ShownPlan }
 import ./workbench
+import ./register
+import ./sign_off
+import ./shop
+import ./people
 
 with scenarios
-
-// Takes a new plan of Ann's, with one part of 800 × 300, as far as `status`.
-pub fn stool(class: Class, status: Status) -> Text {
-  class.advanced(
-    drawn(class.ann, "Stool", [rect(0, 0, 800, 300)]),
-    status,
-    "The seat is too narrow.",
-  )
-}
-
-pub fn pass(class: Class, id: Str, name: Str) {
-  class.iva.send(Server.passing.pass_on(seen_by(class.iva, id), id_of(class.iva, name)))
-}
 
 // Returns the words of a refusal, which must have changed nothing.
 fn refusal(class: Class, caller: TestClient, id: Str, name: Str) -> Text {
@@ -47,11 +34,6 @@ fn can_open(person: TestClient, id: Str) -> Bool {
   if reply.status() == 200 { return true }
   expect (reply.status(), reply.body) == (missing.status(), missing.body)
   false
-}
-
-pub fn set_role(name: Str, role: Role) {
-  admin = signed_in("admin")
-  admin.send(Server.people.set_role(id_of(admin, name), role))
 }
 
 test "a draft moves to its new author's workbench, and is closed to the former one" {

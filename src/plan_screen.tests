@@ -2,14 +2,13 @@
 import test_tabs { BoundingBox, BrowserTab, css, role }
 import server/scenarios { wait }
 import ../share/samples { rect }
-import ./account { joined }
+import ./helpers { drawn, joined }
 import ./main { play }
-import ./plans { drawn }
 
 with scenarios
 
 // Gives some attributes of the one element that a selector matches.
-pub fn attributes(tab: BrowserTab, selector: Str, names: Str) -> Text {
+fn attributes(tab: BrowserTab, selector: Str, names: Str) -> Text {
   names.words().list().map(name => tab.attribute(css(selector), name) else "?").join(" ")
 }
 

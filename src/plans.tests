@@ -1,48 +1,10 @@
-import server/scenarios { TestClient }
-import ../share/geometry { Rect }
-import ../share/layouts { Parts }
-import ../share/samples { parts_at, rect }
-import ./account { joined, signed_in }
+import server/scenarios
+import ../share/samples { rect }
+import ./helpers { design_of, drawn, joined, redraw, seen_by, signed_in, two_shelves }
 import ./main { play }
 import ./sign_off
 
 with scenarios
-
-// Two parts in a row, with just room for the shop's 3.2 mm blade between them.
-pub fn two_shelves() -> List<Rect> { [rect(0, 0, 800, 300), rect(803.2, 0, 600, 300)] }
-
-// Creates a plan on a full sheet, and returns its id.
-pub fn drawn(author: TestClient, title: Title = "Shelves", rects: [Rect] = two_shelves()) -> Text {
-  id = author.send(Server.plans.create(title, "full"))
-  redraw(author, id, design => { design.parts = parts_at(rects) })
-  id
-}
-
-// A design with a layout's parts, which are easier for a test to make and to change.
-pub data Sketch { title: Title, sheet_id: Text, parts: Parts }
-
-pub fn Sketch.design(self) -> Design {
-  Design { title: @title, sheet_id: @sheet_id, parts: design_parts(@parts) }
-}
-
-pub fn sketch_of(author: TestClient, id: Str) -> Sketch {
-  plan = author.send(Server.plans.get(id))
-  Sketch { title: plan.title, sheet_id: plan.layout.sheet.id, parts: plan.layout.parts }
-}
-
-pub fn design_of(author: TestClient, id: Str) -> Design { sketch_of(author, id).design() }
-
-pub fn redraw(author: TestClient, id: Str, change: fn(edit Sketch)) {
-  saved = sketch_of(author, id)
-  var changed = copy saved
-  change(edit changed)
-  blade = author.send(Server.shop.setup()).blade
-  _ = author.send(Server.plans.save(id, blade, Edit.of(saved.design(), changed.design())))
-}
-
-pub fn seen_by(person: TestClient, id: Str) -> Seen<Version> {
-  Seen.of(person.send(Server.plans.get(id)).version)
-}
 
 test "a plan takes its sheet and its blade from the shop" {
   play(() => {

@@ -3,11 +3,11 @@ import calls { Edit }
 import tasks
 import test_tabs { css }
 import server/scenarios { becomes_true, kill, start, wait }
-import ./account { joined }
-import ./history
+import ./helpers { Class, design_of, joined, redraw, two_shelves }
 import ./main { play }
-import ./plans { design_of, redraw, two_shelves }
-import ./sign_off { Class }
+import ./sign_off
+import ./history
+import ./plans
 
 with scenarios
 

@@ -1,7 +1,7 @@
 import test_tabs { css }
 import server/scenarios { becomes_true }
+import ./helpers { Class }
 import ./main { play }
-import ./sign_off { Class }
 
 test "an instructor sees every plan, who put their name to it, and who has none"
     with scenarios, test_tabs {

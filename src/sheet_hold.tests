@@ -1,13 +1,14 @@
 // Plans on a sheet that the shop has stopped listing.
 import calls { Edit }
-import test_tabs { BrowserTab, css }
+import test_tabs { css }
 import server/scenarios
 import ../share/lengths { Extent }
 import ../share/samples { rect }
+import ./helpers { Class, design_of, drawn, has_plain_banner, redraw }
 import ./main { play }
-import ./plans { Design, design_of, drawn, redraw }
+import ./plans { Design }
 import ./shop
-import ./sign_off { Class }
+import ./sign_off
 
 with scenarios
 
@@ -28,11 +29,6 @@ fn Class.signed_on_removed_half(self) -> Text {
   @iva.send(Server.sign_off.sign(@seen(id)))
   @iva.send(Server.shop.remove_sheet(half))
   id
-}
-
-pub fn has_plain_banner(tab: BrowserTab) -> Bool {
-  tab.has_text(css(".verdict"), "Passes for this plan's own blade and sheet.")
-    and tab.count(css(".verdict .success")) == 0
 }
 
 test "a plan for a sheet of the wrong size is held until its author chooses another"

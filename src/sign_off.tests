@@ -3,51 +3,11 @@ import server/scenarios { TestClient, anonymous }
 import ../share/samples { rect }
 import ../share/statuses { Status }
 import ./access { Action }
-import ./account { joined, signed_in }
+import ./helpers { Class, design_of, drawn, joined, redraw, seen_by, signed_in, sketch_of }
 import ./main { play }
-import ./people { invited }
-import ./plans { design_of, drawn, redraw, seen_by, sketch_of }
+import ./people
 
 with scenarios
-
-// Ann draws, Bo checks, and Iva is their instructor.
-pub data Class { ann: TestClient, bo: TestClient, iva: TestClient }
-
-pub fn Class.new() -> Class {
-  Class { ann: joined("ann"), bo: joined("bo"), iva: invited("iva", :instructor).0 }
-}
-
-// Takes a new plan of Ann's as far as `status`, and returns its id.
-pub fn Class.plan_that_is(self, status: Status, title: Str = "Shelves") -> Text {
-  @advanced(drawn(@ann, title), status, "{title}: too narrow.")
-}
-
-// The same for a draft that she already has. Bo gives the note, if he's to return it.
-pub fn Class.advanced(self, id: Text, status: Status, note: Note) -> Text {
-  if status is :draft { return id }
-  @ann.send(Server.sign_off.submit(@seen(id)))
-  if status is :waiting { return id }
-  if status is :returned {
-    @bo.send(Server.sign_off.send_back(@seen(id), note))
-    return id
-  }
-
-  @bo.send(Server.sign_off.check(@seen(id)))
-  if status is :checked { return id }
-  @iva.send(Server.sign_off.sign(@seen(id)))
-  if status is :issued { @iva.send(Server.sign_off.hand_out(@seen(id))) }
-  id
-}
-
-// Takes a draft of Ann's as far as its signature.
-pub fn Class.get_signed(self, id: Str) {
-  @ann.send(Server.sign_off.submit(@seen(id)))
-  @bo.send(Server.sign_off.check(@seen(id)))
-  @iva.send(Server.sign_off.sign(@seen(id)))
-}
-
-pub fn Class.seen(self, id: Str) -> Seen<Version> { seen_by(@ann, id) }
-pub fn Class.status(self, id: Str) -> Status { @ann.send(Server.plans.get(id)).status }
 
 test "a plan is checked, signed and given its sheet, each in the right name" {
   play(() => {

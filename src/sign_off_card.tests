@@ -2,9 +2,8 @@
 import calls
 import test_tabs { css }
 import server/scenarios { becomes_true }
+import ./helpers { Class, drawn }
 import ./main { play }
-import ./plans { drawn }
-import ./sign_off { Class }
 import ./shop
 
 with scenarios

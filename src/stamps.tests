@@ -3,13 +3,13 @@ import calls { Edit }
 import test_tabs { css }
 import server/scenarios { TestClient, kill, start }
 import ../share/statuses { Status }
-import ./account { signed_in }
-import ./history
+import ./helpers { Class, redraw, signed_in }
 import ./main { play }
-import ./people
-import ./plans { redraw }
+import ./sign_off
 import ./register
-import ./sign_off { Class }
+import ./plans
+import ./history
+import ./people
 
 with scenarios
 

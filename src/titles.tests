@@ -1,9 +1,10 @@
 // A check and a signature only stand under the title that they were given for.
 import test_tabs { css }
 import server/scenarios
+import ./helpers { Class, design_of, redraw }
 import ./main { play }
-import ./plans { design_of, redraw }
-import ./sign_off { Class }
+import ./sign_off
+import ./plans
 
 with scenarios
 

@@ -5,9 +5,9 @@ import server/scenarios { TestClient, wait }
 import ../share/geometry { Rect }
 import ../share/layouts { Grain }
 import ../share/samples { parts_at, rect }
-import ./account { joined, signed_in }
+import ./helpers { drawn, joined, redraw, signed_in }
 import ./main { play }
-import ./plans { drawn, redraw }
+import ./plans
 
 with scenarios
 

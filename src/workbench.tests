@@ -1,8 +1,8 @@
 import test_tabs { css, open_tab }
 import server/scenarios { becomes_true }
-import ./account { joined, sign_in_by_form }
+import ./helpers { Class, joined, sign_in_by_form }
 import ./main { play }
-import ./sign_off { Class }
+import ./sign_off
 
 with scenarios
 

@@ -1,0 +1,179 @@
+// The helpers that scenes share. One that only a single file needs stays in that file.
+//
+// `Server.FILE.NAME(…)` makes the call that the page would. A client's `send` sends it and returns
+// the result, or fails as it would on the page. `post_call` returns the whole reply.
+import calls { Edit, Seen }
+import test_tabs { BrowserTab, css }
+import server/scenarios {
+  Checkpoint, TestClient, anonymous, as_user, becomes_true, checkpoint, last_as_reply,
+}
+import ../share/designs { design_parts }
+import ../share/geometry { Rect }
+import ../share/layouts { Parts }
+import ../share/lengths { Mm }
+import ../share/samples { parts_at, rect }
+import ../share/statuses { Note, Status }
+import ./plans { Design, Version }
+import ./roles { Role }
+import ./saved_plan { Title }
+import ./people
+import ./reset
+import ./account
+import ./shop
+import ./history
+import ./sign_off
+import ./passing
+
+// ## People
+
+// A student who has accepted their invitation, and signed in.
+pub fn joined(name: Str) -> TestClient { invited(name).0 }
+
+// Returns someone whom the admin has invited, and their account's id.
+pub fn invited(name: Str, role: Role = :student) -> (TestClient, Text) {
+  (admin, since) = (signed_in("admin"), checkpoint())
+  admin.send(Server.people.invite(name, "{name}@example.com", role))
+  anonymous().send(Server.reset.set_password(mailed_code(name, since), "a-password"))
+  (signed_in(name), id_of(admin, name))
+}
+
+pub fn id_of(staff: TestClient, name: Str) -> Text {
+  everyone = staff.send(Server.people.list())
+  copy (everyone.first_where(it => it.email == "{name}@example.com") else panic("not listed")).id
+}
+
+pub fn set_role(name: Str, role: Role) {
+  admin = signed_in("admin")
+  admin.send(Server.people.set_role(id_of(admin, name), role))
+}
+
+// Returns the code in the newest mail to them, which starts with a link that ends in it.
+pub fn mailed_code(name: Str, since: Checkpoint) -> Text {
+  to_them: Text = "MAIL {name.lower_ascii()}@example.com"
+  expect becomes_true(20s, () => not since.outgoing_calls(to_them).is_empty())
+  line = copy last_as_reply(since.outgoing_calls(to_them)).body.lines()[0]
+  Text(line.cut('#').1 else panic("the mail starts with a link"))
+}
+
+// The settings in `play` add an admin, who is `signed_in("admin")`.
+pub fn signed_in(name: Str) -> TestClient {
+  signing_in = Server.account.sign_in("{name}@example.com", "a-password")
+  as_user(name).with_login(anonymous().post_call(signing_in))
+}
+
+pub fn sign_in_by_form(tab: BrowserTab, name: Str, password: Str) {
+  tab.type("Email", "{name}@example.com")
+  tab.type("Password", password)
+  tab.click("Sign in")
+}
+
+// ## Plans
+
+// Two parts in a row, with just room for the shop's 3.2 mm blade between them.
+pub fn two_shelves() -> List<Rect> { [rect(0, 0, 800, 300), rect(803.2, 0, 600, 300)] }
+
+// Creates a plan on a full sheet, and returns its id.
+pub fn drawn(author: TestClient, title: Title = "Shelves", rects: [Rect] = two_shelves()) -> Text {
+  id = author.send(Server.plans.create(title, "full"))
+  redraw(author, id, design => { design.parts = parts_at(rects) })
+  id
+}
+
+// A plan with "Long side" parts of these sizes, all at 0, 0.
+pub fn heaped(author: TestClient, sizes: [(Mm, Mm)]) -> Text {
+  id = drawn(author, "Bookcase", [])
+  rects = sizes.map(((length, width)) => rect(0, 0, length, width))
+  redraw(author, id, design => { design.parts = parts_at(rects, grain: :long_side) })
+  id
+}
+
+// A design with a layout's parts, which are easier for a test to make and to change.
+pub data Sketch { title: Title, sheet_id: Text, parts: Parts }
+
+pub fn Sketch.design(self) -> Design {
+  Design { title: @title, sheet_id: @sheet_id, parts: design_parts(@parts) }
+}
+
+pub fn sketch_of(author: TestClient, id: Str) -> Sketch {
+  plan = author.send(Server.plans.get(id))
+  Sketch { title: plan.title, sheet_id: plan.layout.sheet.id, parts: plan.layout.parts }
+}
+
+pub fn design_of(author: TestClient, id: Str) -> Design { sketch_of(author, id).design() }
+
+pub fn redraw(author: TestClient, id: Str, change: fn(edit Sketch)) {
+  saved = sketch_of(author, id)
+  var changed = copy saved
+  change(edit changed)
+  blade = author.send(Server.shop.setup()).blade
+  _ = author.send(Server.plans.save(id, blade, Edit.of(saved.design(), changed.design())))
+}
+
+pub fn seen_by(person: TestClient, id: Str) -> Seen<Version> {
+  Seen.of(person.send(Server.plans.get(id)).version)
+}
+
+pub fn history_for(person: TestClient, id: Str) -> List<Text> {
+  person.send(Server.history.of_plan(id)).reversed().map(entry => "{entry.name} {entry.what}")
+}
+
+// ## A class
+
+// Ann draws, Bo checks, and Iva is their instructor.
+pub data Class { ann: TestClient, bo: TestClient, iva: TestClient }
+
+pub fn Class.new() -> Class {
+  Class { ann: joined("ann"), bo: joined("bo"), iva: invited("iva", :instructor).0 }
+}
+
+// Takes a new plan of Ann's as far as `status`, and returns its id.
+pub fn Class.plan_that_is(self, status: Status, title: Str = "Shelves") -> Text {
+  @advanced(drawn(@ann, title), status, "{title}: too narrow.")
+}
+
+// The same for a draft that she already has. Bo gives the note, if he's to return it.
+pub fn Class.advanced(self, id: Text, status: Status, note: Note) -> Text {
+  if status is :draft { return id }
+  @ann.send(Server.sign_off.submit(@seen(id)))
+  if status is :waiting { return id }
+  if status is :returned {
+    @bo.send(Server.sign_off.send_back(@seen(id), note))
+    return id
+  }
+
+  @bo.send(Server.sign_off.check(@seen(id)))
+  if status is :checked { return id }
+  @iva.send(Server.sign_off.sign(@seen(id)))
+  if status is :issued { @iva.send(Server.sign_off.hand_out(@seen(id))) }
+  id
+}
+
+// Takes a draft of Ann's as far as its signature.
+pub fn Class.get_signed(self, id: Str) {
+  @ann.send(Server.sign_off.submit(@seen(id)))
+  @bo.send(Server.sign_off.check(@seen(id)))
+  @iva.send(Server.sign_off.sign(@seen(id)))
+}
+
+pub fn Class.seen(self, id: Str) -> Seen<Version> { seen_by(@ann, id) }
+pub fn Class.status(self, id: Str) -> Status { @ann.send(Server.plans.get(id)).status }
+
+// Takes a new plan of Ann's, with one part of 800 × 300, as far as `status`.
+pub fn stool(class: Class, status: Status) -> Text {
+  class.advanced(
+    drawn(class.ann, "Stool", [rect(0, 0, 800, 300)]),
+    status,
+    "The seat is too narrow.",
+  )
+}
+
+pub fn pass(class: Class, id: Str, name: Str) {
+  class.iva.send(Server.passing.pass_on(seen_by(class.iva, id), id_of(class.iva, name)))
+}
+
+// ## The page
+
+pub fn has_plain_banner(tab: BrowserTab) -> Bool {
+  tab.has_text(css(".verdict"), "Passes for this plan's own blade and sheet.")
+    and tab.count(css(".verdict .success")) == 0
+}
