@@ -3,7 +3,7 @@ import server/access_test { Customer }
 import server/scenarios { Reply, anonymous }
 import server/two_worlds
 import ../share/statuses { Status }
-import ./helpers { Class, drawn, id_of, invited, joined, pass, redraw, seen_by, signed_in }
+import ./helpers { Class, drawn, id_of, invited, joined, redraw, seen_by, signed_in }
 import ./main { play }
 import ./people
 import ./sign_off
@@ -62,8 +62,7 @@ test "a classmate can't tell what an instructor's note says, even on a plan that
       () => class.iva.post_call(Server.sign_off.send_back(seen, "Nearly there!")),
     )
 
-    class.ann.send(Server.sign_off.submit(class.seen(id)))
-    class.bo.send(Server.sign_off.check(class.seen(id)))
+    class.advance(id, :checked)
     class.bo.send(Server.sign_off.submit(seen_by(class.bo, drawn(class.bo))))
   })
 }
@@ -75,7 +74,7 @@ test "a former author can't tell what a note on the plan says, whenever it was w
   two_worlds.run(play, worlds => {
     (class, cy) = (Class(), joined("cy"))
     id = class.plan_that_is(:checked)
-    if is_passed_first { pass(class, id, "cy") }
+    if is_passed_first { class.pass(id, "cy") }
     seen = seen_by(class.iva, id)
     _ = worlds.secretly_either(
       owner: class.iva,
@@ -84,7 +83,7 @@ test "a former author can't tell what a note on the plan says, whenever it was w
       () => class.iva.post_call(Server.sign_off.send_back(seen, "Nearly there!")),
     )
 
-    if not is_passed_first { pass(class, id, "cy") }
+    if not is_passed_first { class.pass(id, "cy") }
     cy.send(Server.sign_off.submit(seen_by(cy, id)))
     class.ann.send(Server.sign_off.submit(seen_by(class.ann, drawn(class.ann))))
   })

@@ -5,7 +5,7 @@ import server/scenarios { becomes_true, wait }
 import ../share/layouts { letter }
 import ../share/lengths { Mm }
 import ../share/samples { rect }
-import ./helpers { Class, design_of, drawn, has_plain_banner, heaped, joined, redraw, signed_in }
+import ./helpers { Class, catch_up, design_of, has_plain_banner, heaped, joined, redraw, signed_in }
 import ./main { play }
 import ./shop
 import ./plans
@@ -101,7 +101,7 @@ test "Arrange says why it moves nothing" with test_tabs {
     expect_refusal(tab, too_large)
 
     admin.send(Server.shop.remove_sheet(admin.send(Server.shop.setup()).sheets[1].id))
-    wait(20s)
+    catch_up()
     expect report(tab) == ""
     expect_refusal(tab, "Choose a sheet first.")
   })
@@ -135,16 +135,16 @@ test "Undo outlasts a new blade and a press that fails, and leaves nothing to ca
     with test_tabs {
   play(() => {
     class = Class()
-    id = drawn(class.ann, "Doors", [rect(0, 0, 2000, 608.4), rect(400, 611.6, 2000, 608.4)])
-    class.get_signed(id)
+    doors = [rect(0, 0, 2000, 608.4), rect(400, 611.6, 2000, 608.4)]
+    id = class.plan_that_is(:signed, "Doors", doors)
     tab = class.ann.open_tab("/plans/{id}/edit")
     tab.click("Arrange")
     expect tab.is_visible("Saving this layout will cancel both the check and the signature.")
     _ = class.iva.send(Server.shop.set_blade(Edit.of(3.2, 3.3)))
-    wait(20s)
+    catch_up()
     expect_refusal(tab, "These parts can't fit on this sheet with a 3.3 mm blade.")
     _ = class.iva.send(Server.shop.set_blade(Edit.of(3.3, 3.2)))
-    wait(20s)
+    catch_up()
     tab.click("Undo")
     tab.click("Save plan")
     expect tab.address() == "/plans/{id}" and class.status(id) is :signed
@@ -159,9 +159,9 @@ test "a held plan is arranged for the new blade, which only counts once it's sav
     tab = class.ann.open_tab("/plans/{id}/edit")
     tab.click("Arrange")
     tab.click("Save plan")
-    class.get_signed(id)
+    class.advance(id, :signed)
     _ = class.iva.send(Server.shop.set_blade(Edit.of(3.2, 4)))
-    wait(20s)
+    catch_up()
     for button in ["Cancel", "Save plan"] {
       expect class.status(id) is :signed and has_plain_banner(tab)
       expect tab.has_text(css("main"), "It's on hold")

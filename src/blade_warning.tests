@@ -1,12 +1,11 @@
 // A blade that changes after a plan has had its sheet, when it's too late for a hold.
 import calls { Edit }
 import test_tabs { css }
-import server/scenarios { wait }
+import server/scenarios
 import ../share/lengths { BladeWidth }
 import ../share/samples { rect }
-import ./helpers { Class, drawn }
+import ./helpers { Class, catch_up }
 import ./main { play }
-import ./sign_off
 import ./history
 import ./workbench
 import ./shop
@@ -20,11 +19,8 @@ test "everyone is warned, on screen and on paper, while the blade isn't a handed
   set_time_limit(2m)
   play(() => {
     class = Class()
-    id = drawn(class.ann, "Doors", [rect(0, 0, 1218.4, 600), rect(1221.6, 0, 1218.4, 600)])
-    class.ann.send(Server.sign_off.submit(class.seen(id)))
-    class.bo.send(Server.sign_off.check(class.seen(id)))
-    class.iva.send(Server.sign_off.sign(class.seen(id)))
-    class.iva.send(Server.sign_off.hand_out(class.seen(id)))
+    doors = [rect(0, 0, 1218.4, 600), rect(1221.6, 0, 1218.4, 600)]
+    id = class.plan_that_is(:issued, "Doors", doors)
     version = class.seen(id).value
     lines = class.ann.send(Server.history.of_plan(id))
     bench = class.ann.send(Server.workbench.get())
@@ -33,7 +29,7 @@ test "everyone is warned, on screen and on paper, while the blade isn't a handed
     changes: [(BladeWidth, BladeWidth)] = [(3.2, 4), (4, 2.4), (2.4, 3.2)]
     for (was, blade) in changes {
       _ = class.iva.send(Server.shop.set_blade(Edit.of(was, blade)))
-      wait(20s)
+      catch_up()
       warning = "This plan allows for a 3.2 mm blade, but the shop's is now {blade} mm. If the sheet isn't cut yet, see the instructor before cutting."
       for tab in tabs {
         for is_printing in [true, false] {

@@ -2,7 +2,7 @@
 import test_tabs
 import server/scenarios { TestClient, kill, start }
 import ../share/samples { rect }
-import ./helpers { Class, drawn, joined, pass, redraw, seen_by, set_role, stool }
+import ./helpers { Class, drawn, joined, redraw, seen_by, set_role }
 import ./main { play }
 import ./sign_off
 import ./plans
@@ -19,8 +19,8 @@ test "a former author can't check or sign the new author's copy" with scenarios,
   set_time_limit(2m)
   play(() => {
     (class, cy) = (Class(), joined("cy"))
-    original = stool(class, :draft)
-    pass(class, original, "cy")
+    original = class.stool(:draft)
+    class.pass(original, "cy")
     id = cy.send(Server.plans.duplicate(original))
     send_for_check(cy, id)
     expect class.ann.send(Server.workbench.to_check()).is_empty()
@@ -47,9 +47,9 @@ test "that lasts through more copies, a redrawing and a restart, and covers no o
   set_time_limit(2m)
   play(() => {
     (class, cy) = (Class(), joined("cy"))
-    original = stool(class, :draft)
+    original = class.stool(:draft)
     early = class.ann.send(Server.plans.duplicate(original))
-    pass(class, original, "cy")
+    class.pass(original, "cy")
     first = cy.send(Server.plans.duplicate(original))
     last = cy.send(Server.plans.duplicate(first))
     for id in [original, first] { cy.send(Server.plans.delete(seen_by(cy, id))) }

@@ -1,9 +1,9 @@
 import calls { Edit }
 import test_tabs { css }
-import server/scenarios { becomes_true, wait }
+import server/scenarios { becomes_true }
 import ../share/lengths { Mm }
 import ../share/samples { parts_at, rect }
-import ./helpers { Class, drawn, joined, redraw, signed_in, two_shelves }
+import ./helpers { Class, catch_up, drawn, joined, redraw, signed_in, two_shelves }
 import ./main { play }
 import ./plans
 import ./shop
@@ -187,14 +187,14 @@ test "a new title that crosses a slip in the blade's width doesn't cost the sign
     tab.set_network(:late_request(2s))
     tab.click("Save plan")
     _ = class.iva.send(Server.shop.set_blade(Edit.of(3.2, 2.3)))
-    wait(20s)
+    catch_up()
     expect class.status(id) is :signed
     expect tab.has_text(css("form"), "The shop's blade is now 2.3 mm.")
     expect tab.is_visible("Saving this layout will cancel both the check and the signature.")
 
     tab.set_network(:ok)
     _ = class.iva.send(Server.shop.set_blade(Edit.of(2.3, 3.2)))
-    wait(20s)
+    catch_up()
     tab.click("Save plan")
     expect tab.has_text(css("form"), "was checked as “Shelves”") and class.status(id) is :signed
   })
@@ -209,7 +209,7 @@ test "a layout doesn't pass on another sheet, once the chosen one is taken off t
     tab.type("Sheet", "Half, 1220 × 1220")
     expect tab.texts(css(".verdict li")) == ["B runs off the sheet."]
     admin.send(Server.shop.remove_sheet(admin.send(Server.shop.setup()).sheets[1].id))
-    wait(20s)
+    catch_up()
     expect not tab.has_text(css("main"), "Passes.")
   })
 }
@@ -233,7 +233,7 @@ test "there's a verdict, and there are cuts, only while every measurement is kno
 
     tab.type("Sheet", "Birch, 2500 × 1250")
     admin.send(Server.shop.remove_sheet(admin.send(Server.shop.setup()).sheets[1].id))
-    wait(20s)
+    catch_up()
     expect tab.count(css(".verdict, .cut")) == 0
     tab.type("Sheet", "Full sheet, 2440 × 1220")
     expect tab.has_text(css(".verdict"), "Passes.") and tab.count(css(".cut")) == 3

@@ -1,16 +1,13 @@
 // A plan that changes while a reviewer has it open. Their page follows it, so it always names the
 // latest revision, and the server can't tell that they read another.
 import test_tabs { BrowserTab, css }
-import server/scenarios { wait }
+import server/scenarios
 import ../share/statuses { Status }
-import ./helpers { Class, redraw, signed_in }
+import ./helpers { Class, catch_up, redraw, signed_in }
 import ./main { play }
 import ./sign_off
 
 with scenarios
-
-// Gives an open page the time to show the latest change.
-fn catch_up() { wait(20s) }
 
 fn press_if_offered(tab: BrowserTab, label: Str) {
   if tab.is_visible(label) { tab.click(label) }
@@ -41,7 +38,7 @@ test "someone who opens a plan again after it has changed isn't stopped" with te
     iva = class.iva.open_tab("/plans/{id}")
     iva.click("Workbench")
     redraw(class.ann, id, design => { design.parts[0].width = 900 })
-    class.advance(id, :checked)
+    class.advance(id, :checked, is_watched: true)
     iva.click(css("#to-sign a"))
     iva.click("Sign this plan")
     expect class.status(id) is :signed
@@ -55,7 +52,7 @@ test "an instructor is stopped once if a plan was returned and sent again unchan
     id = class.plan_that_is(:checked)
     iva = class.iva.open_tab("/plans/{id}")
     signed_in("admin").send(Server.sign_off.send_back(class.seen(id), "Mind the grain."))
-    class.advance(id, :checked)
+    class.advance(id, :checked, is_watched: true)
     iva.click("Sign this plan")
     expect iva.has_text(css("body"), "has changed since") and class.status(id) is :checked
     iva.click("Sign this plan")
@@ -64,19 +61,6 @@ test "an instructor is stopped once if a plan was returned and sent again unchan
 }
 
 // ## Every approval, after every kind of change
-
-// Takes a plan on to `goal`, with a wait after each step, so that an open page sees every stage.
-fn Class.advance(self, id: Str, goal: Status) {
-  while @status(id) != goal {
-    match @status(id) {
-      :draft | :returned => @ann.send(Server.sign_off.submit(@seen(id)))
-      :waiting => @bo.send(Server.sign_off.check(@seen(id)))
-      else => @iva.send(Server.sign_off.sign(@seen(id)))
-    }
-
-    catch_up()
-  }
-}
 
 // Who opens the plan, at which stage, and the stage at which they press.
 table Approval   | opened: Status | pressed: Status | label: Str {
@@ -116,7 +100,7 @@ test "a reviewer's first press counts just when the plan is still the one that t
     })
 
     catch_up()
-    class.advance(id, approval.pressed)
+    class.advance(id, approval.pressed, is_watched: true)
     press_if_offered(tab, approval.label)
     press_if_offered(tab, "Hand it out")
     expect (class.status(id) != approval.pressed) == (change is :nothing)

@@ -73,7 +73,7 @@ test "a new grain cancels the check and the signature, after a warning" with tes
     class = Class()
     id = drawn(class.ann, "Shelf", [rect(0, 0, 900, 300)])
     redraw(class.ann, id, design => { design.parts[0].grain = :long_side })
-    class.get_signed(id)
+    class.advance(id, :signed)
     tab = class.ann.open_tab("/plans/{id}/edit")
     tab.type("A: Grain", "Either way")
     expect tab.is_visible("Saving this layout will cancel both the check and the signature.")

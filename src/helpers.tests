@@ -5,14 +5,14 @@
 import calls { Edit, Seen }
 import test_tabs { BrowserTab, css }
 import server/scenarios {
-  Checkpoint, TestClient, anonymous, as_user, becomes_true, checkpoint, last_as_reply,
+  Checkpoint, TestClient, anonymous, as_user, becomes_true, checkpoint, last_as_reply, wait,
 }
 import ../share/designs { design_parts }
 import ../share/geometry { Rect }
 import ../share/layouts { Parts }
 import ../share/lengths { Mm }
 import ../share/samples { parts_at, rect }
-import ../share/statuses { Note, Status }
+import ../share/statuses { Status }
 import ./plans { Design, Version }
 import ./roles { Role }
 import ./saved_plan { Title }
@@ -126,52 +126,56 @@ pub fn Class.new() -> Class {
   Class { ann: joined("ann"), bo: joined("bo"), iva: invited("iva", :instructor).0 }
 }
 
-// Takes a new plan of Ann's as far as `status`, and returns its id.
-pub fn Class.plan_that_is(self, status: Status, title: Str = "Shelves") -> Text {
-  @advanced(drawn(@ann, title), status, "{title}: too narrow.")
-}
-
-// The same for a draft that she already has. Bo gives the note, if he's to return it.
-pub fn Class.advanced(self, id: Text, status: Status, note: Note) -> Text {
-  if status is :draft { return id }
-  @ann.send(Server.sign_off.submit(@seen(id)))
-  if status is :waiting { return id }
-  if status is :returned {
-    @bo.send(Server.sign_off.send_back(@seen(id), note))
-    return id
-  }
-
-  @bo.send(Server.sign_off.check(@seen(id)))
-  if status is :checked { return id }
-  @iva.send(Server.sign_off.sign(@seen(id)))
-  if status is :issued { @iva.send(Server.sign_off.hand_out(@seen(id))) }
-  id
-}
-
-// Takes a draft of Ann's as far as its signature.
-pub fn Class.get_signed(self, id: Str) {
-  @ann.send(Server.sign_off.submit(@seen(id)))
-  @bo.send(Server.sign_off.check(@seen(id)))
-  @iva.send(Server.sign_off.sign(@seen(id)))
-}
-
 pub fn Class.seen(self, id: Str) -> Seen<Version> { seen_by(@ann, id) }
 pub fn Class.status(self, id: Str) -> Status { @ann.send(Server.plans.get(id)).status }
 
-// Takes a new plan of Ann's, with one part of 800 × 300, as far as `status`.
-pub fn stool(class: Class, status: Status) -> Text {
-  class.advanced(
-    drawn(class.ann, "Stool", [rect(0, 0, 800, 300)]),
-    status,
-    "The seat is too narrow.",
-  )
+// Takes a plan of Ann's from the stage that it's at to `goal`. It's Bo who returns it, if that's
+// the goal. If it `is_watched`, an open page has the time to show every stage.
+pub fn Class.advance(self, id: Str, goal: Status, is_watched: Bool = false) {
+  loop {
+    plan = @ann.send(Server.plans.get(id))
+    if plan.status == goal { return }
+    seen = Seen.of(plan.version)
+    match plan.status {
+      :draft | :returned => @ann.send(Server.sign_off.submit(seen))
+      :waiting if goal is :returned =>
+        @bo.send(Server.sign_off.send_back(seen, "{plan.title}: too narrow."))
+      :waiting => @bo.send(Server.sign_off.check(seen))
+      :checked => @iva.send(Server.sign_off.sign(seen))
+      :signed => @iva.send(Server.sign_off.hand_out(seen))
+      :issued => panic("the plan was already past its goal")
+    }
+
+    if is_watched { catch_up() }
+  }
 }
 
-pub fn pass(class: Class, id: Str, name: Str) {
-  class.iva.send(Server.passing.pass_on(seen_by(class.iva, id), id_of(class.iva, name)))
+// Takes a new plan of Ann's as far as `status`, and returns its id.
+pub fn Class.plan_that_is(
+  self,
+  status: Status,
+  title: Title = "Shelves",
+  rects: [Rect] = two_shelves(),
+) -> Text {
+  id = drawn(@ann, title, rects)
+  @advance(id, status)
+  id
+}
+
+// The same, for a plan with one part of 800 × 300.
+pub fn Class.stool(self, status: Status) -> Text {
+  @plan_that_is(status, "Stool", [rect(0, 0, 800, 300)])
+}
+
+// Iva passes a plan to the student who has this name.
+pub fn Class.pass(self, id: Str, name: Str) {
+  @iva.send(Server.passing.pass_on(seen_by(@iva, id), id_of(@iva, name)))
 }
 
 // ## The page
+
+// Gives an open page the time to show the latest change.
+pub fn catch_up() { wait(20s) }
 
 pub fn has_plain_banner(tab: BrowserTab) -> Bool {
   tab.has_text(css(".verdict"), "Passes for this plan's own blade and sheet.")

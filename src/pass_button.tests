@@ -1,7 +1,7 @@
 // Passes plans on by the page.
 import test_tabs { BrowserTab, css, role }
 import server/scenarios { anonymous, becomes_true, checkpoint, kill, start, wait }
-import ./helpers { Class, drawn, id_of, joined, mailed_code, pass, redraw, signed_in, stool }
+import ./helpers { Class, catch_up, drawn, id_of, joined, mailed_code, redraw, signed_in }
 import ./main { play }
 import ./plans
 import ./people
@@ -24,7 +24,7 @@ test "a disabled student's signed plan is passed on, and its new author gets the
     with test_tabs {
   play(() => {
     (class, cy) = (Class(), joined("cy"))
-    id = stool(class, :signed)
+    id = class.stool(:signed)
     signed = class.ann.send(Server.plans.get(id))
     class.iva.send(Server.people.set_disabled(id_of(class.iva, "ann"), true))
     wait(10m)
@@ -57,16 +57,16 @@ test "the note is in front of the new author, and the former one's open editor s
     with test_tabs {
   play(() => {
     (class, cy) = (Class(), joined("cy"))
-    id = stool(class, :returned)
+    id = class.stool(:returned)
     ann = class.ann.open_tab("/plans/{id}/edit")
     ann.type("A: Width", "350")
     ann.set_network(:late_request(5s))
     ann.click("Save plan")
-    pass(class, id, "cy")
+    class.pass(id, "cy")
     expect becomes_true(30s, () => ann.has_text(css("body"), "That plan isn't open to you."))
     wait(30s)
     for address in ["/plans/{id}", "/plans/{id}/edit"] {
-      expect cy.open_tab(address).has_text(css(".open-note"), "The seat is too narrow.")
+      expect cy.open_tab(address).has_text(css(".open-note"), "Stool: too narrow.")
     }
 
     expect cy.send(Server.plans.get(id)).layout.parts[0].width == 300
@@ -77,14 +77,14 @@ test "only an instructor is offered it, on a student's plan that hasn't had its 
     with test_tabs {
   play(() => {
     class = Class()
-    (waiting, own) = ("/plans/{stool(class, :waiting)}", "/plans/{drawn(class.iva)}")
+    (waiting, own) = ("/plans/{class.stool(:waiting)}", "/plans/{drawn(class.iva)}")
     expect class.iva.open_tab(waiting).is_visible(button)
     for (person, address) in [
       (class.ann, waiting),
       (class.bo, waiting),
       (class.iva, own),
       (signed_in("admin"), own),
-      (class.iva, "/plans/{stool(class, :issued)}"),
+      (class.iva, "/plans/{class.stool(:issued)}"),
     ] {
       tab = person.open_tab(address)
       expect tab.is_visible("Print") and not tab.is_visible(button)
@@ -99,7 +99,7 @@ test "the list has the other students who can sign in, and tells namesakes apart
     anonymous().send(Server.reset.set_password(mailed_code("cyrus", since), "a-password"))
     class.iva.send(Server.people.invite("ed", "ed@example.com", :student))
     class.iva.send(Server.people.set_disabled(id_of(class.iva, "di"), true))
-    id = stool(class, :draft)
+    id = class.stool(:draft)
     iva = class.iva.open_tab("/plans/{id}")
     iva.click(button)
     iva.press_in("New author", "down")
@@ -115,7 +115,7 @@ test "an instructor is told why a plan can't be passed, even if that's only just
     with test_tabs {
   play(() => {
     (class, _, admin) = (Class(), joined("cy"), signed_in("admin"))
-    id = stool(class, :signed)
+    id = class.stool(:signed)
     iva = class.iva.open_tab("/plans/{id}")
     choose(iva, "bo")
     iva.click("Pass it on")
@@ -124,12 +124,12 @@ test "an instructor is told why a plan can't be passed, even if that's only just
 
     choose(iva, "cy")
     admin.send(Server.people.set_disabled(id_of(admin, "cy"), true))
-    wait(20s)
+    catch_up()
     iva.click("Pass it on")
     expect iva.has_text(css("dialog"), "is disabled")
 
     admin.send(Server.sign_off.hand_out(class.seen(id)))
-    wait(20s)
+    catch_up()
     expect iva.has_text(css("dialog"), "This plan has already had its sheet.")
     expect iva.is_disabled("Pass it on") and author(class, id) == "ann"
   })
@@ -139,11 +139,11 @@ test "an instructor is stopped once if the plan changed while they had it open" 
   is_dialog_open = each(false, true)
   play(() => {
     (class, _) = (Class(), joined("cy"))
-    id = stool(class, :draft)
+    id = class.stool(:draft)
     iva = class.iva.open_tab("/plans/{id}")
     if is_dialog_open { choose(iva, "cy") }
     redraw(class.ann, id, design => { design.parts[0].width = 350 })
-    wait(20s)
+    catch_up()
     if not is_dialog_open { choose(iva, "cy") }
     iva.click("Pass it on")
     expect iva.has_text(css("body"), "has changed since") and author(class, id) == "ann"
@@ -156,11 +156,11 @@ test "an instructor who is asked about one student doesn't hand the sheet to ano
     with test_tabs {
   play(() => {
     (class, _) = (Class(), joined("cy"))
-    id = stool(class, :signed)
+    id = class.stool(:signed)
     admin = signed_in("admin").open_tab("/plans/{id}")
     admin.click("Hand out a sheet")
-    pass(class, id, "cy")
-    wait(20s)
+    class.pass(id, "cy")
+    catch_up()
     admin.click("Hand it out")
     expect admin.has_text(css("body"), "has changed since")
     expect class.iva.send(Server.plans.get(id)).status is :signed
@@ -170,7 +170,7 @@ test "an instructor who is asked about one student doesn't hand the sheet to ano
 test "a plan is passed once, with no complaint, whatever the network does" with test_tabs {
   play(() => {
     (class, _) = (Class(), joined("cy"))
-    iva = class.iva.open_tab("/plans/{stool(class, :draft)}")
+    iva = class.iva.open_tab("/plans/{class.stool(:draft)}")
     choose(iva, "cy")
     iva.set_network(each(:lost_request(1), :lost_reply(1), :repeat(5s)))
     iva.click("Pass it on")

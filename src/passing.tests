@@ -3,8 +3,7 @@ import calls { Edit }
 import server/scenarios { TestClient, anonymous, kill, start }
 import ../share/statuses { Status }
 import ./helpers {
-  Class, design_of, drawn, history_for, id_of, joined, pass, redraw, seen_by, set_role, signed_in,
-  stool,
+  Class, design_of, drawn, history_for, id_of, joined, redraw, seen_by, set_role, signed_in,
 }
 import ./main { play }
 import ./plans { Design, ShownPlan }
@@ -39,9 +38,9 @@ fn can_open(person: TestClient, id: Str) -> Bool {
 test "a draft moves to its new author's workbench, and is closed to the former one" {
   play(() => {
     (class, cy) = (Class(), joined("cy"))
-    id = stool(class, :draft)
+    id = class.stool(:draft)
     design = design_of(class.ann, id)
-    pass(class, id, "cy")
+    class.pass(id, "cy")
     expect cy.send(Server.workbench.get()).own.map(card => (card.id, card.status)) == [(id, :draft)]
     expect class.ann.send(Server.workbench.get()).own.is_empty() and design_of(cy, id) == design
     expect class.iva.send(Server.register.lines()).map(line => line.student) == ["cy"]
@@ -63,10 +62,10 @@ test "at every stage, a plan carries on as it was, and its new author has the fo
   play(() => {
     (class, cy) = (Class(), joined("cy"))
     for status in Status.all.filter(it => it is not :issued) {
-      id = stool(class, status)
+      id = class.stool(status)
       (was, lines) =
         (class.ann.send(Server.plans.get(id)), class.ann.send(Server.history.of_plan(id)))
-      pass(class, id, "cy")
+      class.pass(id, "cy")
       version = Version { id, revision: was.version.revision + 1 }
       expect cy.send(Server.plans.get(id))
         == ShownPlan { ..was, author: "cy", has_former_authors: true, version }
@@ -89,10 +88,10 @@ test "at every stage, a plan carries on as it was, and its new author has the fo
 test "a returned plan's note follows it, and the former authors lose sight of it" {
   play(() => {
     (class, cy, di) = (Class(), joined("cy"), joined("di"))
-    id = stool(class, :returned)
-    pass(class, id, "cy")
-    pass(class, id, "di")
-    note = `bo returned("The seat is too narrow.")`
+    id = class.stool(:returned)
+    class.pass(id, "cy")
+    class.pass(id, "di")
+    note = `bo returned("Stool: too narrow.")`
     expect di.send(Server.plans.get(id)).status is :returned
     expect history_for(di, id)
       == ["ann submitted", note, `iva passed("ann", "cy")`, `iva passed("cy", "di")`]
@@ -107,9 +106,9 @@ test "a returned plan's note follows it, and the former authors lose sight of it
 test "a plan that's on hold stays on hold, until its new author saves it" {
   play(() => {
     (class, cy) = (Class(), joined("cy"))
-    id = stool(class, :checked)
+    id = class.stool(:checked)
     _ = class.iva.send(Server.shop.set_blade(Edit.of(3.2, 4)))
-    pass(class, id, "cy")
+    class.pass(id, "cy")
     held = cy.send(Server.plans.get(id))
     expect held.check?.name == "bo" and held.layout.blade == 3.2 and held.hold is not none
     redraw(cy, id, _ => {})
@@ -121,7 +120,7 @@ test "a plan that's on hold stays on hold, until its new author saves it" {
 test "only an instructor passes a plan, from a student to another who can take it" {
   play(() => {
     (class, _, _) = (Class(), joined("cy"), joined("di"))
-    (id, iva) = (stool(class, :draft), class.iva)
+    (id, iva) = (class.stool(:draft), class.iva)
     iva.send(Server.people.set_disabled(id_of(iva, "di"), true))
     iva.send(Server.people.invite("ed", "ed@example.com", :student))
     expect refusal(class, class.ann, id, "cy") == "Only an instructor can do that."
@@ -134,8 +133,7 @@ test "only an instructor passes a plan, from a student to another who can take i
     expect refusal(class, iva, id, "ed") == "ed hasn't accepted their invitation yet."
     expect iva.send(Server.passing.pass_on(class.seen(id), "nobody")) fails e
       and e.message == "That student isn't in the class."
-    expect refusal(class, iva, stool(class, :issued), "cy")
-      == "This plan has already had its sheet."
+    expect refusal(class, iva, class.stool(:issued), "cy") == "This plan has already had its sheet."
     for instructor in [iva, signed_in("admin")] {
       expect refusal(class, instructor, drawn(iva), "cy")
         == "Only a student's plan can be passed on."
@@ -147,12 +145,12 @@ test "a student with 50 unfinished plans can't be passed another, and one that's
   set_time_limit(2m)
   play(() => {
     (class, cy) = (Class(), joined("cy"))
-    (id, starting) = (stool(class, :draft), Server.plans.create("Box", "full"))
+    (id, starting) = (class.stool(:draft), Server.plans.create("Box", "full"))
     first = cy.send(starting)
     for _ in 1..50 { _ = cy.send(starting) }
     expect refusal(class, class.iva, id, "cy").starts_with("cy already has 50 plans")
     cy.send(Server.plans.delete(seen_by(cy, first)))
-    pass(class, id, "cy")
+    class.pass(id, "cy")
     expect cy.send(starting) fails e and e.message.contains("up to 50 plans")
   })
 }
@@ -160,20 +158,20 @@ test "a student with 50 unfinished plans can't be passed another, and one that's
 test "a plan isn't passed if it has changed since the instructor saw it" {
   play(() => {
     (class, _) = (Class(), joined("cy"))
-    id = stool(class, :draft)
+    id = class.stool(:draft)
     passing = Server.passing.pass_on(class.seen(id), id_of(class.iva, "cy"))
     redraw(class.ann, id, design => { design.parts[0].width = 350 })
     expect class.iva.send(passing) fails e and e.code == "changed_elsewhere"
     expect class.ann.send(Server.plans.get(id)).is_mine
-    pass(class, id, "cy")
+    class.pass(id, "cy")
   })
 }
 
 test "a plan keeps its place in the queue, and its line keeps the names, through a restart" {
   play(() => {
     (class, _) = (Class(), joined("cy"))
-    (first, second) = (stool(class, :checked), stool(class, :checked))
-    pass(class, first, "cy")
+    (first, second) = (class.stool(:checked), class.stool(:checked))
+    class.pass(first, "cy")
     set_role("ann", :instructor)
     _ = class.ann.send(Server.account.rename(Edit.of("ann", "Anna")))
     kill()
@@ -188,14 +186,14 @@ test "a plan keeps its place in the queue, and its line keeps the names, through
 test "a plan isn't passed to its checker or its signer, until it has been returned" {
   play(() => {
     class = Class()
-    (checked, signed) = (stool(class, :checked), stool(class, :signed))
+    (checked, signed) = (class.stool(:checked), class.stool(:signed))
     for id in [checked, signed] {
       expect refusal(class, class.iva, id, "bo")
         .starts_with("bo checked this plan, and nobody checks their own.")
     }
 
     class.iva.send(Server.sign_off.send_back(class.seen(checked), "Bo takes over."))
-    pass(class, checked, "bo")
+    class.pass(checked, "bo")
 
     set_role("iva", :student)
     new_class = Class { ..class, iva: signed_in("admin") }
@@ -207,8 +205,8 @@ test "a plan isn't passed to its checker or its signer, until it has been return
 test "a former author can't check or sign a plan, but can have it back" {
   play(() => {
     (class, cy) = (Class(), joined("cy"))
-    id = stool(class, :waiting)
-    pass(class, id, "cy")
+    id = class.stool(:waiting)
+    class.pass(id, "cy")
     expect class.ann.send(Server.plans.get(id)).actions == [:send_back]
     expect class.ann.send(Server.workbench.to_check()).is_empty()
     expect class.ann.send(Server.sign_off.check(class.seen(id))) fails e
@@ -219,7 +217,7 @@ test "a former author can't check or sign a plan, but can have it back" {
     expect class.ann.send(Server.sign_off.sign(class.seen(id))) fails e
       and e.message.contains("used to be yours")
     set_role("ann", :student)
-    pass(class, id, "ann")
+    class.pass(id, "ann")
     expect class.status(id) is :checked and not can_open(cy, id)
   })
 }

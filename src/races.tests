@@ -71,8 +71,7 @@ test "an instructor is stopped once if the plan changed while they looked away" 
     iva = class.iva.open_tab("/plans/{id}")
     iva.hide()
     redraw(class.ann, id, design => { design.parts[0].width = 900 })
-    class.ann.send(Server.sign_off.submit(class.seen(id)))
-    class.bo.send(Server.sign_off.check(class.seen(id)))
+    class.advance(id, :checked)
     iva.show()
     expect iva.has_text(css("body"), "has changed since") and not iva.is_visible("Sign this plan")
     iva.click("I've looked it over again")

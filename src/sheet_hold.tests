@@ -24,9 +24,7 @@ fn Class.add_sheet(self, name: Str, length: Extent, width: Extent = 1220) -> Tex
 fn Class.signed_on_removed_half(self) -> Text {
   (id, half) = (drawn(@ann, "Shelf", [rect(0, 0, 1240, 300)]), @add_sheet("Half", 1250))
   redraw(@ann, id, design => { design.sheet_id = half })
-  @ann.send(Server.sign_off.submit(@seen(id)))
-  @bo.send(Server.sign_off.check(@seen(id)))
-  @iva.send(Server.sign_off.sign(@seen(id)))
+  @advance(id, :signed)
   @iva.send(Server.shop.remove_sheet(half))
   id
 }
@@ -101,7 +99,7 @@ test "stray spaces in a sheet's name don't count, but capitals do" with test_tab
     (id, spaced) =
       (drawn(class.ann, "Stool", [rect(0, 0, 800, 300)]), class.add_sheet("12 mm  birch ", 1220))
     redraw(class.ann, id, design => { design.sheet_id = spaced })
-    class.get_signed(id)
+    class.advance(id, :signed)
     signed = class.ann.send(Server.plans.get(id))
     class.iva.send(Server.shop.remove_sheet(spaced))
     expect class.ann.send(Server.plans.get(id)).hold is not none

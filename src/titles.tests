@@ -3,7 +3,6 @@ import test_tabs { css }
 import server/scenarios
 import ./helpers { Class, design_of, redraw }
 import ./main { play }
-import ./sign_off
 import ./plans
 
 with scenarios
@@ -15,9 +14,9 @@ test "a title is free until the check, and then only changes with the layout" {
     redraw(class.ann, id, design => { design.title = "Step stool" })
     expect class.status(id) is :waiting
 
-    class.bo.send(Server.sign_off.check(class.seen(id)))
+    class.advance(id, :checked)
     class.expect_fixed_title(id, "Step stool")
-    class.iva.send(Server.sign_off.sign(class.seen(id)))
+    class.advance(id, :signed)
     class.expect_fixed_title(id, "Step stool")
 
     redraw(class.ann, id, design => {

@@ -1,11 +1,11 @@
 // Settling the edits that Ann makes to one plan on two devices.
 import random
 import test_tabs { BrowserTab, css }
-import server/scenarios { TestClient, wait }
+import server/scenarios { TestClient }
 import ../share/geometry { Rect }
 import ../share/layouts { Grain }
 import ../share/samples { parts_at, rect }
-import ./helpers { drawn, joined, redraw, signed_in }
+import ./helpers { catch_up, drawn, joined, redraw, signed_in }
 import ./main { play }
 import ./plans
 
@@ -113,7 +113,7 @@ test "a size that's half typed when the other is saved isn't mixed with it" with
     devices.first.type("A: Length", "")
     devices.second.type("A: Width", "350")
     devices.second.click("Save plan")
-    wait(20s)
+    catch_up()
     devices.first.type("A: Length", "900")
     devices.second.click("Edit layout")
     devices.expect_choice(rect(0, 0, 900, 300), rect(0, 0, 800, 350))
@@ -127,7 +127,7 @@ test "Undo may outlast a save of just what Arrange moved, and Save then asks" wi
     devices.first.click("Arrange")
     devices.second.type("A: Width", "900")
     devices.second.click("Save plan")
-    wait(20s)
+    catch_up()
     devices.first.click("Undo")
     devices.first.click("Save plan")
     expect devices.first.is_visible("Your size for A is 300 × 800, and theirs is 300 × 900.")
