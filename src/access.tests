@@ -187,9 +187,9 @@ fn set_up_users(name: Str) -> Customer {
 fn take_every_step(class: Class, title: Str) {
   _ = class.plan_that_is(:issued, title)
   returned = class.plan_that_is(:returned, title)
-  redraw(class.ann, returned, design => {
-    design.parts[0].grain = :long_side
-    design.parts[1].grain = :short_side
+  redraw(class.ann, returned, sketch => {
+    sketch.parts[0].grain = :long_side
+    sketch.parts[1].grain = :short_side
   })
 
   class.ann.send(Server.sign_off.withdraw(class.seen(class.plan_that_is(:waiting, title))))

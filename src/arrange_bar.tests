@@ -125,7 +125,7 @@ test "any edit ends Undo, even one that's typed back, or made on another device"
 
     tab.type("B: From left", "0")
     tab.click("Arrange")
-    redraw(ann, id, design => { design.parts[0].width = 250 })
+    redraw(ann, id, sketch => { sketch.parts[0].width = 250 })
     expect becomes_true(15s, () => tab.value("A: Width") == "250")
     expect not tab.is_visible("Undo")
   })

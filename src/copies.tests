@@ -53,7 +53,7 @@ test "that lasts through more copies, a redrawing and a restart, and covers no o
     first = cy.send(Server.plans.duplicate(original))
     last = cy.send(Server.plans.duplicate(first))
     for id in [original, first] { cy.send(Server.plans.delete(seen_by(cy, id))) }
-    redraw(cy, last, design => { design.parts[0].length = 900 })
+    redraw(cy, last, sketch => { sketch.parts[0].length = 900 })
     send_for_check(cy, last)
     kill()
     start([])

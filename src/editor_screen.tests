@@ -154,7 +154,7 @@ test "if two devices' parts come to over 26, nothing passes or is saved until so
     tab = ann.open_tab("/plans/{id}/edit")
     tab.click("Copy A")
     on_phone = coasters + [rect(2000, 1000, 100, 100)]
-    redraw(ann, id, design => { design.parts = parts_at(on_phone) })
+    redraw(ann, id, sketch => { sketch.parts = parts_at(on_phone) })
     expect becomes_true(15s, () => tab.count(css(".part-row")) == 27)
     expect tab.texts(css(".part-row > strong"))[25..] == ["Z", "27"]
     expect tab.is_visible("There are 27 parts, and a plan can have up to 26. Remove some first.")

@@ -19,7 +19,7 @@ test "a classmate's press doesn't check a layout that was swapped while they had
     class = Class()
     id = class.plan_that_is(:waiting)
     bo = class.bo.open_tab("/plans/{id}")
-    redraw(class.ann, id, design => { design.parts[0].width = 900 })
+    redraw(class.ann, id, sketch => { sketch.parts[0].width = 900 })
     catch_up()
     class.ann.send(Server.sign_off.submit(class.seen(id)))
     catch_up()
@@ -37,7 +37,7 @@ test "someone who opens a plan again after it has changed isn't stopped" with te
     id = class.plan_that_is(:checked)
     iva = class.iva.open_tab("/plans/{id}")
     iva.click("Workbench")
-    redraw(class.ann, id, design => { design.parts[0].width = 900 })
+    redraw(class.ann, id, sketch => { sketch.parts[0].width = 900 })
     class.advance(id, :checked, is_watched: true)
     iva.click(css("#to-sign a"))
     iva.click("Sign this plan")
@@ -93,10 +93,10 @@ test "a reviewer's first press counts just when the plan is still the one that t
       signed_in("admin").send(Server.sign_off.send_back(class.seen(id), "That's a bench."))
     }
 
-    redraw(class.ann, id, design => match change {
+    redraw(class.ann, id, sketch => match change {
       :nothing => {}
-      :layout => design.parts[0].width = 900
-      :title => design.title = "Bench"
+      :layout => sketch.parts[0].width = 900
+      :title => sketch.title = "Bench"
     })
 
     catch_up()

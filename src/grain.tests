@@ -59,8 +59,8 @@ test "every part that lies the wrong way is named, however many other faults the
   play(() => {
     ann = joined("ann")
     id = drawn(ann, "Heap", List.filled_by(7, i => rect(Mm(i), 0, 300, 900)))
-    redraw(ann, id, design => {
-      for position in 1..7 { design.parts[position].grain = :long_side }
+    redraw(ann, id, sketch => {
+      for position in 1..7 { sketch.parts[position].grain = :long_side }
     })
 
     expect ann.open_tab("/plans/{id}").texts(css(".verdict li"))[..2]
@@ -72,7 +72,7 @@ test "a new grain cancels the check and the signature, after a warning" with tes
   play(() => {
     class = Class()
     id = drawn(class.ann, "Shelf", [rect(0, 0, 900, 300)])
-    redraw(class.ann, id, design => { design.parts[0].grain = :long_side })
+    redraw(class.ann, id, sketch => { sketch.parts[0].grain = :long_side })
     class.advance(id, :signed)
     tab = class.ann.open_tab("/plans/{id}/edit")
     tab.type("A: Grain", "Either way")
@@ -96,8 +96,8 @@ test "no cut's number covers a grain arrow, on a laptop, a phone or paper" with 
     id = drawn(ann, "Chest", [
       rect(0, 0, 1531.2, 900), rect(1534.4, 0, 762, 563.2), rect(1534.4, 566.4, 762, 280),
     ])
-    redraw(ann, id, design => {
-      for position in 0..3 { design.parts[position].grain = :long_side }
+    redraw(ann, id, sketch => {
+      for position in 0..3 { sketch.parts[position].grain = :long_side }
     })
 
     tab = ann.open_tab("/plans/{id}")

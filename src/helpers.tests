@@ -75,7 +75,7 @@ pub fn two_shelves() -> List<Rect> { [rect(0, 0, 800, 300), rect(803.2, 0, 600, 
 // Creates a plan on a full sheet, and returns its id.
 pub fn drawn(author: TestClient, title: Title = "Shelves", rects: [Rect] = two_shelves()) -> Text {
   id = author.send(Server.plans.create(title, "full"))
-  redraw(author, id, design => { design.parts = parts_at(rects) })
+  redraw(author, id, sketch => { sketch.parts = parts_at(rects) })
   id
 }
 
@@ -83,11 +83,12 @@ pub fn drawn(author: TestClient, title: Title = "Shelves", rects: [Rect] = two_s
 pub fn heaped(author: TestClient, sizes: [(Mm, Mm)]) -> Text {
   id = drawn(author, "Bookcase", [])
   rects = sizes.map(((length, width)) => rect(0, 0, length, width))
-  redraw(author, id, design => { design.parts = parts_at(rects, grain: :long_side) })
+  redraw(author, id, sketch => { sketch.parts = parts_at(rects, grain: :long_side) })
   id
 }
 
-// A design with a layout's parts, which are easier for a test to make and to change.
+// What a test draws. The server takes a `Design`, which has each part's length and width in one
+// field. This has a layout's own parts, which are easier to make and to change.
 pub data Sketch { title: Title, sheet_id: Text, parts: Parts }
 
 pub fn Sketch.design(self) -> Design {
@@ -101,6 +102,7 @@ pub fn sketch_of(author: TestClient, id: Str) -> Sketch {
 
 pub fn design_of(author: TestClient, id: Str) -> Design { sketch_of(author, id).design() }
 
+// Saves a change to a plan as the editor would, for the blade that the shop has now.
 pub fn redraw(author: TestClient, id: Str, change: fn(edit Sketch)) {
   saved = sketch_of(author, id)
   var changed = copy saved

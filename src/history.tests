@@ -30,8 +30,8 @@ test "the history says when a change cancelled something, and leaves out work on
   play(() => {
     class = Class()
     id = class.plan_that_is(:signed)
-    redraw(class.ann, id, design => { design.parts[0].width = 250 })
-    redraw(class.ann, id, design => { design.parts[0].width = 200 })
+    redraw(class.ann, id, sketch => { sketch.parts[0].width = 250 })
+    redraw(class.ann, id, sketch => { sketch.parts[0].width = 200 })
     expect history_for(class.ann, id)
       == ["ann submitted", "bo checked", "iva signed", "ann redrawn(signed)"]
   })

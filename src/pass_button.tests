@@ -142,7 +142,7 @@ test "an instructor is stopped once if the plan changed while they had it open" 
     id = class.stool(:draft)
     iva = class.iva.open_tab("/plans/{id}")
     if is_dialog_open { choose(iva, "cy") }
-    redraw(class.ann, id, design => { design.parts[0].width = 350 })
+    redraw(class.ann, id, sketch => { sketch.parts[0].width = 350 })
     catch_up()
     if not is_dialog_open { choose(iva, "cy") }
     iva.click("Pass it on")

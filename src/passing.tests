@@ -53,7 +53,7 @@ test "a draft moves to its new author's workbench, and is closed to the former o
       title: "Mine",
     }))) fails e and e.kind is :not_found
 
-    redraw(cy, id, changed => { changed.parts[0].width = 350 })
+    redraw(cy, id, sketch => { sketch.parts[0].width = 350 })
     cy.send(Server.sign_off.submit(seen_by(cy, id)))
   })
 }
@@ -160,7 +160,7 @@ test "a plan isn't passed if it has changed since the instructor saw it" {
     (class, _) = (Class(), joined("cy"))
     id = class.stool(:draft)
     passing = Server.passing.pass_on(class.seen(id), id_of(class.iva, "cy"))
-    redraw(class.ann, id, design => { design.parts[0].width = 350 })
+    redraw(class.ann, id, sketch => { sketch.parts[0].width = 350 })
     expect class.iva.send(passing) fails e and e.code == "changed_elsewhere"
     expect class.ann.send(Server.plans.get(id)).is_mine
     class.pass(id, "cy")

@@ -23,7 +23,7 @@ test "a plan and its copy keep a sheet that the shop stops listing, and no other
     id = drawn(ann)
     admin.send(Server.shop.add_sheet("Half", 1220, 1220))
     admin.send(Server.shop.remove_sheet("full"))
-    redraw(ann, id, design => { design.parts[0].width = 250 })
+    redraw(ann, id, sketch => { sketch.parts[0].width = 250 })
     expect ann.send(Server.plans.get(id)).layout.sheet.length == 2440
 
     copy_id = ann.send(Server.plans.duplicate(id))
@@ -32,8 +32,8 @@ test "a plan and its copy keep a sheet that the shop stops listing, and no other
     expect ann.send(Server.plans.get(copy_id)).layout.sheet.length == 2440
 
     half = ann.send(Server.shop.setup()).sheets[0].id
-    redraw(ann, id, design => { design.sheet_id = half })
-    expect redraw(ann, id, design => { design.sheet_id = "full" }) fails e
+    redraw(ann, id, sketch => { sketch.sheet_id = half })
+    expect redraw(ann, id, sketch => { sketch.sheet_id = "full" }) fails e
       and e.message.contains("Choose another")
   })
 }
@@ -63,7 +63,7 @@ test "a screen that's out of date can't overwrite or delete a newer drawing" {
     ann = joined("ann")
     id = drawn(ann)
     (seen, design) = (seen_by(ann, id), design_of(ann, id))
-    redraw(ann, id, newer => { newer.parts[0].width = 250 })
+    redraw(ann, id, sketch => { sketch.parts[0].width = 250 })
     emptying = Edit.of(design, Design { ..design, parts: [] })
     expect ann.send(Server.plans.save(id, 3.2, emptying)) fails e and e.code == "changed_elsewhere"
     expect ann.send(Server.plans.delete(seen)) fails e and e.code == "changed_elsewhere"

@@ -56,7 +56,7 @@ test "a decision on an old layout doesn't land on a new one that has reached the
     class.bo.send(old_check)
     old_signature = Server.sign_off.sign(class.seen(id))
 
-    redraw(class.ann, id, design => { design.parts[0].width = 900 })
+    redraw(class.ann, id, sketch => { sketch.parts[0].width = 900 })
     class.ann.send(Server.sign_off.submit(class.seen(id)))
     expect class.bo.send(old_check) fails e and e.code == "changed_elsewhere"
     class.bo.send(Server.sign_off.check(class.seen(id)))
@@ -70,7 +70,7 @@ test "an instructor is stopped once if the plan changed while they looked away" 
     id = class.plan_that_is(:checked)
     iva = class.iva.open_tab("/plans/{id}")
     iva.hide()
-    redraw(class.ann, id, design => { design.parts[0].width = 900 })
+    redraw(class.ann, id, sketch => { sketch.parts[0].width = 900 })
     class.advance(id, :checked)
     iva.show()
     expect iva.has_text(css("body"), "has changed since") and not iva.is_visible("Sign this plan")

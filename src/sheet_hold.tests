@@ -23,7 +23,7 @@ fn Class.add_sheet(self, name: Str, length: Extent, width: Extent = 1220) -> Tex
 // Has a plan signed on "Half", which is then removed. Its part wouldn't fit on 1220 × 1220.
 fn Class.signed_on_removed_half(self) -> Text {
   (id, half) = (drawn(@ann, "Shelf", [rect(0, 0, 1240, 300)]), @add_sheet("Half", 1250))
-  redraw(@ann, id, design => { design.sheet_id = half })
+  redraw(@ann, id, sketch => { sketch.sheet_id = half })
   @advance(id, :signed)
   @iva.send(Server.shop.remove_sheet(half))
   id
@@ -98,7 +98,7 @@ test "stray spaces in a sheet's name don't count, but capitals do" with test_tab
     class = Class()
     (id, spaced) =
       (drawn(class.ann, "Stool", [rect(0, 0, 800, 300)]), class.add_sheet("12 mm  birch ", 1220))
-    redraw(class.ann, id, design => { design.sheet_id = spaced })
+    redraw(class.ann, id, sketch => { sketch.sheet_id = spaced })
     class.advance(id, :signed)
     signed = class.ann.send(Server.plans.get(id))
     class.iva.send(Server.shop.remove_sheet(spaced))
@@ -108,7 +108,7 @@ test "stray spaces in a sheet's name don't count, but capitals do" with test_tab
     tidy = class.add_sheet("12 mm birch", 1220)
     expect class.ann.send(Server.plans.get(id)) == signed
 
-    redraw(class.ann, id, design => { design.sheet_id = tidy })
+    redraw(class.ann, id, sketch => { sketch.sheet_id = tidy })
     ann = class.ann.open_tab("/plans/{id}/edit")
     expect ann.count(css(".fields option")) == 3 and ann.count(css(".alert.warning, .danger")) == 0
     ann.type("Sheet", "12 mm birch, 1220 × 1220")
@@ -135,7 +135,7 @@ test "a plan on a removed sheet can do anything but move forward, unless it has 
 
     class.bo.send(Server.sign_off.send_back(class.seen(waiting), "Choose another sheet."))
     class.ann.send(Server.sign_off.withdraw(class.seen(taken_back)))
-    redraw(class.ann, draft, design => { design.parts[0].width = 250 })
+    redraw(class.ann, draft, sketch => { sketch.parts[0].width = 250 })
     copies = [draft, issued].map(id => class.ann.send(Server.plans.duplicate(id)))
     for id in copies + [draft, waiting, taken_back] {
       expect class.ann.send(Server.sign_off.submit(class.seen(id))) fails e

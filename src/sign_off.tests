@@ -34,14 +34,14 @@ test "a part that lies the wrong way is saved and copied, but isn't sent for a c
   play(() => {
     ann = joined("ann")
     id = drawn(ann, "Shelf", [rect(0, 0, 300, 900)])
-    redraw(ann, id, design => { design.parts[0].grain = :long_side })
+    redraw(ann, id, sketch => { sketch.parts[0].grain = :long_side })
     for plan_id in [id, ann.send(Server.plans.duplicate(id))] {
       expect design_of(ann, plan_id).parts[0].grain is :long_side
       expect ann.send(Server.sign_off.submit(seen_by(ann, plan_id))) fails e
         and e.message.contains("can't be sawn")
     }
 
-    redraw(ann, id, design => { design.parts[0].grain = :short_side })
+    redraw(ann, id, sketch => { sketch.parts[0].grain = :short_side })
     ann.send(Server.sign_off.submit(seen_by(ann, id)))
   })
 }
@@ -54,18 +54,18 @@ test "any change to the layout cancels the check and the signature, and changing
     for change in ["move", "resize", "rename", "grain", "remove", "sheet"] {
       id = class.plan_that_is(:signed)
       original = sketch_of(class.ann, id)
-      redraw(class.ann, id, design => match change {
-        "move" => design.parts[1].y = 0.1
-        "resize" => design.parts[1].length = 599.9
-        "rename" => design.parts[1].name = "Lid"
-        "grain" => design.parts[1].grain = :long_side
-        "remove" => design.parts = [original.parts[0]]
-        else => design.sheet_id = birch
+      redraw(class.ann, id, sketch => match change {
+        "move" => sketch.parts[1].y = 0.1
+        "resize" => sketch.parts[1].length = 599.9
+        "rename" => sketch.parts[1].name = "Lid"
+        "grain" => sketch.parts[1].grain = :long_side
+        "remove" => sketch.parts = [original.parts[0]]
+        else => sketch.sheet_id = birch
       })
 
       plan = class.ann.send(Server.plans.get(id))
       expect plan.status is :draft and plan.check is none and plan.signature is none
-      redraw(class.ann, id, design => { design = original })
+      redraw(class.ann, id, sketch => { sketch = original })
       expect class.status(id) is :draft
     }
   })
@@ -76,7 +76,7 @@ test "a new title cancels nothing before the check" {
     class = Class()
     for status in [Status.draft, :returned, :waiting] {
       id = class.plan_that_is(status)
-      redraw(class.ann, id, design => { design.title = "Wall shelves" })
+      redraw(class.ann, id, sketch => { sketch.title = "Wall shelves" })
       expect class.status(id) == status and design_of(class.ann, id).title == "Wall shelves"
     }
   })

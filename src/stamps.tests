@@ -50,7 +50,7 @@ test "however people swap names, no name on record changes, and rights stay with
     (class, admin) = (Class(), signed_in("admin"))
     for status in Status.all { _ = class.plan_that_is(status) }
     class.ann.send(Server.sign_off.withdraw(class.seen(class.plan_that_is(:waiting))))
-    redraw(class.ann, class.plan_that_is(:signed), design => { design.parts[0].y = 1 })
+    redraw(class.ann, class.plan_that_is(:signed), sketch => { sketch.parts[0].y = 1 })
     checked = class.plan_that_is(:checked)
     recorded = names_on_record(admin)
     for person in admin.send(Server.people.list()) {

@@ -11,7 +11,7 @@ test "a title is free until the check, and then only changes with the layout" {
   play(() => {
     class = Class()
     id = class.plan_that_is(:waiting, "Stool")
-    redraw(class.ann, id, design => { design.title = "Step stool" })
+    redraw(class.ann, id, sketch => { sketch.title = "Step stool" })
     expect class.status(id) is :waiting
 
     class.advance(id, :checked)
@@ -19,9 +19,9 @@ test "a title is free until the check, and then only changes with the layout" {
     class.advance(id, :signed)
     class.expect_fixed_title(id, "Step stool")
 
-    redraw(class.ann, id, design => {
-      design.title = "Bookcase"
-      design.parts[0].y = 1
+    redraw(class.ann, id, sketch => {
+      sketch.title = "Bookcase"
+      sketch.parts[0].y = 1
     })
 
     expect class.status(id) is :draft and design_of(class.ann, id).title == "Bookcase"
@@ -30,7 +30,7 @@ test "a title is free until the check, and then only changes with the layout" {
 
 fn Class.expect_fixed_title(self, id: Str, title: Str) {
   plan = @ann.send(Server.plans.get(id))
-  expect redraw(@ann, id, design => { design.title = "Bookcase" }) fails e
+  expect redraw(@ann, id, sketch => { sketch.title = "Bookcase" }) fails e
     and e.message.contains("was checked as “{title}”")
   redraw(@ann, id, _ => {})
   expect @ann.send(Server.plans.get(id)) == plan and plan.title == title

@@ -17,7 +17,7 @@ data Devices { ann: TestClient, id: Text, first: BrowserTab, second: BrowserTab 
 fn Devices.new(part: Rect = rect(0, 0, 800, 300), grain: Grain = :either_way) -> Devices {
   ann = joined("ann")
   id = drawn(ann, "Stool", [part])
-  redraw(ann, id, design => { design.parts[0].grain = grain })
+  redraw(ann, id, sketch => { sketch.parts[0].grain = grain })
   address = "/plans/{id}/edit"
   Devices { ann, id, first: ann.open_tab(address), second: signed_in("ann").open_tab(address) }
 }
@@ -176,7 +176,7 @@ test "whatever two devices do, a part is saved at the size that one of them gave
     devices = Devices()
     var dice = random.new(seed), choices_made = 0
     for _ in 0..10 {
-      redraw(devices.ann, devices.id, design => { design.parts = parts_at([rect(0, 0, 300, 800)]) })
+      redraw(devices.ann, devices.id, sketch => { sketch.parts = parts_at([rect(0, 0, 300, 800)]) })
       for tab in [devices.first, devices.second] { tab.visit("/plans/{devices.id}/edit") }
       var mine = edit_at_random(devices.first, edit dice)
       theirs = edit_at_random(devices.second, edit dice)
