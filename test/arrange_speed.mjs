@@ -6,9 +6,7 @@ import assert from "node:assert/strict";
 import { randomUUID } from "node:crypto";
 import { setTimeout as sleep } from "node:timers/promises";
 import { inBrowser } from "./support/browser.mjs";
-import { call, whileServing } from "./support/server.mjs";
-
-const admin = { email: "admin@example.com", password: randomUUID() };
+import { call, credentials, whileServingAsAdmin } from "./support/server.mjs";
 
 function heap(count, size, grain = "either_way") {
   return Array.from({ length: count }, (_, id) => {
@@ -27,8 +25,7 @@ const cases = [
   [heap(26, () => [600, 300], "long_side"), "Full sheet", /can't fit/],
 ];
 
-await whileServing({ ADMIN_EMAIL: admin.email, ADMIN_PASSWORD: admin.password }, async () => {
-  await call("account/sign_in", admin);
+await whileServingAsAdmin(async () => {
   await call("shop/add_sheet", { name: "Huge", length: "5000", width: "5000" });
   const { sheets } = await call("shop/setup", {});
 
@@ -46,7 +43,7 @@ await whileServing({ ADMIN_EMAIL: admin.email, ADMIN_PASSWORD: admin.password },
       (await send("Performance.getMetrics")).metrics.find((it) => it.name === "TaskDuration").value;
 
     const headers = { "content-type": "application/json", "idempotency-key": randomUUID() };
-    const signIn = JSON.stringify({ method: "POST", headers, body: JSON.stringify(admin) });
+    const signIn = JSON.stringify({ method: "POST", headers, body: JSON.stringify(credentials("admin")) });
     await send("Page.navigate", { url: process.env.URL });
     await send("Runtime.evaluate", { expression: `fetch("/_calls/account/sign_in", ${signIn})`, awaitPromise: true });
     await send("Performance.enable", { timeDomain: "threadTicks" });

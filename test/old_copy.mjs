@@ -1,20 +1,9 @@
 #!/usr/bin/env node
-// Starts the built server on data from the last release whose copies had no former authors
-// (saved/0006). Ann's Bench was passed to Cy, whose copy of it is waiting for a check.
-import assert from "node:assert/strict";
-import { cpSync } from "node:fs";
-import { call, forgetSession, whileServing } from "./support/server.mjs";
+// A copy from before copies had former authors stays as it was, and a new copy gets them.
+import { whileServingOldData } from "./support/old_data.mjs";
+import { call, seen, signIn } from "./support/server.mjs";
 
-cpSync(new URL("support/stray_space", import.meta.url), "data", { recursive: true });
-
-async function signIn(name) {
-  forgetSession();
-  await call("account/sign_in", { email: `${name}@example.com`, password: "a-long-password" });
-}
-
-const seen = async (id) => (await call("plans/get", { id })).version;
-
-await whileServing({ DATA: "data" }, async () => {
+await whileServingOldData("0006", async () => {
   await signIn("cy");
   const { own } = await call("workbench/get", {});
   const [original, oldCopy] = ["Bench", "Copy of Bench"].map((title) => own.find((it) => it.title === title).id);

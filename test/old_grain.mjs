@@ -1,14 +1,11 @@
 #!/usr/bin/env node
-// Starts the built server on data from the last release whose parts had no grain (saved/0004).
-// It has one plan, with a part of 300 × 900, which Ann drew, Bo checked and the admin signed.
+// A part from before parts had a grain is "Either way", and its plan keeps its signature.
 import assert from "node:assert/strict";
-import { cpSync } from "node:fs";
-import { call, forgetSession, whileServing } from "./support/server.mjs";
+import { whileServingOldData } from "./support/old_data.mjs";
+import { call, signIn } from "./support/server.mjs";
 
-cpSync(new URL("support/grainless_parts", import.meta.url), "data", { recursive: true });
-
-await whileServing({ DATA: "data" }, async () => {
-  await call("account/sign_in", { email: "ann@example.com", password: "a-long-password" });
+await whileServingOldData("0004", async () => {
+  await signIn("ann");
   const [{ id }] = (await call("workbench/get", {})).own;
   const plan = await call("plans/get", { id });
   const { parts } = plan.layout;
@@ -20,8 +17,7 @@ await whileServing({ DATA: "data" }, async () => {
   await call("plans/save", { id, blade: "3.2", change: { was: design, now: design } });
   assert.deepEqual(await call("plans/get", { id }), plan);
 
-  forgetSession();
-  await call("account/sign_in", { email: "jo@example.com", password: "a-long-password" });
+  await signIn("jo");
   await call("sign_off/hand_out", { seen: plan.version });
   assert.equal((await call("plans/get", { id })).status, "issued");
 });

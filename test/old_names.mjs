@@ -1,11 +1,8 @@
 #!/usr/bin/env node
-// Starts the built server on data from the last release whose stamps had no names (saved/0003).
-// It has one plan, which Ann drew, Bo checked and Jo signed.
+// Stamps from before stamps had names keep the ones that they showed at the upgrade.
 import assert from "node:assert/strict";
-import { cpSync } from "node:fs";
-import { call, whileServing } from "./support/server.mjs";
-
-cpSync(new URL("support/nameless_stamps", import.meta.url), "data", { recursive: true });
+import { whileServingOldData } from "./support/old_data.mjs";
+import { call, signIn } from "./support/server.mjs";
 
 async function expectNames(handout) {
   const [{ id, checker, signer }] = await call("register/lines", {});
@@ -17,14 +14,14 @@ async function expectNames(handout) {
   return plan;
 }
 
-await whileServing({ DATA: "data" }, async () => {
-  await call("account/sign_in", { email: "jo@example.com", password: "a-long-password" });
+await whileServingOldData("0003", async () => {
+  await signIn("jo");
   await call("account/rename", { name: { was: "Jo", now: "Bo" } });
   await expectNames();
 });
 
 // A later start mustn't take the names afresh.
-await whileServing({ DATA: "data" }, async () => {
+await whileServingOldData("0003", async () => {
   const plan = await expectNames();
   await call("sign_off/hand_out", { seen: plan.version });
   await call("account/rename", { name: { was: "Bo", now: "Joseph" } });

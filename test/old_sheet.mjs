@@ -1,14 +1,11 @@
 #!/usr/bin/env node
-// Starts the built server on data from the last release in which stray spaces counted (saved/0006).
-// Ann's Stool is signed on "Birch ", and was on hold, since the shop only lists "Birch".
+// A plan that was on hold for a stray space goes on, with its stamps and its history.
 import assert from "node:assert/strict";
-import { cpSync } from "node:fs";
-import { call, whileServing } from "./support/server.mjs";
+import { whileServingOldData } from "./support/old_data.mjs";
+import { call, signIn } from "./support/server.mjs";
 
-cpSync(new URL("support/stray_space", import.meta.url), "data", { recursive: true });
-
-await whileServing({ DATA: "data" }, async () => {
-  await call("account/sign_in", { email: "iva@example.com", password: "a-long-password" });
+await whileServingOldData("0006", async () => {
+  await signIn("iva");
   const [{ id, is_held }] = (await call("workbench/get", {})).to_hand_out;
   const plan = await call("plans/get", { id });
   assert.deepEqual([plan.title, plan.status, plan.hold, is_held], ["Stool", "signed", undefined, false]);

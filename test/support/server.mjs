@@ -21,9 +21,15 @@ export async function call(name, body, expectedStatus = 200) {
   return JSON.parse(text);
 }
 
-export function forgetSession() {
+export const credentials = (name) => ({ email: `${name}@example.com`, password: "a-long-password" });
+
+export async function signIn(name) {
   cookie = "";
+  await call("account/sign_in", credentials(name));
 }
+
+// A plan's version as it is now, which a decision has to name.
+export const seen = async (id) => (await call("plans/get", { id })).version;
 
 async function waitUntilServing() {
   for (let tries = 0; tries < 300; tries++) {
@@ -44,4 +50,13 @@ export async function whileServing(settings, work) {
     server.kill();
     await stopped;
   }
+}
+
+// Starts it with no data, and signs in as its admin.
+export async function whileServingAsAdmin(work) {
+  const { email, password } = credentials("admin");
+  await whileServing({ ADMIN_EMAIL: email, ADMIN_PASSWORD: password }, async () => {
+    await signIn("admin");
+    await work();
+  });
 }
