@@ -3,6 +3,7 @@ import test_tabs { css }
 import server/scenarios { becomes_true }
 import ../share/lengths { Mm }
 import ../share/samples { parts_at, rect }
+import ../share/statuses { Status }
 import ./helpers { Class, catch_up, drawn, joined, redraw, signed_in, two_shelves }
 import ./main { play }
 import ./plans
@@ -237,5 +238,22 @@ test "there's a verdict, and there are cuts, only while every measurement is kno
     expect tab.count(css(".verdict, .cut")) == 0
     tab.type("Sheet", "Full sheet, 2440 × 1220")
     expect tab.has_text(css(".verdict"), "Passes.") and tab.count(css(".cut")) == 3
+  })
+}
+
+test "someone who can't change a plan gets a link back in place of the editor" with test_tabs {
+  play(() => {
+    class = Class()
+    for (person, status) in [
+      (class.iva, Status.draft),
+      (class.bo, Status.waiting),
+      (class.ann, Status.issued),
+    ] {
+      id = class.stool(status)
+      tab = person.open_tab("/plans/{id}/edit")
+      expect tab.is_visible("You can't change this plan") and tab.count(css("input, select")) == 0
+      tab.click("Back to the plan")
+      expect tab.address() == "/plans/{id}"
+    }
   })
 }

@@ -9,7 +9,7 @@ import server/scenarios {
 }
 import ../share/designs { design_parts }
 import ../share/geometry { Rect }
-import ../share/layouts { Parts }
+import ../share/layouts { Grain, Parts }
 import ../share/lengths { Mm }
 import ../share/samples { parts_at, rect }
 import ../share/statuses { Status }
@@ -73,18 +73,21 @@ pub fn sign_in_by_form(tab: BrowserTab, name: Str, password: Str) {
 pub fn two_shelves() -> List<Rect> { [rect(0, 0, 800, 300), rect(803.2, 0, 600, 300)] }
 
 // Creates a plan on a full sheet, and returns its id.
-pub fn drawn(author: TestClient, title: Title = "Shelves", rects: [Rect] = two_shelves()) -> Text {
+pub fn drawn(
+  author: TestClient,
+  title: Title = "Shelves",
+  rects: [Rect] = two_shelves(),
+  grain: Grain = :either_way,
+) -> Text {
   id = author.send(Server.plans.create(title, "full"))
-  redraw(author, id, sketch => { sketch.parts = parts_at(rects) })
+  redraw(author, id, sketch => { sketch.parts = parts_at(rects, grain: grain) })
   id
 }
 
 // A plan with "Long side" parts of these sizes, all at 0, 0.
 pub fn heaped(author: TestClient, sizes: [(Mm, Mm)]) -> Text {
-  id = drawn(author, "Bookcase", [])
   rects = sizes.map(((length, width)) => rect(0, 0, length, width))
-  redraw(author, id, sketch => { sketch.parts = parts_at(rects, grain: :long_side) })
-  id
+  drawn(author, "Bookcase", rects, grain: :long_side)
 }
 
 // What a test draws. The server takes a `Design`, which has each part's length and width in one
@@ -158,15 +161,16 @@ pub fn Class.plan_that_is(
   status: Status,
   title: Title = "Shelves",
   rects: [Rect] = two_shelves(),
+  grain: Grain = :either_way,
 ) -> Text {
-  id = drawn(@ann, title, rects)
+  id = drawn(@ann, title, rects, grain: grain)
   @advance(id, status)
   id
 }
 
-// The same, for a plan with one part of 800 × 300.
+// The same, for a plan with one "Long side" part of 800 × 300.
 pub fn Class.stool(self, status: Status) -> Text {
-  @plan_that_is(status, "Stool", [rect(0, 0, 800, 300)])
+  @plan_that_is(status, "Stool", [rect(0, 0, 800, 300)], grain: :long_side)
 }
 
 // Iva passes a plan to the student who has this name.

@@ -1,8 +1,9 @@
 // Reads back what a plan's screen shows. The expected figures were worked out by hand.
 import test_tabs { BoundingBox, BrowserTab, css, role }
 import server/scenarios { wait }
+import ../share/lengths { Mm }
 import ../share/samples { rect }
-import ./helpers { drawn, joined }
+import ./helpers { Class, drawn, heaped, joined }
 import ./main { play }
 
 with scenarios
@@ -56,6 +57,42 @@ test "stepping through the cuts draws each one right across its own piece" with 
     expect tab.texts(css(".stepper small")) == ["1636.8 × 300 piece, blade right of the line"]
     tab.click(css(".cuts li:nth-child(2) button"))
     expect tab.is_visible("Cut 2 of 3: Crosscut 800 mm from the left")
+  })
+}
+
+test "the cuts can be stepped back through, and all shown again" with test_tabs {
+  play(() => {
+    class = Class()
+    tab = class.ann.open_tab("/plans/{class.stool(:draft)}")
+    (heading, second) = (css(".stepper strong"), css(".cuts li:nth-child(2) button"))
+    tab.click("Next cut")
+    tab.click("Next cut")
+    expect tab.texts(heading) == ["Cut 2 of 2: Rip 300 mm from the top"]
+    expect tab.texts(css(".stepper small")) == ["800 × 1220 piece, blade below the line"]
+    tab.click("Previous cut")
+    expect tab.texts(heading) == ["Cut 1 of 2: Crosscut 800 mm from the left"]
+    expect tab.is_disabled("Previous cut")
+    tab.click(css(".stepper button", text: "Show all"))
+    expect tab.texts(heading) == ["All cuts"]
+
+    tab.click(second)
+    expect tab.texts(heading) == ["Cut 2 of 2: Rip 300 mm from the top"]
+    tab.click(second)
+    expect tab.texts(heading) == ["All cuts"]
+  })
+}
+
+test "the first five faults are listed, and the rest are counted" with test_tabs {
+  play(() => {
+    ann = joined("ann")
+    faults: List<Text> = [
+      "A and B overlap.", "A and C overlap.", "B and C overlap.", "A and D overlap.",
+      "B and D overlap.", "And 1 more.",
+    ]
+    for (parts, lines) in [(4, 6), (3, 3)] {
+      tab = ann.open_tab("/plans/{heaped(ann, List.filled(parts, (Mm(800), Mm(300))))}")
+      expect tab.texts(css(".verdict li")) == faults[..lines]
+    }
   })
 }
 

@@ -56,3 +56,11 @@ test "a student can't change the shop" with scenarios {
     expect ann.send(Server.shop.remove_sheet("full")) fails e and e.kind is :forbidden
   })
 }
+
+test "the shop's screen tells a student that it isn't for them" with scenarios, test_tabs {
+  play(() => {
+    tab = joined("ann").open_tab("/shop")
+    expect tab.is_visible("Only an instructor can set up the shop.")
+    expect tab.count(css("input")) == 0
+  })
+}

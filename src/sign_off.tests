@@ -3,7 +3,9 @@ import server/scenarios { TestClient, anonymous }
 import ../share/samples { rect }
 import ../share/statuses { Status }
 import ./access { Action }
-import ./helpers { Class, design_of, drawn, joined, redraw, seen_by, signed_in, sketch_of }
+import ./helpers {
+  Class, design_of, drawn, joined, redraw, seen_by, set_role, signed_in, sketch_of,
+}
 import ./main { play }
 import ./people
 
@@ -110,6 +112,33 @@ test "someone who is made an instructor can't sign what they drew or checked" {
     signing = Server.sign_off.sign(class.seen(id))
     expect class.ann.send(signing) fails e and e.message.contains("your own plan")
     expect class.bo.send(signing) fails e and e.message.contains("another instructor")
+  })
+}
+
+test "a checker and a former author are each told why they can't sign, before and after it's signed" {
+  play(() => {
+    (class, _) = (Class(), joined("cy"))
+    id = class.stool(:checked)
+    class.pass(id, "cy")
+    signing = Server.sign_off.sign(seen_by(class.iva, id))
+    expect class.bo.send(signing) fails e and e.message == "Only an instructor can do that."
+
+    for name in ["ann", "bo"] { set_role(name, :instructor) }
+    as_checker = "You checked this plan, so another instructor has to sign it."
+    as_former_author = "This plan, or one that it was copied from, used to be yours, so someone else has to vouch for it."
+    expect class.ann.send(signing) fails e and e.message == as_former_author
+    expect class.bo.send(signing) fails e and e.message == as_checker
+
+    class.iva.send(signing)
+    signing_again = Server.sign_off.sign(seen_by(class.iva, id))
+    expect class.ann.send(signing_again) fails e
+      and e.message == "This plan has already been signed."
+    expect class.bo.send(signing_again) fails e and e.message == as_checker
+
+    class.iva.send(Server.sign_off.hand_out(seen_by(class.iva, id)))
+    expect class.ann.send(signing_again) fails e
+      and e.message == "This plan has already had its sheet."
+    expect class.bo.send(signing_again) fails e and e.message == as_checker
   })
 }
 

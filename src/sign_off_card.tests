@@ -2,6 +2,7 @@
 import calls
 import test_tabs { css }
 import server/scenarios { becomes_true }
+import ../share/statuses { Status }
 import ./helpers { Class, drawn }
 import ./main { play }
 import ./shop
@@ -78,5 +79,34 @@ test "a plan that can't go forward says why" with test_tabs {
     iva = class.iva.open_tab("/plans/{id}")
     expect iva.is_disabled("Sign this plan")
       and iva.has_text(css("aside"), "the shop's is now 2.4 mm")
+  })
+}
+
+test "a student takes back their request for a check" with test_tabs {
+  play(() => {
+    class = Class()
+    id = class.stool(:waiting)
+    ann = class.ann.open_tab("/plans/{id}")
+    ann.click("Take it back")
+    expect class.status(id) is :draft and ann.is_visible("Draft")
+    expect ann.texts(css(".history p")) == ["ann took it back", "ann asked for a check"]
+  })
+}
+
+test "the editor and the history say what a change costs a plan that's waiting or checked"
+    with test_tabs {
+  (status, cost, line) = each(
+    (Status.waiting, "your request for a check", "ann changed the layout"),
+    (Status.checked, "the check", "ann changed the layout, which cancelled the check"),
+  )
+
+  play(() => {
+    class = Class()
+    id = class.stool(status)
+    ann = class.ann.open_tab("/plans/{id}/edit")
+    ann.type("A: Width", "250")
+    expect ann.is_visible("Saving this layout will cancel {cost}.")
+    ann.click("Save plan")
+    expect ann.texts(css(".history p"))[0] == line and class.status(id) is :draft
   })
 }
