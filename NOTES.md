@@ -13,7 +13,7 @@ There are none.
    - A check comes from a classmate, in their own name, on a plan that's waiting for one.
    - A signature comes from an instructor, in their own name, on a plan that someone else has checked.
    - Everyone who has been a plan's author has drawn it. Everyone who has drawn it by the time that it's copied has drawn the copy too, even once either is redrawn or the original is deleted.
-5. **Authors.** Only its author draws, renames or deletes a plan, or sends it for a check. Only an instructor passes it on to a new author, which never changes its title or its layout.
+5. **Authors.** Only its author draws, renames or deletes a plan, sends it for a check or takes it back, and only someone else returns it. Only an instructor passes it on to a new author, which never changes its title or its layout.
 6. **Changes.** Changing a layout cancels both the check and the signature, and nobody checks or signs a plan that has changed since they saw it. A check and a signature only stand under the title that they were given for, except on a plan that an earlier release retitled, which keeps both.
 7. **The handout.** Only an instructor hands out a sheet, and only for a signed plan that isn't their own. That plan is then never changed, passed on or deleted, so it never gets a second sheet. Its author makes a copy to change.
 8. **History.** A plan is only returned with a note. Its history says just what was done to it, and by whom, and is never rewritten, even when the plan is passed on.

@@ -5,7 +5,7 @@ import ../share/layouts { Grain, Layout }
 import ../share/lengths { Mm }
 import ../share/samples { layout_of, rect }
 import ../share/statuses { Happening }
-import ./saved_plan { Stage }
+import ./saved_plan { Stage, Stamp }
 
 fn stamp(user_id: Str) -> Stamp {
   Stamp { user_id, name: "{user_id} Smith", at: Moment.epoch() }
