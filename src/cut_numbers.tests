@@ -1,4 +1,4 @@
-// The cuts' numbers, as a browser draws them. site/src/paper.tests has the placing itself.
+// The cuts' numbers, as a browser draws them. site/src/number_spots.tests has the placing.
 import test_tabs { BoundingBox, BrowserTab, css }
 import server/scenarios
 import ../share/lengths { Mm }

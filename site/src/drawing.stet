@@ -4,7 +4,10 @@ import ../../share/cut_list { Step }
 import ../../share/geometry { Rect }
 import ../../share/layouts { Layout, Part, Sheet, letter }
 import ../../share/verdicts { judge }
-import ./paper { ArrowSpot, NumberSpots, Paper, Point }
+import ./arrow_spots { ArrowSpot, arrow_spot }
+import ./number_spots { NumberSpots, number_radius }
+import ./paper { Paper, Point }
+import ./part_labels { Line }
 
 // `current_cut` shows the sheet as it is at that step, and `selected` is a part's id. The
 // editor gives `all_ids`, which includes the parts that are only half typed. The others then keep
@@ -21,7 +24,7 @@ pub view Drawing(
   live at_fault = @assessment.verdict.faults().flat_map(fault => fault.parts())
   live steps = if is_whole { @assessment.steps } else { List<Step>() }
 
-  live spots = @page.number_spots(@steps, layout.rects())
+  live spots = NumberSpots(@steps, layout.rects(), @page.unit)
 
   <svg
     class="drawing"
@@ -61,7 +64,7 @@ pub view Drawing(
         style.--phone-x="{on_phone.x - spot.x}px"
         style.--phone-y="{on_phone.y - spot.y}px"
       >
-        <circle cx={spot.x} cy={spot.y} r={@page.unit * paper.number_radius}/>
+        <circle cx={spot.x} cy={spot.y} r={@page.unit * number_radius}/>
         <text x={spot.x} y={spot.y} font-size={@page.unit * 1.7}>"{step.number}"</text>
       </g>
     }
@@ -119,30 +122,43 @@ view Grain(sheet: Sheet, unit: F64) {
   }
 }
 
-// A part gets just its letter on a phone, or if it's too small for its name and size.
+// A part gets just its letter on a phone, or if it's too small for its name and size. The
+// measurements are in part_labels.stet, so that the arrows go by the same ones.
 view PartLabel(part: Part, position: Int, unit: F64) {
   Point { x, y } = paper.center(part.rect())
-  (length, width) = (F64(part.length), F64(part.width))
-  (title, size) = ("{letter(position)} {part.name}", part.rect().size_text())
-  room = min(length, width) * 0.8
+  (tag, size) = (letter(position), part.rect().size_text())
 
-  if paper.has_room_for_name(part, unit) {
-    <text class="name" x={x} y={y - unit * 1.1} font-size={unit * 1.9}>{title}</text>
-    <text x={x} y={y + unit * 1.2} font-size={unit * 1.6}>{size}</text>
-    if paper.has_room_for_grain_words(part, unit) {
-      <text class="grain-words" x={x} y={y + unit * 3.2} font-size={unit * 1.4}>
+  if part_labels.has_room_for_name(part, unit) {
+    <text
+      class="name"
+      x={x}
+      y={y + unit * Line.title.middle}
+      font-size={unit * Line.title.font_size}
+    >
+      "{tag} {part.name}"
+    </text>
+    <text x={x} y={y + unit * Line.size.middle} font-size={unit * Line.size.font_size}>{size}</text>
+    if part_labels.has_room_for_grain_words(part, unit) {
+      <text
+        class="grain-words"
+        x={x}
+        y={y + unit * Line.grain.middle}
+        font-size={unit * Line.grain.font_size}
+      >
         {part.grain.label}
       </text>
     }
   } else {
-    <text class="name" x={x} y={y} font-size={min(unit * 2.2, room)}>{letter(position)}</text>
+    <text class="name" x={x} y={y} font-size={part_labels.letter_size(part, unit)}>{tag}</text>
   }
-  <text class="on-phone" x={x} y={y} font-size={min(unit * 4.5, room)}>{letter(position)}</text>
+  <text class="on-phone" x={x} y={y} font-size={part_labels.phone_letter_size(part, unit)}>
+    {tag}
+  </text>
 }
 
 // An arrow along the side that has to follow the grain. "Either way" gets both.
 view GrainMark(part: Part, unit: F64, numbers: NumberSpots) {
-  ArrowSpot { middle, reach } = paper.arrow_spot(part, unit, numbers) else return
+  ArrowSpot { middle, reach } = arrow_spot(part, unit, numbers) else return
   Point { x, y } = middle
   is_either = part.grain is :either_way
 
