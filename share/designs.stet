@@ -1,10 +1,20 @@
 // A plan's parts as the editor holds and sends them. Its form combines two devices' edits field by
 // field, so a part's length and width have to be one field here, or it would mix two sizes.
+//
+// A saved `Part` becomes a `DesignPart` by `design_parts`, and the editor's fields are a `Draft` of
+// that. typed_parts.stet reads those as Parts again, to draw them. Save sends the DesignParts, and
+// `plans.save` turns them back by `layout_parts`.
 import ./layouts { Grain, Label, Part, Parts, max_parts }
 import ./lengths { Extent, Offset }
 
-// The length and then the width. The form takes a list whose items have no key as one field.
+// The form takes a list whose items have no key as one field.
 pub type Sides = List<Extent> where it.size == 2, "A size is a length and a width."
+
+// Where each side is in that list.
+pub const length_index = 0
+pub const width_index = 1
+
+pub fn sides_of(part: Part) -> Sides { [part.length, part.width] }
 
 pub data DesignPart { key id: Int, name: Label, size: Sides, x: Offset, y: Offset, grain: Grain }
 
@@ -15,12 +25,13 @@ pub type DesignParts = List<DesignPart>
 pub fn DesignPart.new(part: Part) -> DesignPart {
   claim result.part() == part
 
-  Part { id, name, length, width, x, y, grain } = part
-  DesignPart { id, name, size: [length, width], x, y, grain }
+  Part { id, name, x, y, grain, .. } = part
+  DesignPart { id, name, size: sides_of(part), x, y, grain }
 }
 
 pub fn DesignPart.part(self) -> Part {
-  Part { id: @id, name: @name, length: @size[0], width: @size[1], x: @x, y: @y, grain: @grain }
+  (length, width) = (@size[length_index], @size[width_index])
+  Part { id: @id, name: @name, length, width, x: @x, y: @y, grain: @grain }
 }
 
 pub fn design_parts(parts: Parts) -> DesignParts { parts.map(part => DesignPart(part)) }

@@ -3,6 +3,7 @@ import calls { Edit }
 import tasks
 import test_tabs { css }
 import server/scenarios { becomes_true, kill, start, wait }
+import ../share/designs { width_index }
 import ./helpers { Class, design_of, joined, redraw, two_shelves }
 import ./main { play }
 import ./sign_off
@@ -35,7 +36,7 @@ test "if a change and a signature cross, the new layout isn't signed" {
     id = class.plan_that_is(:checked)
     design = design_of(class.ann, id)
     var changed = copy design
-    changed.parts[0].size[1] = 900
+    changed.parts[0].size[width_index] = 900
     (signing, saving) =
       (Server.sign_off.sign(class.seen(id)), Server.plans.save(id, 3.2, Edit.of(design, changed)))
     _ = simulate(only: [], () => tasks.map_index(2, i => if i == 0 {

@@ -1,13 +1,13 @@
 // The editor's Arrange button, and the Undo that goes with it.
 import editing { Draft }
 import icons { Icon }
-import ../../share/designs { DesignPart, DesignParts }
+import ../../share/designs { DesignPart, DesignParts, sides_of }
 import ../../share/layouts { Layout, Part, Parts, Sheet, letter, max_parts }
 import ../../share/lengths { BladeWidth }
 import ../../src/plans { Design }
 import ./arranging
 import ./packing
-import ./part_rows { sized_part }
+import ./typed_parts { sized_part }
 
 type Refusal { reason: Text }
 
@@ -69,7 +69,7 @@ pub view ArrangeBar(edit draft: Draft<Design>, sheet: Sheet?, blade: BladeWidth)
 
 // A field that's already right isn't touched, so that it doesn't count as a move.
 fn move(edit row: Draft<DesignPart>, part: Part) {
-  size = DesignPart(part).size
+  size = sides_of(part)
   if row.size.value() != size { row.size.set(size) }
   if row.x.value() != part.x { row.x.set(part.x) }
   if row.y.value() != part.y { row.y.set(part.y) }

@@ -13,7 +13,8 @@ import ./drag_board { DragBoard }
 import ./drawing { Drawing }
 import ./history_views { OpenNote }
 import ./layout { Field, Shell }
-import ./part_rows { PartRows, drawable_parts }
+import ./part_rows { PartRows }
+import ./typed_parts { drawable_parts }
 import ./verdict_views { VerdictBanner }
 
 view EditorScreen(id: Text) at "/plans/{id}/edit" in Shell {
@@ -51,7 +52,7 @@ view Editor(plan: ShownPlan, setup: Setup) {
   live preview = Layout {
     sheet: @own_sheet.after_choosing(@chosen_sheet else @own_sheet),
     blade: setup.blade,
-    parts: drawable_parts(@draft),
+    parts: drawable_parts(@draft.parts),
   }
 
   live is_whole = @chosen_sheet is not none and @preview.parts.size == @draft.parts.size

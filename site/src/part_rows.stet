@@ -1,10 +1,11 @@
 // The editor's fields, with a row for each part.
 import editing { Draft }
 import icons { Icon }
-import ../../share/designs { DesignPart, Sides }
+import ../../share/designs { DesignPart, Sides, length_index, sides_of, width_index }
 import ../../share/layouts { Grain, Layout, Part, Parts, letter, max_parts }
 import ../../src/plans { Design }
 import ./placing
+import ./typed_parts { sized_part }
 
 const new_part = Part {
   id: 0,
@@ -14,35 +15,6 @@ const new_part = Part {
   x: 0,
   y: 0,
   grain: :long_side,
-}
-
-// The parts that have enough typed in to be drawn.
-pub fn drawable_parts(draft: Draft<Design>) -> Parts {
-  typed = draft.parts.filter_map(row => Part {
-    id: try row.id.value(),
-    name: row.name.value() else "?",
-    length: try row.size[0].value(),
-    width: try row.size[1].value(),
-    x: try row.x.value(),
-    y: try row.y.value(),
-    grain: try row.grain.value(),
-  })
-
-  // Merging two devices' edits can leave too many rows. The editor then says so.
-  Parts.of(typed) else []
-}
-
-// A part needs no name to be arranged, and one with no position starts in the corner.
-pub fn sized_part(row: Draft<DesignPart>) -> Part? {
-  Part {
-    id: try row.id.value(),
-    name: row.name.value() else "?",
-    length: try row.size[0].value(),
-    width: try row.size[1].value(),
-    x: row.x.value() else 0,
-    y: row.y.value() else 0,
-    grain: try row.grain.value(),
-  }
 }
 
 // `saved` has the parts as they were last saved, by any device.
@@ -94,14 +66,14 @@ view PartRow(
   // The position isn't touched, since it may be blank.
   fn turn() {
     turned = (@typed else return).turned()
-    @part.size.set(DesignPart(turned).size)
+    @part.size.set(sides_of(turned))
   }
 
   <div class="part-row" role="group" aria-label="Part {tag}" ...>
     <strong>{tag}</strong>
     <Cell label="Name" tag={tag} value={edit @part.name}/>
-    <Cell label="Length" tag={tag} inputmode="decimal" value={edit @part.size[0]}/>
-    <Cell label="Width" tag={tag} inputmode="decimal" value={edit @part.size[1]}/>
+    <Cell label="Length" tag={tag} inputmode="decimal" value={edit @part.size[length_index]}/>
+    <Cell label="Width" tag={tag} inputmode="decimal" value={edit @part.size[width_index]}/>
     if saved is some(theirs) {
       <SizeChange tag={tag} size={edit @part.size} theirs={theirs}/>
     }
@@ -132,6 +104,7 @@ view PartRow(
 // The form marks this when another device has changed the size, and asks below it which to keep.
 // Its own words name neither size, so these show for as long as it's marked.
 view SizeChange(tag: Str, edit size: Draft<Sides>, theirs: Part) {
+  live my_size = "{@size[length_index].text()} × {@size[width_index].text()}"
   live their_size = theirs.rect().size_text()
 
   <div
@@ -142,10 +115,10 @@ view SizeChange(tag: Str, edit size: Draft<Sides>, theirs: Part) {
     form-part={edit @size}
   >
     <small>
-      if @size.value() == DesignPart(theirs).size {
+      if @size.value() == sides_of(theirs) {
         "The size of {tag} is now {@their_size}."
       } else {
-        "Your size for {tag} is {@size[0].text()} × {@size[1].text()}, and theirs is {@their_size}."
+        "Your size for {tag} is {@my_size}, and theirs is {@their_size}."
       }
     </small>
   </div>
