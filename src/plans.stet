@@ -2,7 +2,7 @@
 import calls { Edit, Seen }
 import server/backend { Tx, User }
 import ../share/designs { DesignParts, design_parts, layout_parts }
-import ../share/layouts { Layout }
+import ../share/layouts { Layout, Parts, Sheet }
 import ../share/lengths { BladeWidth }
 import ../share/statuses { Status }
 import ./access { Action }
@@ -40,6 +40,11 @@ pub data ShownPlan {
 
 // What a student chooses. The sheet's size and the blade's width come from the shop.
 pub data Design { title: Title, sheet_id: Text, parts: DesignParts }
+
+fn Design.new(plan: Plan) -> Design {
+  Layout { sheet, parts, .. } = plan.layout
+  Design { title: plan.title, sheet_id: sheet.id, parts: design_parts(parts) }
+}
 
 export query get(user: User, db: State, id: Text) -> ShownPlan {
   claim succeeds == privacy.may_open(db, user, id)
@@ -93,12 +98,15 @@ fn shown_stamp(db: State, stamp: Stamp?) -> ShownStamp? {
   stamp.map(it => ShownStamp { name: stamps.name_on(db, it), at: it.at })
 }
 
+// As a constant, this is tested against the rules of `Parts` by the build, and not on every call.
+const no_parts: Parts = []
+
 export mutation create(edit db: State, edit tx: Tx, title: Title, sheet_id: Text) -> Text {
   claim if succeeds {
     db.plans.row(result) is some(made) and made.former_author_ids.is_empty()
   }
 
-  layout = Layout { sheet: shop.stocked_sheet(db, sheet_id), blade: db.shop.blade, parts: [] }
+  layout = Layout { sheet: shop.stocked_sheet(db, sheet_id), blade: db.shop.blade, parts: no_parts }
   add_draft(edit db, edit tx, title, layout, [])
 }
 
@@ -142,7 +150,8 @@ fn add_draft(
   id
 }
 
-// `blade` is the one that the editor gave its verdict and its warning for.
+// `blade` is the one that the editor gave its verdict and its warning for. The reply is the design
+// as it was saved, which the editor's form goes on from.
 export mutation save(
   edit db: State,
   edit tx: Tx,
@@ -164,45 +173,50 @@ export mutation save(
   }
 
   plan = access.plan_to(:redraw, db, access.writer(tx), id)
+  check_blade_is_shops(db, blade)
+  Design { title, sheet_id, parts } = change.over(Design(plan))
+  sheet = sheet_after_choosing(db, plan.layout.sheet, sheet_id)
+  layout = Layout { sheet, blade, parts: layout_parts(parts) }
+
+  // Saving a plan as it was mustn't interrupt someone who is reading it.
+  if title != plan.title or layout != plan.layout {
+    if layout == plan.layout { check_may_be_retitled(plan) }
+    store_redrawn(edit db, tx, id, plan, plan.redrawn(title, layout, tx.now))
+  }
+
+  Design { title, sheet_id: sheet.id, parts }
+}
+
+fn check_blade_is_shops(db: State, blade: BladeWidth) {
   if blade != db.shop.blade {
     fail calls.invalid(
       "The shop's blade is now {db.shop.blade} mm. Look the layout over, and save it again."
     )
   }
+}
 
-  Layout { sheet, parts, .. } = plan.layout
-  var design =
-    change.over(Design { title: plan.title, sheet_id: sheet.id, parts: design_parts(parts) })
-  layout = Layout {
-    sheet: if design.sheet_id == sheet.id {
-      sheet
-    } else {
-      sheet.after_choosing(shop.stocked_sheet(db, design.sheet_id))
-    },
-    blade,
-    parts: layout_parts(design.parts),
-  }
+// A plan may stay on its own sheet, even if the shop no longer lists that. It also stays on it if
+// the chosen one is the same but for its id, so the result's id may not be `chosen_id`.
+fn sheet_after_choosing(db: State, own: Sheet, chosen_id: Str) -> Sheet {
+  if chosen_id == own.id { own } else { own.after_choosing(shop.stocked_sheet(db, chosen_id)) }
+}
 
-  design.sheet_id = layout.sheet.id
-
-  // Saving a plan as it was mustn't interrupt someone who is reading it.
-  if design.title == plan.title and layout == plan.layout { return design }
-
-  if layout == plan.layout and plan.check() is not none {
+fn check_may_be_retitled(plan: Plan) {
+  if plan.check() is not none {
     fail calls.invalid(
       "This plan was checked as “{plan.title}”, so its title can only change along with its layout.",
       field: "title",
     )
   }
+}
 
-  changed = plan.redrawn(design.title, layout, tx.now)
-  if changed.stage == plan.stage {
-    db.plans.put(id, changed)
+// The history only has a save that sets the plan back to a draft.
+fn store_redrawn(edit db: State, tx: Tx, id: Str, was: Plan, take now: Plan) {
+  if now.stage == was.stage {
+    db.plans.put(id, now)
   } else {
-    history.record(edit db, tx, id, changed, :redrawn(plan.status()))
+    history.record(edit db, tx, id, now, :redrawn(was.status()))
   }
-
-  design
 }
 
 export mutation delete(edit db: State, edit tx: Tx, seen: Seen<Version>) {
