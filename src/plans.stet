@@ -2,7 +2,7 @@
 import calls { Edit, Seen }
 import server/backend { Tx, User }
 import ../share/designs { DesignParts, design_parts, layout_parts }
-import ../share/layouts { Layout, Parts, Sheet }
+import ../share/layouts { Layout, Sheet }
 import ../share/lengths { BladeWidth }
 import ../share/statuses { Status }
 import ./access { Action }
@@ -98,15 +98,13 @@ fn shown_stamp(db: State, stamp: Stamp?) -> ShownStamp? {
   stamp.map(it => ShownStamp { name: stamps.name_on(db, it), at: it.at })
 }
 
-// As a constant, this is tested against the rules of `Parts` by the build, and not on every call.
-const no_parts: Parts = []
-
 export mutation create(edit db: State, edit tx: Tx, title: Title, sheet_id: Text) -> Text {
   claim if succeeds {
     db.plans.row(result) is some(made) and made.former_author_ids.is_empty()
   }
 
-  layout = Layout { sheet: shop.stocked_sheet(db, sheet_id), blade: db.shop.blade, parts: no_parts }
+  // allow(slow-guard): The guard on `Parts` loops over the parts, and there are none yet.
+  layout = Layout { sheet: shop.stocked_sheet(db, sheet_id), blade: db.shop.blade, parts: [] }
   add_draft(edit db, edit tx, title, layout, [])
 }
 
