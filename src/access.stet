@@ -158,17 +158,7 @@ fn refusal(action: Action, actor: Actor, saved: Plan) -> Str? {
     :check | :sign => true
   }
 
-  // A student may have been made an instructor since they checked it.
-  if action is :sign and actor.is_instructor and saved.check()?.user_id == actor.id {
-    return "You checked this plan, so another instructor has to sign it."
-  }
-
-  reason = refusals(action, relation(actor, saved), saved.status())
-  if reason is none and action is :check | :sign and saved.former_author_ids.has(actor.id) {
-    return "This plan, or one that it was copied from, used to be yours, so someone else has to vouch for it."
-  }
-
-  reason
+  refusals(action, relation(actor, saved), past_part(actor, saved), saved.status())
 }
 
 type Relation = author | classmate | instructor
@@ -183,30 +173,49 @@ fn relation(actor: Actor, saved: Plan) -> Relation {
   }
 }
 
+// What someone has already done for a plan. It still counts if they've since been made an
+// instructor, or the plan has been passed on.
+type PastPart = checked | drew | neither
+
+fn past_part(actor: Actor, saved: Plan) -> PastPart {
+  if saved.check()?.user_id == actor.id {
+    :checked
+  } else if saved.former_author_ids.has(actor.id) {
+    :drew
+  } else {
+    :neither
+  }
+}
+
+const used_to_be_yours = "This plan, or one that it was copied from, used to be yours, so someone else has to vouch for it."
+
 // The first row that matches wins.
-table refusals(action: Action, who: Relation, status: Status) -> Str? {
-  :duplicate         | :author     | _                   => none
-  _                  | _           | :issued             => "This plan has already had its sheet."
-  :redraw or :delete | :author     | _                   => none
-  :submit            | :author     | :draft or :returned => none
-  :submit            | :author     | _                   => "You've already asked for a check."
-  :withdraw          | :author     | :waiting            => none
-  :withdraw          | :author     | _                   => "This plan isn't waiting for a check."
-  :check             | :author     | _                   => "You can't check your own plan."
-  :check             | :instructor | _                   => "The check has to come from a classmate."
-  :check             | :classmate  | :waiting            => none
-  :check             | :classmate  | _                   => "This plan isn't waiting for a check."
-  _                  | :author     | _                   => "You can't do that for your own plan."
-  :send_back         | _           | :waiting            => none
-  :send_back         | :instructor | :checked or :signed => none
-  :send_back         | _           | _                   => "This plan isn't waiting for you."
-  :sign              | :instructor | :checked            => none
-  :sign              | :instructor | :signed             => "This plan has already been signed."
-  :sign              | :instructor | _                   => "A classmate has to check this plan first."
-  :hand_out          | :instructor | :signed             => none
-  :hand_out          | :instructor | _                   => "This plan isn't signed."
-  :sign or :hand_out | :classmate  | _                   => "Only an instructor can do that."
-  _                  | _           | _                   => "That isn't your plan."
+table refusals(action: Action, who: Relation, past: PastPart, status: Status) -> Str? {
+  :sign              | :instructor | :checked | _                   => "You checked this plan, so another instructor has to sign it."
+  :duplicate         | :author     | _        | _                   => none
+  _                  | _           | _        | :issued             => "This plan has already had its sheet."
+  :redraw or :delete | :author     | _        | _                   => none
+  :submit            | :author     | _        | :draft or :returned => none
+  :submit            | :author     | _        | _                   => "You've already asked for a check."
+  :withdraw          | :author     | _        | :waiting            => none
+  :withdraw          | :author     | _        | _                   => "This plan isn't waiting for a check."
+  :check             | :author     | _        | _                   => "You can't check your own plan."
+  :check             | :instructor | _        | _                   => "The check has to come from a classmate."
+  :check             | :classmate  | :drew    | :waiting            => used_to_be_yours
+  :check             | :classmate  | _        | :waiting            => none
+  :check             | :classmate  | _        | _                   => "This plan isn't waiting for a check."
+  _                  | :author     | _        | _                   => "You can't do that for your own plan."
+  :send_back         | _           | _        | :waiting            => none
+  :send_back         | :instructor | _        | :checked or :signed => none
+  :send_back         | _           | _        | _                   => "This plan isn't waiting for you."
+  :sign              | :instructor | :drew    | :checked            => used_to_be_yours
+  :sign              | :instructor | _        | :checked            => none
+  :sign              | :instructor | _        | :signed             => "This plan has already been signed."
+  :sign              | :instructor | _        | _                   => "A classmate has to check this plan first."
+  :hand_out          | :instructor | _        | :signed             => none
+  :hand_out          | :instructor | _        | _                   => "This plan isn't signed."
+  :sign or :hand_out | :classmate  | _        | _                   => "Only an instructor can do that."
+  _                  | _           | _        | _                   => "That isn't your plan."
 }
 
 // ## Passing a plan on
