@@ -53,15 +53,7 @@ pub fn judge(layout: Layout) -> Verdict {
 
   // A layout that fails is given a reason, and every reason is true.
   claim if result is :failed(faults) {
-    not faults.is_empty() and every fault in faults {
-      if fault is :wrong_grain(positions) {
-        not positions.is_empty() and every position in positions {
-          layout.parts.get(position) is some(part) and not follows_grain(part)
-        }
-      } else {
-        is_true(fault, layout.sheet.rect(), layout.rects(), layout.blade)
-      }
-    }
+    not faults.is_empty() and every fault in faults { is_true(fault, layout) }
   }
 
   // A part that lies the wrong way is named in the first fault, whatever else is wrong.
@@ -126,7 +118,8 @@ pub proof fn whatever_can_be_sawn_passes(layout: Layout, cuts: Sawing) {
   }
 }
 
-spec fn is_true(fault: Fault, sheet: Rect, parts: [Rect], blade: Mm) -> Bool {
+spec fn is_true(fault: Fault, layout: Layout) -> Bool {
+  (sheet, parts, blade) = (layout.sheet.rect(), layout.rects(), layout.blade)
   match fault {
     :no_parts => parts.is_empty()
     :off_sheet(position) => parts.get(position) is some(part) and not lies_within(part, sheet)
@@ -142,7 +135,9 @@ spec fn is_true(fault: Fault, sheet: Rect, parts: [Rect], blade: Mm) -> Bool {
       and not blade_fits_between(a, b, gap + 0.1)
     :locked(positions) => (every position in positions { 0 <= position < parts.size })
       and is_knot(positions.map(position => parts[position]), parts, blade)
-    :wrong_grain(_) => false  // Rectangles alone can't show that.
+    :wrong_grain(positions) => not positions.is_empty() and every position in positions {
+      layout.parts.get(position) is some(part) and not follows_grain(part)
+    }
   }
 }
 
@@ -160,8 +155,10 @@ spec fn clears_earlier_parts(parts: [Rect], position: Int, blade: Mm) -> Bool {
 
 fn parts_off_sheet(sheet: Rect, parts: [Rect]) -> List<Fault> {
   claim result.is_empty() == (every part in parts { lies_within(part, sheet) })
-  claim every fault in result {
-    every blade: Mm { is_true(fault, sheet, parts, blade) }
+  claim every layout: Layout {
+    if layout.sheet.rect() == sheet and layout.rects() == parts {
+      every fault in result { is_true(fault, layout) }
+    }
   }
 
   var faults = List<Fault>()
@@ -177,8 +174,10 @@ fn parts_off_sheet(sheet: Rect, parts: [Rect]) -> List<Fault> {
 fn crowded_pairs(parts: [Rect], blade: BladeWidth) -> List<Fault> {
   claim result.is_empty()
     == (every position in 0..parts.size { clears_earlier_parts(parts, position, blade) })
-  claim every fault in result {
-    every sheet: Rect { is_true(fault, sheet, parts, blade) }
+  claim every layout: Layout {
+    if layout.rects() == parts and layout.blade == blade {
+      every fault in result { is_true(fault, layout) }
+    }
   }
 
   var faults = List<Fault>()
