@@ -1,6 +1,48 @@
 # Cutting Plan Sign-Off
 
-A plywood planner for a carpentry class. A student types in a few rectangular parts, each with the way that its grain has to run, and places them or has the app arrange them. It draws the sheet. It numbers the edge-to-edge cuts that free every part, or marks the parts that can't be separated or lie the wrong way. A classmate checks the plan, and the instructor signs it or returns it with a note, and then hands out the sheet. Until then, they can pass the plan to another student, who carries on with it. NOTES.md has the rules.
+This is a web app in which carpentry students get a cutting plan approved before they're handed a sheet of plywood. A student types in a few rectangular parts, and places them or has the app arrange them. The app draws the sheet and numbers the edge-to-edge cuts that free every part. If there are no such cuts, or a part's grain runs the wrong way, it marks the parts at fault.
+
+A classmate then checks the plan, and an instructor signs it and hands out the sheet. Either of them can return it with a note instead, and until the handout an instructor can pass it to another student. One server is one class, and only people whom an instructor invites can join it. NOTES.md has the rules.
+
+## Starting it
+
+Run this in the project's folder, and open http://127.0.0.1:8081. It needs Node 22.15 or later.
+
+    ADMIN_EMAIL=admin@example.com ADMIN_PASSWORD=a-long-password stet run --watch
+
+Those two settings add the first admin, who is an instructor too. Until there's an admin, nobody can sign in. Admins can demote or disable each other. A new server has a 3.2 mm blade and one sheet of 2440 × 1220 mm, which an instructor can change under **Shop**.
+
+## An example, from an empty server to a sheet
+
+A sign-off takes two students and an instructor. To play all three, give each a browser profile of their own, or sign out between turns.
+
+1. Sign in as admin@example.com, with the password above. Press **Admin** at the top, enter Iva as your name, and press **Save name**.
+2. Under **People**, invite Ann at ann@example.com and Bo at bo@example.com. The server prints each invitation in your terminal, in place of mailing it. Open each one's link, and choose a password for that student, such as a-long-password.
+3. Sign in as Ann. Press **New plan**, call it Stool, and press **Start drawing**. Press **Add a part** for each of these rows, and leave its grain as "Long side".
+
+   | Part | Name | Length | Width | From left | From top |
+   |-|-|-|-|-|-|
+   | A | Seat | 800 | 300 | 0 | 0 |
+   | B | Leg | 450 | 300 | 803.2 | 0 |
+   | C | Leg | 450 | 300 | 1256.4 | 0 |
+
+   The editor says "Passes. 3 parts in 4 cuts, using 17% of the sheet." With B at 803, it would say "A and B are 3 mm apart, and the blade needs 3.2 mm."
+4. Press **Save plan**. The plan's page draws these cuts, and lists them in order.
+
+   | Cut | What to do | Where | Frees |
+   |-|-|-|-|
+   | 1 | Rip 300 mm from the top | Whole sheet, blade below the line | |
+   | 2 | Crosscut 800 mm from the left | 2440 × 300 piece, blade right of the line | A |
+   | 3 | Crosscut 450 mm from the left | 1636.8 × 300 piece, blade right of the line | B |
+   | 4 | Crosscut 450 mm from the left | 1183.6 × 300 piece, blade right of the line | C |
+
+5. Press **Ask for a check**.
+6. As Bo, open Stool from the workbench, and press **I've checked this plan**.
+7. As Iva, open it from the workbench. Press **Sign this plan**, then **Hand out a sheet**, and then **Hand it out**.
+
+Ann's plan now says "Sheet handed out", and bears Bo's and Iva's names. She can print it and take it to the saw.
+
+## Limits
 
 **Arrange finds a best layout for up to eight parts,** which is one that reaches least far from the sheet's top edge, and then from its left. With more parts it does at least as well as plain strips, but may miss the best layout, or find none where one exists.
 
@@ -8,133 +50,56 @@ A plywood planner for a carpentry class. A student types in a few rectangular pa
 
 **On a crowded drawing, cuts' numbers can still overlap.** That takes a cut with no spot that's clear of the other numbers, as they lie, such as among several small parts side by side. A number is about 70 mm across on a full sheet, and 130 mm on a phone. The written steps always give every cut, and the page can show them one at a time.
 
-## Starting it
-
-    ADMIN_EMAIL=you@example.com ADMIN_PASSWORD=a-long-password stet run --watch
-
-Open http://127.0.0.1:8081 and sign in. You're an instructor, and the admin.
-
-1. Press "Admin" at the top, and enter the name that you sign with.
-2. Under **Shop**, set the blade's width and the sheets. It starts with 3.2 mm and 2440 × 1220.
-3. Under **People**, invite your students. `stet run` prints each invitation's link in place of mailing it. A sign-off takes two students and an instructor.
-
-The server also starts with no settings, but nobody can sign in until it has an admin. Admins can demote or disable each other. `stet run --watch` and the tests need Node 22.15 or later, and some tests need Chromium.
+**A reviewer isn't asked to look again at a plan that changes while their page is still loading.** That's a second or two on a slow connection. Once it has loaded, they are.
 
 ## What's proved
 
 `stet prove` shows these for every input.
 
-### The verdict and the steps
+**The cuts**
 
-- A layout passes only if edge-to-edge cuts of the blade's width free every part, as a piece of its own, at exactly its size. Every part is then on the sheet, and at least a blade's width from the others.
-- A layout passes only if the side that each part names runs along the sheet. Every part that lies the wrong way is named, whatever else is wrong.
-- Every layout that has parts, has their grain right and can be sawn in that way does pass.
-- A layout that fails is given at least one fault, and each is true. No cut can pass between the parts that are shown as locked.
-- A student who follows the numbered steps, by each one's mark and the side that the blade runs on, ends up with every part at exactly its size.
-  - The steps count from 1, and each is for a piece that's on the bench when its turn comes.
-  - Each mark is on its piece, along a part's edge, and the blade touches no part.
-  - Each step names just the parts that it frees.
+- A layout with parts passes exactly when their grain is right, and edge-to-edge cuts of the blade's width can free each one, as a piece of its own, at exactly its size.
+- A layout that fails is given at least one fault, and each fault is true. Every part that lies the wrong way is named.
+- A student who follows the numbered steps, by each one's mark and the side that the blade runs on, ends up with every part, and never saws into one.
+- Arrange only moves and turns parts, and names just those that can't fit even alone. That its layout passes is checked on every call, since its search isn't proved.
 
-These stop at the numbers. Putting them into words and drawing them is only tested.
+**Saved data.** No call to the server, even one that's added later, can save a change that breaks these. They say nothing of what an earlier release saved.
 
-### Arrange
-
-- A layout that it gives has the same sheet and blade, and the same parts in the same order, with their names, sizes and grain. They're only moved or turned.
-- That layout passes. This is checked on every call, since the search itself isn't proved.
-- A layout that already passes is kept, unless the new one reaches less far. Measuring the reach is only tested.
-- It names every part that can't fit even alone, and no other.
-
-That it finds a layout at all, or a best one, is only tested. So is reading and filling in the editor's fields.
-
-### Every change to saved data
-
-No call to the server, including one that's added later, can save a change that breaks these rules. They're also checked on every change.
-
-- A plan is only sent for a check, checked, signed or given a sheet if it passes with the shop's blade, and the shop lists its sheet, by name and size. Here and below, stray spaces in a sheet's name don't count.
-- No plan is sent, checked, signed or given a sheet with a part's grain the wrong way.
-- Nobody checks their own plan. A check is a student's, in their own name, on a plan that's waiting.
-- Only an instructor signs, in their own name, and only a checked plan that they neither drew nor checked.
-- Only an instructor passes a plan on, and never one that has had its sheet. It keeps its title, layout and stage, with any check and signature.
-- Nobody checks or signs a plan that used to be theirs, and a plan isn't passed to someone whose check or signature is on it.
-- If a new plan starts with parts, and they're just those of some of its author's plans, it has the former authors of one of those. So they can't check or sign it either.
-- A new plan is a draft, and so is one whose layout has changed. That cancels its check, its signature and its place in the queue.
-- A plan's title doesn't change while it keeps a check or a signature.
-- Every change to a plan raises its revision, a number that tells one version of it from the next.
+- A plan is only sent for a check, checked, signed or given a sheet if it passes with the shop's blade, on a sheet that the shop lists.
+- A check is a student's, and a signature is an instructor's who didn't check the plan. Each is in the caller's own name, and never that of the plan's author or a former one.
+- A new layout makes a plan a draft, which cancels its check and signature. Its title can't change while it keeps them, and its sheet is never swapped for one of the same name and size.
 - Only an instructor hands out a sheet, for someone else's signed plan, which then never changes.
-- Only its author draws, renames, sends or deletes a plan. Only an instructor changes the shop, or anyone's name.
-- A plan is only started on, or changed to, a sheet that the shop lists. But a new plan, such as a copy, may use the same sheet as another of its author's plans.
-- A plan's sheet is never swapped for one of the same name and size, which would cancel its check and signature.
-- A plan is only returned with a note, by someone other than its author.
-- Each change of stage or author adds a line to the plan's history. Every new line is in the caller's name, and says what they've just done. When a plan is passed on, its line has the names that both students have then.
-- No line is changed, or removed without its plan, and a deleted plan leaves none behind.
-- Each new check, return, signature, handout and line is saved with the name that its maker has then, and that name never changes. Early releases saved no names, and the ones that are filled in for those never change either.
-- Nobody starts or is passed a plan while they're at the limit for unfinished ones, and a plan whose history is full isn't sent again. Which plans count, and that the limits are 50 plans and 200 lines, is only tested.
+- Only its author draws, renames, sends or deletes a plan. Only an instructor changes the shop or anyone's name, or passes a plan on, which keeps its title, layout and stage.
+- A plan is only returned with a note. Its history has a true line for each change of stage or author, under the name that the caller had then. No line is ever changed, or removed without its plan.
+- Nobody gets another plan while they're at the limit for unfinished ones, and a plan whose history is full isn't sent again.
 
-These are about changes, so they say nothing of what an earlier release saved. Who may be made an instructor is only tested.
+**Today's calls.** A call that's added later needs claims of its own for these.
 
-### Today's calls
-
-These are about what the server accepts and sends. A call that's added later needs claims of its own for them.
-
-**Who sees what**
-
-- A plan and its history open for just the people that NOTES.md lists, at every stage. Anyone else who tries to open it is answered as if it didn't exist.
-- A workbench lists only plans that its owner may open.
-- A plan's history only shows a note to its writer, the plan's present author or an instructor. All code, now or later, has to read notes through the one function that checks this.
-- A plan and its history give each check, signature, handout and line under the name that was saved for it.
-
-**Who does what**
-
-- Each person is offered just the actions on a plan that NOTES.md gives them.
-- A plan is only sent, taken back, checked, returned, signed, passed on or given a sheet if it's still at the revision that the caller says they saw.
-- At that revision, sending, checking, signing and handing out succeed exactly when they're offered and the layout passes with the shop's blade on a listed sheet. Sending also needs room in the history.
-- Passing on is offered only to instructors, for every student's plan that hasn't had its sheet. It can go to any other student who has accepted their invitation, isn't disabled and has room for it, unless their check or signature is on it. It can go to nobody else.
-- A passed plan goes to the student who was chosen, and keeps the time that sets its place in a queue. No other plan changes.
-- A copy has just the former authors that its original has then, and a plan that's started from nothing has none.
-- A save stores the title, sheet and parts that it replies with, and the blade that the editor says it used. If the layout stays the same, it cancels nothing.
-
-**When the shop changes**
-
-- A plan opens as on hold exactly when it hasn't had its sheet, and the shop lacks its blade or its sheet.
-- Whoever opens a handed-out plan is sent the shop's blade exactly when it differs from the plan's.
-
-**What these leave to tests**
-
-- What the page and the printout show, including the warning of a new blade, and the words of a refusal or a hold.
-- That a reviewer has to look again if a plan changes while they have it open. Their page follows the change, so the server can't tell which revision they read.
-- That a plan is shown with the right title, author and stage, and that nothing is left out of a workbench, a history or the list of students to pass a plan to.
-- That its author is told when a plan needs a classmate who hasn't drawn it.
-- That the other actions, such as returning or deleting a plan, succeed when they're offered.
+- A plan and its history open for just the people that NOTES.md lists, and anyone else is answered as if it didn't exist. A workbench lists only plans that its owner may open. A history only shows a note to its writer, the plan's author or an instructor.
+- Each person is offered just the actions that NOTES.md gives them. Sending, checking, signing, handing out and passing on succeed whenever its rules allow them.
+- A plan is only sent, taken back, checked, returned, signed, passed on or given a sheet if it's still at the version that the caller says they saw.
+- A copy keeps its original's former authors, so they can't check or sign it. A save that leaves the layout alone cancels nothing.
+- A plan opens as on hold exactly when it hasn't had its sheet, and the shop lacks its blade or its sheet. Whoever opens a handed-out plan is sent the shop's blade exactly when that differs from the plan's.
 
 The proofs trust Stet's store and its sign-in, and take each account to be a different person. They say nothing of a call that panics, which saves nothing, or of how long a reply takes.
 
 ## What's only tested
 
-`stet test --scripts` covers these.
+`stet test --scripts` runs the tests, and some of them need Chromium.
 
-- The steps' words. A test follows them on generated layouts, with sheets of up to 5000 mm, in tenths. They aren't always the fewest cuts possible.
-- Reading a length as it's typed or saved. A test tries every one.
-- That Arrange finds a best layout for up to eight parts, and only says that parts can't fit when they can't. It's compared with two slow models on tiny sheets, and with generated layouts that are known to pass.
-- That it does as well as plain strips, that a second press changes nothing, and Undo. A script times it in Chromium, where 26 parts take about 0.1 s.
-- That parts saved with no grain are "Either way", and their plan keeps its signature. A script tries that on an earlier release's data.
-- Which spaces in a sheet's name are stray. The proofs leave that to Stet's `unicode.words`, and a test draws names with any spacing. A script tries a plan that an earlier release held for one.
-- That a plan from an earlier release can be passed on, with its history, and that a copy from then stays as it was. Scripts try those.
-- That every part with any other fault is named, and the words that say why.
-- That a save's reply is what was typed, and that a stale screen can't overwrite it.
-- That a classmate can't learn a hidden plan's title, a note or an email address from any other reply.
-- That nobody joins without an invitation, that only instructors see the class list, what they and admins may do to accounts, and the limits on the shop's list.
-- That the class list shows the names that were saved with each check and signature, and that the first start fills in those that early releases didn't save. A script tries that on an earlier release's data.
-- People acting at once. Every order of up to six changes to a plan or the shop's sheet is compared with a model, though after a pass, orders that leave the model alike are followed only once. Six races on the store are run in up to about 185 orders each. Two more go through the whole server, in only about ten.
-- That two devices' edits end with a size that one of them gave the part. A test draws typing, turns, Arrange and reloads for both.
-- That a cut's number only overlaps another when all of its cut is taken. A test tries generated layouts, at the usual size and at a phone's.
-- Lost replies, crashes and restarts.
-- Everything on the page, including the drawing, keeping its arrows clear of the cuts' numbers where there's room, printing, dragging with one finger or several, and merging two devices' edits.
+- **The screens are only tested.** That includes the drawing, the printout, the blade warning, dragging, filling in Arrange's layout and undoing it, settling two devices' edits, and asking a reviewer to look again. One test follows the example above.
+- **So are all the words,** of the steps, the faults, the holds and the refusals, and so is reading a length as it's typed. The steps aren't always the fewest possible.
+- **Arrange's search is compared with slow models.** That's what shows that it finds a best layout, does as well as plain strips, and only says that parts can't fit when they can't. A script times it, and 26 parts take about 0.1 s.
+- **Accounts are tested through the server.** That covers invitations and roles, and that a classmate can't learn a hidden title, a note or an email address from any other reply.
+- **Some details of the rules are left to tests.** These are which spaces in a sheet's name are stray, the limits' figures and which plans count, that a save stores what was typed, that a plan is shown with the right title and author, that nothing is left out of a list, and that returning or deleting a plan succeeds when it's offered.
+- **People acting at once are compared with a model,** in orders of up to six changes. Other tests run races, lost replies, crashes and restarts, though races through the whole server get only about ten orders each.
+- **Data from earlier releases is opened by scripts,** which check that its plans keep their names, grain, stamps and history, and can go on.
 
 ## Reading the code
 
 - share/ is the carpentry, which both the page and the server run. Start at verdicts.stet. freeing.stet defines what it means to free a part, and following.stet what it means to follow the steps.
-- src/ is the server. state.stet and plan_rules.stet have the rules, and access.stet says who may see and do what. passing.stet passes a plan on. privacy.stet defines who may see a plan, for the proofs.
-- site/ is the page, which starts in site/src/app.stet. Arrange is in arranging.stet, and its search in packing.stet.
+- src/ is the server. To find the check for a rule in NOTES.md, look for the rule's name in `State.rules`, in state.stet. access.stet says who may see and do what, and privacy.stet defines who may see a plan, for the proofs.
+- site/ is the page, which starts in site/src/app.stet. The sheet is drawn by drawing.stet. Arrange is in arranging.stet, and its search is in packing.stet.
 
 The page uses Stet's look, data_table, zoomable, dialog, combobox, toasts, menus, tooltips and icons. It leaves these:
 
