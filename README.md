@@ -6,18 +6,20 @@ A classmate then checks the plan, and an instructor signs it and hands out the s
 
 ## Starting it
 
-Run this in the project's folder, and open http://127.0.0.1:8081. It needs Node 22.15 or later.
+Run this in the project's folder, and open http://127.0.0.1:8080 once it says that it's ready.
 
-    ADMIN_EMAIL=admin@example.com ADMIN_PASSWORD=a-long-password stet run --watch
+    ADMIN_EMAIL=admin@example.com ADMIN_PASSWORD=a-long-password stet run
 
-Those two settings add the first admin, who is an instructor too. Until there's an admin, nobody can sign in. Admins can demote or disable each other. A new server has a 3.2 mm blade and one sheet of 2440 × 1220 mm, which an instructor can change under **Shop**.
+Those two settings add the first admin, who is an instructor too. Until there's an admin, nobody can sign in. Admins can demote or disable each other. A new server has a 3.2 mm blade and one sheet of 2440 × 1220 mm, which an instructor can change under **Shop**. It saves everything in the folder data/.
+
+While you work on the code, `stet run --watch` serves the page at http://127.0.0.1:8081 and follows your edits. It needs Node 22.15 or later. Set `SMTP=log SITE_URL=http://127.0.0.1:8081` for it too, or an invitation's link opens a blank page.
 
 ## An example, from an empty server to a sheet
 
 A sign-off takes two students and an instructor. To play all three, give each a browser profile of their own, or sign out between turns.
 
 1. Sign in as admin@example.com, with the password above. Press **Admin** at the top, enter Iva as your name, and press **Save name**.
-2. Under **People**, invite Ann at ann@example.com and Bo at bo@example.com. The server prints each invitation in your terminal, in place of mailing it. Open each one's link, and choose a password for that student, such as a-long-password.
+2. Under **People**, invite Ann at ann@example.com and Bo at bo@example.com. The server prints each invitation in your terminal, in place of mailing it. Open each one's link, choose a password for that student, such as a-long-password, and press **Set password** and then **Sign in with it**.
 3. Sign in as Ann. Press **New plan**, call it Stool, and press **Start drawing**. Press **Add a part** for each of these rows, and leave its grain as "Long side".
 
    | Part | Name | Length | Width | From left | From top |
@@ -85,7 +87,7 @@ The proofs trust Stet's store and its sign-in, and take each account to be a dif
 
 ## What's only tested
 
-`stet test --scripts` runs the tests, and some of them need Chromium.
+`stet test --scripts` runs the tests. They need Node 22.15 or later, and some need Chromium.
 
 - **The screens are only tested.** That includes the drawing, the printout, the blade warning, dragging, filling in Arrange's layout and undoing it, settling two devices' edits, and asking a reviewer to look again. One test follows the example above.
 - **So are all the words,** of the steps, the faults, the holds and the refusals, and so is reading a length as it's typed. The steps aren't always the fewest possible.
